@@ -1,0 +1,88 @@
+// The Erlang C estimate of waiting, for one phone line in one quarter hour.
+
+pub type Calls = Int where 0 <= it <= 9999, "must be a whole number from 0 to 9999"
+pub type CallSeconds = Int where 1 <= it <= 7200
+
+// How many calls really come, as a percentage of the forecast.
+pub type Volume = Int where 50 <= it <= 200
+
+pub data Demand { calls: Calls, call_seconds: CallSeconds, volume: Volume = 100 }
+
+// An overloaded queue grows for as long as the overload lasts, so that case has no wait to show.
+pub type Wait = no_calls | average(milliseconds: Int) | overloaded
+
+// Work is counted in hundredths of a second, so that whole numbers decide what's an overload, and
+// rounding never does. This is how much one agent can do in a quarter hour.
+const work_per_agent = 90_000
+
+// No line that keeps up can reach this, so it only gives the conversion from a float a bound.
+const longest_wait = 1_000_000_000_000
+
+fn Demand.work(self) -> Int { @calls * @call_seconds * @volume }
+
+// The work that's left when the agents have done all they can. It's negative if they have time
+// over.
+pub fn Demand.excess(self, agents: Size) -> Int { @work() - agents * work_per_agent }
+
+// How long the average caller waits to be answered.
+pub fn Demand.wait(self, agents: Size) -> Wait {
+  // A line is overloaded just when its calls bring at least as much talk as its agents have time.
+  claim (result is :overloaded)
+    == (@calls > 0 and @calls * @call_seconds * @volume >= agents * 15 * 60 * 100)
+  claim (result is :no_calls) == (@calls == 0)
+
+  // Callers to a line that nobody answers are never promised a wait.
+  claim if agents == 0 { result is not :average(_) }
+
+  if @calls == 0 { return :no_calls }
+  if @excess(agents) >= 0 { return :overloaded }
+  :average(@steady_wait(agents))
+}
+
+// Erlang C's average wait in milliseconds, which only means something if the agents keep up.
+fn Demand.steady_wait(self, agents: Size) -> Int {
+  load = F64(@work()) / F64(work_per_agent)
+  seconds = chance_of_waiting(load, agents) * F64(@call_seconds) / (F64(agents) - load)
+  (seconds * 1000.0).round().to_int_clamped(0, longest_wait)
+}
+
+// This goes by way of the Erlang B recurrence, since the textbook's factorials soon overflow.
+fn chance_of_waiting(load: F64, agents: Size) -> F64 {
+  var blocked = 1.0
+  for count in 1..=agents { blocked = load * blocked / (F64(count) + load * blocked) }
+  F64(agents) * blocked / (F64(agents) - load * (1.0 - blocked))
+}
+
+pub fn Wait.meets(self, target_seconds: Int) -> Bool {
+  match self {
+    :no_calls => true
+    :average(milliseconds) => milliseconds <= target_seconds * 1000
+    :overloaded => false
+  }
+}
+
+// The fewest agents who would keep the average wait within the target.
+pub fn Demand.agents_needed(self, target_seconds: Size) -> Size {
+  var agents: Size = @work() / work_per_agent
+  while not @wait(agents).meets(target_seconds) { agents += 1 }
+  agents
+}
+
+// Waits are rounded up, so that one which misses its target never reads as if it met it.
+pub fn Wait.label(self) -> Text {
+  claim if self is :overloaded { result == "Overloaded" }
+
+  match self {
+    :no_calls => "No calls"
+    :average(milliseconds) => seconds_label(milliseconds.ceil_div(1000))
+    :overloaded => "Overloaded"
+  }
+}
+
+pub fn seconds_label(total: Int) -> Text {
+  match (total / 60, total % 60) {
+    (0, seconds) => "{seconds} s"
+    (minutes, 0) => "{minutes} min"
+    (minutes, seconds) => "{minutes} min {seconds} s"
+  }
+}
