@@ -1,0 +1,137 @@
+// One agent's working hours, and the breaks within them.
+import ./clock { Length, Span, Time }
+
+// Suggestions try every order of a shift's breaks, which is only quick if there are few of them.
+pub const most_breaks = 8
+
+// Training takes an agent off the phones, but it's still work.
+pub table Kind | label: Str | is_rest: Bool {
+  coffee       | "Break"    | true
+  lunch        | "Lunch"    | true
+  training     | "Training" | false
+}
+
+// A break with no start is waiting to be placed. Suggestions leave a pinned one where it is.
+pub data Break { kind: Kind, length: Length, start: Time? = none, is_pinned: Bool = false }
+
+pub fn Break.covers(self, slot: Int) -> Bool {
+  @start is some(start) and start <= slot < start + @length
+}
+
+pub fn Break.span(self) -> Span? {
+  start = try @start
+  Span.between(start, start + @length)
+}
+
+fn Break.is_within(self, hours: Span) -> Bool {
+  start = @start else return true
+  hours.from <= start and start + @length <= hours.to
+}
+
+fn Break.is_apart_from(self, other: Break) -> Bool {
+  (some(start), some(other_start)) = (@start, other.start) else return true
+  start + @length <= other_start or other_start + other.length <= start
+}
+
+pub type Shift { pub readonly hours: Span, pub readonly breaks: List<Break> }
+  claim @breaks.size <= most_breaks
+  // No break loses time by running past the shift, or into another break.
+  claim every i in 0..@breaks.size { @breaks[i].is_within(@hours) }
+  claim every i in 0..@breaks.size {
+    every j in 0..i { @breaks[i].is_apart_from(@breaks[j]) }
+  }
+
+// Returns none if the breaks don't fit where they are.
+pub fn Shift.of(hours: Span, breaks: [Break]) -> Shift? {
+  claim if result is some(shift) { shift.hours == hours and shift.breaks == breaks }
+
+  if breaks.size > most_breaks { return none }
+  for i, item in breaks {
+    if not item.is_within(hours) { return none }
+    if not breaks[..i].all(earlier => item.is_apart_from(earlier)) { return none }
+  }
+
+  Shift { hours, breaks }
+}
+
+// Keeps each break where it is if it fits there, and otherwise leaves it to be placed again.
+pub fn Shift.keeping_what_fits(hours: Span, breaks: [Break]) -> Shift {
+  require breaks.size <= most_breaks
+
+  var kept = List<Break>()
+  for item in breaks {
+    fits = item.is_within(hours) and kept.all(earlier => item.is_apart_from(earlier))
+    kept.push(item.moved_to(if fits { item.start } else { none }))
+  }
+
+  Shift.of(hours, kept) else panic("every break that didn't fit has lost its start")
+}
+
+// A break that has no place can't stay pinned.
+fn Break.moved_to(self, start: Time?) -> Break {
+  Break { ..self, start, is_pinned: @is_pinned and start is not none }
+}
+
+// Moves one break, or takes it off the day. Returns none if there's no room for it at `start`.
+pub fn Shift.with_start(self, index: Size, start: Time?) -> Shift? {
+  require index < @breaks.size
+  claim if result is some(moved) {
+    moved.has_breaks_of(self) and moved.breaks[index].start == start
+  }
+
+  claim if result is some(moved) {
+    every i in 0..@breaks.size { i == index or moved.breaks[i] == @breaks[i] }
+  }
+
+  var breaks = copy @breaks
+  breaks[index] = breaks[index].moved_to(start)
+  Shift.of(@hours, breaks)
+}
+
+// The two shifts have the same hours and the same breaks, each at its full length.
+pub spec fn Shift.has_breaks_of(self, other: Shift) -> Bool {
+  @hours == other.hours and @breaks.size == other.breaks.size and every i in 0..@breaks.size {
+    @breaks[i].kind == other.breaks[i].kind and @breaks[i].length == other.breaks[i].length
+  }
+}
+
+pub fn Shift.is_on_phones(self, slot: Int) -> Bool {
+  @hours.has(slot) and not @breaks.any(item => item.covers(slot))
+}
+
+pub fn Shift.is_resting(self, slot: Int) -> Bool {
+  @breaks.any(item => item.kind.is_rest and item.covers(slot))
+}
+
+// Any run of the shift that's longer than `limit` has some rest in it.
+pub spec fn Shift.rests_often_enough(self, limit: Length) -> Bool {
+  every first in @hours.from..@hours.to - limit { @rests_within(first, limit) }
+}
+
+spec fn Shift.rests_within(self, first: Int, limit: Length) -> Bool {
+  any slot in first..=first + limit { @is_resting(slot) }
+}
+
+// The stretches of work that go on for longer than `limit` without a rest.
+pub fn Shift.long_stretches(self, limit: Length) -> List<Span> {
+  claim result.is_empty() == @rests_often_enough(limit)
+
+  var found = List<Span>(), from: Time = @hours.from
+  for slot in @hours.from..@hours.to {
+    invariant every worked in from..slot { not @is_resting(worked) }
+    invariant found.is_empty() == every first in @hours.from..from { @rests_within(first, limit) }
+    invariant found.is_empty() or not @rests_often_enough(limit)
+
+    if @is_resting(slot) {
+      prove @rests_within(from, limit) == (slot - from <= limit)
+      if slot - from > limit { found.push(Span { from, to: slot }) }
+      from = slot + 1
+    }
+  }
+
+  prove if @hours.to - from > limit { not @rests_within(from, limit) }
+  if @hours.to - from > limit { found.push(Span { from, to: @hours.to }) }
+  found
+}
+
+pub fn Shift.unplaced_count(self) -> Size { @breaks.count(item => item.start is none) }
