@@ -1,0 +1,36 @@
+// An agent, and which line they answer at each moment.
+import ./clock { Span }
+import ./shift { Shift }
+
+pub type Name = Text where not it.is_blank(), "can't be blank"
+
+// A time for which an agent answers another line in place of their own.
+pub data Loan { line: Int, span: Span }
+
+// `home` and `also_knows` hold the ids of lines.
+pub data Agent {
+  key id: Int,
+  name: Name,
+  home: Int,
+  shift: Shift,
+  also_knows: List<Int> = [],
+  loans: List<Loan> = [],
+} where loans.all(loan => also_knows.has(loan.line))
+
+// The id of the one line that the agent answers in a slot, if there is one.
+pub fn Agent.line_at(self, slot: Int) -> Int? {
+  claim (result is not none)
+    == (@shift.hours.has(slot) and every item in @shift.breaks { not item.covers(slot) })
+  claim if result is some(line) { line == @home or @also_knows.has(line) }
+
+  if not @shift.is_on_phones(slot) { return none }
+  @loans.first_where(loan => loan.span.has(slot))?.line else @home
+}
+
+pub fn Agent.without_skill(self, line: Int) -> Agent {
+  Agent {
+    ..self,
+    also_knows: @also_knows.filter(known => known != line),
+    loans: @loans.filter(loan => loan.line != line),
+  }
+}

@@ -1,0 +1,113 @@
+// The whole plan for a day: the lines, the agents and the desk's own rules.
+import ./agent { Agent }
+import ./clock { Length, Span, at, slots_per_day, slots_per_hour }
+import ./erlang { Volume }
+import ./line { Line }
+import ./shift { Shift }
+
+pub data Rules {
+  // No suggestion leaves anyone working for longer than this without a rest.
+  longest_stretch: Length = 12,
+  // Suggestions keep to these two wherever a shift allows it. The margin is from either end.
+  shortest_stretch: Length = 4,
+  lunch_margin: Length = 12,
+}
+
+pub type Desk {
+  pub readonly lines: List<Line> = [],
+  pub readonly agents: List<Agent> = [],
+  pub rules: Rules = Rules {},
+  pub volume: Volume = 100,
+}
+  // If two lines shared an id, an agent would count on both.
+  claim every i in 0..@lines.size {
+    every j in 0..i { @lines[i].id != @lines[j].id }
+  }
+  claim every i in 0..@agents.size {
+    every j in 0..i { @agents[i].id != @agents[j].id }
+  }
+  claim every agent in @agents { has_lines_for(@lines, agent) }
+
+fn has_lines_for(lines: [Line], agent: Agent) -> Bool {
+  has_line(lines, agent.home) and agent.also_knows.all(id => has_line(lines, id))
+}
+
+fn has_line(lines: [Line], id: Int) -> Bool { lines.any(line => line.id == id) }
+
+pub fn Desk.new() -> Desk { Desk {} }
+
+pub fn Desk.line_index(self, id: Int) -> Size {
+  @lines.find_where(line => line.id == id) else panic("the desk has no such line")
+}
+
+pub fn Desk.line_name(self, id: Int) -> Text { @lines[@line_index(id)].name }
+
+pub fn Desk.unused_line_id(self) -> Int { (@lines.map(line => line.id).max() else 0) + 1 }
+
+pub fn Desk.unused_agent_id(self) -> Int { (@agents.map(agent => agent.id).max() else 0) + 1 }
+
+// Adds a line, or replaces the one that has its id.
+pub fn Desk.put_line(edit self, line: Line) {
+  match @lines.find_where(other => other.id == line.id) {
+    some(index) => @lines[index] = line
+    none => @lines.push(line)
+  }
+}
+
+// A line can't be removed while it's someone's own.
+pub fn Desk.can_remove_line(self, id: Int) -> Bool { @agents.all(agent => agent.home != id) }
+
+pub fn Desk.remove_line(edit self, id: Int) {
+  require @can_remove_line(id)
+
+  index = @line_index(id)
+  @agents = @agents.map(agent => agent.without_skill(id))
+  _ = @lines.remove(index)
+}
+
+// Adds an agent, or replaces the one who has their id.
+pub fn Desk.put_agent(edit self, agent: Agent) {
+  require has_lines_for(@lines, agent)
+
+  match @agents.find_where(other => other.id == agent.id) {
+    some(index) => @agents[index] = agent
+    none => @agents.push(agent)
+  }
+}
+
+pub fn Desk.remove_agent(edit self, id: Int) {
+  if @agents.find_where(agent => agent.id == id) is some(index) { _ = @agents.remove(index) }
+}
+
+pub fn Desk.set_shift(edit self, index: Size, shift: Shift) { @agents[index].shift = shift }
+
+// How many agents answer each line in a slot, in the order of `lines`.
+pub fn Desk.headcounts(self, slot: Int) -> List<Size> {
+  claim result.size == @lines.size
+  claim every i in 0..@lines.size {
+    result[i] == @agents.count(agent => agent.line_at(slot) == @lines[i].id)
+  }
+
+  // Nobody is counted twice, and nobody who is on a break or off shift is counted at all.
+  claim result.sum() == @agents.count(agent => agent.shift.is_on_phones(slot))
+
+  var counts: List<Size> = List.filled(@lines.size, 0)
+  for agent in @agents {
+    if agent.line_at(slot) is some(id) { counts[@line_index(id)] += 1 }
+  }
+
+  counts
+}
+
+// The whole hours that take in every shift and every call, and nine to five at the least.
+pub fn Desk.hours(self) -> Span {
+  var from: Int = at(9), to: Int = at(17)
+  for slot in 0..slots_per_day {
+    has_calls = @lines.any(line => line.calls[slot] > 0)
+    if has_calls or @agents.any(agent => agent.shift.hours.has(slot)) {
+      (from, to) = (min(from, slot), max(to, slot + 1))
+    }
+  }
+
+  Span { from: from - from % slots_per_hour, to: to.ceil_div(slots_per_hour) * slots_per_hour }
+}

@@ -1,0 +1,54 @@
+// A desk that's small enough for its waits to be worked out by hand.
+//
+// Calls last five minutes, and come from 09:00 to 12:00. Mail gets three in each quarter hour, and
+// Maps gets one. The average waits, in seconds, are:
+//
+//   agents   0           1           2      3
+//   Mail     overloaded  overloaded  100    13.636
+//   Maps     overloaded  150         8.571
+import ./agent { Agent }
+import ./clock { Span, at }
+import ./desk { Desk, Rules }
+import ./erlang { Calls }
+import ./line { Line }
+import ./shift { Break, Shift }
+
+pub const morning = Span { from: at(9), to: at(12) }
+
+// The ids differ from the positions, so that a test notices if one is taken for the other.
+pub const mail = 7
+pub const maps = 3
+
+pub fn morning_shift(breaks: [Break]) -> Shift {
+  Shift.of(morning, breaks) else panic("the test's breaks fit")
+}
+
+fn steady_line(id: Int, name: Str, each_slot: Calls, target_seconds: Int) -> Line {
+  calls: List<Calls> = List.filled_by(96, slot => if morning.has(slot) { each_slot } else { 0 })
+  Line { id, name, call_seconds: 300, target_seconds, calls }
+}
+
+// Ann's lunch and Bob's break meet at 10:15, which overloads Mail. Cy's training isn't placed.
+pub fn small_desk() -> Desk {
+  var desk = Desk()
+  desk.rules = Rules { longest_stretch: 12, shortest_stretch: 2, lunch_margin: 2 }
+  desk.put_line(steady_line(mail, "Mail", 3, 60))
+  desk.put_line(steady_line(maps, "Maps", 1, 180))
+
+  lunch = morning_shift([Break { kind: :lunch, length: 2, start: at(10) }])
+  coffee = morning_shift([Break { kind: :coffee, length: 1, start: at(10, minute: 15) }])
+  training = morning_shift([Break { kind: :training, length: 2 }])
+  desk.put_agent(Agent { id: 11, name: "Ann", home: mail, shift: lunch })
+  desk.put_agent(Agent { id: 12, name: "Bob", home: mail, shift: coffee })
+  desk.put_agent(Agent { id: 13, name: "Cy", home: mail, shift: training })
+  desk.put_agent(Agent {
+    id: 14,
+    name: "Di",
+    home: maps,
+    shift: morning_shift([]),
+    also_knows: [mail],
+  })
+
+  desk.put_agent(Agent { id: 15, name: "Ed", home: maps, shift: morning_shift([]) })
+  desk
+}

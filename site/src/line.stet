@@ -1,0 +1,44 @@
+// A product's phone line, and its forecast of calls.
+import ./agent { Name }
+import ./clock { Span, slots_per_day }
+import ./erlang { CallSeconds, Calls, Demand, Volume }
+
+pub type TargetSeconds = Int where 1 <= it <= 3600
+
+// The calls that are expected in each slot of the day.
+pub type Forecast = List<Calls> where it.size == slots_per_day
+
+pub data Line {
+  key id: Int,
+  name: Name,
+  call_seconds: CallSeconds,
+  target_seconds: TargetSeconds,
+  calls: Forecast,
+}
+
+pub fn Line.demand(self, slot: Int, volume: Volume) -> Demand {
+  Demand { calls: @calls[slot], call_seconds: @call_seconds, volume }
+}
+
+// Shares a day's calls among its hours, with a peak in the morning and a lower one after lunch.
+pub fn typical_day(total: Calls, hours: Span) -> Forecast {
+  weights = List.filled_by(hours.length(), i => busyness((F64(i) + 0.5) / F64(hours.length())))
+  whole = weights.sum()
+
+  // What each slot rounds off is carried to the next, so that the calls add up to the total.
+  var calls: List<Calls> = List.filled(slots_per_day, 0), carried = 0
+  for i, weight in weights {
+    share = total * weight + carried
+    calls[hours.from + i] = share / whole
+    carried = share % whole
+  }
+
+  calls
+}
+
+// `progress` goes from 0 as the line opens to 1 as it closes.
+fn busyness(progress: F64) -> Int {
+  (30.0 + 70.0 * peak(progress - 0.3) + 58.0 * peak(progress - 0.68)).to_int_clamped(1, 200)
+}
+
+fn peak(distance: F64) -> F64 { (-36.0 * distance * distance).exp() }

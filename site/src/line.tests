@@ -1,0 +1,11 @@
+test "a typical day has all of its calls, and only within its hours" (total: Calls, hours: Span) {
+  calls = typical_day(total, hours)
+  expect calls.sum(count => Int(count)) == total
+  expect calls[hours.from..hours.to].sum(count => Int(count)) == total
+}
+
+test "a typical day peaks in the morning, and dips at lunch" {
+  calls = typical_day(4000, Span { from: 32, to: 72 })
+  (opening, morning, lunch, afternoon) = (calls[32], calls[44], calls[52], calls[59])
+  expect opening < lunch < afternoon < morning
+}
