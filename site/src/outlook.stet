@@ -1,0 +1,96 @@
+// What a plan means for callers: the wait in each slot, and over the whole day.
+import ./clock { slots_per_day }
+import ./desk { Desk }
+import ./erlang { Demand, Wait }
+import ./line { TargetSeconds }
+
+pub type Status = fine | late | overloaded
+
+// One line in one slot.
+pub type Estimate {
+  pub readonly demand: Demand,
+  pub readonly agents: Size,
+  pub readonly target_seconds: TargetSeconds,
+  pub readonly wait: Wait,
+}
+  claim @wait == @demand.wait(@agents)
+
+pub fn Estimate.new(demand: Demand, agents: Size, target_seconds: TargetSeconds) -> Estimate {
+  Estimate { demand, agents, target_seconds, wait: demand.wait(agents) }
+}
+
+pub fn Estimate.status(self) -> Status {
+  if @wait is :overloaded {
+    :overloaded
+  } else if @wait.meets(@target_seconds) {
+    :fine
+  } else {
+    :late
+  }
+}
+
+pub fn Estimate.agents_needed(self) -> Size { @demand.agents_needed(@target_seconds) }
+
+// An estimate for each slot of the day, for the line at `index`.
+pub fn estimates(desk: Desk, index: Size) -> List<Estimate> {
+  line = desk.lines[index]
+  List.filled_by(slots_per_day, slot => {
+    Estimate(line.demand(slot, desk.volume), desk.headcounts(slot)[index], line.target_seconds)
+  })
+}
+
+// The average over every caller. An average that left out the overloaded slots would be a
+// reassuring one, so a single overload makes the whole of it overloaded.
+pub fn average_wait(slots: [Estimate]) -> Wait {
+  claim (result is :overloaded) == slots.any(slot => slot.wait is :overloaded)
+
+  var calls = 0, waiting = 0
+  for slot in slots {
+    match slot.wait {
+      :overloaded => return :overloaded
+      :no_calls => {}
+      :average(milliseconds) => {
+        calls += slot.demand.calls
+        waiting += slot.demand.calls * milliseconds
+      }
+    }
+  }
+
+  if calls == 0 { :no_calls } else { :average(waiting.ceil_div(calls)) }
+}
+
+pub fn worse_wait(first: Wait, second: Wait) -> Wait {
+  claim (result is :overloaded) == (first is :overloaded or second is :overloaded)
+
+  match (first, second) {
+    (:overloaded, _) | (_, :overloaded) => :overloaded
+    (:average(one), :average(other)) => :average(max(one, other))
+    (:no_calls, _) => second
+    (_, :no_calls) => first
+  }
+}
+
+pub fn worst_wait(slots: [Estimate]) -> Wait {
+  claim (result is :overloaded) == slots.any(slot => slot.wait is :overloaded)
+
+  var worst = Wait.no_calls
+  for slot in slots { worst = worse_wait(worst, slot.wait) }
+  worst
+}
+
+// The figures for every line together. A slot counts once for each line that's in trouble in it.
+pub data Summary { average: Wait, worst: Wait, late_slots: Size, overloaded_slots: Size }
+
+pub fn summarize(desk: Desk) -> Summary {
+  claim (result.average is :overloaded) == (result.overloaded_slots > 0)
+  claim (result.worst is :overloaded) == (result.overloaded_slots > 0)
+
+  var slots = List<Estimate>()
+  for index in 0..desk.lines.size { slots.append(estimates(desk, index)) }
+  Summary {
+    average: average_wait(slots),
+    worst: worst_wait(slots),
+    late_slots: slots.count(slot => slot.status() == :late),
+    overloaded_slots: slots.count(slot => slot.wait is :overloaded),
+  }
+}

@@ -1,0 +1,28 @@
+import ./fixtures { small_desk }
+
+test "each slot's wait follows who is on the phones" {
+  mail = estimates(small_desk(), 0)
+  labels = [35, 36, 40, 41].map(slot => mail[slot].wait.label())
+  expect labels == ["No calls", "14 s", "1 min 40 s", "Overloaded"]
+  expect [35, 36, 40, 41].map(slot => mail[slot].status()) == [:fine, :fine, :late, :overloaded]
+}
+
+test "one overloaded slot leaves the day without an average" {
+  expect summarize(small_desk())
+    == Summary { average: :overloaded, worst: :overloaded, late_slots: 1, overloaded_slots: 1 }
+}
+
+test "the day's average is over callers, and not over slots" {
+  var desk = small_desk()
+  desk.set_shift(1, desk.agents[1].shift.with_start(0, 44) else panic("11:00 is free"))
+
+  // (9 × 100 s + 27 × 13.636 s + 12 × 8.571 s) / 48 callers
+  expect summarize(desk) == Summary {
+    average: :average(28_563),
+    worst: :average(100_000),
+    late_slots: 3,
+    overloaded_slots: 0,
+  }
+}
+
+expect summarize(Desk()).average == :no_calls
