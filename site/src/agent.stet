@@ -23,7 +23,11 @@ pub fn Agent.line_at(self, slot: Int) -> Int? {
     == (@shift.hours.has(slot) and every item in @shift.breaks { not item.covers(slot) })
   claim if result is some(line) { line == @home or @also_knows.has(line) }
 
-  if not @shift.is_on_phones(slot) { return none }
+  if @shift.is_on_phones(slot) { @post_at(slot) } else { none }
+}
+
+// The line that the agent would answer in a slot if they weren't away.
+pub fn Agent.post_at(self, slot: Int) -> Int {
   @loans.first_where(loan => loan.span.has(slot))?.line else @home
 }
 

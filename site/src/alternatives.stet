@@ -1,0 +1,64 @@
+// Every place that one break could go, and what each would mean.
+import ./clock { Length, Span }
+import ./comfort { awkwardness }
+import ./cost { Absences, Cost }
+import ./desk { Desk }
+import ./erlang { Wait }
+import ./outlook { worst_wait }
+import ./shift { Shift }
+
+// A break, by its agent's position on the desk and its own position in their shift.
+pub data BreakRef { agent: Size, item: Size }
+
+pub data Alternative {
+  span: Span,
+  // The agent's day with the break here.
+  shift: Shift,
+  // What the break adds here, compared with not taking it at all.
+  cost: Cost,
+  // The worst wait on the agent's line while they're away.
+  worst: Wait,
+  awkwardness: Int,
+}
+
+pub fn alternatives(desk: Desk, held: BreakRef) -> List<Alternative> {
+  claim every option in result { option.shift.has_breaks_of(desk.agents[held.agent].shift) }
+
+  current = desk.agents[held.agent].shift
+  absences = Absences(desk, held.agent)
+  var found = List<Alternative>()
+  for start in current.hours.from..current.hours.to {
+    shift = current.with_start(held.item, start) else continue
+    span = Span { from: start, to: start + current.breaks[held.item].length }
+    found.push(Alternative {
+      span,
+      cost: absences.cost(span),
+      worst: worst_wait(absences.during(span)),
+      awkwardness: awkwardness(desk.rules, shift),
+      shift,
+    })
+  }
+
+  found
+}
+
+// The alternative to suggest. There's none if they all leave too long a stretch of work.
+pub fn best_alternative(options: [Alternative], longest_stretch: Length) -> Alternative? {
+  claim if result is some(best) {
+    options.has(best) and best.shift.rests_often_enough(longest_stretch)
+  }
+
+  claim if result is none {
+    every option in options { not option.shift.rests_often_enough(longest_stretch) }
+  }
+
+  allowed = options.filter(option => option.shift.long_stretches(longest_stretch).is_empty())
+  allowed.min_by(option => (option.awkwardness, option.cost))
+}
+
+// The minutes that the break adds to all callers' waits together. An overload has no such figure.
+pub fn Alternative.added_minutes(self) -> Int? {
+  claim (result is none) == (@worst is :overloaded)
+
+  if @worst is :overloaded { none } else { @cost.waiting.ceil_div(60_000) }
+}
