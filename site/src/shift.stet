@@ -23,6 +23,10 @@ pub fn Break.span(self) -> Span? {
   Span.between(start, start + @length)
 }
 
+pub fn Break.pinned_start(self) -> Time? {
+  if @is_pinned { @start } else { none }
+}
+
 fn Break.is_within(self, hours: Span) -> Bool {
   start = @start else return true
   hours.from <= start and start + @length <= hours.to

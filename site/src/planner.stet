@@ -1,0 +1,94 @@
+// Finds the best day for one agent, while everyone else's stays as it is.
+//
+// It walks through the shift a slot at a time. Two partial days that have taken the same breaks,
+// and worked for as long since a rest, have the same choices ahead, so only the better is kept.
+import ./clock { Span, Time }
+import ./comfort { stretch_awkwardness, timing_awkwardness }
+import ./cost { Absences, Cost }
+import ./desk { Desk, Rules }
+import ./shift { Shift }
+
+// Lower is better, and the fields count in this order. `moves` settles ties, so that no break is
+// moved for nothing.
+data Score { awkwardness: Int = 0, cost: Cost = Cost {}, moves: Int = 0 }
+Score is Ordered
+
+// `taken` has a bit for each break.
+data Progress { taken: Int = 0, worked: Int = 0 }
+
+data Draft { score: Score = Score {}, starts: List<Time> }
+
+type Drafts = Map<Progress, Draft>
+
+pub type Planner { shift: Shift, rules: Rules, absences: Absences }
+
+pub fn Planner.new(desk: Desk, agent: Size) -> Planner {
+  Planner { shift: desk.agents[agent].shift, rules: desk.rules, absences: Absences(desk, agent) }
+}
+
+// A start for each break, or none if no arrangement keeps to the longest stretch.
+pub fn Planner.best_starts(self) -> List<Time>? {
+  hours = @shift.hours
+  var reached = List.filled(hours.to + 1, Drafts())
+  reached[hours.from][Progress {}] = Draft { starts: List.filled(@shift.breaks.size, hours.from) }
+
+  for now in hours.from..hours.to {
+    for progress, draft in replace(edit reached[now], Drafts()) {
+      if progress.worked < @rules.longest_stretch {
+        offer(edit reached[now + 1], Progress { ..progress, worked: progress.worked + 1 }, draft)
+      }
+
+      for index, item in @shift.breaks {
+        if not @can_start(index, now, progress) { continue }
+        span = Span { from: now, to: now + item.length }
+        offer(edit reached[span.to], @after(index, progress), @extend(draft, progress, index, span))
+      }
+    }
+  }
+
+  @best_finished(reached[hours.to])
+}
+
+fn offer(edit drafts: Drafts, progress: Progress, draft: Draft) {
+  if drafts.get(progress) is some(known) and known.score <= draft.score { return }
+  drafts[progress] = draft
+}
+
+fn Planner.can_start(self, index: Size, now: Int, progress: Progress) -> Bool {
+  item = @shift.breaks[index]
+  if progress.taken & (1 << index) != 0 or now + item.length > @shift.hours.to { return false }
+  if item.pinned_start() is some(start) and start != now { return false }
+  item.kind.is_rest or progress.worked + item.length <= @rules.longest_stretch
+}
+
+fn Planner.after(self, index: Size, progress: Progress) -> Progress {
+  item = @shift.breaks[index]
+  worked = if item.kind.is_rest { 0 } else { progress.worked + item.length }
+  Progress { taken: progress.taken | (1 << index), worked }
+}
+
+fn Planner.extend(self, take draft: Draft, progress: Progress, index: Size, span: Span) -> Draft {
+  item = @shift.breaks[index]
+  draft.starts[index] = span.from
+  draft.score.cost = draft.score.cost.plus(@absences.cost(span))
+  draft.score.awkwardness += timing_awkwardness(@rules, @shift.hours, item.kind, span)
+  if item.kind.is_rest {
+    draft.score.awkwardness += stretch_awkwardness(@rules, progress.worked)
+  }
+
+  if item.start != span.from { draft.score.moves += 1 }
+  draft
+}
+
+fn Planner.best_finished(self, drafts: Drafts) -> List<Time>? {
+  every_break = (1 << @shift.breaks.size) - 1
+  var finished = List<Draft>()
+  for progress, draft in drafts {
+    if progress.taken != every_break { continue }
+    var whole = copy draft
+    whole.score.awkwardness += stretch_awkwardness(@rules, progress.worked)
+    finished.push(whole)
+  }
+
+  finished.min_by(draft => draft.score)?.starts
+}

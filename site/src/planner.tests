@@ -1,0 +1,63 @@
+import ./fixtures { morning, small_desk }
+import ./shift { Break, Kind }
+
+type Small = Int where 1 <= it <= 3
+type Offset = Int where 0 <= it <= 11
+data Wish { kind: Kind, length: Small, pinned_at: Offset? }
+
+fn Wish.as_break(self) -> Break {
+  start: Time? = @pinned_at.map(offset => morning.from + offset)
+  Break { kind: @kind, length: @length, start, is_pinned: start is not none }
+}
+
+// The score of a whole day, worked out plainly. It's none if the day isn't allowed.
+fn judge(desk: Desk, absences: Absences, starts: [Time]) -> (Int, Cost)? {
+  wanted = desk.agents[2].shift.breaks
+  var breaks = List<Break>(), cost = Cost {}
+  for i, item in wanted {
+    if item.is_pinned and item.start != starts[i] { return none }
+    breaks.push(Break { ..item, start: starts[i] })
+  }
+
+  shift = try Shift.of(morning, breaks)
+  if not shift.long_stretches(desk.rules.longest_stretch).is_empty() { return none }
+  for item in breaks { cost = cost.plus(absences.cost(try item.span())) }
+  (comfort.awkwardness(desk.rules, shift), cost)
+}
+
+test "the planner does as well as trying every arrangement" (
+  wishes: [Wish; 3],
+  calls: [Small; 12],
+  limit: Offset,
+  spacing: Small,
+  margin: Small,
+) {
+  var desk = small_desk(), line = copy desk.lines[0]
+  for i, count in calls { line.calls[morning.from + i] = count }
+  desk.put_line(line)
+  desk.rules = Rules {
+    longest_stretch: 12 - limit,
+    shortest_stretch: spacing,
+    lunch_margin: margin,
+  }
+
+  desk.set_shift(2, Shift.keeping_what_fits(morning, wishes.map(wish => wish.as_break())))
+
+  absences = Absences(desk, 2)
+  var scores = List<(Int, Cost)>()
+  for n in 0..12 * 12 * 12 {
+    starts: List<Time> = [36 + n % 12, 36 + n / 12 % 12, 36 + n / 144]
+    if judge(desk, absences, starts) is some(score) { scores.push(score) }
+  }
+
+  match Planner(desk, 2).best_starts() {
+    some(starts) => expect not scores.is_empty() and judge(desk, absences, starts) == scores.min()
+    none => expect scores.is_empty()
+  }
+}
+
+test "a break stays where it is if nowhere is better" {
+  var desk = small_desk()
+  desk.set_shift(1, desk.agents[1].shift.with_start(0, 44) else panic("11:00 is free"))
+  expect Planner(desk, 1).best_starts() == some([44])
+}
