@@ -65,14 +65,15 @@ pub fn Desk.remove_line(edit self, id: Int) {
   _ = @lines.remove(index)
 }
 
-// Adds an agent, or replaces the one who has their id.
-pub fn Desk.put_agent(edit self, agent: Agent) {
-  require has_lines_for(@lines, agent)
-
+// Adds an agent, or replaces the one who has their id. Returns false if they name an unknown line.
+pub fn Desk.put_agent(edit self, agent: Agent) -> ignorable Bool {
+  if not has_lines_for(@lines, agent) { return false }
   match @agents.find_where(other => other.id == agent.id) {
     some(index) => @agents[index] = agent
     none => @agents.push(agent)
   }
+
+  true
 }
 
 pub fn Desk.remove_agent(edit self, id: Int) {

@@ -1,0 +1,65 @@
+// The desk that a first visit shows. Its breaks are where habit would put them.
+import ./agent { Agent, Name }
+import ./clock { Span, Time, at }
+import ./desk { Desk }
+import ./line { Line, typical_day }
+import ./shift { Break, Shift }
+
+const ledger = 1
+const payroll = 2
+const backup = 3
+
+const opening_hours = Span { from: at(8), to: at(18) }
+const shift_length = 32
+
+table Member | full_name: Name | home: Int | also_knows: Int? | from: Time | lunch: Time
+    | training: Time? {
+  amara | "Amara Okafor" | ledger  | none    | at(8)             | at(12)             | none
+  ben   | "Ben Carter"   | ledger  | none    | at(8)             | at(12)             | at(15)
+  chloe | "Chloe Martin" | ledger  | payroll | at(8)             | at(11, minute: 30) | none
+  dev   | "Dev Patel"    | ledger  | backup  | at(8)             | at(12)             | none
+  elena | "Elena Rossi"  | ledger  | none    | at(9)             | at(12)             | at(14)
+  farid | "Farid Haddad" | ledger  | none    | at(9, minute: 30) | at(12, minute: 30) | none
+  grace | "Grace Liu"    | ledger  | payroll | at(10)            | at(13, minute: 30) | none
+  hugo  | "Hugo Silva"   | ledger  | none    | at(10)            | at(14)             | none
+  ines  | "Ines Moreau"  | ledger  | backup  | at(10)            | at(14)             | none
+  jonas | "Jonas Weber"  | payroll | none    | at(8)             | at(12)             | none
+  keiko | "Keiko Sato"   | payroll | ledger  | at(8)             | at(12)             | none
+  liam  | "Liam Byrne"   | payroll | none    | at(8)             | at(12, minute: 30) | at(10, minute: 30)
+  maya  | "Maya Cohen"   | payroll | backup  | at(9, minute: 30) | at(13)             | none
+  nico  | "Nico Alvarez" | payroll | none    | at(10)            | at(13, minute: 30) | none
+  olga  | "Olga Novak"   | payroll | none    | at(10)            | at(14)             | none
+  priya | "Priya Nair"   | backup  | ledger  | at(8)             | at(11, minute: 30) | none
+  quinn | "Quinn Foster" | backup  | none    | at(8)             | at(12, minute: 30) | none
+  rosa  | "Rosa Mendez"  | backup  | none    | at(9)             | at(13)             | at(16)
+  sam   | "Sam Adeyemi"  | backup  | none    | at(10)            | at(14)             | none
+  tove  | "Tove Berg"    | backup  | payroll | at(10)            | at(14)             | none
+}
+
+pub fn sample_desk() -> Desk {
+  var desk = Desk()
+  desk.put_line(product(ledger, "Ledger", calls: 290, call_seconds: 330, target_seconds: 60))
+  desk.put_line(product(payroll, "Payroll", calls: 150, call_seconds: 420, target_seconds: 90))
+  desk.put_line(product(backup, "Backup", calls: 85, call_seconds: 480, target_seconds: 120))
+  for member in Member.all { desk.put_agent(member.as_agent()) }
+  desk
+}
+
+fn product(id: Int, name: Name, calls: Int, call_seconds: Int, target_seconds: Int) -> Line {
+  Line { id, name, call_seconds, target_seconds, calls: typical_day(calls, opening_hours) }
+}
+
+fn Member.as_agent(self) -> Agent {
+  var breaks: List<Break> = [
+    Break { kind: :coffee, length: 1, start: @from + 8 },
+    Break { kind: :lunch, length: 3, start: @lunch },
+    Break { kind: :coffee, length: 1, start: @from + 25 },
+  ]
+  if @training is not none {
+    breaks.push(Break { kind: :training, length: 4, start: @training })
+  }
+
+  shift = Shift.keeping_what_fits(Span { from: @from, to: @from + shift_length }, breaks)
+  also_knows: List<Int> = if @also_knows is some(other) { [other] } else { [] }
+  Agent { id: Int(self) + 1, name: @full_name, home: @home, shift, also_knows }
+}

@@ -1,0 +1,76 @@
+// Suggests a place for every break. The planner proposes, and a proved check decides.
+import ./agent { Agent }
+import ./clock { Length, Time }
+import ./desk { Desk }
+import ./planner { Planner }
+import ./shift { Break, Shift }
+
+// Each round can only improve the plan, and the later ones gain very little.
+const most_rounds = 10
+
+// What any day that's suggested has to be, compared with the day that it replaces.
+pub spec fn is_fair(suggested: Shift, original: Shift, longest_stretch: Length) -> Bool {
+  suggested.has_breaks_of(original)
+    and suggested.rests_often_enough(longest_stretch)
+    and every i in 0..original.breaks.size {
+      suggested.breaks[i].start is not none
+        and (original.breaks[i].pinned_start() is none or suggested.breaks[i] == original.breaks[i])
+    }
+}
+
+fn checked(original: Shift, starts: [Time], longest_stretch: Length) -> Shift? {
+  require starts.size == original.breaks.size
+  claim if result is some(shift) { is_fair(shift, original, longest_stretch) }
+
+  var breaks = List<Break>()
+  for i, item in original.breaks {
+    if item.pinned_start() is some(start) and start != starts[i] { return none }
+    breaks.push(Break { ..item, start: starts[i] })
+  }
+
+  shift = try Shift.of(original.hours, breaks)
+  if shift.long_stretches(longest_stretch).is_empty() { shift } else { none }
+}
+
+// Gives each agent in turn their best day, until nobody's changes. Someone whose breaks can't keep
+// to the longest stretch is left as they are.
+pub fn suggest_breaks(desk: Desk) -> Desk {
+  claim result.lines == desk.lines and result.rules == desk.rules and result.volume == desk.volume
+  claim result.agents.size == desk.agents.size
+  claim every i in 0..desk.agents.size {
+    is_kept_or_fair(result.agents[i], desk.agents[i], desk.rules.longest_stretch)
+  }
+
+  var plan = copy desk
+  for _ in 0..most_rounds {
+    var has_changed = false
+    for index, agent in desk.agents {
+      starts = Planner(plan, index).best_starts() else continue
+      shift = checked(agent.shift, starts, desk.rules.longest_stretch) else continue
+      if shift == plan.agents[index].shift { continue }
+      plan.set_shift(index, shift)
+      has_changed = true
+    }
+
+    if not has_changed { break }
+  }
+
+  plan
+}
+
+pub spec fn is_kept_or_fair(after: Agent, before: Agent, longest_stretch: Length) -> Bool {
+  after == Agent { ..before, shift: after.shift }
+    and (after.shift == before.shift or is_fair(after.shift, before.shift, longest_stretch))
+}
+
+// How many breaks have a different start in a suggestion than they had on the desk.
+pub fn count_moves(desk: Desk, suggestion: Desk) -> Int {
+  var moves = 0
+  for index, agent in desk.agents {
+    for i, item in agent.shift.breaks {
+      if item.start != suggestion.agents[index].shift.breaks[i].start { moves += 1 }
+    }
+  }
+
+  moves
+}
