@@ -20,6 +20,8 @@ pub fn Line.demand(self, slot: Int, volume: Volume) -> Demand {
   Demand { calls: @calls[slot], call_seconds: @call_seconds, volume }
 }
 
+pub fn Line.total_calls(self) -> Int { @calls.sum(count => Int(count)) }
+
 // Shares a day's calls among its hours, with a peak in the morning and a lower one after lunch.
 pub fn typical_day(total: Calls, hours: Span) -> Forecast {
   weights = List.filled_by(hours.length(), i => busyness((F64(i) + 0.5) / F64(hours.length())))

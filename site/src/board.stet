@@ -1,0 +1,59 @@
+// The board has a section for each line, with its waits above its agents' days.
+import ./agent_row { AgentRow }
+import ./clock { Span }
+import ./erlang { seconds_label }
+import ./line { Line }
+import ./outlook { average_wait, estimates }
+import ./plan
+import ./shift { Kind }
+import ./timeline { HourMarks, KindIcon }
+import ./wait_chart { WaitChart }
+
+pub view Board() {
+  live hours = plan.desk.hours()
+
+  <div class="board">
+    <div class="board-width" style.--slots={@hours.length()}>
+      for index, line in plan.desk.lines {
+        <LineSection index={index} line={line} hours={@hours}/>
+      }
+    </div>
+  </div>
+  <Legend/>
+}
+
+view LineSection(index: Size, line: Line, hours: Span) {
+  live slots = estimates(plan.desk, index)
+  live average = average_wait(@slots)
+
+  <section class="line" id="line-{line.id}" aria-label={line.name}>
+    <header>
+      <h2>{line.name}</h2>
+      <span class="badge" class.danger={@average is :overloaded}>
+        if @average is :average(_) { "Average wait " }
+        {@average.label()}
+      </span>
+      <small class="muted">
+        "{line.total_calls().with_noun("call", "calls")} of {seconds_label(line.call_seconds)}"
+        " · target {seconds_label(line.target_seconds)}"
+      </small>
+    </header>
+    <WaitChart slots={@slots} hours={hours}/>
+    <div class="lane"><div class="lane-name"></div><HourMarks hours={hours}/></div>
+    for agent in plan.desk.agents {
+      if agent.home == line.id { <AgentRow agent={agent} hours={hours}/> }
+    }
+  </section>
+}
+
+view Legend() {
+  <ul class="legend" aria-label="Key">
+    for kind in Kind.all {
+      <li><span class="swatch kind-{kind.name}"><KindIcon kind={kind}/></span>{kind.label}</li>
+    }
+    <li><span class="swatch on-loan"></span>"On another line"</li>
+    <li><span class="swatch too-long"></span>"Too long without a rest"</li>
+    <li class="is-late"><span class="swatch bar"></span>"Over target"</li>
+    <li class="is-overloaded"><span class="swatch bar">"!"</span>"Overloaded"</li>
+  </ul>
+}

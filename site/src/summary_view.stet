@@ -1,0 +1,23 @@
+import ./outlook { summarize }
+import ./plan
+
+pub view SummaryFigures() {
+  live summary = summarize(plan.desk)
+  live is_overloaded = @summary.overloaded_slots > 0
+
+  <dl class="figures">
+    <div>
+      <dt>"Average wait"</dt><dd class.danger={@is_overloaded}>{@summary.average.label()}</dd>
+    </div>
+    <div>
+      <dt>"Worst quarter hour"</dt><dd class.danger={@is_overloaded}>{@summary.worst.label()}</dd>
+    </div>
+    <div>
+      <dt>"Slots overloaded"</dt><dd class.danger={@is_overloaded}>{@summary.overloaded_slots}</dd>
+    </div>
+    <div>
+      <dt>"Others over target"</dt>
+      <dd class.warning={@summary.late_slots > 0}>{@summary.late_slots}</dd>
+    </div>
+  </dl>
+}

@@ -1,0 +1,46 @@
+/* The colors, and the frame that every screen shares. */
+:root {
+  --font-size: 14px;
+  --page: light-dark(#f6f4f0, #131211);
+  --calm: light-dark(#5bb5a7, #3d9488);
+  --late: light-dark(#f0a92c, #d9962a);
+  --overload: #c0283c;
+  --overload-stripes: repeating-linear-gradient(135deg, var(--overload) 0 4px, #941b2c 4px 8px);
+}
+
+body { background: var(--page) }
+
+.top {
+  display: flex;
+  flex-wrap: wrap;
+  align-items: center;
+  gap: 0 2rem;
+  padding: 0 1.5rem;
+  background: var(--card);
+  border-bottom: 1px solid var(--border);
+}
+.top h1 { display: flex; align-items: center; gap: 0.5rem; margin: 0; height: 3.25rem; font-size: 1.15rem }
+.top h1 svg { color: var(--primary-text) }
+
+.screen {
+  display: grid;
+  grid-template-columns: minmax(0, 1fr);
+  gap: 1rem;
+  max-width: 110rem;
+  margin: auto;
+  padding: 1.25rem 1.5rem 7rem;
+}
+
+.figures { display: flex; flex-wrap: wrap; gap: 0.75rem 2.5rem; margin: 0 }
+.figures dt { color: var(--muted-foreground); font-size: 0.8rem }
+.figures dd { margin: 0; font-size: 1.4rem; font-weight: 650; font-variant-numeric: tabular-nums }
+
+.kind-coffee { --kind: light-dark(#8a5a36, #dcae86) }
+.kind-lunch { --kind: light-dark(#2456a6, #8db4f5) }
+.kind-training { --kind: light-dark(#7240b8, #c3a1f5) }
+
+@media (max-width: 45rem) {
+  .top { gap: 0; padding: 0 0.75rem }
+  .screen { padding-inline: 0.75rem }
+  .figures { display: grid; grid-template-columns: 1fr 1fr; width: 100% }
+}
