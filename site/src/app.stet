@@ -1,5 +1,6 @@
 import icons { Icon }
 import ./board { Board }
+import ./plan
 import ./summary_view { SummaryFigures }
 
 view Page() {
@@ -8,6 +9,11 @@ view Page() {
       <h1><Icon name={icons.headset}/>"Break Slots"</h1>
     </header>
     <main class="screen">
+      if plan.is_unreadable {
+        <p class="alert warning" role="alert">
+          "The saved plan couldn't be read, so this is the sample desk."
+        </p>
+      }
       <SummaryFigures/>
       <Board/>
     </main>

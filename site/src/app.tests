@@ -1,4 +1,6 @@
+import json
 import test_tabs { css, open_tab }
+import ./fixtures { open_desk, small_desk }
 
 test "a first visit shows the sample desk, with its overloads" with test_tabs {
   tab = open_tab("/")
@@ -6,4 +8,13 @@ test "a first visit shows the sample desk, with its overloads" with test_tabs {
   expect tab.count(css(".agent-row")) == 20
   expect tab.texts(css(".figures dd"))[..3] == ["Overloaded", "Overloaded", "7"]
   expect tab.count(css(".column.is-overloaded")) == 7
+}
+
+test "a saved plan that breaks a rule is never shown" with test_tabs {
+  (good, bad) = each((`"start":40`, `"start":47`), (`"home":3`, `"home":4`), (`"id":12`, `"id":11`))
+  tab = open_desk(small_desk())
+  expect tab.count(css(".agent-row")) == 5
+  tab.store(:local, "desk", json.encode(small_desk()).replace(good, bad))
+  tab.reload()
+  expect tab.is_visible("The saved plan couldn't be read, so this is the sample desk.")
 }

@@ -1,4 +1,5 @@
 // The whole plan for a day: the lines, the agents and the desk's own rules.
+import json { Json }
 import ./agent { Agent }
 import ./clock { Length, Span, at, slots_per_day, slots_per_hour }
 import ./erlang { Volume }
@@ -14,19 +15,24 @@ pub data Rules {
 }
 
 pub type Desk {
-  pub readonly lines: List<Line> = [],
-  pub readonly agents: List<Agent> = [],
+  pub readonly lines: List<Line>,
+  pub readonly agents: List<Agent>,
   pub rules: Rules = Rules {},
   pub volume: Volume = 100,
 }
   // If two lines shared an id, an agent would count on both.
+  // allow(slow-guard): A desk is small enough to draw.
   claim every i in 0..@lines.size {
     every j in 0..i { @lines[i].id != @lines[j].id }
   }
+  // allow(slow-guard): A desk is small enough to draw.
   claim every i in 0..@agents.size {
     every j in 0..i { @agents[i].id != @agents[j].id }
   }
+  // allow(slow-guard): A desk is small enough to draw.
   claim every agent in @agents { has_lines_for(@lines, agent) }
+
+pub Desk is Json
 
 fn has_lines_for(lines: [Line], agent: Agent) -> Bool {
   has_line(lines, agent.home) and agent.also_knows.all(id => has_line(lines, id))
@@ -34,7 +40,7 @@ fn has_lines_for(lines: [Line], agent: Agent) -> Bool {
 
 fn has_line(lines: [Line], id: Int) -> Bool { lines.any(line => line.id == id) }
 
-pub fn Desk.new() -> Desk { Desk {} }
+pub fn Desk.new() -> Desk { Desk { lines: [], agents: [] } }
 
 pub fn Desk.line_index(self, id: Int) -> Size {
   @lines.find_where(line => line.id == id) else panic("the desk has no such line")

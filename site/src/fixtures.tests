@@ -6,6 +6,8 @@
 //   agents   0           1           2      3
 //   Mail     overloaded  overloaded  100    13.636
 //   Maps     overloaded  150         8.571
+import json
+import test_tabs { BrowserTab, css, open_blank_tab }
 import ./agent { Agent }
 import ./clock { Span, at }
 import ./desk { Desk, Rules }
@@ -52,3 +54,17 @@ pub fn small_desk() -> Desk {
   desk.put_agent(Agent { id: 15, name: "Ed", home: maps, shift: morning_shift([]) })
   desk
 }
+
+pub fn open_desk(desk: Desk) -> BrowserTab {
+  tab = open_blank_tab()
+  tab.store(:local, "desk", json.encode(desk))
+  tab.visit("/")
+  tab
+}
+
+// What a line's "On the phones" row shows from 09:00 to 12:00, with a digit for each slot.
+pub fn staffing(tab: BrowserTab, line: Int) -> Text {
+  tab.texts(css("#line-{line} .staffed span"))[..12].join("")
+}
+
+pub fn figures(tab: BrowserTab) -> List<Text> { tab.texts(css(".figures dd")) }

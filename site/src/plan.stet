@@ -1,4 +1,8 @@
-// The plan that the page is showing.
+// The plan that the page is showing, which is kept in the browser.
+import storage
 import ./sample { sample_desk }
 
-pub var desk = sample_desk()
+live saved = storage.slot("desk", sample_desk())
+
+pub live desk = @saved.value
+pub live is_unreadable = @saved.is_unreadable

@@ -1,4 +1,5 @@
 // One agent's working hours, and the breaks within them.
+import json { Json }
 import ./clock { Length, Span, Time }
 
 // Suggestions try every order of a shift's breaks, which is only quick if there are few of them.
@@ -41,9 +42,12 @@ pub type Shift { pub readonly hours: Span, pub readonly breaks: List<Break> }
   claim @breaks.size <= most_breaks
   // No break loses time by running past the shift, or into another break.
   claim every i in 0..@breaks.size { @breaks[i].is_within(@hours) }
+  // allow(slow-guard): A shift has only a few breaks.
   claim every i in 0..@breaks.size {
     every j in 0..i { @breaks[i].is_apart_from(@breaks[j]) }
   }
+
+pub Shift is Json
 
 // Returns none if the breaks don't fit where they are.
 pub fn Shift.of(hours: Span, breaks: [Break]) -> Shift? {
