@@ -1,5 +1,6 @@
 @import "stet/look";
 @import "./styles/frame.css";
 @import "./styles/board.css";
+@import "./styles/hand.css";
 
 @palette { color: #0f766e; gray: warm }

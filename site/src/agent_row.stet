@@ -1,17 +1,22 @@
 // One agent's day on the board.
 import icons { Icon }
 import ./agent { Agent }
+import ./alternatives { BreakRef }
 import ./clock { Span, length_label }
+import ./hand
+import ./hand_view { ShadeStrip }
+import ./piece { Piece }
 import ./plan
-import ./timeline { During, KindIcon }
+import ./timeline { During, percent_of }
 
-pub view AgentRow(agent: Agent, hours: Span) {
-  live stretches = agent.shift.long_stretches(plan.desk.rules.longest_stretch)
+pub view AgentRow(index: Size, agent: Agent, hours: Span) {
+  live stretches = agent.shift.long_stretches(plan.current.rules.longest_stretch)
+  live is_held = hand.held?.agent == index
 
-  <div class="lane agent-row">
+  <div class="lane agent-row" class.is-held={@is_held}>
     <div class="lane-name">
       <span>{agent.name}</span>
-      if @stretches.first() is some(stretch) {
+      if @stretches.max_by(it => it.length()) is some(stretch) {
         text =
           "{agent.name} works {length_label(stretch.length())} without a rest, {stretch.label()}"
         <span class="warning" role="img" aria-label={text} data-tip={text}>
@@ -21,27 +26,53 @@ pub view AgentRow(agent: Agent, hours: Span) {
     </div>
     <div class="track">
       <During hours={hours} span={agent.shift.hours} class="on-shift"/>
-      for i, loan in agent.loans key i {
-        text = "On {plan.desk.line_name(loan.line)}, {loan.span.label()}"
-        <During
-          hours={hours}
-          span={loan.span}
-          class="on-loan"
-          role="img"
-          aria-label={text}
-          data-tip={text}
-        >
-          {plan.desk.line_name(loan.line)}
-        </During>
-      }
+      <Loans agent={agent} hours={hours}/>
       for stretch in @stretches key stretch.from {
         <During hours={hours} span={stretch} class="too-long"/>
       }
       for i, item in agent.shift.breaks key i {
-        span = item.span() else continue
-        <During hours={hours} span={span} class="piece kind-{item.kind.name}">
-          <KindIcon kind={item.kind}/>
-        </During>
+        start = item.start else continue
+        <Piece
+          target={BreakRef { agent: index, item: i }}
+          owner={agent.name}
+          item={item}
+          class="during"
+          style.left="{percent_of(hours, start - hours.from)}%"
+          style.width="{percent_of(hours, item.length)}%"
+        />
+      }
+      if @is_held { <ShadeStrip hours={hours}/> }
+    </div>
+  </div>
+  <Tray index={index}/>
+}
+
+view Loans(agent: Agent, hours: Span) {
+  for i, loan in agent.loans key i {
+    name = plan.current.line_name(loan.line)
+    <During
+      hours={hours}
+      span={loan.span}
+      class="on-loan"
+      data-tip="On {name}, {loan.span.label()}"
+    >
+      {name}
+    </During>
+  }
+}
+
+// The tray follows the saved plan, so that a break keeps the focus while it's tried in the day.
+view Tray(index: Size) {
+  agent = plan.current.agents.get(index) else return
+
+  if agent.shift.unplaced_count() == 0 { return }
+  <div class="lane">
+    <div class="lane-name quiet">"↳ still to place"</div>
+    <div class="tray">
+      for i, item in agent.shift.breaks key i {
+        if item.start is none {
+          <Piece target={BreakRef { agent: index, item: i }} owner={agent.name} item={item}/>
+        }
       }
     </div>
   </div>

@@ -21,7 +21,7 @@ pub data Alternative {
   awkwardness: Int,
 }
 
-pub fn alternatives(desk: Desk, held: BreakRef) -> List<Alternative> {
+pub fn for_break(desk: Desk, held: BreakRef) -> List<Alternative> {
   claim every option in result { option.shift.has_breaks_of(desk.agents[held.agent].shift) }
 
   current = desk.agents[held.agent].shift
@@ -43,9 +43,9 @@ pub fn alternatives(desk: Desk, held: BreakRef) -> List<Alternative> {
 }
 
 // The alternative to suggest. There's none if they all leave too long a stretch of work.
-pub fn best_alternative(options: [Alternative], longest_stretch: Length) -> Alternative? {
-  claim if result is some(best) {
-    options.has(best) and best.shift.rests_often_enough(longest_stretch)
+pub fn best(options: [Alternative], longest_stretch: Length) -> Alternative? {
+  claim if result is some(chosen) {
+    options.has(chosen) and chosen.shift.rests_often_enough(longest_stretch)
   }
 
   claim if result is none {
@@ -56,9 +56,10 @@ pub fn best_alternative(options: [Alternative], longest_stretch: Length) -> Alte
   allowed.min_by(option => (option.awkwardness, option.cost))
 }
 
-// The minutes that the break adds to all callers' waits together. An overload has no such figure.
-pub fn Alternative.added_minutes(self) -> Int? {
+// What the break adds to all callers' waits together, in tenths of a minute. An overload has no
+// such figure.
+pub fn Alternative.added_tenths(self) -> Int? {
   claim (result is none) == (@worst is :overloaded)
 
-  if @worst is :overloaded { none } else { @cost.waiting.ceil_div(60_000) }
+  if @worst is :overloaded { none } else { @cost.waiting.ceil_div(6000) }
 }

@@ -1,10 +1,12 @@
 import icons { Icon }
+import widgets/tooltips
 import ./board { Board }
+import ./keys
 import ./plan
 import ./summary_view { SummaryFigures }
 
 view Page() {
-  <div class="app">
+  <div class="app" on.keydown={keys.press(event)}>
     <header class="top">
       <h1><Icon name={icons.headset}/>"Break Slots"</h1>
     </header>
@@ -17,5 +19,6 @@ view Page() {
       <SummaryFigures/>
       <Board/>
     </main>
+    <tooltips.Tooltips/>
   </div>
 }

@@ -2,6 +2,8 @@
 import ./agent_row { AgentRow }
 import ./clock { Span }
 import ./erlang { seconds_label }
+import ./hand
+import ./hand_view { HandBar }
 import ./line { Line }
 import ./outlook { average_wait, estimates }
 import ./plan
@@ -10,20 +12,21 @@ import ./timeline { HourMarks, KindIcon }
 import ./wait_chart { WaitChart }
 
 pub view Board() {
-  live hours = plan.desk.hours()
+  live hours = plan.current.hours()
 
   <div class="board">
     <div class="board-width" style.--slots={@hours.length()}>
-      for index, line in plan.desk.lines {
+      for index, line in plan.current.lines {
         <LineSection index={index} line={line} hours={@hours}/>
       }
     </div>
   </div>
   <Legend/>
+  if hand.held is some(target) { <HandBar target={target}/> }
 }
 
 view LineSection(index: Size, line: Line, hours: Span) {
-  live slots = estimates(plan.desk, index)
+  live slots = estimates(hand.preview, index)
   live average = average_wait(@slots)
 
   <section class="line" id="line-{line.id}" aria-label={line.name}>
@@ -40,8 +43,10 @@ view LineSection(index: Size, line: Line, hours: Span) {
     </header>
     <WaitChart slots={@slots} hours={hours}/>
     <div class="lane"><div class="lane-name"></div><HourMarks hours={hours}/></div>
-    for agent in plan.desk.agents {
-      if agent.home == line.id { <AgentRow agent={agent} hours={hours}/> }
+    for position, agent in hand.preview.agents {
+      if agent.home == line.id {
+        <AgentRow index={position} agent={agent} hours={hours}/>
+      }
     }
   </section>
 }

@@ -96,6 +96,12 @@ pub fn Shift.with_start(self, index: Size, start: Time?) -> Shift? {
   Shift.of(@hours, breaks)
 }
 
+pub fn Shift.with_pin(self, index: Size, is_pinned: Bool) -> Shift {
+  var changed = copy self
+  changed.breaks[index].is_pinned = is_pinned
+  changed
+}
+
 // The two shifts have the same hours and the same breaks, each at its full length.
 pub spec fn Shift.has_breaks_of(self, other: Shift) -> Bool {
   @hours == other.hours and @breaks.size == other.breaks.size and every i in 0..@breaks.size {

@@ -1,8 +1,8 @@
 import ./outlook { summarize }
-import ./plan
+import ./hand
 
 pub view SummaryFigures() {
-  live summary = summarize(plan.desk)
+  live summary = summarize(hand.preview)
   live is_overloaded = @summary.overloaded_slots > 0
 
   <dl class="figures">

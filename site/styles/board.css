@@ -88,17 +88,6 @@
 }
 .too-long { border-bottom: 3px dotted var(--warning-mark); border-radius: 0; pointer-events: none }
 
-.piece {
-  display: flex;
-  align-items: center;
-  justify-content: center;
-  gap: 0.25rem;
-  background: var(--kind);
-  color: var(--card);
-  font-size: 0.72rem;
-  font-weight: 600;
-}
-
 .legend { display: flex; flex-wrap: wrap; gap: 0.4rem 1rem; margin: 0; padding: 0; font-size: 0.75rem }
 .legend li { display: flex; align-items: center; gap: 0.35rem; margin: 0; color: var(--muted-foreground) }
 .swatch { display: inline-grid; place-items: center; width: 1.15rem; height: 1.15rem; font-size: 0.7rem }

@@ -1,0 +1,78 @@
+import json
+import test_tabs { BrowserTab, css }
+import ./fixtures { figures, mail, open_desk, small_desk, staffing }
+
+with test_tabs
+
+const bobs_break = "Bob: Break, 10:15–10:30"
+
+fn words(tab: BrowserTab) -> List<Text> { tab.texts(css(".hand-words > *")) }
+
+test "picking up a break shades every start by the waiting that it adds" {
+  var quieter = small_desk(), line = copy quieter.lines[0]
+  line.calls[44] = 1
+  quieter.put_line(line)
+  tab = open_desk(quieter)
+  tab.click(bobs_break)
+  expect tab.texts(css(".shade")).join(" ") == "4.4 4.4 4.4 4.4 ! ! 4.4 4.4 0.2 4.4 4.4 4.4"
+  expect tab.texts(css(".shade-0.is-best")) == ["0.2"]
+  expect tab.count(css(".shade-4")) == 9 and tab.count(css(".shade-overloaded")) == 2
+  expect words(tab) == ["Bob, break at 10:15–10:30", "The line would be overloaded."]
+  tab.click("Best: 11:00")
+  expect staffing(tab, mail) == "333322332333"
+}
+
+test "pointing at a start previews it, and a click saves it" {
+  tab = open_desk(small_desk())
+  tab.click(bobs_break)
+  tab.hover(css("#start-44"))
+  expect words(tab)[1] == "Adds 4.4 min of waiting in all. The average wait peaks at 1 min 40 s."
+  expect figures(tab) == ["29 s", "1 min 40 s", "0", "3"]
+  tab.hover(css("h1"))
+  expect staffing(tab, mail) == "333321333333"
+  tab.click(css("#start-45"))
+  expect tab.count(css(".shade")) == 0
+  tab.reload()
+  expect staffing(tab, mail) == "333322333233"
+}
+
+test "the arrows move a break, Enter keeps it and Escape doesn't" {
+  tab = open_desk(small_desk())
+  tab.press_in(bobs_break, "enter")
+  for key in ["right", "right", "escape"] { tab.press(key) }
+  expect staffing(tab, mail) == "333321333333"
+  for key in ["enter", "left", "left", "left", "right", "enter"] { tab.press(key) }
+  expect tab.is_focused("Bob: Break, 09:45–10:00") and tab.count(css(".shade")) == 0
+}
+
+test "training is placed from the tray, pinned, and taken off again" {
+  tab = open_desk(small_desk())
+  tab.click("Cy: Training, 30 min, not placed")
+  for key in ["right", "enter"] { tab.press(key) }
+  expect staffing(tab, mail) == "223321333333"
+  tab.click("Cy: Training, 09:00–09:30")
+  tab.click("Pin")
+  tab.click("Cy: Training, 09:00–09:30, pinned")
+  tab.click("Unplace")
+  expect tab.is_focused("Cy: Training, 30 min, not placed")
+}
+
+test "starts that leave too long a stretch are struck out, and never the best" {
+  var strict = small_desk()
+  strict.rules.longest_stretch = 6
+  tab = open_desk(strict)
+  tab.click(bobs_break)
+  expect tab.texts(css(".shade:not(.is-tiring)")) == ["!", "4.4"]
+  expect tab.is_visible("Best: 10:30")
+  tab.hover(css("#start-36"))
+  expect words(tab)[2] == "Leaves 2 h 45 min of work without a rest."
+}
+
+test "a change in another tab lets go of the break" {
+  tab = open_desk(small_desk())
+  tab.click(bobs_break)
+  var changed = small_desk()
+  changed.remove_agent(11)
+  tab.store(:local, "desk", json.encode(changed))
+  expect tab.count(css(".shade")) == 0 and words(tab).is_empty()
+}

@@ -1,0 +1,114 @@
+/* Breaks, and what shows while one is picked up. */
+.piece {
+  display: flex;
+  align-items: center;
+  justify-content: center;
+  gap: 0.25rem;
+  height: 1.5rem;
+  min-height: 0;
+  min-width: 0;
+  padding: 0;
+  background: var(--kind);
+  border-radius: 5px;
+  color: var(--card);
+  font-size: 0.72rem;
+  font-weight: 600;
+  cursor: grab;
+  user-select: none;
+}
+.piece svg { flex: none; width: 0.85rem; height: 0.85rem }
+.piece span { overflow: hidden; text-overflow: ellipsis; white-space: nowrap }
+.piece:hover { filter: brightness(1.15) }
+.piece[aria-pressed="true"] { z-index: 3; box-shadow: 0 0 0 2px var(--card), 0 0 0 4px var(--kind) }
+.piece .pin {
+  position: absolute;
+  top: -0.25rem;
+  right: -0.2rem;
+  padding: 1px;
+  background: var(--foreground);
+  border-radius: 50%;
+  fill: currentColor;
+}
+
+.tray { display: flex; flex-wrap: wrap; gap: 0.4rem; padding: 0.1rem 0 0.4rem }
+.tray .piece { width: auto; padding: 0 0.5rem; background: none; border: 1px dashed; color: var(--kind) }
+
+/* The strip floats over the next row, so that picking a break up moves nothing under the pointer. */
+.agent-row.is-held { position: relative; z-index: 6 }
+.is-held .lane-name { font-weight: 700 }
+.board:has(.is-held) .agent-row:not(.is-held) .track { opacity: 0.4 }
+.shades, .is-held .lane-name::after {
+  position: absolute;
+  inset: 100% 0 auto;
+  height: 1.9rem;
+  background: var(--secondary);
+  box-shadow: 0 6px 8px -4px rgb(0 0 0 / 0.3);
+}
+.is-held .lane-name::after {
+  content: "Minutes added";
+  padding-left: 1rem;
+  font-size: 0.75rem;
+  font-weight: 400;
+  line-height: 1.9rem;
+}
+.shade {
+  position: absolute;
+  display: grid;
+  place-content: center;
+  height: 100%;
+  min-height: 0;
+  min-width: 0;
+  padding: 0;
+  border: 1px solid var(--card);
+  border-radius: 4px;
+  color: #2b1a05;
+  font-size: 0.68rem;
+  font-weight: 600;
+}
+.shade-0 { background: #fffbe6 }
+.shade-1 { background: #fdeaa8 }
+.shade-2 { background: #fbcd6b }
+.shade-3 { background: #f5a43d }
+.shade-4 { background: #e87a24 }
+.shade-overloaded { background: var(--overload-stripes); color: white; font-size: 0.85rem }
+.shade.is-tiring { text-decoration: line-through; font-weight: 400 }
+.shade.is-aimed { z-index: 1; outline: 2px solid var(--foreground); outline-offset: -2px }
+.shade.is-best { z-index: 2 }
+.shade.is-best::before {
+  content: "★";
+  position: absolute;
+  top: -0.45rem;
+  left: calc(50% - 0.45rem);
+  width: 0.9rem;
+  background: var(--primary);
+  border-radius: 50%;
+  color: var(--primary-foreground);
+  line-height: 0.9rem;
+  text-align: center;
+}
+
+.hand-bar {
+  position: fixed;
+  inset: auto 0.75rem 0.75rem;
+  z-index: 10;
+  display: flex;
+  flex-wrap: wrap;
+  align-items: center;
+  gap: 0.5rem 1rem;
+  max-width: 58rem;
+  min-height: 5.25rem;
+  margin: auto;
+  padding: 0.6rem 1rem;
+  background: var(--popover);
+  border: 1px solid var(--input);
+  border-radius: 0.9rem;
+  box-shadow: 0 10px 40px rgb(0 0 0 / 0.25);
+}
+.hand-bar .swatch { width: 2.4rem; height: 2.4rem; font-size: 1.2rem }
+.hand-words { flex: 1 1 16rem }
+.hand-words p { margin: 0 }
+
+@media (prefers-reduced-motion: no-preference) {
+  .piece { transition: left 0.5s cubic-bezier(0.3, 0, 0.2, 1) }
+  .piece[aria-pressed="true"] { transition: none }
+}
