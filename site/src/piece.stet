@@ -1,4 +1,4 @@
-// A break on the board, which can be picked up.
+// A break on the board, which can be picked up with a click or a key, or dragged.
 import icons { Icon }
 import ./alternatives { BreakRef }
 import ./clock { length_label }
@@ -6,16 +6,57 @@ import ./hand
 import ./shift { Break }
 import ./timeline { KindIcon }
 
+// How many pixels a press has to move before it's a drag.
+const drag_threshold = 4.0
+
+// A grab is how far into the piece it was pressed. A drag ends with a click, which `dropped` is
+// there to ignore.
+type Gesture = idle | pressed(grab: F64) | dragging(grab: F64) | dropped
+
 pub view Piece(target: BreakRef, owner: Str, item: Break, ...button) {
+  var gesture = Gesture.idle
   live is_held = hand.held == target
   live when = item.span()?.label() else "{length_label(item.length)}, not placed"
+
+  fn follow(event: PointerEvent) {
+    if @gesture is :pressed(grab) and (event.x - grab).abs() > drag_threshold {
+      @gesture = :dragging(grab)
+      hand.pick_up(target)
+    }
+
+    if @gesture is :dragging(grab) and @is_held and item.start is some(start) {
+      slots = ((event.x - grab) / event.width * F64(item.length)).round().to_int() else return
+      hand.aim_near(start + slots)
+    }
+  }
+
+  // A piece that's dragged in the tray stays picked up, so that its place can be chosen.
+  fn release() {
+    was_dragging = @gesture is :dragging(_)
+    @gesture = if was_dragging { :dropped } else { :idle }
+    if was_dragging and @is_held and item.start is not none { hand.put_down() }
+  }
+
+  fn cancel() {
+    if @gesture is :dragging(_) and @is_held { hand.put_back() }
+    @gesture = :idle
+  }
+
+  fn click(event: PointerEvent) {
+    if @gesture is :dropped and event.click_count > 0 { return }
+    if @is_held { hand.put_down() } else { hand.pick_up(target) }
+  }
 
   <button
     class="plain piece kind-{item.kind.name}"
     id={hand.piece_id(target, item.start is not none)}
     aria-label="{owner}: {item.kind.label}, {@when}{if item.is_pinned { ", pinned" } else { "" }}"
     aria-pressed={@is_held}
-    on.click={if @is_held { hand.put_down() } else { hand.pick_up(target) }}
+    on.pointerdown={if event.button == 0 { @gesture = :pressed(event.x) }}
+    on.pointermove={follow(event)}
+    on.pointerup={release()}
+    on.pointercancel={cancel()}
+    on.click={click(event)}
     ...
   >
     <KindIcon kind={item.kind}/>

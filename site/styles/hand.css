@@ -16,6 +16,7 @@
   cursor: grab;
   user-select: none;
 }
+.track .piece { touch-action: pan-y }
 .piece svg { flex: none; width: 0.85rem; height: 0.85rem }
 .piece span { overflow: hidden; text-overflow: ellipsis; white-space: nowrap }
 .piece:hover { filter: brightness(1.15) }
