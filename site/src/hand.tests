@@ -16,7 +16,8 @@ test "picking up a break shades every start by the waiting that it adds" {
   tab.click(bobs_break)
   expect tab.texts(css(".shade")).join(" ") == "4.4 4.4 4.4 4.4 ! ! 4.4 4.4 0.2 4.4 4.4 4.4"
   expect tab.texts(css(".shade-0.is-best")) == ["0.2"]
-  expect tab.count(css(".shade-4")) == 9 and tab.count(css(".shade-overloaded")) == 2
+  expect tab.count(css(".shade.is-awkward")) == 4
+  expect tab.count(css(".shade-4")) == 9 and tab.count(css(".shade.shade-overloaded")) == 2
   expect words(tab) == ["Bob, break at 10:15–10:30", "The line would be overloaded."]
   tab.click("Best: 11:00")
   expect staffing(tab, mail) == "333322332333"

@@ -34,6 +34,7 @@ view ShadeCell(option: Alternative, hours: Span) {
     class.is-best={hand.best?.span == option.span}
     class.is-aimed={hand.aimed?.span == option.span}
     class.is-tiring={not option.shift.long_stretches(plan.current.rules.longest_stretch).is_empty()}
+    class.is-awkward={option.awkwardness > 0}
     id="start-{start}"
     tabindex="-1"
     aria-label="Start at {time_label(start)}. {effect_on_callers(option)}"
@@ -81,5 +82,11 @@ pub view HandBar(target: BreakRef) {
       <button disabled={item.start is none} on.click={hand.unplace()}>"Unplace"</button>
       <button class="ghost" on.click={hand.put_back()}>"Cancel"</button>
     </div>
+    <ul class="legend wide-only" aria-label="Key to the shades">
+      <li>"Each cell is a start. Darker adds more waiting."</li>
+      <li><span class="swatch shade-1 is-tiring">"12"</span>"Too long without a rest"</li>
+      <li><span class="swatch shade-1 is-awkward"></span>"Rests badly spaced"</li>
+      <li><span class="swatch shade-overloaded">"!"</span>"Overloaded"</li>
+    </ul>
   </div>
 }

@@ -44,7 +44,11 @@ pub view Piece(target: BreakRef, owner: Str, item: Break, ...button) {
 
   fn click(event: PointerEvent) {
     if @gesture is :dropped and event.click_count > 0 { return }
-    if @is_held { hand.put_down() } else { hand.pick_up(target) }
+    if @is_held { return hand.put_down() }
+    hand.pick_up(target)
+
+    // The piece's scroll margin keeps its shades clear of the bar at the foot of the window.
+    Window.scroll_into_view(hand.piece_id(target, item.start is not none))
   }
 
   <button

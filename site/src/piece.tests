@@ -50,3 +50,10 @@ test "a touch that the browser takes over puts the break back" {
   tab.cancel_touch()
   expect staffing(tab, mail) == "333321333333" and tab.count(css(".shade")) == 0
 }
+
+test "the bar doesn't cover the shades of a break at the foot of the window" {
+  tab = open_desk(small_desk())
+  tab.resize(1200, 480)
+  tab.click("Bob: Break, 10:15–10:30")
+  expect not tab.bounding_box(css(".shades")).overlaps(tab.bounding_box(css(".hand-bar")))
+}

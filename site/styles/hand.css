@@ -15,6 +15,7 @@
   font-weight: 600;
   cursor: grab;
   user-select: none;
+  scroll-margin-bottom: 14rem;
 }
 .track .piece { touch-action: pan-y }
 .piece svg { flex: none; width: 0.85rem; height: 0.85rem }
@@ -72,7 +73,15 @@
 .shade-3 { background: #f5a43d }
 .shade-4 { background: #e87a24 }
 .shade-overloaded { background: var(--overload-stripes); color: white; font-size: 0.85rem }
-.shade.is-tiring { text-decoration: line-through; font-weight: 400 }
+.is-tiring { text-decoration: line-through; font-weight: 400 }
+.is-awkward::after {
+  content: "";
+  position: absolute;
+  inset: 0 0 auto auto;
+  border: 4px solid;
+  border-color: #57504a #57504a transparent transparent;
+}
+.swatch.shade-1 { position: relative; color: #2b1a05 }
 .shade.is-aimed { z-index: 1; outline: 2px solid var(--foreground); outline-offset: -2px }
 .shade.is-best { z-index: 2 }
 .shade.is-best::before {
@@ -97,7 +106,6 @@
   align-items: center;
   gap: 0.5rem 1rem;
   max-width: 58rem;
-  min-height: 5.25rem;
   margin: auto;
   padding: 0.6rem 1rem;
   background: var(--popover);
@@ -105,8 +113,9 @@
   border-radius: 0.9rem;
   box-shadow: 0 10px 40px rgb(0 0 0 / 0.25);
 }
-.hand-bar .swatch { width: 2.4rem; height: 2.4rem; font-size: 1.2rem }
-.hand-words { flex: 1 1 16rem }
+.hand-bar .legend { flex-basis: 100%; padding-top: 0.5rem; border-top: 1px solid var(--border) }
+.hand-bar > .swatch { width: 2.4rem; height: 2.4rem; font-size: 1.2rem }
+.hand-words { display: grid; align-content: center; flex: 1 1 16rem; min-height: 4rem }
 .hand-words p { margin: 0 }
 
 @media (prefers-reduced-motion: no-preference) {
