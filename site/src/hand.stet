@@ -78,6 +78,9 @@ pub fn put_down_at(start: Int) {
   put_down()
 }
 
+// Unlike `put_back`, this leaves the focus where it is.
+pub fn let_go() { @grip = none }
+
 pub fn put_back() { finish(none) }
 
 pub fn put_down_pinned(is_pinned: Bool) {

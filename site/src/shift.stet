@@ -149,3 +149,7 @@ pub fn Shift.long_stretches(self, limit: Length) -> List<Span> {
 }
 
 pub fn Shift.unplaced_count(self) -> Size { @breaks.count(item => item.start is none) }
+
+pub fn Shift.is_complete(self, longest_stretch: Length) -> Bool {
+  @unplaced_count() == 0 and @long_stretches(longest_stretch).is_empty()
+}

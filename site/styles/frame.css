@@ -31,6 +31,13 @@ body { background: var(--page) }
   padding: 1.25rem 1.5rem 7rem;
 }
 
+.top .end { --gap: 0.1rem; margin-left: auto }
+
+.toolbar { display: flex; flex-wrap: wrap; align-items: center; justify-content: space-between; gap: 1rem }
+.toolbar h2, .toolbar p { margin: 0 }
+.hint { display: flex; align-items: center; gap: 0.5rem; margin: 0; color: var(--muted-foreground) }
+.hint svg { flex: none }
+
 .figures { display: flex; flex-wrap: wrap; gap: 0.75rem 2.5rem; margin: 0 }
 .figures dt { color: var(--muted-foreground); font-size: 0.8rem }
 .figures dd { margin: 0; font-size: 1.4rem; font-weight: 650; font-variant-numeric: tabular-nums }

@@ -1,0 +1,68 @@
+// The main screen, with the day's figures and tools above the board.
+import icons { Icon }
+import widgets/toasts
+import ./board { Board }
+import ./erlang { Volume }
+import ./hand
+import ./plan
+import ./suggest { count_moves, suggest_breaks }
+import ./summary_view { SummaryFigures }
+
+const volumes: List<Volume> = [80, 90, 100, 110, 120, 130, 150]
+
+pub view BoardScreen() {
+  <div class="toolbar">
+    <SummaryFigures/>
+    <div class="row">
+      <select
+        aria-label="Call volume"
+        value={plan.current.volume}
+        on.change={plan.change(it => it.volume = value)}
+      >
+        for volume in volumes { <option value={volume}>{volume_label(volume)}</option> }
+      </select>
+      <button class="primary" on.click={apply_suggestion()}>
+        <Icon name={icons.wand_sparkles}/>"Suggest breaks"
+      </button>
+    </div>
+  </div>
+  <div class="workspace">
+    <div class="stack">
+      <p class="hint">
+        <Icon name={icons.pointer}/>
+        "Click or drag any break to see the waiting it would cause at every other time."
+      </p>
+      <Board/>
+    </div>
+  </div>
+}
+
+fn volume_label(volume: Volume) -> Text {
+  if volume == 100 { return "Calls as forecast" }
+  if volume > 100 { "{volume - 100}% more calls" } else { "{100 - volume}% fewer calls" }
+}
+
+fn apply_suggestion() {
+  hand.let_go()
+  suggestion = suggest_breaks(plan.current)
+  moves = count_moves(plan.current, suggestion)
+  plan.set(suggestion)
+  if moves == 0 {
+    toasts.show("No better places were found.")
+  } else {
+    toasts.show(
+      "Moved {moves.with_noun("break", "breaks")}. Undo brings back your plan.",
+      kind: :success,
+    )
+  }
+
+  limit = suggestion.rules.longest_stretch
+  stuck = suggestion.agents.filter(agent => not agent.shift.is_complete(limit))
+  if stuck.is_empty() { return }
+  names = stuck.map(agent => "{agent.name}").join(", ")
+  toasts.show(
+    "No day fits the rules for {names}. Try adding a rest, or unpinning a break.",
+    kind: :warning,
+    duration: 15s,
+  )
+}

@@ -1,0 +1,50 @@
+import test_tabs { css, open_tab }
+import ./fixtures { figures, mail, open_desk, small_desk, staffing }
+
+with test_tabs
+
+test "a suggestion is one step of Undo, however often it's asked for" {
+  tab = open_desk(small_desk())
+  tab.click("Suggest breaks")
+  expect tab.is_visible("Moved 2 breaks. Undo brings back your plan.")
+
+  // (15 × 100 s + 21 × 13.636 s + 12 × 8.571 s) / 48 callers is 39.4 s.
+  expect figures(tab) == ["40 s", "1 min 40 s", "0", "5"]
+  tab.click("Suggest breaks")
+  expect tab.is_visible("No better places were found.")
+  tab.press("ctrl+z")
+  expect staffing(tab, mail) == "333321333333" and tab.is_disabled("Undo")
+  tab.click("Redo")
+  expect figures(tab)[0] == "40 s"
+}
+
+test "a suggestion names those whom it couldn't help, and lets go of a held break" {
+  var strict = small_desk()
+  strict.rules.longest_stretch = 6
+  tab = open_desk(strict)
+  tab.click("Bob: Break, 10:15–10:30")
+  tab.click("Suggest breaks")
+  expect tab.is_visible(
+    "No day fits the rules for Cy, Di, Ed. Try adding a rest, or unpinning a break."
+  )
+  expect tab.count(css(".shade")) == 0
+}
+
+test "a busier day lengthens the waits" {
+  tab = open_desk(small_desk())
+  tab.type("Call volume", "50% more calls")
+
+  // At half an erlang, a tenth of callers wait for two agents: 0.1 × 300 s / 1.5.
+  expect tab.texts(css(".line .badge")) == ["Overloaded", "Average wait 20 s"]
+}
+
+test "two tabs share the plan, and neither can undo the other's work" {
+  first = open_desk(small_desk())
+  second = open_tab("/")
+  first.click("Bob: Break, 10:15–10:30")
+  second.click("Ann: Lunch, 10:00–10:30")
+  first.click(css("#start-44"))
+  second.click("Ann: Lunch, 10:00–10:30")
+  second.click(css("#start-36"))
+  expect staffing(first, mail) == "223333332333" and first.is_disabled("Undo")
+}
