@@ -2,5 +2,6 @@
 @import "./styles/frame.css";
 @import "./styles/board.css";
 @import "./styles/hand.css";
+@import "./styles/attention.css";
 
 @palette { color: #0f766e; gray: warm }

@@ -38,3 +38,11 @@ pub fn Agent.without_skill(self, line: Int) -> Agent {
     loans: @loans.filter(loan => loan.line != line),
   }
 }
+
+// Returns false if the agent doesn't know the line, or is already lent for any of that time.
+pub fn Agent.lend(edit self, loan: Loan) -> ignorable Bool {
+  if not @also_knows.has(loan.line) { return false }
+  if @loans.any(other => other.span.overlaps(loan.span)) { return false }
+  @loans.push(loan)
+  true
+}

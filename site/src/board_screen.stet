@@ -5,6 +5,7 @@ import ./board { Board }
 import ./erlang { Volume }
 import ./hand
 import ./plan
+import ./risk_panel { RiskPanel }
 import ./suggest { count_moves, suggest_breaks }
 import ./summary_view { SummaryFigures }
 
@@ -34,6 +35,7 @@ pub view BoardScreen() {
       </p>
       <Board/>
     </div>
+    <RiskPanel/>
   </div>
 }
 

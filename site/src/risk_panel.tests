@@ -1,0 +1,27 @@
+import test_tabs { css }
+import ./fixtures { mail, maps, open_desk, small_desk, staffing }
+
+with test_tabs
+
+test "the periods at risk are listed, with overloads first" {
+  tab = open_desk(small_desk())
+  expect tab.texts(css(".risk .plain")) == ["10:15–10:30 Mail", "10:00–10:15 Mail"]
+  expect tab.texts(css(".risk p"))
+    == ["Overloaded · 2 agents short", "1 min 40 s wait · 1 agent short"]
+  expect tab.texts(css(".unfinished > *")) == ["Cy", "1 break to place"]
+}
+
+test "a borrowed agent leaves their own line, and can't be borrowed twice" {
+  tab = open_desk(small_desk())
+  tab.click(css(".risk.is-overloaded button", text: "Borrow Di"))
+  expect staffing(tab, mail) == "333322333333"
+  expect staffing(tab, maps) == "222221222222"
+  tab.click("Borrow Di for 10:00–10:15")
+  expect tab.texts(css(".risk > *")) == ["10:15–10:30 Mail", "1 min 40 s wait · 1 agent short"]
+}
+
+test "a plan with no risks says so" {
+  var easy = small_desk()
+  for index in 0..2 { easy.set_shift(index, fixtures.morning_shift([])) }
+  expect open_desk(easy).is_visible("Every line meets its target all day.")
+}
