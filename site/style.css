@@ -3,5 +3,6 @@
 @import "./styles/board.css";
 @import "./styles/hand.css";
 @import "./styles/attention.css";
+@import "./styles/cards.css";
 
 @palette { color: #0f766e; gray: warm }

@@ -1,23 +1,40 @@
 import icons { Icon }
+import widgets/tabs
 import widgets/toasts
 import widgets/tooltips
 import ./board_screen { BoardScreen }
+import ./cards_screen { CardsScreen }
 import ./keys
+import ./navigation { Screen }
 import ./plan
 
 view Page() {
   <div class="app" on.keydown={keys.press(event)}>
     <header class="top">
       <h1><Icon name={icons.headset}/>"Break Slots"</h1>
+      <tabs.Tabs
+        id="screens"
+        aria-label="Screens"
+        items={Screen.all}
+        selected={navigation.screen}
+        on.select={navigation.go_to(value)}
+      >
+        view label(screen) { {screen.label} }
+      </tabs.Tabs>
       <div class="row end"><UndoButtons/></div>
     </header>
-    <main class="screen">
+    <main>
       if plan.is_unreadable {
         <p class="alert warning" role="alert">
           "The saved plan couldn't be read, so this is the sample desk."
         </p>
       }
-      <BoardScreen/>
+      <tabs.Panel id="screens" class="screen">
+        match navigation.screen {
+          :board => <BoardScreen/>
+          :cards => <CardsScreen/>
+        }
+      </tabs.Panel>
     </main>
     <toasts.ToastList/>
     <tooltips.Tooltips/>

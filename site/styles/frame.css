@@ -31,6 +31,7 @@ body { background: var(--page) }
   padding: 1.25rem 1.5rem 7rem;
 }
 
+.top [role="tablist"] { align-self: stretch; margin: 0; border: 0; box-shadow: none }
 .top .end { --gap: 0.1rem; margin-left: auto }
 
 .toolbar { display: flex; flex-wrap: wrap; align-items: center; justify-content: space-between; gap: 1rem }
@@ -48,6 +49,7 @@ body { background: var(--page) }
 
 @media (max-width: 45rem) {
   .top { gap: 0; padding: 0 0.75rem }
+  .top [role="tablist"] { order: 1; width: 100% }
   .screen { padding-inline: 0.75rem }
   .figures { display: grid; grid-template-columns: 1fr 1fr; width: 100% }
 }

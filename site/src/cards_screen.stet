@@ -1,0 +1,97 @@
+// A card for each agent, to print or to send.
+import avatar { Avatar }
+import icons { Icon }
+import text_search
+import widgets/toasts
+import ./agent { Agent }
+import ./day_card { Duty, as_message, cautions, entries }
+import ./plan
+import ./timeline { KindIcon }
+
+pub view CardsScreen() {
+  var search = ""
+  live shown = plan.current.agents.filter(it => text_search.contains(it.name, @search.trim()))
+
+  <div class="toolbar">
+    <hgroup><h2>"Day cards"</h2><p>"Print them, or copy one into a message."</p></hgroup>
+    <div class="row">
+      <input
+        type="search"
+        aria-label="Find an agent"
+        placeholder="Find an agent"
+        value={edit @search}
+      />
+      <button class="primary" disabled={@shown.is_empty()} on.click={Window.print()}>
+        <Icon name={icons.printer}/>"Print {Int(@shown.size).with_noun("card", "cards")}"
+      </button>
+    </div>
+  </div>
+  if plan.current.agents.is_empty() {
+    <p class="empty">"Each agent that you add under Team gets a card here."</p>
+  } else if @shown.is_empty() {
+    <p class="empty">"Nobody has that name."</p>
+  }
+  <div class="day-cards">
+    for agent in @shown { <DayCard agent={agent}/> }
+  </div>
+}
+
+action copy_card(agent: Agent) {
+  queue if running
+
+  if await Clipboard.write(as_message(plan.current, agent)) {
+    toasts.show("Copied {agent.name}'s card.")
+  } else {
+    toasts.show("This browser wouldn't copy the card.", kind: :error)
+  }
+}
+
+fn duty_class(duty: Duty) -> HtmlName {
+  if duty is :away(kind) { "away kind-{kind.name}" } else { "answering" }
+}
+
+view DayCard(agent: Agent) {
+  live day = entries(agent)
+
+  <article class="day-card" aria-label={agent.name}>
+    <header>
+      <Avatar name={agent.name}/>
+      <div>
+        <h3>{agent.name}</h3>
+        <small class="muted">
+          "{plan.current.line_name(agent.home)} · {agent.shift.hours.label()}"
+        </small>
+      </div>
+      <button
+        class="ghost icon"
+        aria-label="Copy {agent.name}'s card"
+        data-tip="Copy as text"
+        on.click={copy_card(agent)}
+      >
+        <Icon name={icons.copy_icon}/>
+      </button>
+    </header>
+    <div class="ribbon">
+      for entry in @day key entry.span.from {
+        <span class={duty_class(entry.duty)} style.flex-grow={entry.span.length()}></span>
+      }
+    </div>
+    <ol>
+      for entry in @day key entry.span.from {
+        <li
+          class={duty_class(entry.duty)}
+          class.lent={entry.duty is :phones(line) and line != agent.home}
+        >
+          <span>"{entry.span.label()} "</span>
+          if entry.duty is :away(kind) {
+            <KindIcon kind={kind}/>
+          } else {
+            <Icon name={icons.headset}/>
+          }
+          {entry.duty.label(plan.current)}
+        </li>
+      }
+    </ol>
+    for i, caution in cautions(plan.current, agent) key i { <p class="warning">{caution}</p> }
+  </article>
+}

@@ -1,0 +1,44 @@
+import test_tabs { css }
+import ./fixtures { open_desk, small_desk }
+
+with test_tabs
+
+test "a card lists the agent's whole day, with any time on another line" {
+  tab = open_desk(small_desk())
+  tab.click(css(".risk.is-overloaded button", text: "Borrow Di"))
+  tab.click("Day cards")
+  expect tab.texts(css("[aria-label=Ann] li"))
+    == ["09:00–10:00 Mail calls", "10:00–10:30 Lunch", "10:30–12:00 Mail calls"]
+  expect tab.texts(css("[aria-label=Di] li"))
+    == ["09:00–10:15 Maps calls", "10:15–10:30 Mail calls", "10:30–12:00 Maps calls"]
+}
+
+test "a card says what hasn't been placed, and so does its copy" {
+  tab = open_desk(small_desk())
+  tab.click("Day cards")
+  expect tab.texts(css(".day-card p")) == ["Training (30 min) has no time yet."]
+  tab.click("Copy Cy's card")
+  expect tab.copied()
+    == "Cy, 09:00–12:00\n09:00–12:00 Mail calls\nTraining (30 min) has no time yet."
+}
+
+test "a search narrows what's printed" {
+  tab = open_desk(small_desk())
+  tab.click("Day cards")
+  tab.type("Find an agent", "zed")
+  expect tab.is_visible("Nobody has that name.") and tab.is_disabled("Print 0 cards")
+  tab.type("Find an agent", "bo")
+  expect tab.is_visible("Print 1 card")
+  tab.set_printing(true)
+  expect tab.texts(css(".day-card h3")) == ["Bob"] and not tab.is_visible("Print 1 card")
+}
+
+test "leaving the board puts a held break back" {
+  tab = open_desk(small_desk())
+  tab.click("Bob: Break, 10:15–10:30")
+  tab.press("right")
+  tab.click("Day cards")
+  expect tab.texts(css("[aria-label=Bob] li"))[1] == "10:15–10:30 Break"
+  tab.click("Board")
+  expect tab.count(css(".shade")) == 0
+}

@@ -1,0 +1,66 @@
+// An agent's day, as the list that's on their card.
+import ./agent { Agent }
+import ./clock { Span }
+import ./desk { Desk }
+import ./shift { Kind }
+
+pub type Duty = phones(line: Int) | away(Kind)
+pub data Entry { span: Span, duty: Duty }
+
+fn duty_at(agent: Agent, slot: Int) -> Duty {
+  match agent.shift.breaks.first_where(item => item.covers(slot)) {
+    some(item) => :away(item.kind)
+    none => :phones(agent.post_at(slot))
+  }
+}
+
+pub fn entries(agent: Agent) -> List<Entry> {
+  // A card covers the whole shift, and puts the agent on a line just when they're counted on it.
+  claim every slot in agent.shift.hours.from..agent.shift.hours.to {
+    result.any(entry => entry.span.has(slot))
+  }
+
+  claim every entry in result {
+    every slot in entry.span.from..entry.span.to { agent.line_at(slot) == entry.duty.line() }
+  }
+
+  var found = List<Entry>()
+  for slot in agent.shift.hours.from..agent.shift.hours.to {
+    invariant if found.last() is some(latest) { latest.span.to == slot }
+
+    duty = duty_at(agent, slot)
+    if found.last() is some(last) and last.duty == duty {
+      found[found.size - 1].span.to = slot + 1
+    } else {
+      found.push(Entry { span: Span { from: slot, to: slot + 1 }, duty })
+    }
+  }
+
+  found
+}
+
+spec fn Duty.line(self) -> Int? {
+  if self is :phones(line) { line } else { none }
+}
+
+pub fn Duty.label(self, desk: Desk) -> Text {
+  match self {
+    :phones(line) => "{desk.line_name(line)} calls"
+    :away(kind) => kind.label
+  }
+}
+
+// What's wrong with the day, which its card shouldn't hide.
+pub fn cautions(desk: Desk, agent: Agent) -> List<Text> {
+  unplaced = agent.shift.breaks.filter(item => item.start is none)
+  stretches = agent.shift.long_stretches(desk.rules.longest_stretch)
+  unplaced.map(item => "{item.kind.label} ({clock.length_label(item.length)}) has no time yet.")
+    + stretches.map(stretch => "{stretch.label()} is too long without a rest.")
+}
+
+// The card as plain text, to paste into a chat or an email.
+pub fn as_message(desk: Desk, agent: Agent) -> Text {
+  var lines: List<Text> = ["{agent.name}, {agent.shift.hours.label()}"]
+  for entry in entries(agent) { lines.push("{entry.span.label()} {entry.duty.label(desk)}") }
+  (lines + cautions(desk, agent)).join("\n")
+}

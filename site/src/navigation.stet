@@ -1,0 +1,14 @@
+// Which screen is showing.
+import ./hand
+
+pub table Screen | label: Str {
+  board          | "Board"
+  cards          | "Day cards"
+}
+
+pub var screen = Screen.board
+
+pub fn go_to(next: Screen) {
+  hand.let_go()
+  @screen = next
+}
