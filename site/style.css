@@ -4,5 +4,6 @@
 @import "./styles/hand.css";
 @import "./styles/attention.css";
 @import "./styles/cards.css";
+@import "./styles/forms.css";
 
 @palette { color: #0f766e; gray: warm }

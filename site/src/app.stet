@@ -7,6 +7,7 @@ import ./cards_screen { CardsScreen }
 import ./keys
 import ./navigation { Screen }
 import ./plan
+import ./team_screen { TeamScreen }
 
 view Page() {
   <div class="app" on.keydown={keys.press(event)}>
@@ -33,6 +34,7 @@ view Page() {
         match navigation.screen {
           :board => <BoardScreen/>
           :cards => <CardsScreen/>
+          :team => <TeamScreen/>
         }
       </tabs.Panel>
     </main>

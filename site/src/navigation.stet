@@ -4,6 +4,7 @@ import ./hand
 pub table Screen | label: Str {
   board          | "Board"
   cards          | "Day cards"
+  team           | "Team"
 }
 
 pub var screen = Screen.board

@@ -1,0 +1,41 @@
+// What the page's forms share.
+import widgets/dialog
+import ./clock { Length, Time, length_label, slots_per_day, time_label }
+import ./plan
+
+// A form in a dialog. A click outside doesn't close it, since that would lose what was typed. It
+// can't be saved once another tab has changed the plan that it was filled in from.
+pub view FormDialog(title: Str, mistake: Str = "", on.save, on.close, children: view()) {
+  var opened_at = plan.version
+  live is_stale = plan.version != @opened_at
+
+  <dialog.AlertDialog class="form-dialog" aria-label={title} on.close={on.close()}>
+    <form on.submit={if not @is_stale { on.save() }}>
+      <h2>{title}</h2>
+      children()
+      if @is_stale {
+        <p class="alert warning" role="alert">
+          "Another tab changed the plan. Cancel, and try again."
+        </p>
+      } else if not mistake.is_empty() {
+        <p class="alert danger" role="alert">{mistake}</p>
+      }
+      <footer>
+        <button type="button" on.click={on.close()}>"Cancel"</button>
+        <button class="primary" disabled={@is_stale}>"Save"</button>
+      </footer>
+    </form>
+  </dialog.AlertDialog>
+}
+
+pub view TimeSelect(edit time: Time, ...select) {
+  <select value={edit @time} ...>
+    for choice in 0..=slots_per_day { <option value={choice}>{time_label(choice)}</option> }
+  </select>
+}
+
+pub view LengthSelect(edit length: Length, ...select) {
+  <select value={edit @length} ...>
+    for choice in 1..=slots_per_day { <option value={choice}>{length_label(choice)}</option> }
+  </select>
+}

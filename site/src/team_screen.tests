@@ -1,0 +1,76 @@
+import test_tabs { BrowserTab, css, open_tab, role }
+import ./fixtures { mail, maps, open_desk, small_desk, staffing }
+
+with test_tabs
+
+fn open_team() -> BrowserTab {
+  tab = open_desk(small_desk())
+  tab.click("Team")
+  tab
+}
+
+test "a new agent is listed, and counts on their line for their shift" {
+  tab = open_team()
+  tab.click("Add an agent")
+  tab.click("Save")
+  expect tab.is_visible("Give the agent a name.")
+  tab.type("Name", "Flo")
+  tab.type("Own line", "Maps")
+  tab.type("Shift starts", "11:00")
+  tab.click("Remove break 1")
+  tab.click("Add training")
+  tab.click("Save")
+  expect tab.texts(css("tbody td"))[30..34]
+    == ["Flo", "Maps", "11:00–17:00", "Lunch 45 min, Break 15 min, Training 1 h"]
+  tab.click("Board")
+  expect staffing(tab, maps) == "222222223333"
+}
+
+test "an agent can learn another line, and be put on it for a while" {
+  tab = open_team()
+  tab.click("Edit Ed")
+  tab.type("Also knows", "mai")
+  tab.click(css("[role=option]", text: "Mail"))
+  tab.press("tab")
+  tab.click("Add time on another line")
+  tab.type("Start of cover 1", "11:30")
+  tab.click("Save")
+  tab.click("Board")
+  expect staffing(tab, mail) == "333321333344" and staffing(tab, maps) == "222222222211"
+}
+
+test "a shorter shift unplaces the lunch that no longer fits, and says so" {
+  tab = open_team()
+  tab.click("Edit Ann")
+  tab.type("Shift ends", "10:15")
+  tab.click("Save")
+  expect tab.is_visible("Ann has 1 break to place on the board.")
+  tab.click("Board")
+  expect tab.is_visible("Ann: Lunch, 30 min, not placed")
+}
+
+test "a form that's abandoned changes nothing, and starts afresh" {
+  tab = open_team()
+  tab.click("Edit Ann")
+  tab.type("Name", "Annie")
+  tab.press("escape")
+  expect tab.is_disabled("Undo")
+  tab.click("Edit Ann")
+  expect tab.value("Name") == "Ann"
+}
+
+test "an open form can't overwrite another tab's change" {
+  tab = open_team()
+  tab.click("Edit Cy")
+  open_tab("/").click("Suggest breaks")
+  expect tab.is_disabled("Save") and tab.has_text(role(:alert), "Another tab")
+}
+
+test "a removed agent stops counting, until Undo" {
+  tab = open_team()
+  tab.click("Remove Bob")
+  tab.click("Board")
+  expect staffing(tab, mail) == "222211222222"
+  tab.click("Undo")
+  expect staffing(tab, mail) == "333321333333"
+}
