@@ -3,6 +3,7 @@ import widgets/tabs
 import widgets/toasts
 import widgets/tooltips
 import ./board_screen { BoardScreen }
+import ./calls_screen { CallsScreen }
 import ./cards_screen { CardsScreen }
 import ./keys
 import ./navigation { Screen }
@@ -35,6 +36,7 @@ view Page() {
           :board => <BoardScreen/>
           :cards => <CardsScreen/>
           :team => <TeamScreen/>
+          :calls => <CallsScreen/>
         }
       </tabs.Panel>
     </main>

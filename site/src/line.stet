@@ -3,7 +3,7 @@ import ./agent { Name }
 import ./clock { Span, slots_per_day }
 import ./erlang { CallSeconds, Calls, Demand, Volume }
 
-pub type TargetSeconds = Int where 1 <= it <= 3600
+pub type TargetSeconds = Int where 1 <= it <= 3600, "must be from 1 to 3600 seconds"
 
 // The calls that are expected in each slot of the day.
 pub type Forecast = List<Calls> where it.size == slots_per_day

@@ -5,6 +5,7 @@ pub table Screen | label: Str {
   board          | "Board"
   cards          | "Day cards"
   team           | "Team"
+  calls          | "Calls"
 }
 
 pub var screen = Screen.board

@@ -5,3 +5,15 @@
 .form-dialog fieldset { display: grid; gap: 0.5rem }
 .field-row { display: flex; align-items: start; gap: 0.6rem }
 .field-row > :not(button) { flex: 1; min-width: 0 }
+
+.line-setup {
+  display: grid;
+  grid-template-columns: repeat(auto-fit, minmax(min(100%, 34rem), 1fr));
+  align-items: start;
+  gap: 1rem;
+  padding: 0;
+}
+.line-setup .editable { color: var(--primary-text); font-weight: 650; cursor: cell }
+.forecast { margin: 1rem 0 }
+.forecast .chart { height: min(16rem, 40vw) }
+.forecast figcaption { display: flex; justify-content: space-between; color: var(--muted-foreground); font-size: 0.75rem }

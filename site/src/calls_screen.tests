@@ -1,0 +1,68 @@
+import test_tabs { BrowserTab, css }
+import ./fixtures { figures, open_desk, small_desk }
+
+with test_tabs
+
+fn open_calls() -> BrowserTab {
+  tab = open_desk(small_desk())
+  tab.click("Calls")
+  tab
+}
+
+fn cells(tab: BrowserTab) -> List<Text> { tab.texts(css("tbody td[id]")) }
+
+test "calls can be typed, pasted and cleared, and the waits follow" {
+  tab = open_calls()
+  tab.click("Maps")
+  tab.click(css("tbody td[id]", text: "09:00"))
+  for key in ["right", "3", "enter"] { tab.press(key) }
+  expect cells(tab)[..5] == ["09:00", "3", "2", "2", "1 min 40 s"]
+  tab.paste(css("[role=grid]"), "6\n0\n")
+  expect cells(tab)[5..15]
+    == ["09:15", "6", "2", "3", "Overloaded", "09:30", "0", "2", "0", "No calls"]
+  tab.paste(css("[role=grid]"), "4\n-1")
+  expect figures(tab) == ["18", "5 min", "3 min"]
+  tab.press("delete")
+  expect figures(tab)[0] == "12"
+  tab.click("Mail")
+  expect figures(tab) == ["36", "5 min", "1 min"]
+}
+
+test "a new line that's filled from a total is overloaded until it has agents" {
+  tab = open_calls()
+  tab.click("Add a line")
+  tab.click("Save")
+  expect tab.is_visible("Give the line a name.")
+  tab.type("Product", "Notes")
+  tab.type("Average call, in seconds", "250")
+  tab.click("Save")
+  tab.click("Fill from a total")
+  tab.type("Calls in the day", "80")
+  tab.type("Closes", "08:00")
+  tab.click("Save")
+  expect tab.is_visible("The line has to close after it opens.")
+  tab.type("Closes", "11:00")
+  tab.click("Save")
+  expect figures(tab) == ["80", "4 min 10 s", "1 min"]
+  tab.click("Board")
+  expect tab.texts(css(".risk.is-overloaded .plain"))[0] == "09:00–11:00 Notes"
+}
+
+test "editing a line keeps its forecast" {
+  tab = open_calls()
+  tab.click("Edit the line")
+  tab.type("Target wait, in seconds", "100")
+  tab.click("Save")
+  expect figures(tab) == ["36", "5 min", "1 min 40 s"]
+}
+
+test "a line can be removed only once it has no agents" {
+  tab = open_calls()
+  for target in ["Maps", "Remove the line"] { tab.click(target) }
+  expect tab.is_visible("Maps still has agents. Move or remove them first.")
+  for target in ["Team", "Remove Di", "Remove Ed", "Calls", "Maps", "Remove the line"] {
+    tab.click(target)
+  }
+
+  expect tab.texts(css("[aria-label=Lines] [role=tab]")) == ["Mail"]
+}
