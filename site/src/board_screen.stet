@@ -6,12 +6,15 @@ import ./erlang { Volume }
 import ./hand
 import ./plan
 import ./risk_panel { RiskPanel }
+import ./rules_form { RulesForm }
 import ./suggest { count_moves, suggest_breaks }
 import ./summary_view { SummaryFigures }
 
 const volumes: List<Volume> = [80, 90, 100, 110, 120, 130, 150]
 
 pub view BoardScreen() {
+  var is_editing_rules = false
+
   <div class="toolbar">
     <SummaryFigures/>
     <div class="row">
@@ -22,6 +25,9 @@ pub view BoardScreen() {
       >
         for volume in volumes { <option value={volume}>{volume_label(volume)}</option> }
       </select>
+      <button on.click={@is_editing_rules = true}>
+        <Icon name={icons.sliders_horizontal}/>"Rules"
+      </button>
       <button class="primary" on.click={apply_suggestion()}>
         <Icon name={icons.wand_sparkles}/>"Suggest breaks"
       </button>
@@ -37,6 +43,7 @@ pub view BoardScreen() {
     </div>
     <RiskPanel/>
   </div>
+  if @is_editing_rules { <RulesForm on.close={@is_editing_rules = false}/> }
 }
 
 fn volume_label(volume: Volume) -> Text {

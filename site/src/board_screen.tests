@@ -48,3 +48,13 @@ test "two tabs share the plan, and neither can undo the other's work" {
   second.click(css("#start-36"))
   expect staffing(first, mail) == "223333332333" and first.is_disabled("Undo")
 }
+
+test "new rules flag days at once, and shape the next suggestion" {
+  tab = open_desk(small_desk())
+  tab.click("Rules")
+  tab.type("Longest stretch of work", "1 h 15 min")
+  tab.click("Save")
+  expect tab.texts(css(".unfinished > *"))[..2] == ["Ann", "No rest 10:30–12:00"]
+  tab.click("Suggest breaks")
+  expect tab.is_visible("Ann: Lunch, 10:15–10:45")
+}
