@@ -8,6 +8,7 @@ import ./cards_screen { CardsScreen }
 import ./keys
 import ./navigation { Screen }
 import ./plan
+import ./plan_menu { PlanMenu }
 import ./team_screen { TeamScreen }
 
 view Page() {
@@ -23,7 +24,7 @@ view Page() {
       >
         view label(screen) { {screen.label} }
       </tabs.Tabs>
-      <div class="row end"><UndoButtons/></div>
+      <div class="row end"><UndoButtons/><PlanMenu/></div>
     </header>
     <main>
       if plan.is_unreadable {
@@ -33,6 +34,7 @@ view Page() {
       }
       <tabs.Panel id="screens" class="screen">
         match navigation.screen {
+          :board if plan.current.lines.is_empty() => <FirstSteps/>
           :board => <BoardScreen/>
           :cards => <CardsScreen/>
           :team => <TeamScreen/>
@@ -64,4 +66,12 @@ view UndoButtons() {
   >
     <Icon name={icons.redo_2}/>
   </button>
+}
+
+view FirstSteps() {
+  <div class="empty">
+    <h2>"Set up your desk"</h2>
+    <p>"Add a phone line and its calls, and then your agents. Their breaks will appear here."</p>
+    <button class="primary" on.click={navigation.go_to(:calls)}>"Begin with the calls"</button>
+  </div>
 }

@@ -18,3 +18,9 @@ test "a saved plan that breaks a rule is never shown" with test_tabs {
   tab.reload()
   expect tab.is_visible("The saved plan couldn't be read, so this is the sample desk.")
 }
+
+test "random use never breaks the page" with test_tabs {
+  set_time_limit(300s)
+  tab = open_desk(small_desk())
+  simulate(only: [], () => tab.run_random_steps(40))
+}
