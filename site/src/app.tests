@@ -24,3 +24,12 @@ test "random use never breaks the page" with test_tabs {
   tab = open_desk(small_desk())
   simulate(only: [], () => tab.run_random_steps(40))
 }
+
+test "every screen fits a phone" with test_tabs {
+  tab = open_tab("/")
+  tab.resize(390, 800)
+  for screen in ["Board", "Day cards", "Team", "Calls"] {
+    tab.click(screen)
+    expect not tab.overflows_horizontally(css("html"))
+  }
+}

@@ -77,9 +77,9 @@ view LineSetup(chosen: Line) {
       </p>
     }
   </div>
-  <div><ForecastSheet chosen={chosen} hours={@hours}/></div>
+  <div class="sheet"><ForecastSheet chosen={chosen} hours={@hours}/></div>
   match @open {
-    some(:details) => <LineForm existing={chosen} on.close={@open = none}/>
+    some(:details) => <LineForm key={chosen.id} existing={copy chosen} on.close={@open = none}/>
     some(:spread) => <SpreadForm chosen={chosen} on.close={@open = none}/>
     none => {}
   }

@@ -82,7 +82,7 @@ pub view HandBar(target: BreakRef) {
       <button disabled={item.start is none} on.click={hand.unplace()}>"Unplace"</button>
       <button class="ghost" on.click={hand.put_back()}>"Cancel"</button>
     </div>
-    <ul class="legend wide-only" aria-label="Key to the shades">
+    <ul class="legend" aria-label="Key to the shades">
       <li>"Each cell is a start. Darker adds more waiting."</li>
       <li><span class="swatch shade-1 is-tiring">"12"</span>"Too long without a rest"</li>
       <li><span class="swatch shade-1 is-awkward"></span>"Rests badly spaced"</li>

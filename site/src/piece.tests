@@ -53,7 +53,8 @@ test "a touch that the browser takes over puts the break back" {
 
 test "the bar doesn't cover the shades of a break at the foot of the window" {
   tab = open_desk(small_desk())
-  tab.resize(1200, 480)
+  (width, height) = each((1200, 480), (390, 700))
+  tab.resize(width, height)
   tab.click("Bob: Break, 10:15–10:30")
   expect not tab.bounding_box(css(".shades")).overlaps(tab.bounding_box(css(".hand-bar")))
 }

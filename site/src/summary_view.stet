@@ -13,7 +13,8 @@ pub view SummaryFigures() {
       <dt>"Worst quarter hour"</dt><dd class.danger={@is_overloaded}>{@summary.worst.label()}</dd>
     </div>
     <div>
-      <dt>"Slots overloaded"</dt><dd class.danger={@is_overloaded}>{@summary.overloaded_slots}</dd>
+      <dt>"Quarter hours overloaded"</dt>
+      <dd class.danger={@is_overloaded}>{@summary.overloaded_slots}</dd>
     </div>
     <div>
       <dt>"Others over target"</dt>

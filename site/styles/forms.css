@@ -13,6 +13,7 @@
   gap: 1rem;
   padding: 0;
 }
+.line-setup .sheet table :is(th, td) { padding-inline: 0.6rem }
 .line-setup .editable { color: var(--primary-text); font-weight: 650; cursor: cell }
 .forecast { margin: 1rem 0 }
 .forecast .chart { height: min(16rem, 40vw) }

@@ -51,5 +51,6 @@ body { background: var(--page) }
   .top { gap: 0; padding: 0 0.75rem }
   .top [role="tablist"] { order: 1; width: 100% }
   .screen { padding-inline: 0.75rem }
+  .toolbar .row, .toolbar .primary { flex-grow: 1 }
   .figures { display: grid; grid-template-columns: 1fr 1fr; width: 100% }
 }

@@ -118,6 +118,10 @@
 .hand-words { display: grid; align-content: center; flex: 1 1 16rem; min-height: 4rem }
 .hand-words p { margin: 0 }
 
+@media (max-width: 45rem) {
+  .piece { scroll-margin: 0 5rem 21rem }
+}
+
 @media (prefers-reduced-motion: no-preference) {
   .piece { transition: left 0.5s cubic-bezier(0.3, 0, 0.2, 1) }
   .piece[aria-pressed="true"] { transition: none }
