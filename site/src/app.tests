@@ -22,7 +22,8 @@ test "a saved plan that breaks a rule is never shown" with test_tabs {
 test "random use never breaks the page" with test_tabs {
   set_time_limit(300s)
   tab = open_desk(small_desk())
-  simulate(only: [], () => tab.run_random_steps(40))
+  tab.click(each("Board", "Day cards", "Team", "Calls"))
+  tab.run_random_steps(40)
 }
 
 test "every screen fits a phone" with test_tabs {
