@@ -36,21 +36,29 @@ pub fn Demand.wait(self, agents: Size) -> Wait {
 
   if @calls == 0 { return :no_calls }
   if @excess(agents) >= 0 { return :overloaded }
-  :average(@steady_wait(agents))
+  :average(@steady_wait(agents, @blocking(agents)))
+}
+
+// How many agents the calls would keep busy.
+fn Demand.load(self) -> F64 { F64(@work()) / F64(work_per_agent) }
+
+// Erlang B, the chance that every agent is busy if callers can't queue. Erlang C is worked out from
+// this, one agent at a time, since the textbook's factorials soon overflow.
+fn Demand.blocking(self, agents: Size) -> F64 {
+  var chance = 1.0
+  for count in 1..=agents { chance = @next_blocking(chance, count) }
+  chance
+}
+
+fn Demand.next_blocking(self, with_one_fewer: F64, agents: Int) -> F64 {
+  @load() * with_one_fewer / (F64(agents) + @load() * with_one_fewer)
 }
 
 // Erlang C's average wait in milliseconds, which only means something if the agents keep up.
-fn Demand.steady_wait(self, agents: Size) -> Int {
-  load = F64(@work()) / F64(work_per_agent)
-  seconds = chance_of_waiting(load, agents) * F64(@call_seconds) / (F64(agents) - load)
+fn Demand.steady_wait(self, agents: Size, blocking: F64) -> Int {
+  chance_of_waiting = F64(agents) * blocking / (F64(agents) - @load() * (1.0 - blocking))
+  seconds = chance_of_waiting * F64(@call_seconds) / (F64(agents) - @load())
   (seconds * 1000.0).round().to_int_clamped(0, longest_wait)
-}
-
-// This goes by way of the Erlang B recurrence, since the textbook's factorials soon overflow.
-fn chance_of_waiting(load: F64, agents: Size) -> F64 {
-  var blocked = 1.0
-  for count in 1..=agents { blocked = load * blocked / (F64(count) + load * blocked) }
-  F64(agents) * blocked / (F64(agents) - load * (1.0 - blocked))
 }
 
 pub fn Wait.meets(self, target_seconds: Int) -> Bool {
@@ -63,8 +71,14 @@ pub fn Wait.meets(self, target_seconds: Int) -> Bool {
 
 // The fewest agents who would keep the average wait within the target.
 pub fn Demand.agents_needed(self, target_seconds: Size) -> Size {
-  var agents: Size = @work() / work_per_agent
-  while not @wait(agents).meets(target_seconds) { agents += 1 }
+  if @calls == 0 { return 0 }
+  var agents: Size = @work() / work_per_agent + 1
+  var blocking = @blocking(agents)
+  while @steady_wait(agents, blocking) > target_seconds * 1000 {
+    agents += 1
+    blocking = @next_blocking(blocking, agents)
+  }
+
   agents
 }
 

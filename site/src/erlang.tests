@@ -54,3 +54,9 @@ expect demand(3).agents_needed(99) == 3
 
 expect Wait.average(60_000).label() == "1 min"
 expect Wait.average(60_001).label() == "1 min 1 s"
+
+test "the agents needed meet the target, and one fewer don't" (calls: Few, target: CallSeconds) {
+  needed = demand(calls).agents_needed(target)
+  expect demand(calls).wait(needed).meets(target)
+  expect not demand(calls).wait(needed - 1).meets(target)
+}

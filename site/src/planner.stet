@@ -6,7 +6,7 @@ import ./clock { Span, Time }
 import ./comfort { stretch_awkwardness, timing_awkwardness }
 import ./cost { Absences, Cost }
 import ./desk { Desk, Rules }
-import ./shift { Shift }
+import ./shift { Break, Shift }
 
 // Lower is better, and the fields count in this order. `moves` settles ties, so that no break is
 // moved for nothing.
@@ -20,10 +20,26 @@ data Draft { score: Score = Score {}, starts: List<Time> }
 
 type Drafts = Map<Progress, Draft>
 
-pub type Planner { shift: Shift, rules: Rules, absences: Absences }
+// For each break, `must_follow` has the bits of those that have to be taken before it.
+pub type Planner { shift: Shift, rules: Rules, absences: Absences, must_follow: List<Int> }
 
 pub fn Planner.new(desk: Desk, agent: Size) -> Planner {
-  Planner { shift: desk.agents[agent].shift, rules: desk.rules, absences: Absences(desk, agent) }
+  shift = desk.agents[agent].shift
+  must_follow = List.filled_by(shift.breaks.size, index => earlier_twins(shift.breaks, index))
+  Planner { shift, rules: desk.rules, absences: Absences(desk, agent), must_follow }
+}
+
+// Swapping two breaks that are alike gains nothing, so only their present order is tried.
+fn earlier_twins(breaks: [Break], index: Size) -> Int {
+  item = breaks[index]
+  var bits = 0
+  for i, other in breaks {
+    if item.is_pinned or other.is_pinned { continue }
+    is_alike = other.kind == item.kind and other.length == item.length
+    if is_alike and (other.start else 0, i) < (item.start else 0, index) { bits |= 1 << i }
+  }
+
+  bits
 }
 
 // A start for each break, or none if no arrangement keeps to the longest stretch.
@@ -57,6 +73,7 @@ fn offer(edit drafts: Drafts, progress: Progress, draft: Draft) {
 fn Planner.can_start(self, index: Size, now: Int, progress: Progress) -> Bool {
   item = @shift.breaks[index]
   if progress.taken & (1 << index) != 0 or now + item.length > @shift.hours.to { return false }
+  if @must_follow[index] & ~progress.taken != 0 { return false }
   if item.pinned_start() is some(start) and start != now { return false }
   item.kind.is_rest or progress.worked + item.length <= @rules.longest_stretch
 }

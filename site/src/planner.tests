@@ -61,3 +61,11 @@ test "a break stays where it is if nowhere is better" {
   desk.set_shift(1, desk.agents[1].shift.with_start(0, 44) else panic("11:00 is free"))
   expect Planner(desk, 1).best_starts() == some([44])
 }
+
+test "eight breaks are fitted into a whole day with no time to spare" {
+  var desk = small_desk()
+  breaks = List.filled(8, Break { kind: :coffee, length: 3 })
+  desk.set_shift(2, Shift.keeping_what_fits(Span { from: 0, to: 96 }, breaks))
+  desk.rules.longest_stretch = 8
+  expect Planner(desk, 2).best_starts() == some([8, 19, 30, 41, 52, 63, 74, 85])
+}
