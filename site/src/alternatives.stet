@@ -18,6 +18,7 @@ pub data Alternative {
   cost: Cost,
   // The worst wait on the agent's line while they're away.
   worst: Wait,
+  // How much worse the rests are spaced than they have to be, given where the others are.
   awkwardness: Int,
 }
 
@@ -39,7 +40,8 @@ pub fn for_break(desk: Desk, held: BreakRef) -> List<Alternative> {
     })
   }
 
-  found
+  unavoidable = found.map(option => option.awkwardness).min() else 0
+  found.map(option => Alternative { ..option, awkwardness: option.awkwardness - unavoidable })
 }
 
 // The alternative to suggest. There's none if they all leave too long a stretch of work.

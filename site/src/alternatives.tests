@@ -37,3 +37,10 @@ test "the best place keeps to the longest stretch, even at the price of an overl
   expect best(options[..6], 6)?.worst == some(Wait.overloaded)
   expect best(options, 5) is none
 }
+
+test "training isn't blamed for a lunch that's badly placed" {
+  var desk = small_desk()
+  lunch = Break { kind: :lunch, length: 2, start: 36 }
+  desk.set_shift(2, morning_shift([Break { kind: :training, length: 2 }, lunch]))
+  expect for_break(desk, BreakRef { agent: 2, item: 0 }).all(it => it.awkwardness == 0)
+}

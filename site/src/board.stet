@@ -41,7 +41,7 @@ view LineSection(index: Size, line: Line, hours: Span) {
         " · target {seconds_label(line.target_seconds)}"
       </small>
     </header>
-    <WaitChart slots={@slots} hours={hours}/>
+    <WaitChart line={line.id} slots={@slots} hours={hours}/>
     <div class="lane"><div class="lane-name"></div><HourMarks hours={hours}/></div>
     for position, agent in hand.preview.agents {
       if agent.home == line.id {

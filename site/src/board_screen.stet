@@ -38,6 +38,7 @@ pub view BoardScreen() {
       <p class="hint">
         <Icon name={icons.pointer}/>
         "Click or drag any break to see the waiting it would cause at every other time."
+        if plan.is_untouched { " This is a sample desk, and the Plan menu starts your own." }
       </p>
       <Board/>
     </div>

@@ -13,6 +13,7 @@ live saved = storage.slot("desk", sample_desk(), on.outside_change: notice_other
 
 pub live current = @saved.value
 pub live is_unreadable = @saved.is_unreadable
+pub live is_untouched = @saved.found is none
 pub live can_undo = @history.can_undo()
 pub live can_redo = @history.can_redo()
 

@@ -29,7 +29,7 @@ view RiskItem(risk: Risk) {
   live offer = find_cover(plan.current, risk)
 
   <li class="risk" class.is-overloaded={risk.worst is :overloaded}>
-    <button class="plain" on.click={Window.scroll_to("line-{risk.line}")}>
+    <button class="plain" on.click={Window.focus("wait-{risk.line}-{risk.span.from}")}>
       "{risk.span.label()} {plan.current.line_name(risk.line)}"
     </button>
     <p>
@@ -41,7 +41,11 @@ view RiskItem(risk: Risk) {
       " · {risk.agents_short.with_noun("agent", "agents")} short"
     </p>
     if @offer is some(help) {
-      <button class="link" on.click={plan.change(it => it.put_agent(help.lent_agent()))}>
+      // Another offer can take this one's place, and a double click mustn't accept both.
+      <button
+        class="link"
+        on.click={if event.click_count < 2 { plan.change(it => it.put_agent(help.lent_agent())) }}
+      >
         "Borrow {help.agent.name}"
         if help.loan.span != risk.span { " for {help.loan.span.label()}" }
       </button>

@@ -25,3 +25,9 @@ test "a plan with no risks says so" {
   for index in 0..2 { easy.set_shift(index, fixtures.morning_shift([])) }
   expect open_desk(easy).is_visible("Every line meets its target all day.")
 }
+
+test "a click on a period finds it on the board" {
+  tab = open_desk(small_desk())
+  tab.click("10:15–10:30 Mail")
+  expect tab.is_focused(css(".column.is-overloaded"))
+}

@@ -20,7 +20,7 @@ fn describe(slot: Int, estimate: Estimate) -> Text {
   "{time_label(slot)}: {estimate.wait.label()}. {calls} forecast, {staffing}."
 }
 
-pub view WaitChart(slots: [Estimate], hours: Span) {
+pub view WaitChart(line: Int, slots: [Estimate], hours: Span) {
   <div class="lane">
     <div class="lane-name quiet">"Wait"</div>
     <div class="cells chart">
@@ -28,6 +28,8 @@ pub view WaitChart(slots: [Estimate], hours: Span) {
         text = describe(slot, slots[slot])
         <div
           class="column is-{slots[slot].status().name}"
+          id="wait-{line}-{slot}"
+          tabindex="-1"
           role="img"
           aria-label={text}
           data-tip={text}

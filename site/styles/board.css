@@ -46,6 +46,7 @@
 
 .chart { height: 4rem; grid-template-rows: 100%; border-bottom: 1px solid var(--border) }
 .column { display: flex; align-items: end; padding: 0 1px }
+.column:focus { border-radius: 3px; outline: 2px solid var(--foreground); outline-offset: 1px }
 .column:hover { background: var(--secondary) }
 .bar {
   display: grid;
