@@ -2,6 +2,7 @@
 import icons { Icon }
 import widgets/tabs
 import widgets/toasts
+import ./clock { Span, slots_per_day }
 import ./erlang { seconds_label }
 import ./forecast_view { ForecastChart, ForecastSheet }
 import ./line { Line }
@@ -55,7 +56,12 @@ type Form = details | spread
 
 view LineSetup(chosen: Line) {
   var open: Form? = none
-  live hours = plan.current.hours()
+  var shows_all_day = false
+  live hours = if @shows_all_day {
+    Span { from: 0, to: slots_per_day }
+  } else {
+    plan.current.hours()
+  }
 
   <div class="sheet stack">
     <dl class="figures">
@@ -64,6 +70,9 @@ view LineSetup(chosen: Line) {
       <div><dt>"Target wait"</dt><dd>{seconds_label(chosen.target_seconds)}</dd></div>
     </dl>
     <ForecastChart chosen={chosen} hours={@hours}/>
+    <label>
+      <input type="checkbox" role="switch" checked={edit @shows_all_day}/>"Show all 24 hours"
+    </label>
     <div class="row">
       <button on.click={@open = :details}>"Edit the line"</button>
       <button on.click={@open = :spread}>"Fill from a total"</button>

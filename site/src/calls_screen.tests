@@ -66,3 +66,12 @@ test "a line can be removed only once it has no agents" {
 
   expect tab.texts(css("[aria-label=Lines] [role=tab]")) == ["Mail"]
 }
+
+test "calls can be forecast for hours when nobody is in" {
+  tab = open_calls()
+  tab.click("Show all 24 hours")
+  tab.click(css("tbody td", text: "00:15"))
+  for key in ["right", "2", "enter"] { tab.press(key) }
+  tab.click("Board")
+  expect tab.texts(css(".risk.is-overloaded .plain"))[0] == "00:15–00:30 Mail"
+}

@@ -1,5 +1,11 @@
 /* The screens and dialogs that set the desk up. */
-.sheet { padding: 1rem; background: var(--card); border: 1px solid var(--border); border-radius: 0.75rem }
+.sheet {
+  --background: var(--card);
+  padding: 1rem;
+  background: var(--card);
+  border: 1px solid var(--border);
+  border-radius: 0.75rem;
+}
 
 .form-dialog { width: min(34rem, 100vw - 1.5rem); max-width: none }
 .form-dialog fieldset { display: grid; gap: 0.5rem }
