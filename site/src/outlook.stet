@@ -33,6 +33,16 @@ pub fn Estimate.agents_needed(self) -> Size { @demand.agents_needed(@target_seco
 
 // An estimate for each slot of the day, for the line at `index`.
 pub fn estimates(desk: Desk, index: Size) -> List<Estimate> {
+  claim result.size == slots_per_day
+  claim every slot in 0..slots_per_day {
+    result[slot].agents == desk.headcounts(slot)[index]
+      and result[slot].demand == Demand {
+        calls: desk.lines[index].calls[slot],
+        call_seconds: desk.lines[index].call_seconds,
+        volume: desk.volume,
+      }
+  }
+
   line = desk.lines[index]
   List.filled_by(slots_per_day, slot => {
     Estimate(line.demand(slot, desk.volume), desk.headcounts(slot)[index], line.target_seconds)

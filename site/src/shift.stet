@@ -49,6 +49,16 @@ pub type Shift { pub readonly hours: Span, pub readonly breaks: List<Break> }
 
 pub Shift is Json
 
+// From the agent's side: every quarter hour of a break is in their shift, and is that break's
+// alone.
+pub proof fn every_break_is_whole(shift: Shift, index: Size, slot: Int) {
+  require index < shift.breaks.size and shift.breaks[index].covers(slot)
+  claim shift.hours.has(slot) and not shift.is_on_phones(slot)
+  claim every other in 0..shift.breaks.size {
+    other == index or not shift.breaks[other].covers(slot)
+  }
+}
+
 // Returns none if the breaks don't fit where they are.
 pub fn Shift.of(hours: Span, breaks: [Break]) -> Shift? {
   claim if result is some(shift) { shift.hours == hours and shift.breaks == breaks }
