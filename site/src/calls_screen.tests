@@ -75,3 +75,12 @@ test "calls can be forecast for hours when nobody is in" {
   tab.click("Board")
   expect tab.texts(css(".risk.is-overloaded .plain"))[0] == "00:15–00:30 Mail"
 }
+
+test "the forecast's bars are in proportion to its calls" {
+  tab = open_calls()
+  tab.set_reduced_motion(true)
+  tab.click(css("tbody td", text: "09:15"))
+  for key in ["right", "6", "enter"] { tab.press(key) }
+  bars = tab.bounding_boxes(css(".forecast .bar"))
+  expect (bars[1].height / bars[0].height - 2.0).abs() < 0.02
+}

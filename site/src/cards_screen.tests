@@ -42,3 +42,10 @@ test "leaving the board puts a held break back" {
   tab.click("Board")
   expect tab.count(css(".shade")) == 0
 }
+
+test "a card's ribbon is in proportion to the day" {
+  tab = open_desk(small_desk())
+  tab.click("Day cards")
+  parts = tab.bounding_boxes(css("[aria-label=Ann] .ribbon span"))
+  expect parts.map(part => (part.width / parts[1].width).to_fixed(1)) == ["2.0", "1.0", "3.0"]
+}

@@ -77,3 +77,9 @@ test "a change in another tab lets go of the break" {
   tab.store(:local, "desk", json.encode(changed))
   expect tab.count(css(".shade")) == 0 and words(tab).is_empty()
 }
+
+test "each shade is under the slot in which the break would start" {
+  tab = open_desk(small_desk())
+  tab.click(bobs_break)
+  expect (tab.bounding_box(css("#start-41")).x - tab.bounding_box(bobs_break).x).abs() < 1.0
+}

@@ -31,3 +31,11 @@ test "a click on a period finds it on the board" {
   tab.click("10:15–10:30 Mail")
   expect tab.is_focused(css(".column.is-overloaded"))
 }
+
+test "a loan is drawn under the period that it covers" {
+  tab = open_desk(small_desk())
+  period = tab.bounding_box(css(".column.is-overloaded"))
+  tab.click(css(".risk.is-overloaded button", text: "Borrow Di"))
+  loan = tab.bounding_box(css("#line-{maps} .on-loan", text: "Mail"))
+  expect (loan.x - period.x).abs() < 1.0 and (loan.width - period.width).abs() < 1.0
+}
