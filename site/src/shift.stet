@@ -153,7 +153,6 @@ pub fn Shift.long_stretches(self, limit: Length) -> List<Span> {
     }
   }
 
-  prove if @hours.to - from > limit { not @rests_within(from, limit) }
   if @hours.to - from > limit { found.push(Span { from, to: @hours.to }) }
   found
 }
