@@ -1,5 +1,5 @@
 import test_tabs { css, open_tab }
-import ./fixtures { figures, mail, open_desk, small_desk, staffing }
+import ./fixtures { figures, mail, open_desk, paired_desk, small_desk, staffing }
 
 with test_tabs
 
@@ -57,4 +57,13 @@ test "new rules flag days at once, and shape the next suggestion" {
   expect tab.texts(css(".unfinished > *"))[..2] == ["Ann", "No rest 10:30–12:00"]
   tab.click("Suggest breaks")
   expect tab.is_visible("Ann: Lunch, 10:15–10:45")
+}
+
+test "a line that meets its target still does after a suggestion" {
+  (calls, worst) = each((12, "43 s"), (11, "27 s"))
+  tab = open_desk(paired_desk(calls))
+  expect figures(tab)[1..] == [worst, "0", "0"]
+  tab.click("Suggest breaks")
+  expect figures(tab)[1..] == [worst, "0", "0"]
+  expect tab.is_visible("Every line meets its target all day.")
 }

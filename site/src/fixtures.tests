@@ -1,4 +1,4 @@
-// A desk that's small enough for its waits to be worked out by hand.
+// Desks for the tests. The first is small enough for its waits to be worked out by hand.
 //
 // Calls last five minutes, and come from 09:00 to 12:00. Mail gets three in each quarter hour, and
 // Maps gets one. The average waits, in seconds, are:
@@ -9,7 +9,7 @@
 import json
 import test_tabs { BrowserTab, css, open_blank_tab }
 import ./agent { Agent }
-import ./clock { Span, at }
+import ./clock { Span, Time, at }
 import ./desk { Desk, Rules }
 import ./erlang { Calls }
 import ./line { Line }
@@ -52,6 +52,49 @@ pub fn small_desk() -> Desk {
   })
 
   desk.put_agent(Agent { id: 15, name: "Ed", home: maps, shift: morning_shift([]) })
+  desk
+}
+
+pub const office_hours = Span { from: at(9), to: at(17) }
+
+// One line with a target of a minute, and an agent from 09:00 to 17:00 for each list of breaks.
+fn office_desk(days: [List<Break>], calls_in: fn(Int) -> Calls) -> Desk {
+  var desk = Desk()
+  calls: List<Calls> =
+    List.filled_by(96, slot => if office_hours.has(slot) { calls_in(slot) } else { 0 })
+  desk.put_line(Line { id: mail, name: "Mail", call_seconds: 300, target_seconds: 60, calls })
+  names = ["Ann", "Bob", "Cy", "Di", "Ed", "Flo", "Gus", "Hal"]
+  for i, breaks in days {
+    shift = Shift.of(office_hours, breaks) else panic("the test's breaks fit")
+    desk.put_agent(Agent { id: 11 + i, name: names[i], home: mail, shift })
+  }
+
+  desk
+}
+
+// Eight agents who lunch in pairs from 11:00 to 15:00, with a break before and after.
+pub fn paired_desk(each_slot: Calls, is_placed: Bool = true) -> Desk {
+  days = List.filled_by(8, i => {
+    pair = i / 2
+    breaks = [
+      Break { kind: :coffee, length: 1, start: at(10) + pair },
+      Break { kind: :lunch, length: 4, start: at(11 + pair) },
+      Break { kind: :coffee, length: 1, start: at(15) + pair },
+    ]
+    breaks.map(item => Break { ..item, start: if is_placed { item.start } else { none } })
+  })
+
+  office_desk(days, _ => each_slot)
+}
+
+pub const short_rush = Span { from: at(12), to: at(14) }
+pub const long_rush = Span { from: at(11), to: at(15) }
+
+// Ann has only a lunch, and Bob has no breaks. Alone, he's overloaded just during the rush.
+pub fn rush_desk(rush: Span, lunch: Time?, is_pinned: Bool = false) -> Desk {
+  anns: List<Break> = [Break { kind: :lunch, length: 4, start: lunch, is_pinned }]
+  var desk = office_desk([anns, []], slot => if rush.has(slot) { 3 } else { 1 })
+  desk.rules.longest_stretch = 32
   desk
 }
 

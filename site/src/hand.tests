@@ -1,6 +1,7 @@
 import json
 import test_tabs { BrowserTab, css }
-import ./fixtures { figures, mail, open_desk, small_desk, staffing }
+import ./clock { at }
+import ./fixtures { figures, mail, open_desk, rush_desk, short_rush, small_desk, staffing }
 
 with test_tabs
 
@@ -82,4 +83,10 @@ test "each shade is under the slot in which the break would start" {
   tab = open_desk(small_desk())
   tab.click(bobs_break)
   expect (tab.bounding_box(css("#start-41")).x - tab.bounding_box(bobs_break).x).abs() < 1.0
+}
+
+test "the star doesn't overload a line to space a lunch better" {
+  tab = open_desk(rush_desk(short_rush, at(11)))
+  tab.click("Ann: Lunch, 11:00–12:00")
+  expect tab.texts(css(".hand-bar .primary")) == ["Best: 11:00"]
 }
