@@ -4,6 +4,7 @@ import ./comfort { awkwardness }
 import ./cost { Absences, Cost }
 import ./desk { Desk }
 import ./erlang { Wait }
+import ./harm { does_no_harm }
 import ./outlook { worst_wait }
 import ./shift { Shift }
 
@@ -56,6 +57,13 @@ pub fn best(options: [Alternative], longest_stretch: Length) -> Alternative? {
 
   allowed = options.filter(option => option.shift.long_stretches(longest_stretch).is_empty())
   allowed.min_by(option => (option.awkwardness, option.cost))
+}
+
+pub proof fn the_star_does_no_harm(desk: Desk, held: BreakRef) {
+  require held.agent < desk.agents.size and held.item < desk.agents[held.agent].shift.breaks.size
+  require desk.agents[held.agent].shift.is_complete(desk.rules.longest_stretch)
+  claim best(for_break(desk, held), desk.rules.longest_stretch) is some(star)
+    and does_no_harm(desk.with_shift(held.agent, star.shift), desk)
 }
 
 // What the break adds to all callers' waits together, in tenths of a minute. An overload has no

@@ -88,6 +88,12 @@ pub fn Desk.remove_agent(edit self, id: Int) {
 
 pub fn Desk.set_shift(edit self, index: Size, shift: Shift) { @agents[index].shift = shift }
 
+pub fn Desk.with_shift(self, index: Size, shift: Shift) -> Desk {
+  var changed = copy self
+  changed.set_shift(index, shift)
+  changed
+}
+
 // How many agents answer each line in a slot, in the order of `lines`.
 pub fn Desk.headcounts(self, slot: Int) -> List<Size> {
   claim result.size == @lines.size

@@ -1,7 +1,6 @@
 // The break that has been picked up. Nothing is saved until it's put down.
 import ./alternatives { BreakRef }
 import ./clock { Time }
-import ./desk { Desk }
 import ./plan
 import ./shift { Shift }
 
@@ -28,15 +27,9 @@ pub live aimed = @options.first_where(option => @grip?.aim == option.span.from)
 
 // The plan as it would be if the break were put down where it's aimed.
 pub live preview = if @held is some(target) and @aimed is some(option) {
-  with_shift(target, option.shift)
+  plan.current.with_shift(target.agent, option.shift)
 } else {
   plan.current
-}
-
-fn with_shift(target: BreakRef, day: Shift) -> Desk {
-  var changed = copy plan.current
-  changed.set_shift(target.agent, day)
-  changed
 }
 
 fn saved_shift(target: BreakRef) -> Shift { plan.current.agents[target.agent].shift }
@@ -95,7 +88,7 @@ pub fn unplace() {
 
 fn finish(outcome: Shift?) {
   target = @held else return
-  if outcome is some(day) { plan.set(with_shift(target, day)) }
+  if outcome is some(day) { plan.set(plan.current.with_shift(target.agent, day)) }
   @grip = none
   is_placed = saved_shift(target).breaks[target.item].start is not none
   Window.focus(piece_id(target, is_placed))

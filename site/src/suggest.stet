@@ -2,6 +2,7 @@
 import ./agent { Agent }
 import ./clock { Length, Time }
 import ./desk { Desk }
+import ./harm { does_no_harm }
 import ./planner { Planner }
 import ./shift { Break, Shift }
 
@@ -39,6 +40,10 @@ pub fn suggest_breaks(desk: Desk) -> Desk {
   claim result.agents.size == desk.agents.size
   claim every i in 0..desk.agents.size {
     is_kept_or_fair(result.agents[i], desk.agents[i], desk.rules.longest_stretch)
+  }
+
+  claim if desk.agents.all(agent => agent.shift.is_complete(desk.rules.longest_stretch)) {
+    does_no_harm(result, desk)
   }
 
   var plan = copy desk

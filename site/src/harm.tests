@@ -1,0 +1,79 @@
+import ./agent { Agent, Loan }
+import ./alternatives { BreakRef, best, for_break }
+import ./clock { Span }
+import ./desk { Rules }
+import ./erlang { Demand }
+import ./fixtures { mail, morning, small_desk }
+import ./outlook { Estimate, Status, summarize }
+import ./risks { find_risks }
+import ./shift { Break, Kind, Shift }
+import ./suggest { suggest_breaks }
+
+type Small = Int where 1 <= it <= 3
+type Offset = Int where 0 <= it <= 11
+data Placed { kind: Kind, length: Small, offset: Offset }
+
+data Drawn {
+  days: [[Placed; 2]; 5],
+  lent_from: Offset,
+  spacing: Small,
+  margin: Offset,
+  may_be_late: Bool,
+}
+
+// A desk with every break placed, and no room for one more call in any slot. Nearly any move does
+// harm there.
+fn Drawn.as_desk(self) -> Desk {
+  var desk = small_desk()
+  desk.rules = Rules { shortest_stretch: @spacing, lunch_margin: @margin + 1 }
+  loan = Loan { line: mail, span: Span { from: morning.from + @lent_from, to: morning.to } }
+  desk.put_agent(Agent { ..desk.agents[3], loans: [loan] })
+  for index, day in @days { desk.set_shift(index, placed_shift(day)) }
+
+  for index in 0..desk.lines.size {
+    var line = copy desk.lines[index]
+    for slot, estimate in estimates(desk, index) { line.calls[slot] = @most_calls(estimate) }
+    desk.put_line(line)
+  }
+
+  desk
+}
+
+fn placed_shift(day: [Placed]) -> Shift {
+  breaks =
+    day.map(it => Break { kind: it.kind, length: it.length, start: morning.from + it.offset })
+  fitting = Shift.keeping_what_fits(morning, breaks).breaks.filter(it => it.start is not none)
+  Shift.keeping_what_fits(morning, fitting)
+}
+
+fn Drawn.most_calls(self, slot: Estimate) -> Int {
+  var calls = 0
+  loop {
+    busier = Estimate(Demand { ..slot.demand, calls: calls + 1 }, slot.agents, slot.target_seconds)
+    if busier.status() == :overloaded or (busier.status() == :late and not @may_be_late) {
+      return calls
+    }
+
+    calls += 1
+  }
+}
+
+fn Drawn.still_copes(self, desk: Desk) -> Bool {
+  summarize(desk).overloaded_slots == 0 and (@may_be_late or find_risks(desk).is_empty())
+}
+
+test "Suggest breaks does no harm to a desk that only just copes" (drawn: Drawn) {
+  desk = drawn.as_desk()
+  expect drawn.still_copes(desk)
+  expect drawn.still_copes(suggest_breaks(desk))
+}
+
+test "no star does harm to a desk that only just copes" (drawn: Drawn) {
+  desk = drawn.as_desk()
+  for index, agent in desk.agents {
+    for item in 0..agent.shift.breaks.size {
+      star = best(for_break(desk, BreakRef { agent: index, item }), desk.rules.longest_stretch)
+      expect star is some(option) and drawn.still_copes(desk.with_shift(index, option.shift))
+    }
+  }
+}
