@@ -1,11 +1,12 @@
 // Every place that one break could go, and what each would mean.
 import ./clock { Length, Span }
-import ./comfort { awkwardness }
+import ./comfort { awkwardness, strain }
 import ./cost { Absences, Cost }
 import ./desk { Desk }
 import ./erlang { Wait }
 import ./harm { does_no_harm }
 import ./outlook { worst_wait }
+import ./rank { Rank }
 import ./shift { Shift }
 
 // A break, by its agent's position on the desk and its own position in their shift.
@@ -21,6 +22,11 @@ pub data Alternative {
   worst: Wait,
   // How much worse the rests are spaced than they have to be, given where the others are.
   awkwardness: Int,
+  // These two are for the whole day, and choose the star.
+  strain: Int,
+  rank: Rank,
+  // The break is here now.
+  is_current: Bool,
 }
 
 pub fn for_break(desk: Desk, held: BreakRef) -> List<Alternative> {
@@ -32,11 +38,15 @@ pub fn for_break(desk: Desk, held: BreakRef) -> List<Alternative> {
   for start in current.hours.from..current.hours.to {
     shift = current.with_start(held.item, start) else continue
     span = Span { from: start, to: start + current.breaks[held.item].length }
+    spacing = awkwardness(desk.rules, shift)
     found.push(Alternative {
       span,
       cost: absences.cost(span),
       worst: worst_wait(absences.during(span)),
-      awkwardness: awkwardness(desk.rules, shift),
+      awkwardness: spacing,
+      strain: strain(desk.rules, shift),
+      rank: Rank(absences.day_cost(shift), spacing),
+      is_current: current.breaks[held.item].start == start,
       shift,
     })
   }
@@ -45,7 +55,8 @@ pub fn for_break(desk: Desk, held: BreakRef) -> List<Alternative> {
   found.map(option => Alternative { ..option, awkwardness: option.awkwardness - unavoidable })
 }
 
-// The alternative to suggest. There's none if they all leave too long a stretch of work.
+// The alternative to suggest, from those with the least strain and the one where the break is now.
+// There's none if they all leave too long a stretch of work.
 pub fn best(options: [Alternative], longest_stretch: Length) -> Alternative? {
   claim if result is some(chosen) {
     options.has(chosen) and chosen.shift.rests_often_enough(longest_stretch)
@@ -56,7 +67,9 @@ pub fn best(options: [Alternative], longest_stretch: Length) -> Alternative? {
   }
 
   allowed = options.filter(option => option.shift.long_stretches(longest_stretch).is_empty())
-  allowed.min_by(option => (option.awkwardness, option.cost))
+  least_strain = try allowed.map(option => option.strain).min()
+  choices = allowed.filter(option => option.strain == least_strain or option.is_current)
+  choices.min_by(option => option.rank)
 }
 
 pub proof fn the_star_does_no_harm(desk: Desk, held: BreakRef) {

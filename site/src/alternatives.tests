@@ -7,8 +7,9 @@ const bobs_break = BreakRef { agent: 1, item: 0 }
 test "each place for a break has the waiting that it would add" {
   options = for_break(small_desk(), bobs_break)
 
-  // Three callers each wait 100 s in place of 13.636 s, unless Ann is at lunch.
-  expect options[0].cost == Cost { waiting: 259_092 }
+  // Three callers each wait 100 s in place of 13.636 s, and so 40 s too long, unless Ann is at
+  // lunch.
+  expect options[0].cost == Cost { lateness: 120_000, waiting: 259_092 }
   expect options[0].worst == :average(100_000)
   expect options.map(it => it.added_tenths() else -1)
     == [44, 44, 44, 44, -1, -1, 44, 44, 44, 44, 44, 44]

@@ -1,28 +1,34 @@
 // Left to the queue alone, lunch would go at the quiet start of a shift. Awkwardness is the number
-// of slots by which a day's rests miss the spacing that the desk asks for.
-import ./clock { Span }
+// of slots by which a day's rests miss the spacing that the desk asks for. Strain is what they
+// still miss once the time either side of lunch has given way as far as it may.
+import ./clock { Span, slots_per_hour }
 import ./desk { Rules }
 import ./shift { Kind, Shift }
+
+pub const lunch_give = slots_per_hour
 
 pub fn stretch_awkwardness(rules: Rules, worked: Int) -> Int {
   max(0, rules.shortest_stretch - worked)
 }
 
-pub fn timing_awkwardness(rules: Rules, hours: Span, kind: Kind, span: Span) -> Int {
+pub fn timing_awkwardness(rules: Rules, hours: Span, kind: Kind, span: Span, give: Int = 0) -> Int {
   if kind != :lunch { return 0 }
   (before, after) = (span.from - hours.from, hours.to - span.to)
-  max(0, rules.lunch_margin - before) + max(0, rules.lunch_margin - after)
+  margin = rules.lunch_margin - give
+  max(0, margin - before) + max(0, margin - after)
 }
 
-pub fn awkwardness(rules: Rules, shift: Shift) -> Int {
+pub fn awkwardness(rules: Rules, shift: Shift, give: Int = 0) -> Int {
   var total = 0, rested_until: Int = shift.hours.from
   for item in shift.breaks.sorted_by(it => it.start else 0) {
     span = item.span() else continue
     if not item.kind.is_rest { continue }
     total += stretch_awkwardness(rules, span.from - rested_until)
-    total += timing_awkwardness(rules, shift.hours, item.kind, span)
+    total += timing_awkwardness(rules, shift.hours, item.kind, span, give: give)
     rested_until = span.to
   }
 
   total + stretch_awkwardness(rules, shift.hours.to - rested_until)
 }
+
+pub fn strain(rules: Rules, shift: Shift) -> Int { awkwardness(rules, shift, give: lunch_give) }

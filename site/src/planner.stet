@@ -3,15 +3,23 @@
 // It walks through the shift a slot at a time. Two partial days that have taken the same breaks,
 // and worked for as long since a rest, have the same choices ahead, so only the better is kept.
 import ./clock { Span, Time }
-import ./comfort { stretch_awkwardness, timing_awkwardness }
-import ./cost { Absences, Cost }
+import ./comfort { awkwardness, lunch_give, stretch_awkwardness, timing_awkwardness }
+import ./cost { Absences }
 import ./desk { Desk, Rules }
+import ./rank { Rank }
 import ./shift { Break, Shift }
 
-// Lower is better, and the fields count in this order. `moves` settles ties, so that no break is
-// moved for nothing.
-data Score { awkwardness: Int = 0, cost: Cost = Cost {}, moves: Int = 0 }
+// Lower is better, and the fields count in this order. So only the days with the least strain are
+// ranked, and `moves` settles ties, so that no break is moved for nothing.
+data Score { strain: Int = 0, rank: Rank = Rank {}, moves: Int = 0 }
 Score is Ordered
+
+// The shortest stretch doesn't give way, so missing it is a strain too.
+fn Score.end_stretch(edit self, rules: Rules, worked: Int) {
+  missed = stretch_awkwardness(rules, worked)
+  @strain += missed
+  @rank.awkwardness += missed
+}
 
 // `taken` has a bit for each break.
 data Progress { taken: Int = 0, worked: Int = 0 }
@@ -40,6 +48,11 @@ fn earlier_twins(breaks: [Break], index: Size) -> Int {
   }
 
   bits
+}
+
+// Any day can be ranked, even one with too much strain for the search to propose.
+pub fn Planner.rank(self, day: Shift) -> Rank {
+  Rank(@absences.day_cost(day), awkwardness(@rules, day))
 }
 
 // A start for each break, or none if no arrangement keeps to the longest stretch.
@@ -87,12 +100,10 @@ fn Planner.after(self, index: Size, progress: Progress) -> Progress {
 fn Planner.extend(self, take draft: Draft, progress: Progress, index: Size, span: Span) -> Draft {
   item = @shift.breaks[index]
   draft.starts[index] = span.from
-  draft.score.cost = draft.score.cost.plus(@absences.cost(span))
-  draft.score.awkwardness += timing_awkwardness(@rules, @shift.hours, item.kind, span)
-  if item.kind.is_rest {
-    draft.score.awkwardness += stretch_awkwardness(@rules, progress.worked)
-  }
-
+  timing = timing_awkwardness(@rules, @shift.hours, item.kind, span)
+  draft.score.rank = draft.score.rank.plus(@absences.cost(span), timing)
+  draft.score.strain += timing_awkwardness(@rules, @shift.hours, item.kind, span, give: lunch_give)
+  if item.kind.is_rest { draft.score.end_stretch(@rules, progress.worked) }
   if item.start != span.from { draft.score.moves += 1 }
   draft
 }
@@ -103,7 +114,7 @@ fn Planner.best_finished(self, drafts: Drafts) -> List<Time>? {
   for progress, draft in drafts {
     if progress.taken != every_break { continue }
     var whole = copy draft
-    whole.score.awkwardness += stretch_awkwardness(@rules, progress.worked)
+    whole.score.end_stretch(@rules, progress.worked)
     finished.push(whole)
   }
 

@@ -1,8 +1,10 @@
 import ./fixtures { morning, small_desk }
+import ./model { Merit, merit, shortfall }
 import ./shift { Break, Kind }
 
 type Small = Int where 1 <= it <= 3
 type Offset = Int where 0 <= it <= 11
+type Margin = Int where 1 <= it <= 10
 data Wish { kind: Kind, length: Small, pinned_at: Offset? }
 
 fn Wish.as_break(self) -> Break {
@@ -11,9 +13,9 @@ fn Wish.as_break(self) -> Break {
 }
 
 // The score of a whole day, worked out plainly. It's none if the day isn't allowed.
-fn judge(desk: Desk, absences: Absences, starts: [Time]) -> (Int, Cost)? {
+fn judge(desk: Desk, starts: [Time]) -> (Int, Merit)? {
   wanted = desk.agents[2].shift.breaks
-  var breaks = List<Break>(), cost = Cost {}
+  var breaks = List<Break>()
   for i, item in wanted {
     if item.is_pinned and item.start != starts[i] { return none }
     breaks.push(Break { ..item, start: starts[i] })
@@ -21,8 +23,7 @@ fn judge(desk: Desk, absences: Absences, starts: [Time]) -> (Int, Cost)? {
 
   shift = try Shift.of(morning, breaks)
   if not shift.long_stretches(desk.rules.longest_stretch).is_empty() { return none }
-  for item in breaks { cost = cost.plus(absences.cost(try item.span())) }
-  (comfort.awkwardness(desk.rules, shift), cost)
+  (shortfall(desk.rules, shift, 4), merit(desk, 2, shift))
 }
 
 test "the planner does as well as trying every arrangement" (
@@ -30,7 +31,7 @@ test "the planner does as well as trying every arrangement" (
   calls: [Small; 12],
   limit: Offset,
   spacing: Small,
-  margin: Small,
+  margin: Margin,
 ) {
   var desk = small_desk(), line = copy desk.lines[0]
   for i, count in calls { line.calls[morning.from + i] = count }
@@ -43,15 +44,14 @@ test "the planner does as well as trying every arrangement" (
 
   desk.set_shift(2, Shift.keeping_what_fits(morning, wishes.map(wish => wish.as_break())))
 
-  absences = Absences(desk, 2)
-  var scores = List<(Int, Cost)>()
+  var scores = List<(Int, Merit)>()
   for n in 0..12 * 12 * 12 {
     starts: List<Time> = [36 + n % 12, 36 + n / 12 % 12, 36 + n / 144]
-    if judge(desk, absences, starts) is some(score) { scores.push(score) }
+    if judge(desk, starts) is some(score) { scores.push(score) }
   }
 
   match Planner(desk, 2).best_starts() {
-    some(starts) => expect not scores.is_empty() and judge(desk, absences, starts) == scores.min()
+    some(starts) => expect not scores.is_empty() and judge(desk, starts) == scores.min()
     none => expect scores.is_empty()
   }
 }

@@ -33,6 +33,22 @@ fn checked(original: Shift, starts: [Time], longest_stretch: Length) -> Shift? {
   if shift.long_stretches(longest_stretch).is_empty() { shift } else { none }
 }
 
+// The planner's day replaces a complete one only if it ranks better. `original` is the day that the
+// lead gave the agent, which is still a choice after an earlier round has moved it.
+fn best_day(plan: Desk, index: Size, original: Shift) -> Shift {
+  limit = plan.rules.longest_stretch
+  planner = Planner(plan, index)
+  var best = plan.agents[index].shift
+  starts = planner.best_starts() else return best
+  proposed = checked(original, starts, limit) else return best
+  for day in [original, proposed] {
+    if not day.is_complete(limit) { continue }
+    if not best.is_complete(limit) or planner.rank(day) < planner.rank(best) { best = day }
+  }
+
+  best
+}
+
 // Gives each agent in turn their best day, until nobody's changes. Someone whose breaks can't keep
 // to the longest stretch is left as they are.
 pub fn suggest_breaks(desk: Desk) -> Desk {
@@ -50,8 +66,7 @@ pub fn suggest_breaks(desk: Desk) -> Desk {
   for _ in 0..most_rounds {
     var has_changed = false
     for index, agent in desk.agents {
-      starts = Planner(plan, index).best_starts() else continue
-      shift = checked(agent.shift, starts, desk.rules.longest_stretch) else continue
+      shift = best_day(plan, index, agent.shift)
       if shift == plan.agents[index].shift { continue }
       plan.set_shift(index, shift)
       has_changed = true

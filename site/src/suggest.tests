@@ -1,6 +1,7 @@
-import ./clock { at }
-import ./fixtures { morning_shift, small_desk }
+import ./clock { Span, at }
+import ./fixtures { long_rush, morning_shift, paired_desk, rush_desk, short_rush, small_desk }
 import ./outlook { summarize }
+import ./risks { find_risks }
 import ./sample { sample_desk }
 
 test "suggestions clear the small desk's overload, and place the training" {
@@ -37,3 +38,40 @@ test "suggestions clear the sample's overloads, and a second try changes nothing
 }
 
 expect suggest_breaks(Desk()) == Desk()
+
+fn lunches(desk: Desk) -> List<Span> {
+  breaks = desk.agents.flat_map(agent => agent.shift.breaks)
+  breaks.filter(item => item.kind == :lunch).filter_map(item => item.span())
+}
+
+test "lunches spread by up to an hour to avoid an overload" {
+  plan = suggest_breaks(paired_desk(12, is_placed: false))
+  expect plan.agents.all(agent => agent.shift.unplaced_count() == 0)
+  expect lunches(plan).all(lunch => lunch.from >= at(11) and lunch.to <= at(15))
+  expect summarize(plan).overloaded_slots == 0
+}
+
+test "lunches are well spaced if the line can still meet its target" {
+  plan = suggest_breaks(paired_desk(6))
+  expect lunches(plan).all(lunch => lunch.from >= at(12) and lunch.to <= at(14))
+  expect find_risks(plan).is_empty()
+}
+
+test "a lunch that's clear of the rush stays, however it's spaced" {
+  desk =
+    each(rush_desk(short_rush, at(11)), rush_desk(short_rush, at(14)), rush_desk(long_rush, at(10)))
+  expect suggest_breaks(desk) == desk and summarize(desk).overloaded_slots == 0
+}
+
+test "a lunch leaves the rush unless it's pinned" {
+  plan = suggest_breaks(rush_desk(short_rush, at(12)))
+  expect [at(11), at(14)].has(lunches(plan)[0].from) and summarize(plan).overloaded_slots == 0
+
+  pinned = rush_desk(short_rush, at(12), is_pinned: true)
+  expect suggest_breaks(pinned) == pinned and summarize(pinned).overloaded_slots == 4
+}
+
+test "a lunch gives way by no more than an hour, and not at all if that doesn't help" {
+  plan = suggest_breaks(rush_desk(long_rush, none))
+  expect short_rush.contains(lunches(plan)[0]) and summarize(plan).overloaded_slots == 4
+}
