@@ -1,13 +1,14 @@
 // The main screen, with the day's figures and tools above the board.
 import icons { Icon }
 import widgets/toasts
+import ./agent { Agent }
 import ./board { Board }
 import ./erlang { Volume }
 import ./hand
 import ./plan
 import ./risk_panel { RiskPanel }
 import ./rules_form { RulesForm }
-import ./suggest { count_moves, suggest_breaks }
+import ./suggest { count_moves, given_odd_lunches, suggest_breaks }
 import ./summary_view { SummaryFigures }
 
 const volumes: List<Volume> = [80, 90, 100, 110, 120, 130, 150]
@@ -56,6 +57,7 @@ fn apply_suggestion() {
   hand.let_go()
   suggestion = suggest_breaks(plan.current)
   moves = count_moves(plan.current, suggestion)
+  displaced = given_odd_lunches(plan.current, suggestion)
   plan.set(suggestion)
   if moves == 0 {
     toasts.show("No better places were found.")
@@ -66,13 +68,22 @@ fn apply_suggestion() {
     )
   }
 
+  if not displaced.is_empty() {
+    toasts.show(
+      "Lunch is now outside the time that the Rules ask for: {names(displaced)}.",
+      kind: :warning,
+      duration: 15s,
+    )
+  }
+
   limit = suggestion.rules.longest_stretch
   stuck = suggestion.agents.filter(agent => not agent.shift.is_complete(limit))
   if stuck.is_empty() { return }
-  names = stuck.map(agent => "{agent.name}").join(", ")
   toasts.show(
-    "No day fits the rules for {names}. Try adding a rest, or unpinning a break.",
+    "No day fits the rules for {names(stuck)}. Try adding a rest, or unpinning a break.",
     kind: :warning,
     duration: 15s,
   )
 }
+
+fn names(agents: [Agent]) -> Text { agents.map(agent => "{agent.name}").join(", ") }

@@ -1,5 +1,8 @@
 import test_tabs { css, open_tab }
-import ./fixtures { figures, mail, open_desk, paired_desk, small_desk, staffing }
+import ./clock { at }
+import ./fixtures {
+  figures, long_rush, mail, open_desk, paired_desk, rush_desk, short_rush, small_desk, staffing,
+}
 
 with test_tabs
 
@@ -66,4 +69,34 @@ test "a line that meets its target still does after a suggestion" {
   tab.click("Suggest breaks")
   expect figures(tab)[1..] == [worst, "0", "0"]
   expect tab.is_visible("Every line meets its target all day.")
+}
+
+const odd_lunch = "Lunch is now outside the time that the Rules ask for"
+
+test "a suggestion names an agent whose lunch it moves or places outside its time" {
+  tab = open_desk(rush_desk(short_rush, each(some(at(12)), some(at(10)), none)))
+  tab.click("Suggest breaks")
+  expect tab.is_visible("{odd_lunch}: Ann.")
+}
+
+test "everyone who is given an early or a late lunch is named" {
+  tab = open_desk(paired_desk(12, is_placed: false))
+  tab.click("Suggest breaks")
+  usual = ["12:00–13:00", "12:15–13:15", "12:30–13:30", "12:45–13:45", "13:00–14:00"]
+  everyone = paired_desk(12).agents.map(agent => "{agent.name}")
+  odd = everyone.filter(name => not usual.any(time => tab.is_visible("{name}: Lunch, {time}")))
+  expect odd.size >= 4 and tab.is_visible("{odd_lunch}: {odd.join(", ")}.")
+}
+
+test "nobody is named for a lunch that stays, or that moves to its proper time" {
+  tab = open_desk(
+    each(
+      paired_desk(6),
+      rush_desk(short_rush, at(11)),
+      rush_desk(long_rush, none),
+      rush_desk(long_rush, at(10)),
+    )
+  )
+  tab.click("Suggest breaks")
+  expect not tab.screen().contains(odd_lunch)
 }

@@ -1,6 +1,7 @@
 // Suggests a place for every break. The planner proposes, and a proved check decides.
 import ./agent { Agent }
 import ./clock { Length, Time }
+import ./comfort { timing_awkwardness }
 import ./desk { Desk }
 import ./harm { does_no_harm }
 import ./planner { Planner }
@@ -93,4 +94,21 @@ pub fn count_moves(desk: Desk, suggestion: Desk) -> Int {
   }
 
   moves
+}
+
+// Those for whom a suggestion has moved or placed a lunch outside the time that the rules ask for.
+pub fn given_odd_lunches(desk: Desk, suggestion: Desk) -> List<Agent> {
+  var found = List<Agent>()
+  for index, agent in suggestion.agents {
+    for i, item in agent.shift.breaks {
+      if item.start == desk.agents[index].shift.breaks[i].start { continue }
+      span = item.span() else continue
+      if timing_awkwardness(desk.rules, agent.shift.hours, item.kind, span) > 0 {
+        found.push(agent)
+        break
+      }
+    }
+  }
+
+  found
 }

@@ -75,3 +75,16 @@ test "a lunch gives way by no more than an hour, and not at all if that doesn't 
   plan = suggest_breaks(rush_desk(long_rush, none))
   expect short_rush.contains(lunches(plan)[0]) and summarize(plan).overloaded_slots == 4
 }
+
+test "only a lunch that has moved gets its agent named, and only once" {
+  lunch = Break { kind: :lunch, length: 1, start: at(9) }
+  coffee = Break { kind: :coffee, length: 1, start: at(10) }
+  unplaced = Break { ..lunch, start: none }
+  last_slot = at(11, minute: 45)
+  var desk = small_desk(), plan = small_desk()
+  desk.set_shift(0, morning_shift([lunch, coffee]))
+  plan.set_shift(0, morning_shift([lunch, Break { ..coffee, start: last_slot }]))
+  desk.set_shift(1, morning_shift([unplaced, unplaced]))
+  plan.set_shift(1, morning_shift([lunch, Break { ..lunch, start: last_slot }]))
+  expect given_odd_lunches(desk, plan) == [plan.agents[1]]
+}
