@@ -100,3 +100,18 @@ test "nobody is named for a lunch that stays, or that moves to its proper time" 
   tab.click("Suggest breaks")
   expect not tab.screen().contains(odd_lunch)
 }
+
+test "the Rules dialog says what may give way, and what suggestions prefer" {
+  tab = open_desk(small_desk())
+  tab.click("Rules")
+  expect tab.has_text(
+    css("dialog"),
+    "lunch may give way by up to 1 h, but the shortest stretch doesn't",
+  )
+  expect tab.texts(css("dialog ol li")) == [
+    "The least overload",
+    "The least waiting beyond the line's target, added over all callers",
+    "The best spacing, by these Rules as they're set",
+    "The least waiting",
+  ]
+}

@@ -1,3 +1,5 @@
+import ./clock { length_label }
+import ./comfort { lunch_give }
 import ./form_parts { FormDialog, LengthSelect }
 import ./plan
 
@@ -23,7 +25,18 @@ pub view RulesForm(on.close) {
     </div>
     <p class="muted">
       "These two keep rests apart, and lunch away from the ends of a shift. "
-      "Suggestions come as close to them as a shift allows, and then look for the least waiting."
+      "The time either side of lunch may give way by up to {length_label(lunch_give)}, but the shortest stretch doesn't. "
+      "If a shift can't manage even that, suggestions come as close as it allows. "
+      "A day may also stay as it is, if every break is placed and no stretch is too long."
     </p>
+    <div class="muted">
+      <p>"Among those choices, Suggest breaks and the star prefer, in this order:"</p>
+      <ol>
+        <li>"The least overload"</li>
+        <li>"The least waiting beyond the line's target, added over all callers"</li>
+        <li>"The best spacing, by these Rules as they're set"</li>
+        <li>"The least waiting"</li>
+      </ol>
+    </div>
   </FormDialog>
 }
