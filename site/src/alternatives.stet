@@ -1,10 +1,10 @@
 // Every place that one break could go, and what each would mean.
 import ./clock { Length, Span }
-import ./comfort { awkwardness, strain }
+import ./comfort { strain }
 import ./cost { Absences, Cost }
 import ./desk { Desk }
 import ./erlang { Wait }
-import ./harm { does_no_harm }
+import ./harm { does_no_harm, ranking_no_worse_does_no_harm }
 import ./outlook { worst_wait }
 import ./rank { Rank }
 import ./shift { Shift }
@@ -30,25 +30,60 @@ pub data Alternative {
 }
 
 pub fn for_break(desk: Desk, held: BreakRef) -> List<Alternative> {
+  require held.agent < desk.agents.size and held.item < desk.agents[held.agent].shift.breaks.size
   claim every option in result { option.shift.has_breaks_of(desk.agents[held.agent].shift) }
+  claim if desk.agents[held.agent].shift.breaks[held.item].start is not none {
+    any here in result { here.is_current }
+  }
+
+  // No start that ranks as well as the present one does any harm.
+  claim every here in result {
+    if here.is_current {
+      here.shift == desk.agents[held.agent].shift and every option in result {
+        if option.rank <= here.rank {
+          does_no_harm(desk.with_shift(held.agent, option.shift), desk)
+        }
+      }
+    }
+  }
 
   current = desk.agents[held.agent].shift
   absences = Absences(desk, held.agent)
   var found = List<Alternative>()
   for start in current.hours.from..current.hours.to {
+    invariant every option in found {
+      option.shift.has_breaks_of(current)
+        and option.rank.reflects(absences, option.shift)
+        and (option.shift == current or not option.is_current)
+    }
+
+    invariant if current.breaks[held.item].start is some(now) and now < start {
+      any here in found { here.is_current }
+    }
+
     shift = current.with_start(held.item, start) else continue
     span = Span { from: start, to: start + current.breaks[held.item].length }
-    spacing = awkwardness(desk.rules, shift)
+    rank = Rank(absences, desk.rules, shift)
     found.push(Alternative {
       span,
       cost: absences.cost(span),
       worst: worst_wait(absences.during(span)),
-      awkwardness: spacing,
+      awkwardness: rank.awkwardness,
       strain: strain(desk.rules, shift),
-      rank: Rank(absences.day_cost(shift), spacing),
+      rank,
       is_current: current.breaks[held.item].start == start,
       shift,
     })
+  }
+
+  prove every here in found {
+    every option in found {
+      if here.is_current and option.rank <= here.rank {
+        does_no_harm(desk.with_shift(held.agent, option.shift), desk)
+      }
+    }
+  } by {
+    ranking_no_worse_does_no_harm(desk, held.agent, absences, option.shift, option.rank, here.rank)
   }
 
   unavoidable = found.map(option => option.awkwardness).min() else 0
@@ -66,6 +101,13 @@ pub fn best(options: [Alternative], longest_stretch: Length) -> Alternative? {
     every option in options { not option.shift.rests_often_enough(longest_stretch) }
   }
 
+  // The star never ranks worse than staying put.
+  claim every here in options {
+    if here.is_current and here.shift.rests_often_enough(longest_stretch) {
+      result is some(chosen) and chosen.rank <= here.rank
+    }
+  }
+
   allowed = options.filter(option => option.shift.long_stretches(longest_stretch).is_empty())
   least_strain = try allowed.map(option => option.strain).min()
   choices = allowed.filter(option => option.strain == least_strain or option.is_current)
@@ -75,8 +117,10 @@ pub fn best(options: [Alternative], longest_stretch: Length) -> Alternative? {
 pub proof fn the_star_does_no_harm(desk: Desk, held: BreakRef) {
   require held.agent < desk.agents.size and held.item < desk.agents[held.agent].shift.breaks.size
   require desk.agents[held.agent].shift.is_complete(desk.rules.longest_stretch)
-  claim best(for_break(desk, held), desk.rules.longest_stretch) is some(star)
-    and does_no_harm(desk.with_shift(held.agent, star.shift), desk)
+  claim if for_break(desk, held) returns options {
+    best(options, desk.rules.longest_stretch) is some(star)
+      and does_no_harm(desk.with_shift(held.agent, star.shift), desk)
+  }
 }
 
 // What the break adds to all callers' waits together, in tenths of a minute. An overload has no

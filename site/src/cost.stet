@@ -1,7 +1,7 @@
 // What it costs callers when an agent is away from the phones.
 import ./clock { Span }
 import ./desk { Desk }
-import ./outlook { Estimate }
+import ./outlook { Estimate, status_with }
 import ./shift { Shift }
 
 // Costs compare by `overload` first, so no saving in waiting is ever worth more overload.
@@ -27,6 +27,10 @@ pub fn Cost.minus(self, other: Cost) -> Cost {
 }
 
 pub fn cost_of(estimate: Estimate) -> Cost {
+  claim result.overload >= 0 and result.lateness >= 0
+  claim (result.overload > 0) == (estimate.status() == :overloaded)
+  claim (result.lateness > 0) == (estimate.status() == :late)
+
   match estimate.wait {
     :no_calls => Cost {}
     :average(milliseconds) => Cost {
@@ -47,20 +51,56 @@ pub type Absences {
 }
 
 pub fn Absences.new(desk: Desk, agent_index: Size) -> Absences {
+  claim result.describes(desk, agent_index)
+
   agent = desk.agents[agent_index]
   var absences = Absences { hours: agent.shift.hours }
   for slot in agent.shift.hours.from..agent.shift.hours.to {
+    invariant absences.hours == agent.shift.hours
+    invariant absences.describes_until(desk, agent_index, slot)
+
     index = desk.line_index(agent.post_at(slot))
     line = desk.lines[index]
     others = desk.headcounts(slot)[index] - (if agent.shift.is_on_phones(slot) { 1 } else { 0 })
     away = Estimate(line.demand(slot, desk.volume), others, line.target_seconds)
     present = Estimate(away.demand, others + 1, line.target_seconds)
+    prove line.id == agent.post_at(slot)
+    prove desk.headcounts(slot)[index] == desk.answering(line.id, slot)
+    prove away.status() == status_with(line, slot, desk.volume, others)
+    prove present.status() == status_with(line, slot, desk.volume, others + 1)
+    prove is_own_line(away, desk, agent_index, slot, 0)
+    prove is_own_line(present, desk, agent_index, slot, 1)
     absences.costs.push(cost_of(away).minus(cost_of(present)))
     absences.away.push(away)
     absences.present.push(present)
   }
 
   absences
+}
+
+// The estimates are those that the board would show, with the agent away and present.
+pub spec fn Absences.describes(self, desk: Desk, agent: Size) -> Bool {
+  @hours == desk.agents[agent].shift.hours and @describes_until(desk, agent, @hours.to)
+}
+
+spec fn Absences.describes_until(self, desk: Desk, agent: Size, end: Int) -> Bool {
+  @away.size == end - @hours.from
+    and @present.size == end - @hours.from
+    and every slot in @hours.from..end {
+      is_own_line(@away[slot - @hours.from], desk, agent, slot, 0)
+        and is_own_line(@present[slot - @hours.from], desk, agent, slot, 1)
+    }
+}
+
+// `estimate` is of the agent's line in a slot, with the agent counted `times` times.
+spec fn is_own_line(estimate: Estimate, desk: Desk, agent: Size, slot: Int, times: Int) -> Bool {
+  post = desk.agents[agent].post_at(slot)
+  counted = if desk.agents[agent].shift.is_on_phones(slot) { 1 } else { 0 }
+  any line in desk.lines {
+    line.id == post
+      and estimate.status()
+        == status_with(line, slot, desk.volume, desk.answering(post, slot) - counted + times)
+  }
 }
 
 pub fn Absences.during(self, span: Span) -> [Estimate] {
@@ -73,13 +113,7 @@ pub fn Absences.cost(self, span: Span) -> Cost {
   total
 }
 
-// The whole cost on the agent's line through their shift, if they work this day.
-pub fn Absences.day_cost(self, day: Shift) -> Cost {
-  var total = Cost {}
-  for i in 0..@hours.length() {
-    estimate = if day.is_on_phones(@hours.from + i) { @present[i] } else { @away[i] }
-    total = total.plus(cost_of(estimate))
-  }
-
-  total
+// The agent's line in a slot of their shift, if they work this day.
+pub fn Absences.estimate(self, day: Shift, slot: Int) -> Estimate {
+  if day.is_on_phones(slot) { @present[slot - @hours.from] } else { @away[slot - @hours.from] }
 }

@@ -94,6 +94,10 @@ pub fn Desk.with_shift(self, index: Size, shift: Shift) -> Desk {
   changed
 }
 
+pub spec fn Desk.answering(self, line: Int, slot: Int) -> Int {
+  @agents.count(agent => agent.line_at(slot) == line)
+}
+
 // How many agents answer each line in a slot, in the order of `lines`.
 pub fn Desk.headcounts(self, slot: Int) -> List<Size> {
   claim result.size == @lines.size

@@ -1,7 +1,11 @@
 // What a suggestion must never do to callers.
 import ./clock { slots_per_day }
+import ./cost { Absences }
 import ./desk { Desk }
-import ./outlook { Status, estimates }
+import ./line { Line }
+import ./outlook { status_of }
+import ./rank { Rank }
+import ./shift { Shift }
 
 // A plan with no overload still has none, and one with no period at risk still has none.
 pub spec fn does_no_harm(after: Desk, before: Desk) -> Bool {
@@ -10,13 +14,83 @@ pub spec fn does_no_harm(after: Desk, before: Desk) -> Bool {
 }
 
 pub spec fn has_no_overload(desk: Desk) -> Bool {
-  every line in 0..desk.lines.size {
-    every slot in 0..slots_per_day { estimates(desk, line)[slot].status() != :overloaded }
+  opaque
+  every line in desk.lines {
+    every slot in 0..slots_per_day { status_of(desk, line, slot) != :overloaded }
   }
 }
 
 pub spec fn has_no_risk(desk: Desk) -> Bool {
-  every line in 0..desk.lines.size {
-    every slot in 0..slots_per_day { estimates(desk, line)[slot].status() == :fine }
+  opaque
+  every line in desk.lines {
+    every slot in 0..slots_per_day { status_of(desk, line, slot) == :fine }
   }
+}
+
+// A new day changes only the line that the agent would answer, and their rank accounts for that.
+pub proof fn ranking_no_worse_does_no_harm(
+  desk: Desk,
+  agent: Size,
+  absences: Absences,
+  day: Shift,
+  rank: Rank,
+  present_rank: Rank,
+) {
+  require agent < desk.agents.size and day.hours == desk.agents[agent].shift.hours
+  require absences.describes(desk, agent)
+  require rank.reflects(absences, day) and present_rank.reflects(absences, desk.agents[agent].shift)
+  claim if rank <= present_rank { does_no_harm(desk.with_shift(agent, day), desk) }
+
+  present = desk.agents[agent].shift
+  after = desk.with_shift(agent, day)
+  prove every line in desk.lines {
+    every slot in 0..slots_per_day {
+      status_of(after, line, slot) == status_of(desk, line, slot)
+        or (day.hours.has(slot)
+          and status_of(after, line, slot) == absences.estimate(day, slot).status())
+    }
+  } by {
+    absences_foresee_each_change(desk, agent, absences, day, line, slot)
+  }
+
+  prove every slot in day.hours.from..day.hours.to {
+    any line in desk.lines {
+      absences.estimate(present, slot).status() == status_of(desk, line, slot)
+    }
+  }
+
+  prove if has_no_overload(desk) { present_rank.overload == 0 }
+  prove if has_no_risk(desk) { present_rank.overload == 0 and present_rank.lateness == 0 }
+  prove if has_no_overload(desk) and rank.overload == 0 { has_no_overload(after) }
+  prove if has_no_risk(desk) and rank.overload == 0 and rank.lateness == 0 { has_no_risk(after) }
+}
+
+proof fn absences_foresee_each_change(
+  desk: Desk,
+  agent: Size,
+  absences: Absences,
+  day: Shift,
+  line: Line,
+  slot: Int,
+) {
+  require agent < desk.agents.size and day.hours == desk.agents[agent].shift.hours
+  require absences.describes(desk, agent) and desk.lines.has(line)
+
+  spec status = status_of(desk.with_shift(agent, day), line, slot)
+  claim if day.hours.has(slot) and line.id == desk.agents[agent].post_at(slot) {
+    status == absences.estimate(day, slot).status()
+  } else {
+    status == status_of(desk, line, slot)
+  }
+
+  only_their_line_changes(desk, agent, day, line.id, slot)
+}
+
+proof fn only_their_line_changes(desk: Desk, agent: Size, day: Shift, line: Int, slot: Int) {
+  require agent < desk.agents.size
+
+  spec was_on = if desk.agents[agent].shift.is_on_phones(slot) { 1 } else { 0 }
+  spec is_on = if day.is_on_phones(slot) { 1 } else { 0 }
+  spec gained = if line == desk.agents[agent].post_at(slot) { is_on - was_on } else { 0 }
+  claim desk.with_shift(agent, day).answering(line, slot) == desk.answering(line, slot) + gained
 }

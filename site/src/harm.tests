@@ -4,7 +4,7 @@ import ./clock { Span }
 import ./desk { Rules }
 import ./erlang { Demand }
 import ./fixtures { mail, morning, small_desk }
-import ./outlook { Estimate, Status, summarize }
+import ./outlook { Estimate, estimates, summarize }
 import ./risks { find_risks }
 import ./shift { Break, Kind, Shift }
 import ./suggest { suggest_breaks }

@@ -1,8 +1,8 @@
 // What a plan means for callers: the wait in each slot, and over the whole day.
 import ./clock { slots_per_day }
 import ./desk { Desk }
-import ./erlang { Demand, Wait }
-import ./line { TargetSeconds }
+import ./erlang { Demand, Volume, Wait }
+import ./line { Line, TargetSeconds }
 
 pub type Status = fine | late | overloaded
 
@@ -31,6 +31,20 @@ pub fn Estimate.status(self) -> Status {
 
 pub fn Estimate.agents_needed(self) -> Size { @demand.agents_needed(@target_seconds) }
 
+// A line's status in a slot, as the board shows it.
+pub spec fn status_of(desk: Desk, line: Line, slot: Int) -> Status? {
+  status_with(line, slot, desk.volume, desk.answering(line.id, slot))
+}
+
+// It's none only for a slot or a number of agents that no estimate can have.
+pub spec fn status_with(line: Line, slot: Int, volume: Volume, agents: Int) -> Status? {
+  opaque
+  demand = Demand { calls: try line.calls.get(slot), call_seconds: line.call_seconds, volume }
+  count = try Size.of(agents)
+  if not (Estimate(demand, count, line.target_seconds) returns _) { return none }
+  Estimate(demand, count, line.target_seconds).status()
+}
+
 // An estimate for each slot of the day, for the line at `index`.
 pub fn estimates(desk: Desk, index: Size) -> List<Estimate> {
   claim result.size == slots_per_day
@@ -41,6 +55,10 @@ pub fn estimates(desk: Desk, index: Size) -> List<Estimate> {
         call_seconds: desk.lines[index].call_seconds,
         volume: desk.volume,
       }
+  }
+
+  claim every slot in 0..slots_per_day {
+    result[slot].status() == status_of(desk, desk.lines[index], slot)
   }
 
   line = desk.lines[index]

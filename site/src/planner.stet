@@ -3,7 +3,7 @@
 // It walks through the shift a slot at a time. Two partial days that have taken the same breaks,
 // and worked for as long since a rest, have the same choices ahead, so only the better is kept.
 import ./clock { Span, Time }
-import ./comfort { awkwardness, lunch_give, stretch_awkwardness, timing_awkwardness }
+import ./comfort { lunch_give, stretch_awkwardness, timing_awkwardness }
 import ./cost { Absences }
 import ./desk { Desk, Rules }
 import ./rank { Rank }
@@ -29,7 +29,12 @@ data Draft { score: Score = Score {}, starts: List<Time> }
 type Drafts = Map<Progress, Draft>
 
 // For each break, `must_follow` has the bits of those that have to be taken before it.
-pub type Planner { shift: Shift, rules: Rules, absences: Absences, must_follow: List<Int> }
+pub type Planner {
+  shift: Shift,
+  rules: Rules,
+  pub readonly absences: Absences,
+  must_follow: List<Int>,
+}
 
 pub fn Planner.new(desk: Desk, agent: Size) -> Planner {
   shift = desk.agents[agent].shift
@@ -48,11 +53,6 @@ fn earlier_twins(breaks: [Break], index: Size) -> Int {
   }
 
   bits
-}
-
-// Any day can be ranked, even one with too much strain for the search to propose.
-pub fn Planner.rank(self, day: Shift) -> Rank {
-  Rank(@absences.day_cost(day), awkwardness(@rules, day))
 }
 
 // A start for each break, or none if no arrangement keeps to the longest stretch.
@@ -100,8 +100,8 @@ fn Planner.after(self, index: Size, progress: Progress) -> Progress {
 fn Planner.extend(self, take draft: Draft, progress: Progress, index: Size, span: Span) -> Draft {
   item = @shift.breaks[index]
   draft.starts[index] = span.from
-  timing = timing_awkwardness(@rules, @shift.hours, item.kind, span)
-  draft.score.rank = draft.score.rank.plus(@absences.cost(span), timing)
+  draft.score.rank.add(@absences.cost(span))
+  draft.score.rank.awkwardness += timing_awkwardness(@rules, @shift.hours, item.kind, span)
   draft.score.strain += timing_awkwardness(@rules, @shift.hours, item.kind, span, give: lunch_give)
   if item.kind.is_rest { draft.score.end_stretch(@rules, progress.worked) }
   if item.start != span.from { draft.score.moves += 1 }

@@ -62,6 +62,9 @@ pub proof fn every_break_is_whole(shift: Shift, index: Size, slot: Int) {
 // Returns none if the breaks don't fit where they are.
 pub fn Shift.of(hours: Span, breaks: [Break]) -> Shift? {
   claim if result is some(shift) { shift.hours == hours and shift.breaks == breaks }
+  claim every shift: Shift {
+    if shift.hours == hours and shift.breaks == breaks { result is not none }
+  }
 
   if breaks.size > most_breaks { return none }
   for i, item in breaks {
@@ -100,6 +103,9 @@ pub fn Shift.with_start(self, index: Size, start: Time?) -> Shift? {
   claim if result is some(moved) {
     every i in 0..@breaks.size { i == index or moved.breaks[i] == @breaks[i] }
   }
+
+  // There's always room for a break where it already is.
+  claim if start is not none and start == @breaks[index].start { result == self }
 
   var breaks = copy @breaks
   breaks[index] = breaks[index].moved_to(start)

@@ -3,8 +3,9 @@ import ./agent { Agent }
 import ./clock { Length, Time }
 import ./comfort { timing_awkwardness }
 import ./desk { Desk }
-import ./harm { does_no_harm }
+import ./harm { does_no_harm, ranking_no_worse_does_no_harm }
 import ./planner { Planner }
+import ./rank { Rank }
 import ./shift { Break, Shift }
 
 // Each round can only improve the plan, and the later ones gain very little.
@@ -37,16 +38,36 @@ fn checked(original: Shift, starts: [Time], longest_stretch: Length) -> Shift? {
 // The planner's day replaces a complete one only if it ranks better. `original` is the day that the
 // lead gave the agent, which is still a choice after an earlier round has moved it.
 fn best_day(plan: Desk, index: Size, original: Shift) -> Shift {
+  spec present = plan.agents[index].shift
+  proved require index < plan.agents.size and original.hours == plan.agents[index].shift.hours
+  claim result == present
+    or result == original
+    or is_fair(result, original, plan.rules.longest_stretch)
+  claim if result != present and present.is_complete(plan.rules.longest_stretch) {
+    result.is_complete(plan.rules.longest_stretch)
+      and does_no_harm(plan.with_shift(index, result), plan)
+  }
+
   limit = plan.rules.longest_stretch
   planner = Planner(plan, index)
   var best = plan.agents[index].shift
   starts = planner.best_starts() else return best
   proposed = checked(original, starts, limit) else return best
+  var best_rank = Rank(planner.absences, plan.rules, best)
+  spec present_rank = best_rank
   for day in [original, proposed] {
+    invariant best == present or best == original or is_fair(best, original, limit)
+    invariant best_rank.reflects(planner.absences, best)
+    invariant if present.is_complete(limit) {
+      best.is_complete(limit) and best_rank <= present_rank
+    }
+
     if not day.is_complete(limit) { continue }
-    if not best.is_complete(limit) or planner.rank(day) < planner.rank(best) { best = day }
+    rank = Rank(planner.absences, plan.rules, day)
+    if rank < best_rank or not best.is_complete(limit) { (best, best_rank) = (day, rank) }
   }
 
+  proof ranking_no_worse_does_no_harm(plan, index, planner.absences, best, best_rank, present_rank)
   best
 }
 
@@ -59,14 +80,18 @@ pub fn suggest_breaks(desk: Desk) -> Desk {
     is_kept_or_fair(result.agents[i], desk.agents[i], desk.rules.longest_stretch)
   }
 
-  claim if desk.agents.all(agent => agent.shift.is_complete(desk.rules.longest_stretch)) {
-    does_no_harm(result, desk)
-  }
+  claim if is_complete(desk) { does_no_harm(result, desk) }
 
   var plan = copy desk
   for _ in 0..most_rounds {
+    invariant keeps_days_fair(plan, desk)
+    invariant if is_complete(desk) { is_complete(plan) and does_no_harm(plan, desk) }
+
     var has_changed = false
     for index, agent in desk.agents {
+      invariant keeps_days_fair(plan, desk)
+      invariant if is_complete(desk) { is_complete(plan) and does_no_harm(plan, desk) }
+
       shift = best_day(plan, index, agent.shift)
       if shift == plan.agents[index].shift { continue }
       plan.set_shift(index, shift)
@@ -77,6 +102,20 @@ pub fn suggest_breaks(desk: Desk) -> Desk {
   }
 
   plan
+}
+
+spec fn is_complete(desk: Desk) -> Bool {
+  every agent in desk.agents { agent.shift.is_complete(desk.rules.longest_stretch) }
+}
+
+spec fn keeps_days_fair(plan: Desk, desk: Desk) -> Bool {
+  plan.lines == desk.lines
+    and plan.rules == desk.rules
+    and plan.volume == desk.volume
+    and plan.agents.size == desk.agents.size
+    and every i in 0..desk.agents.size {
+      is_kept_or_fair(plan.agents[i], desk.agents[i], desk.rules.longest_stretch)
+    }
 }
 
 pub spec fn is_kept_or_fair(after: Agent, before: Agent, longest_stretch: Length) -> Bool {
