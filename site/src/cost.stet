@@ -57,19 +57,15 @@ pub fn Absences.new(desk: Desk, agent_index: Size) -> Absences {
   var absences = Absences { hours: agent.shift.hours }
   for slot in agent.shift.hours.from..agent.shift.hours.to {
     invariant absences.hours == agent.shift.hours
-    invariant absences.describes_until(desk, agent_index, slot)
 
     index = desk.line_index(agent.post_at(slot))
     line = desk.lines[index]
     others = desk.headcounts(slot)[index] - (if agent.shift.is_on_phones(slot) { 1 } else { 0 })
     away = Estimate(line.demand(slot, desk.volume), others, line.target_seconds)
     present = Estimate(away.demand, others + 1, line.target_seconds)
-    prove line.id == agent.post_at(slot)
     prove desk.headcounts(slot)[index] == desk.answering(line.id, slot)
     prove away.status() == status_with(line, slot, desk.volume, others)
     prove present.status() == status_with(line, slot, desk.volume, others + 1)
-    prove is_own_line(away, desk, agent_index, slot, 0)
-    prove is_own_line(present, desk, agent_index, slot, 1)
     absences.costs.push(cost_of(away).minus(cost_of(present)))
     absences.away.push(away)
     absences.present.push(present)
@@ -80,13 +76,10 @@ pub fn Absences.new(desk: Desk, agent_index: Size) -> Absences {
 
 // The estimates are those that the board would show, with the agent away and present.
 pub spec fn Absences.describes(self, desk: Desk, agent: Size) -> Bool {
-  @hours == desk.agents[agent].shift.hours and @describes_until(desk, agent, @hours.to)
-}
-
-spec fn Absences.describes_until(self, desk: Desk, agent: Size, end: Int) -> Bool {
-  @away.size == end - @hours.from
-    and @present.size == end - @hours.from
-    and every slot in @hours.from..end {
+  @hours == desk.agents[agent].shift.hours
+    and @away.size == @hours.length()
+    and @present.size == @hours.length()
+    and every slot in @hours.from..@hours.to {
       is_own_line(@away[slot - @hours.from], desk, agent, slot, 0)
         and is_own_line(@present[slot - @hours.from], desk, agent, slot, 1)
     }

@@ -59,8 +59,6 @@ pub proof fn ranking_no_worse_does_no_harm(
     }
   }
 
-  prove if has_no_overload(desk) { present_rank.overload == 0 }
-  prove if has_no_risk(desk) { present_rank.overload == 0 and present_rank.lateness == 0 }
   prove if has_no_overload(desk) and rank.overload == 0 { has_no_overload(after) }
   prove if has_no_risk(desk) and rank.overload == 0 and rank.lateness == 0 { has_no_risk(after) }
 }

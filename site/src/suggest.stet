@@ -56,8 +56,6 @@ fn best_day(plan: Desk, index: Size, original: Shift) -> Shift {
   var best_rank = Rank(planner.absences, plan.rules, best)
   spec present_rank = best_rank
   for day in [original, proposed] {
-    invariant best == present or best == original or is_fair(best, original, limit)
-    invariant best_rank.reflects(planner.absences, best)
     invariant if present.is_complete(limit) {
       best.is_complete(limit) and best_rank <= present_rank
     }
