@@ -166,5 +166,8 @@ pub fn Shift.long_stretches(self, limit: Length) -> List<Span> {
 pub fn Shift.unplaced_count(self) -> Size { @breaks.count(item => item.start is none) }
 
 pub fn Shift.is_complete(self, longest_stretch: Length) -> Bool {
+  claim result
+    == (@rests_often_enough(longest_stretch) and every item in @breaks { item.start is not none })
+
   @unplaced_count() == 0 and @long_stretches(longest_stretch).is_empty()
 }
