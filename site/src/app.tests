@@ -1,6 +1,8 @@
 import json
 import test_tabs { css, open_tab }
-import ./fixtures { open_desk, small_desk }
+import ./fixtures {
+  as_version_1, mail, maps, open_desk, open_saved, saved_with_loans, small_desk, staffing,
+}
 
 test "a first visit shows the sample desk, with its overloads" with test_tabs {
   tab = open_tab("/")
@@ -17,6 +19,14 @@ test "a saved plan that breaks a rule is never shown" with test_tabs {
   tab.store(:local, "desk", json.encode(small_desk()).replace(good, bad))
   tab.reload()
   expect tab.is_visible("The saved plan couldn't be read, so this is the sample desk.")
+}
+
+test "a saved plan with loans that overlap is shown only if it's an old one" with test_tabs {
+  saved = saved_with_loans([(mail, 44, 47), (mail, 46, 60)])
+  expect open_saved(saved)
+    .is_visible("The saved plan couldn't be read, so this is the sample desk.")
+  tab = open_saved(as_version_1(saved))
+  expect staffing(tab, mail) == "333321334444" and staffing(tab, maps) == "222222221111"
 }
 
 test "random use never breaks the page" with test_tabs {

@@ -32,7 +32,7 @@ pub type Desk {
   // allow(slow-guard): A desk is small enough to draw.
   claim every agent in @agents { has_lines_for(@lines, agent) }
 
-pub Desk is Json
+pub Desk is Json { is_saved = true }
 
 fn has_lines_for(lines: [Line], agent: Agent) -> Bool {
   has_line(lines, agent.home) and agent.also_knows.all(id => has_line(lines, id))
@@ -86,7 +86,13 @@ pub fn Desk.remove_agent(edit self, id: Int) {
   if @agents.find_where(agent => agent.id == id) is some(index) { _ = @agents.remove(index) }
 }
 
-pub fn Desk.set_shift(edit self, index: Size, shift: Shift) { @agents[index].shift = shift }
+// Shorter hours could leave a loan outside the shift, so those have to come by `put_agent`.
+pub fn Desk.set_shift(edit self, index: Size, shift: Shift) {
+  require index < @agents.size and shift.hours.contains(@agents[index].shift.hours)
+  claim never panics
+
+  @agents[index].shift = shift
+}
 
 pub fn Desk.with_shift(self, index: Size, shift: Shift) -> Desk {
   var changed = copy self

@@ -12,7 +12,7 @@ test "a lent agent counts only on the other line, and on neither during a break"
   var desk = small_desk()
   shift = morning_shift([Break { kind: :training, length: 1, start: 45 }])
   loan = Loan { line: mail, span: Span { from: 44, to: 47 } }
-  desk.put_agent(Agent { ..desk.agents[3], shift, loans: [loan, loan] })
+  desk.put_agent(Agent { ..desk.agents[3], shift, loans: [loan] })
   expect desk.headcounts(44) == [4, 1]
   expect desk.headcounts(45) == [3, 1]
   expect desk.headcounts(47) == [3, 2]

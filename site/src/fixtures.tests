@@ -98,9 +98,22 @@ pub fn rush_desk(rush: Span, lunch: Time?, is_pinned: Bool = false) -> Desk {
   desk
 }
 
-pub fn open_desk(desk: Desk) -> BrowserTab {
+// The small desk as it's saved, with Di's loans written in by hand.
+pub fn saved_with_loans(loans: [(Int, Time, Time)]) -> Text {
+  written =
+    loans.map(((line, from, to)) => "\{\"line\":{line},\"span\":\{\"from\":{from},\"to\":{to}}}")
+  field = "\"also_knows\":[{mail}],\"loans\":"
+  json.encode(small_desk()).replace("{field}[]", "{field}[{written.join(",")}]")
+}
+
+// A saved plan as it would have been before agents had a version.
+pub fn as_version_1(saved: Str) -> Text { saved.replace(`"stet_version":2,`, "") }
+
+pub fn open_desk(desk: Desk) -> BrowserTab { open_saved(json.encode(desk)) }
+
+pub fn open_saved(saved: Str) -> BrowserTab {
   tab = open_blank_tab()
-  tab.store(:local, "desk", json.encode(desk))
+  tab.store(:local, "desk", saved)
   tab.visit("/")
   tab
 }

@@ -85,7 +85,7 @@ proof fn absences_foresee_each_change(
 }
 
 proof fn only_their_line_changes(desk: Desk, agent: Size, day: Shift, line: Int, slot: Int) {
-  require agent < desk.agents.size
+  require agent < desk.agents.size and day.hours == desk.agents[agent].shift.hours
 
   spec was_on = if desk.agents[agent].shift.is_on_phones(slot) { 1 } else { 0 }
   spec is_on = if day.is_on_phones(slot) { 1 } else { 0 }

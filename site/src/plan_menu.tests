@@ -1,5 +1,5 @@
 import test_tabs { css }
-import ./fixtures { mail, open_desk, small_desk, staffing }
+import ./fixtures { mail, open_desk, saved_with_loans, small_desk, staffing }
 
 with test_tabs
 
@@ -15,7 +15,8 @@ test "a plan that's saved to a file opens again" {
 
 test "a file that isn't a plan changes nothing" {
   tab = open_desk(small_desk())
-  tab.add_file("other.json", "application/json", each(`{}`, "hello").bytes)
+  lent_too_long = saved_with_loans([(mail, 44, 49)])
+  tab.add_file("other.json", "application/json", each(`{}`, "hello", lent_too_long).bytes)
   for target in ["Plan", "Open a file"] { tab.click(target) }
   tab.drop_files(css(".drop-zone"), ["other.json"])
   expect tab.is_visible("That file isn't a plan, so nothing has changed.")
