@@ -1,7 +1,7 @@
 // What it costs callers when an agent is away from the phones.
 import ./clock { Span }
 import ./desk { Desk }
-import ./outlook { Estimate, status_with }
+import ./outlook { Estimate, estimate_with }
 import ./shift { Shift }
 
 // Costs compare by `overload` first, so no saving in waiting is ever worth more overload.
@@ -64,8 +64,8 @@ pub fn Absences.new(desk: Desk, agent_index: Size) -> Absences {
     away = Estimate(line.demand(slot, desk.volume), others, line.target_seconds)
     present = Estimate(away.demand, others + 1, line.target_seconds)
     prove desk.headcounts(slot)[index] == desk.answering(line.id, slot)
-    prove away.status() == status_with(line, slot, desk.volume, others)
-    prove present.status() == status_with(line, slot, desk.volume, others + 1)
+    prove away == estimate_with(line, slot, desk.volume, others)
+    prove present == estimate_with(line, slot, desk.volume, others + 1)
     absences.costs.push(cost_of(away).minus(cost_of(present)))
     absences.away.push(away)
     absences.present.push(present)
@@ -91,8 +91,8 @@ spec fn is_own_line(estimate: Estimate, desk: Desk, agent: Size, slot: Int, time
   counted = if desk.agents[agent].shift.is_on_phones(slot) { 1 } else { 0 }
   any line in desk.lines {
     line.id == post
-      and estimate.status()
-        == status_with(line, slot, desk.volume, desk.answering(post, slot) - counted + times)
+      and estimate
+        == estimate_with(line, slot, desk.volume, desk.answering(post, slot) - counted + times)
   }
 }
 

@@ -3,7 +3,7 @@ import ./clock { slots_per_day }
 import ./cost { Absences }
 import ./desk { Desk }
 import ./line { Line }
-import ./outlook { status_of }
+import ./outlook { estimate_of, status_of }
 import ./rank { Rank }
 import ./shift { Shift }
 
@@ -74,11 +74,11 @@ proof fn absences_foresee_each_change(
   require agent < desk.agents.size and day.hours == desk.agents[agent].shift.hours
   require absences.describes(desk, agent) and desk.lines.has(line)
 
-  spec status = status_of(desk.with_shift(agent, day), line, slot)
+  spec shown = estimate_of(desk.with_shift(agent, day), line, slot)
   claim if day.hours.has(slot) and line.id == desk.agents[agent].post_at(slot) {
-    status == absences.estimate(day, slot).status()
+    shown == absences.estimate(day, slot)
   } else {
-    status == status_of(desk, line, slot)
+    shown == estimate_of(desk, line, slot)
   }
 
   only_their_line_changes(desk, agent, day, line.id, slot)

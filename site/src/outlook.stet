@@ -20,6 +20,10 @@ pub fn Estimate.new(demand: Demand, agents: Size, target_seconds: TargetSeconds)
 }
 
 pub fn Estimate.status(self) -> Status {
+  claim (result == :overloaded) == (@wait is :overloaded)
+  claim (result == :late)
+    == (@wait is :average(milliseconds) and milliseconds > @target_seconds * 1000)
+
   if @wait is :overloaded {
     :overloaded
   } else if @wait.meets(@target_seconds) {
@@ -31,18 +35,26 @@ pub fn Estimate.status(self) -> Status {
 
 pub fn Estimate.agents_needed(self) -> Size { @demand.agents_needed(@target_seconds) }
 
-// A line's status in a slot, as the board shows it.
+// A line in a slot, as the board shows it.
+pub spec fn estimate_of(desk: Desk, line: Line, slot: Int) -> Estimate? {
+  estimate_with(line, slot, desk.volume, desk.answering(line.id, slot))
+}
+
 pub spec fn status_of(desk: Desk, line: Line, slot: Int) -> Status? {
-  status_with(line, slot, desk.volume, desk.answering(line.id, slot))
+  estimate_of(desk, line, slot)?.status()
+}
+
+pub spec fn wait_of(desk: Desk, line: Line, slot: Int) -> Wait? {
+  estimate_of(desk, line, slot)?.wait
 }
 
 // It's none only for a slot or a number of agents that no estimate can have.
-pub spec fn status_with(line: Line, slot: Int, volume: Volume, agents: Int) -> Status? {
+pub spec fn estimate_with(line: Line, slot: Int, volume: Volume, agents: Int) -> Estimate? {
   opaque
   demand = Demand { calls: try line.calls.get(slot), call_seconds: line.call_seconds, volume }
   count = try Size.of(agents)
   if not (Estimate(demand, count, line.target_seconds) returns _) { return none }
-  Estimate(demand, count, line.target_seconds).status()
+  Estimate(demand, count, line.target_seconds)
 }
 
 // An estimate for each slot of the day, for the line at `index`.
@@ -58,7 +70,7 @@ pub fn estimates(desk: Desk, index: Size) -> List<Estimate> {
   }
 
   claim every slot in 0..slots_per_day {
-    result[slot].status() == status_of(desk, desk.lines[index], slot)
+    result[slot] == estimate_of(desk, desk.lines[index], slot)
   }
 
   line = desk.lines[index]
