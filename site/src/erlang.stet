@@ -61,6 +61,12 @@ fn Demand.steady_wait(self, agents: Size, blocking: F64) -> Int {
   (seconds * 1000.0).round().to_int_clamped(0, longest_wait)
 }
 
+// Any wait is worse than having no calls, and an overload is worse than any wait.
+pub spec fn Wait.is_at_most(self, other: Wait) -> Bool {
+  if (self, other) is (:average(shorter), :average(longer)) { return shorter <= longer }
+  self is :no_calls or other is :overloaded
+}
+
 pub fn Wait.meets(self, target_seconds: Int) -> Bool {
   match self {
     :no_calls => true

@@ -3,7 +3,7 @@ import ./clock { slots_per_day }
 import ./cost { Absences }
 import ./desk { Desk }
 import ./line { Line }
-import ./outlook { estimate_of, status_of }
+import ./outlook { estimate_of, has_no_overload, has_no_risk, status_of }
 import ./rank { Rank }
 import ./shift { Shift }
 
@@ -11,20 +11,6 @@ import ./shift { Shift }
 pub spec fn does_no_harm(after: Desk, before: Desk) -> Bool {
   (has_no_overload(after) or not has_no_overload(before))
     and (has_no_risk(after) or not has_no_risk(before))
-}
-
-pub spec fn has_no_overload(desk: Desk) -> Bool {
-  opaque
-  every line in desk.lines {
-    every slot in 0..slots_per_day { status_of(desk, line, slot) != :overloaded }
-  }
-}
-
-pub spec fn has_no_risk(desk: Desk) -> Bool {
-  opaque
-  every line in desk.lines {
-    every slot in 0..slots_per_day { status_of(desk, line, slot) == :fine }
-  }
 }
 
 // A new day changes only the line that the agent would answer, and their rank accounts for that.

@@ -14,6 +14,7 @@ pub type Estimate {
   pub readonly wait: Wait,
 }
   claim @wait == @demand.wait(@agents)
+  claim (@wait is :no_calls) == (@demand.calls == 0)
 
 pub fn Estimate.new(demand: Demand, agents: Size, target_seconds: TargetSeconds) -> Estimate {
   Estimate { demand, agents, target_seconds, wait: demand.wait(agents) }
@@ -57,6 +58,26 @@ pub spec fn estimate_with(line: Line, slot: Int, volume: Volume, agents: Int) ->
   Estimate(demand, count, line.target_seconds)
 }
 
+pub spec fn has_no_overload(desk: Desk) -> Bool {
+  opaque
+  every line in desk.lines {
+    every slot in 0..slots_per_day { status_of(desk, line, slot) != :overloaded }
+  }
+}
+
+pub spec fn has_no_risk(desk: Desk) -> Bool {
+  opaque
+  every line in desk.lines {
+    every slot in 0..slots_per_day { status_of(desk, line, slot) == :fine }
+  }
+}
+
+spec fn day_of(desk: Desk, line: Line) -> [Estimate] {
+  range_list(0, slots_per_day).filter_map(slot => estimate_of(desk, line, slot))
+}
+
+spec fn whole_board(desk: Desk) -> [Estimate] { desk.lines.flat_map(line => day_of(desk, line)) }
+
 // An estimate for each slot of the day, for the line at `index`.
 pub fn estimates(desk: Desk, index: Size) -> List<Estimate> {
   claim result.size == slots_per_day
@@ -73,19 +94,39 @@ pub fn estimates(desk: Desk, index: Size) -> List<Estimate> {
     result[slot] == estimate_of(desk, desk.lines[index], slot)
   }
 
+  claim identical(result, day_of(desk, desk.lines[index]))
+
   line = desk.lines[index]
   List.filled_by(slots_per_day, slot => {
     Estimate(line.demand(slot, desk.volume), desk.headcounts(slot)[index], line.target_seconds)
   })
 }
 
+spec fn callers_in(slot: Estimate) -> Int { slot.demand.calls }
+
+// All of a slot's callers' milliseconds, added up.
+pub spec fn waiting_in(slot: Estimate) -> Int {
+  if slot.wait is :average(milliseconds) { slot.demand.calls * milliseconds } else { 0 }
+}
+
+// Each caller waits their slot's average, and the answer is rounded up.
+spec fn is_average_of(wait: Wait, slots: [Estimate]) -> Bool {
+  if slots.any(slot => slot.wait is :overloaded) { return wait is :overloaded }
+  callers = slots.sum(callers_in)
+  if callers <= 0 { return wait is :no_calls }
+  wait is :average(milliseconds) and milliseconds == slots.sum(waiting_in).ceil_div(callers)
+}
+
 // The average over every caller. An average that left out the overloaded slots would be a
 // reassuring one, so a single overload makes the whole of it overloaded.
 pub fn average_wait(slots: [Estimate]) -> Wait {
   claim (result is :overloaded) == slots.any(slot => slot.wait is :overloaded)
+  claim is_average_of(result, slots)
 
   var calls = 0, waiting = 0
-  for slot in slots {
+  for done, slot in slots {
+    invariant calls == slots[..done].sum(callers_in) and waiting == slots[..done].sum(waiting_in)
+
     match slot.wait {
       :overloaded => return :overloaded
       :no_calls => {}
@@ -110,8 +151,18 @@ pub fn worse_wait(first: Wait, second: Wait) -> Wait {
   }
 }
 
+pub spec fn is_worst_of(wait: Wait, slots: [Estimate]) -> Bool {
+  every slot in slots { slot.wait.is_at_most(wait) }
+    and if slots.is_empty() {
+      wait is :no_calls
+    } else {
+      any slot in slots { slot.wait == wait }
+    }
+}
+
 pub fn worst_wait(slots: [Estimate]) -> Wait {
   claim (result is :overloaded) == slots.any(slot => slot.wait is :overloaded)
+  claim is_worst_of(result, slots)
 
   var worst = Wait.no_calls
   for slot in slots { worst = worse_wait(worst, slot.wait) }
@@ -125,12 +176,31 @@ pub fn summarize(desk: Desk) -> Summary {
   claim (result.average is :overloaded) == (result.overloaded_slots > 0)
   claim (result.worst is :overloaded) == (result.overloaded_slots > 0)
 
-  var slots = List<Estimate>()
-  for index in 0..desk.lines.size { slots.append(estimates(desk, index)) }
+  // Each figure takes in every slot of every line.
+  claim is_average_of(result.average, whole_board(desk))
+  claim is_worst_of(result.worst, whole_board(desk))
+  claim result.late_slots == whole_board(desk).count(slot => slot.status() == :late)
+  claim result.overloaded_slots == whole_board(desk).count(slot => slot.status() == :overloaded)
+
+  // From the lead's side: the figures are reassuring only if all of the board is.
+  claim (result.overloaded_slots == 0) == has_no_overload(desk)
+  claim (result.overloaded_slots == 0 and result.late_slots == 0) == has_no_risk(desk)
+
+  slots = all_estimates(desk)
   Summary {
     average: average_wait(slots),
     worst: worst_wait(slots),
     late_slots: slots.count(slot => slot.status() == :late),
     overloaded_slots: slots.count(slot => slot.wait is :overloaded),
   }
+}
+
+fn all_estimates(desk: Desk) -> List<Estimate> {
+  claim identical(result, whole_board(desk))
+  claim has_no_overload(desk) == every slot in result { slot.status() != :overloaded }
+  claim has_no_risk(desk) == every slot in result { slot.status() == :fine }
+
+  var slots = List<Estimate>()
+  for index in 0..desk.lines.size { slots.append(estimates(desk, index)) }
+  slots
 }

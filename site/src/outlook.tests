@@ -1,4 +1,4 @@
-import ./fixtures { small_desk }
+import ./fixtures { morning_shift, small_desk }
 
 test "each slot's wait follows who is on the phones" {
   mail = estimates(small_desk(), 0)
@@ -10,6 +10,18 @@ test "each slot's wait follows who is on the phones" {
 test "one overloaded slot leaves the day without an average" {
   expect summarize(small_desk())
     == Summary { average: :overloaded, worst: :overloaded, late_slots: 1, overloaded_slots: 1 }
+}
+
+test "one call that nobody is in for overloads the day, on any line and at any hour" {
+  var desk = small_desk()
+  desk.set_shift(1, morning_shift([]))
+  expect summarize(desk).overloaded_slots == 0
+
+  var line = copy desk.lines[each(0, 1)]
+  line.calls[each(0, 95)] = 1
+  desk.put_line(line)
+  expect summarize(desk)
+    == Summary { average: :overloaded, worst: :overloaded, late_slots: 2, overloaded_slots: 1 }
 }
 
 test "the day's average is over callers, and not over slots" {
