@@ -72,7 +72,7 @@ pub spec fn has_no_risk(desk: Desk) -> Bool {
   }
 }
 
-spec fn day_of(desk: Desk, line: Line) -> [Estimate] {
+pub spec fn day_of(desk: Desk, line: Line) -> [Estimate] {
   range_list(0, slots_per_day).filter_map(slot => estimate_of(desk, line, slot))
 }
 
