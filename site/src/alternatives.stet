@@ -1,13 +1,13 @@
 // Every place that one break could go, and what each would mean.
-import ./clock { Length, Span }
+import ./clock { Length, Span, Time }
 import ./comfort { strain }
-import ./cost { Absences, Cost }
+import ./cost { Absences, Cost, absences_foresee_each_change }
 import ./desk { Desk }
 import ./erlang { Wait }
 import ./harm { does_no_harm, ranking_no_worse_does_no_harm }
-import ./outlook { worst_wait }
+import ./outlook { wait_of, worst_wait }
 import ./rank { Rank }
-import ./shift { Shift }
+import ./shift { Shift, every_break_is_whole }
 
 // A break, by its agent's position on the desk and its own position in their shift.
 pub data BreakRef { agent: Size, item: Size }
@@ -29,11 +29,90 @@ pub data Alternative {
   is_current: Bool,
 }
 
+// The agent's day is as it was, but that the held break takes up just the span.
+spec fn Alternative.moves_only(self, desk: Desk, held: BreakRef) -> Bool {
+  desk.agents[held.agent].shift.with_start(held.item, @span.from) == @shift
+    and @shift.breaks[held.item].span() == @span
+}
+
+// `worst` is what the board shows once the break is here: the worst wait during it, on whichever
+// line the agent would have answered in each slot.
+spec fn Alternative.foresees_board(self, desk: Desk, held: BreakRef) -> Bool {
+  opaque
+  agent = desk.agents[held.agent]
+  if @shift.hours != agent.shift.hours { return false }
+  after = desk.with_shift(held.agent, @shift)
+  is_reached = any slot in @span.from..@span.to {
+    any line in desk.lines {
+      line.id == agent.post_at(slot) and wait_of(after, line, slot) == @worst
+    }
+  }
+
+  is_reached and every slot in @span.from..@span.to {
+    every line in desk.lines {
+      line.id != agent.post_at(slot)
+        or (wait_of(after, line, slot) is some(wait) and wait.is_at_most(@worst))
+    }
+  }
+}
+
+// It's none if there's no room for the break at `start`.
+fn alternative_at(desk: Desk, held: BreakRef, absences: Absences, start: Time) -> Alternative? {
+  require held.agent < desk.agents.size and held.item < desk.agents[held.agent].shift.breaks.size
+  proved require absences.describes(desk, held.agent)
+  claim if result is some(option) {
+    option.moves_only(desk, held) and option.foresees_board(desk, held)
+  }
+
+  current = desk.agents[held.agent].shift
+  shift = try current.with_start(held.item, start)
+  span = Span { from: start, to: start + current.breaks[held.item].length }
+  rank = Rank(absences, desk.rules, shift)
+  prove every slot in span.from..span.to {
+    shift.hours.has(slot)
+      and absences.during(span)[slot - span.from] == absences.estimate(shift, slot)
+  } by {
+    every_break_is_whole(shift, held.item, slot)
+  }
+
+  prove every slot in span.from..span.to {
+    every line in desk.lines {
+      if line.id == desk.agents[held.agent].post_at(slot) {
+        wait_of(desk.with_shift(held.agent, shift), line, slot)
+          == absences.during(span)[slot - span.from].wait
+      }
+    }
+  } by {
+    absences_foresee_each_change(desk, held.agent, absences, shift, line, slot)
+  }
+
+  Alternative {
+    span,
+    cost: absences.cost(span),
+    worst: worst_wait(absences.during(span)),
+    awkwardness: rank.awkwardness,
+    strain: strain(desk.rules, shift),
+    rank,
+    is_current: current.breaks[held.item].start == start,
+    shift,
+  }
+}
+
 pub fn for_break(desk: Desk, held: BreakRef) -> List<Alternative> {
   require held.agent < desk.agents.size and held.item < desk.agents[held.agent].shift.breaks.size
   claim every option in result { option.shift.has_breaks_of(desk.agents[held.agent].shift) }
   claim if desk.agents[held.agent].shift.breaks[held.item].start is not none {
     any here in result { here.is_current }
+  }
+
+  claim every option in result {
+    option.moves_only(desk, held) and option.foresees_board(desk, held)
+  }
+
+  // Every start that has room for the break is offered.
+  claim every start: Time {
+    desk.agents[held.agent].shift.with_start(held.item, start) is none
+      or any option in result { option.span.from == start }
   }
 
   // No start that ranks as well as the present one does any harm.
@@ -57,23 +136,17 @@ pub fn for_break(desk: Desk, held: BreakRef) -> List<Alternative> {
         and (option.shift == current or not option.is_current)
     }
 
+    invariant every tried: Time {
+      if tried < start and current.with_start(held.item, tried) is not none {
+        any option in found { option.span.from == tried }
+      }
+    }
+
     invariant if current.breaks[held.item].start is some(now) and now < start {
       any here in found { here.is_current }
     }
 
-    shift = current.with_start(held.item, start) else continue
-    span = Span { from: start, to: start + current.breaks[held.item].length }
-    rank = Rank(absences, desk.rules, shift)
-    found.push(Alternative {
-      span,
-      cost: absences.cost(span),
-      worst: worst_wait(absences.during(span)),
-      awkwardness: rank.awkwardness,
-      strain: strain(desk.rules, shift),
-      rank,
-      is_current: current.breaks[held.item].start == start,
-      shift,
-    })
+    found.push(alternative_at(desk, held, absences, start) else continue)
   }
 
   prove every here in found {

@@ -31,6 +31,22 @@ test "a lent agent's break costs the line that they're lent to" {
   expect options[4].worst == :average(100_000)
 }
 
+test "a start is overloaded by the line that the agent would answer then, and by no other" {
+  var desk = small_desk()
+  desk.set_shift(3, morning_shift([Break { kind: :lunch, length: 2 }]))
+  dis_lunch = BreakRef { agent: 3, item: 0 }
+  expect for_break(desk, dis_lunch).all(it => it.worst == :average(150_000))
+
+  // Mail is overloaded at 10:15 without her.
+  desk.put_agent(Agent {
+    ..desk.agents[3],
+    loans: [Loan { line: mail, span: Span { from: 41, to: 42 } }],
+  })
+
+  overloaded = for_break(desk, dis_lunch).filter(it => it.worst is :overloaded)
+  expect overloaded.map(it => it.span.label()) == ["10:00–10:30", "10:15–10:45"]
+}
+
 test "the best place keeps to the longest stretch, even at the price of an overload" {
   options = for_break(small_desk(), bobs_break)
   expect best(options, 12)?.span.label() == "09:30–09:45"

@@ -1,7 +1,8 @@
 // What it costs callers when an agent is away from the phones.
-import ./clock { Span }
+import ./clock { Span, Time }
 import ./desk { Desk }
-import ./outlook { Estimate, estimate_with }
+import ./line { Line }
+import ./outlook { Estimate, estimate_of, estimate_with }
 import ./shift { Shift }
 
 // Costs compare by `overload` first, so no saving in waiting is ever worth more overload.
@@ -86,7 +87,7 @@ pub spec fn Absences.describes(self, desk: Desk, agent: Size) -> Bool {
 }
 
 // `estimate` is of the agent's line in a slot, with the agent counted `times` times.
-spec fn is_own_line(estimate: Estimate, desk: Desk, agent: Size, slot: Int, times: Int) -> Bool {
+spec fn is_own_line(estimate: Estimate, desk: Desk, agent: Size, slot: Time, times: Int) -> Bool {
   post = desk.agents[agent].post_at(slot)
   counted = if desk.agents[agent].shift.is_on_phones(slot) { 1 } else { 0 }
   any line in desk.lines {
@@ -109,4 +110,35 @@ pub fn Absences.cost(self, span: Span) -> Cost {
 // The agent's line in a slot of their shift, if they work this day.
 pub fn Absences.estimate(self, day: Shift, slot: Int) -> Estimate {
   if day.is_on_phones(slot) { @present[slot - @hours.from] } else { @away[slot - @hours.from] }
+}
+
+// A new day changes only the line that the agent would answer, and just as their absences say.
+pub proof fn absences_foresee_each_change(
+  desk: Desk,
+  agent: Size,
+  absences: Absences,
+  day: Shift,
+  line: Line,
+  slot: Int,
+) {
+  require agent < desk.agents.size and day.hours == desk.agents[agent].shift.hours
+  require absences.describes(desk, agent) and desk.lines.has(line)
+
+  spec shown = estimate_of(desk.with_shift(agent, day), line, slot)
+  claim if day.hours.has(slot) and line.id == desk.agents[agent].post_at(slot) {
+    shown == absences.estimate(day, slot)
+  } else {
+    shown == estimate_of(desk, line, slot)
+  }
+
+  only_their_line_changes(desk, agent, day, line.id, slot)
+}
+
+proof fn only_their_line_changes(desk: Desk, agent: Size, day: Shift, line: Int, slot: Int) {
+  require agent < desk.agents.size and day.hours == desk.agents[agent].shift.hours
+
+  spec was_on = if desk.agents[agent].shift.is_on_phones(slot) { 1 } else { 0 }
+  spec is_on = if day.is_on_phones(slot) { 1 } else { 0 }
+  spec gained = if line == desk.agents[agent].post_at(slot) { is_on - was_on } else { 0 }
+  claim desk.with_shift(agent, day).answering(line, slot) == desk.answering(line, slot) + gained
 }

@@ -1,9 +1,8 @@
 // What a suggestion must never do to callers.
 import ./clock { slots_per_day }
-import ./cost { Absences }
+import ./cost { Absences, absences_foresee_each_change }
 import ./desk { Desk }
-import ./line { Line }
-import ./outlook { estimate_of, has_no_overload, has_no_risk, status_of }
+import ./outlook { has_no_overload, has_no_risk, status_of }
 import ./rank { Rank }
 import ./shift { Shift }
 
@@ -47,34 +46,4 @@ pub proof fn ranking_no_worse_does_no_harm(
 
   prove if has_no_overload(desk) and rank.overload == 0 { has_no_overload(after) }
   prove if has_no_risk(desk) and rank.overload == 0 and rank.lateness == 0 { has_no_risk(after) }
-}
-
-proof fn absences_foresee_each_change(
-  desk: Desk,
-  agent: Size,
-  absences: Absences,
-  day: Shift,
-  line: Line,
-  slot: Int,
-) {
-  require agent < desk.agents.size and day.hours == desk.agents[agent].shift.hours
-  require absences.describes(desk, agent) and desk.lines.has(line)
-
-  spec shown = estimate_of(desk.with_shift(agent, day), line, slot)
-  claim if day.hours.has(slot) and line.id == desk.agents[agent].post_at(slot) {
-    shown == absences.estimate(day, slot)
-  } else {
-    shown == estimate_of(desk, line, slot)
-  }
-
-  only_their_line_changes(desk, agent, day, line.id, slot)
-}
-
-proof fn only_their_line_changes(desk: Desk, agent: Size, day: Shift, line: Int, slot: Int) {
-  require agent < desk.agents.size and day.hours == desk.agents[agent].shift.hours
-
-  spec was_on = if desk.agents[agent].shift.is_on_phones(slot) { 1 } else { 0 }
-  spec is_on = if day.is_on_phones(slot) { 1 } else { 0 }
-  spec gained = if line == desk.agents[agent].post_at(slot) { is_on - was_on } else { 0 }
-  claim desk.with_shift(agent, day).answering(line, slot) == desk.answering(line, slot) + gained
 }
