@@ -1,4 +1,4 @@
-import ./fixtures { mail, morning, morning_shift, small_desk }
+import ./fixtures { mail, maps, morning, morning_shift, small_desk }
 import ./shift { Break }
 
 const all_morning = Risk { line: mail, span: morning, worst: :overloaded, agents_short: 1 }
@@ -10,7 +10,7 @@ test "only someone who knows the line is offered, and only until their own line 
   cover = find_cover(desk, all_morning) else panic("Di can help")
   expect cover.agent.name == "Di" and cover.loan.span.label() == "09:15–11:00"
 
-  desk.put_agent(cover.lent_agent())
+  desk = cover.applied_to(desk)
   expect find_cover(desk, all_morning)?.loan.span.label() == "11:15–12:00"
 }
 
@@ -19,4 +19,27 @@ test "nobody is offered if their own line would then miss its target" {
   line.target_seconds = 149
   desk.put_line(line)
   expect find_cover(desk, all_morning) is none
+}
+
+test "someone is offered if their own line would just meet its target" {
+  var desk = small_desk()
+  desk.put_line(Line { ..desk.lines[1], target_seconds: 150 })
+  expect find_cover(desk, all_morning)?.loan.span == morning
+}
+
+test "the offer is of whoever can help for longest, and then whoever is missed least" {
+  var desk = small_desk()
+  desk.put_line(Line { ..desk.lines[1], id: 9, name: "Idle", calls: List.filled(96, 0) })
+  desk.put_agent(Agent { ..desk.agents[3], id: 16, name: "Flo", home: 9 })
+  expect find_cover(desk, all_morning)?.agent.name == "Flo"
+
+  desk.set_shift(5, morning_shift([Break { kind: :coffee, length: 1, start: 47 }]))
+  expect find_cover(desk, all_morning)?.agent.name == "Di"
+}
+
+test "once a line has lent all that it can spare, nobody else is taken from it" {
+  var desk = small_desk()
+  desk.put_agent(Agent { ..desk.agents[4], also_knows: [mail] })
+  cover = find_cover(desk, all_morning) else panic("Di or Ed can help")
+  expect cover.agent.home == maps and find_cover(cover.applied_to(desk), all_morning) is none
 }

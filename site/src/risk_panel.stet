@@ -44,7 +44,7 @@ view RiskItem(risk: Risk) {
       // Another offer can take this one's place, and a double click mustn't accept both.
       <button
         class="link"
-        on.click={if event.click_count < 2 { plan.change(it => it.put_agent(help.lent_agent())) }}
+        on.click={if event.click_count < 2 { plan.set(help.applied_to(plan.current)) }}
       >
         "Borrow {help.agent.name}"
         if help.loan.span != risk.span { " for {help.loan.span.label()}" }
