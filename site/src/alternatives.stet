@@ -1,7 +1,7 @@
 // Every place that one break could go, and what each would mean.
 import ./clock { Length, Span, Time }
 import ./comfort { strain }
-import ./cost { Absences, Cost, absences_foresee_each_change }
+import ./cost { Absences, Cost, absences_foresee_each_change, waiting_added }
 import ./desk { Desk }
 import ./erlang { Wait }
 import ./harm { does_no_harm, ranking_no_worse_does_no_harm }
@@ -56,10 +56,16 @@ spec fn Alternative.foresees_board(self, desk: Desk, held: BreakRef) -> Bool {
   }
 }
 
+spec fn Alternative.counts_added_waiting(self, desk: Desk, held: BreakRef) -> Bool {
+  @cost.waiting == range_list(@span.from, @span.to)
+    .sum(slot => waiting_added(desk, desk.agents[held.agent], slot))
+}
+
 // It's none if there's no room for the break at `start`.
 fn alternative_at(desk: Desk, held: BreakRef, absences: Absences, start: Time) -> Alternative? {
   require held.agent < desk.agents.size and held.item < desk.agents[held.agent].shift.breaks.size
-  proved require absences.describes(desk, held.agent)
+  proved require absences.describes(desk, held.agent) and absences.prices(desk, held.agent)
+  claim if result is some(option) { option.counts_added_waiting(desk, held) }
   claim if result is some(option) {
     option.moves_only(desk, held) and option.foresees_board(desk, held)
   }
@@ -108,6 +114,8 @@ pub fn for_break(desk: Desk, held: BreakRef) -> List<Alternative> {
   claim every option in result {
     option.moves_only(desk, held) and option.foresees_board(desk, held)
   }
+
+  claim every option in result { option.counts_added_waiting(desk, held) }
 
   // Every start that has room for the break is offered.
   claim every start: Time {
@@ -200,6 +208,9 @@ pub proof fn the_star_does_no_harm(desk: Desk, held: BreakRef) {
 // such figure.
 pub fn Alternative.added_tenths(self) -> Int? {
   claim (result is none) == (@worst is :overloaded)
+  claim if result is some(tenths) {
+    (tenths - 1) * 60_000 < @cost.waiting * 10 <= tenths * 60_000
+  }
 
   if @worst is :overloaded { none } else { @cost.waiting.ceil_div(6000) }
 }

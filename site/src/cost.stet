@@ -2,8 +2,9 @@
 import ./clock { Span, Time }
 import ./desk { Desk }
 import ./line { Line }
-import ./outlook { Estimate, estimate_of, estimate_with }
+import ./outlook { Estimate, estimate_of, estimate_with, waiting_in }
 import ./shift { Shift }
+import ./agent { Agent }
 
 // Costs compare by `overload` first, so no saving in waiting is ever worth more overload.
 // `overload` is work that can't be done, and `waiting` is all callers' milliseconds added up.
@@ -31,6 +32,7 @@ pub fn cost_of(estimate: Estimate) -> Cost {
   claim result.overload >= 0 and result.lateness >= 0
   claim (result.overload > 0) == (estimate.status() == :overloaded)
   claim (result.lateness > 0) == (estimate.status() == :late)
+  claim result.waiting == waiting_in(estimate)
 
   match estimate.wait {
     :no_calls => Cost {}
@@ -53,6 +55,7 @@ pub type Absences {
 
 pub fn Absences.new(desk: Desk, agent_index: Size) -> Absences {
   claim result.describes(desk, agent_index)
+  claim result.prices(desk, agent_index)
 
   agent = desk.agents[agent_index]
   var absences = Absences { hours: agent.shift.hours }
@@ -67,6 +70,7 @@ pub fn Absences.new(desk: Desk, agent_index: Size) -> Absences {
     prove desk.headcounts(slot)[index] == desk.answering(line.id, slot)
     prove away == estimate_with(line, slot, desk.volume, others)
     prove present == estimate_with(line, slot, desk.volume, others + 1)
+    prove waiting_added(desk, agent, slot) == waiting_in(away) - waiting_in(present)
     absences.costs.push(cost_of(away).minus(cost_of(present)))
     absences.away.push(away)
     absences.present.push(present)
@@ -97,11 +101,34 @@ spec fn is_own_line(estimate: Estimate, desk: Desk, agent: Size, slot: Time, tim
   }
 }
 
+pub spec fn Absences.prices(self, desk: Desk, agent: Size) -> Bool {
+  @costs.size == @hours.length() and every slot in @hours.from..@hours.to {
+    @waiting_at(slot) == waiting_added(desk, desk.agents[agent], slot)
+  }
+}
+
+spec fn Absences.waiting_at(self, slot: Int) -> Int {
+  @costs.get(slot - @hours.from)?.waiting else 0
+}
+
+// How much longer a slot's callers wait in all if the agent is away, than if they're answering.
+pub spec fn waiting_added(desk: Desk, agent: Agent, slot: Int) -> Int {
+  opaque
+  time = Time.of(slot) else return 0
+  line = desk.lines.first_where(it => it.id == agent.post_at(time)) else return 0
+  others = desk.answering(line.id, time) - if agent.shift.is_on_phones(time) { 1 } else { 0 }
+  away = estimate_with(line, time, desk.volume, others) else return 0
+  present = estimate_with(line, time, desk.volume, others + 1) else return 0
+  waiting_in(away) - waiting_in(present)
+}
+
 pub fn Absences.during(self, span: Span) -> [Estimate] {
   @away[span.from - @hours.from..span.to - @hours.from]
 }
 
 pub fn Absences.cost(self, span: Span) -> Cost {
+  claim result.waiting == range_list(span.from, span.to).sum(slot => @waiting_at(slot))
+
   var total = Cost {}
   for slot in span.from..span.to { total = total.plus(@costs[slot - @hours.from]) }
   total

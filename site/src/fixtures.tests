@@ -7,13 +7,14 @@
 //   Mail     overloaded  overloaded  100    13.636
 //   Maps     overloaded  150         8.571
 import json
+import random
 import test_tabs { BrowserTab, css, open_blank_tab }
-import ./agent { Agent }
+import ./agent { Agent, Loan }
 import ./clock { Span, Time, at }
 import ./desk { Desk, Rules }
 import ./erlang { Calls }
 import ./line { Line }
-import ./shift { Break, Shift }
+import ./shift { Break, Kind, Shift }
 
 pub const morning = Span { from: at(9), to: at(12) }
 
@@ -52,6 +53,38 @@ pub fn small_desk() -> Desk {
   })
 
   desk.put_agent(Agent { id: 15, name: "Ed", home: maps, shift: morning_shift([]) })
+  desk
+}
+
+// Each agent has two breaks. Some aren't placed, some are pinned, and Di is lent for an hour.
+pub fn drawn_desk(seed: u32) -> Desk {
+  var dice = random.new(seed), desk = small_desk()
+  desk.rules = Rules {
+    longest_stretch: 4 + dice.below(9),
+    shortest_stretch: 1 + dice.below(4),
+    lunch_margin: 1 + dice.below(10),
+  }
+
+  loan = Loan { line: mail, span: Span { from: 40, to: 44 } }
+  desk.put_agent(Agent { ..desk.agents[3], loans: [loan] })
+  for index in 0..desk.lines.size {
+    var line = copy desk.lines[index]
+    busiest = 1 + dice.below(6)
+    for slot in morning.from..morning.to { line.calls[slot] = dice.below(busiest + 1) }
+    desk.put_line(line)
+  }
+
+  for index in 0..desk.agents.size {
+    var breaks = List<Break>()
+    for _ in 0..2 {
+      start: Time? = if dice.below(8) == 0 { none } else { morning.from + dice.below(12) }
+      kind = Kind.all[dice.below(3)]
+      breaks.push(Break { kind, length: 1 + dice.below(2), start, is_pinned: dice.below(8) == 0 })
+    }
+
+    desk.set_shift(index, Shift.keeping_what_fits(morning, breaks))
+  }
+
   desk
 }
 

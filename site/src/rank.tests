@@ -1,45 +1,10 @@
 // Suggest breaks and the star, against trying every choice.
-import random
-import ./agent { Agent, Loan }
 import ./alternatives { BreakRef, best, for_break }
-import ./clock { Span, Time }
-import ./desk { Desk, Rules }
-import ./fixtures { mail, morning, small_desk }
+import ./desk { Rules }
+import ./fixtures { drawn_desk, morning }
 import ./model { merit, shortfall }
-import ./shift { Break, Kind, Shift }
+import ./shift { Break, Shift }
 import ./suggest { suggest_breaks }
-
-// Each agent has two breaks. Some aren't placed, some are pinned, and Di is lent for an hour.
-fn drawn_desk(seed: u32) -> Desk {
-  var dice = random.new(seed), desk = small_desk()
-  desk.rules = Rules {
-    longest_stretch: 4 + dice.below(9),
-    shortest_stretch: 1 + dice.below(4),
-    lunch_margin: 1 + dice.below(10),
-  }
-
-  loan = Loan { line: mail, span: Span { from: 40, to: 44 } }
-  desk.put_agent(Agent { ..desk.agents[3], loans: [loan] })
-  for index in 0..desk.lines.size {
-    var line = copy desk.lines[index]
-    busiest = 1 + dice.below(6)
-    for slot in morning.from..morning.to { line.calls[slot] = dice.below(busiest + 1) }
-    desk.put_line(line)
-  }
-
-  for index in 0..desk.agents.size {
-    var breaks = List<Break>()
-    for _ in 0..2 {
-      start: Time? = if dice.below(8) == 0 { none } else { morning.from + dice.below(12) }
-      kind = Kind.all[dice.below(3)]
-      breaks.push(Break { kind, length: 1 + dice.below(2), start, is_pinned: dice.below(8) == 0 })
-    }
-
-    desk.set_shift(index, Shift.keeping_what_fits(morning, breaks))
-  }
-
-  desk
-}
 
 fn every_start(day: Shift, item: Size) -> List<Shift> {
   List
