@@ -24,6 +24,10 @@ pub fn entries(agent: Agent) -> List<Entry> {
     every slot in entry.span.from..entry.span.to { agent.line_at(slot) == entry.duty.line() }
   }
 
+  // It names each break for what it is, and each entry starts as the one before it ends.
+  claim every entry in result { entry.names_its_break(agent) }
+  claim every i in 1..result.size { result[i - 1].span.to == result[i].span.from }
+
   var found = List<Entry>()
   for slot in agent.shift.hours.from..agent.shift.hours.to {
     invariant if found.last() is some(latest) { latest.span.to == slot }
@@ -37,6 +41,13 @@ pub fn entries(agent: Agent) -> List<Entry> {
   }
 
   found
+}
+
+spec fn Entry.names_its_break(self, agent: Agent) -> Bool {
+  :away(kind) = @duty else return true
+  every slot in @span.from..@span.to {
+    any item in agent.shift.breaks { item.kind == kind and item.covers(slot) }
+  }
 }
 
 spec fn Duty.line(self) -> Int? {

@@ -95,6 +95,9 @@ pub fn Desk.set_shift(edit self, index: Size, shift: Shift) {
 }
 
 pub fn Desk.with_shift(self, index: Size, shift: Shift) -> Desk {
+  claim result.lines == @lines and result.rules == @rules and result.volume == @volume
+  claim result.agents == @agents.with_item_at(index, Agent { ..@agents[index], shift })
+
   var changed = copy self
   changed.set_shift(index, shift)
   changed
@@ -124,6 +127,12 @@ pub fn Desk.headcounts(self, slot: Int) -> List<Size> {
 
 // The whole hours that take in every shift and every call, and nine to five at the least.
 pub fn Desk.hours(self) -> Span {
+  claim every slot in 0..slots_per_day {
+    result.has(slot)
+      or (every line in @lines { line.calls[slot] == 0 }
+        and every agent in @agents { not agent.shift.hours.has(slot) })
+  }
+
   var from: Int = at(9), to: Int = at(17)
   for slot in 0..slots_per_day {
     has_calls = @lines.any(line => line.calls[slot] > 0)

@@ -72,6 +72,14 @@ pub spec fn has_no_risk(desk: Desk) -> Bool {
   }
 }
 
+// The board draws only the desk's hours, and there's never any trouble outside them.
+pub proof fn no_trouble_is_off_the_board(desk: Desk, index: Size, slot: Size) {
+  require index < desk.lines.size and slot < slots_per_day
+  claim if estimates(desk, index) returns slots {
+    desk.hours().has(slot) or slots[slot].status() == :fine
+  }
+}
+
 pub spec fn day_of(desk: Desk, line: Line) -> [Estimate] {
   range_list(0, slots_per_day).filter_map(slot => estimate_of(desk, line, slot))
 }

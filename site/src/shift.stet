@@ -78,6 +78,9 @@ pub fn Shift.of(hours: Span, breaks: [Break]) -> Shift? {
 // Keeps each break where it is if it fits there, and otherwise leaves it to be placed again.
 pub fn Shift.keeping_what_fits(hours: Span, breaks: [Break]) -> Shift {
   require breaks.size <= most_breaks
+  claim result.hours == hours and result.breaks.size == breaks.size
+  claim every i, item in breaks { result.breaks[i].is_kept_or_unplaced(item) }
+  claim never panics
 
   var kept = List<Break>()
   for item in breaks {
@@ -86,6 +89,10 @@ pub fn Shift.keeping_what_fits(hours: Span, breaks: [Break]) -> Shift {
   }
 
   Shift.of(hours, kept) else panic("every break that didn't fit has lost its start")
+}
+
+spec fn Break.is_kept_or_unplaced(self, original: Break) -> Bool {
+  @kind == original.kind and @length == original.length and (@start is none or self == original)
 }
 
 // A break that has no place can't stay pinned.
@@ -130,6 +137,11 @@ pub fn Shift.is_on_phones(self, slot: Int) -> Bool {
 }
 
 pub fn Shift.is_resting(self, slot: Int) -> Bool {
+  // Training is work, and a break that isn't placed is no rest.
+  claim result == any item in @breaks {
+    item.kind != :training and item.start is some(start) and 0 <= slot - start < item.length
+  }
+
   @breaks.any(item => item.kind.is_rest and item.covers(slot))
 }
 
