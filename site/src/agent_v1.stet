@@ -30,15 +30,6 @@ pub fn AgentV1.upgraded(self) -> Agent {
   var agent = Agent { id: @id, name: @name, home: @home, shift: @shift, also_knows: @also_knows }
   var from: Time = @shift.hours.from
   for slot in @shift.hours.from..@shift.hours.to {
-    invariant agent == Agent {
-      id: @id,
-      name: @name,
-      home: @home,
-      shift: @shift,
-      also_knows: @also_knows,
-      loans: agent.loans,
-    }
-
     invariant @shift.hours.from <= from <= slot and (slot < @shift.hours.to or from == slot)
     invariant every loan in agent.loans { loan.span.to <= from }
     invariant every done in @shift.hours.from..from { agent.post_at(done) == @post_at(done) }

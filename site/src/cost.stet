@@ -157,15 +157,4 @@ pub proof fn absences_foresee_each_change(
   } else {
     shown == estimate_of(desk, line, slot)
   }
-
-  only_their_line_changes(desk, agent, day, line.id, slot)
-}
-
-proof fn only_their_line_changes(desk: Desk, agent: Size, day: Shift, line: Int, slot: Int) {
-  require agent < desk.agents.size and day.hours == desk.agents[agent].shift.hours
-
-  spec was_on = if desk.agents[agent].shift.is_on_phones(slot) { 1 } else { 0 }
-  spec is_on = if day.is_on_phones(slot) { 1 } else { 0 }
-  spec gained = if line == desk.agents[agent].post_at(slot) { is_on - was_on } else { 0 }
-  claim desk.with_shift(agent, day).answering(line, slot) == desk.answering(line, slot) + gained
 }

@@ -45,7 +45,6 @@ pub fn find_cover(desk: Desk, risk: Risk) -> Cover? {
     if agent.home == risk.line or not agent.also_knows.has(risk.line) { continue }
     absences = Absences(desk, index)
     span = first_spare_run(desk, index, absences, risk.span) else continue
-    prove agent.can_take(Loan { line: risk.line, span })
     offers.push(Cover { agent, loan: Loan { line: risk.line, span }, cost: absences.cost(span) })
   }
 

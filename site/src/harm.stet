@@ -45,5 +45,7 @@ pub proof fn ranking_no_worse_does_no_harm(
   }
 
   prove if has_no_overload(desk) and rank.overload == 0 { has_no_overload(after) }
+
+  // With nothing at risk, the present rank has neither figure, so nor does one that's no worse.
   prove if has_no_risk(desk) and rank.overload == 0 and rank.lateness == 0 { has_no_risk(after) }
 }

@@ -17,8 +17,10 @@ pub fn Rank.new(absences: Absences, rules: Rules, day: Shift) -> Rank {
   var rank = Rank { awkwardness: awkwardness(rules, day) }
   for slot in day.hours.from..day.hours.to {
     invariant rank.overload >= 0 and rank.lateness >= 0
+
+    // No cost is negative, so a total stays at 0 only until its first slot in trouble.
     invariant (rank.overload == 0) == is_never(:overloaded, absences, day, slot)
-    invariant (rank.lateness == 0) == is_never(:late, absences, day, slot)
+      and (rank.lateness == 0) == is_never(:late, absences, day, slot)
 
     rank.add(cost_of(absences.estimate(day, slot)))
   }

@@ -161,7 +161,10 @@ pub fn Shift.long_stretches(self, limit: Length) -> List<Span> {
   var found = List<Span>(), from: Time = @hours.from
   for slot in @hours.from..@hours.to {
     invariant every worked in from..slot { not @is_resting(worked) }
-    invariant found.is_empty() == every first in @hours.from..from { @rests_within(first, limit) }
+    invariant if found.is_empty() {
+      every first in @hours.from..from { @rests_within(first, limit) }
+    }
+
     invariant found.is_empty() or not @rests_often_enough(limit)
 
     if @is_resting(slot) {

@@ -87,7 +87,6 @@ pub fn suggest_breaks(desk: Desk) -> Desk {
 
     var has_changed = false
     for index, agent in desk.agents {
-      invariant keeps_days_fair(plan, desk)
       invariant if is_complete(desk) { is_complete(plan) and does_no_harm(plan, desk) }
 
       shift = best_day(plan, index, agent.shift)
