@@ -112,6 +112,7 @@ spec fn Absences.waiting_at(self, slot: Int) -> Int {
 }
 
 // How much longer a slot's callers wait in all if the agent is away, than if they're answering.
+// It means nothing if the line is overloaded, and then it isn't shown.
 pub spec fn waiting_added(desk: Desk, agent: Agent, slot: Int) -> Int {
   opaque
   time = Time.of(slot) else return 0
