@@ -111,12 +111,37 @@ pub fn Shift.with_start(self, index: Size, start: Time?) -> Shift? {
     every i in 0..@breaks.size { i == index or moved.breaks[i] == @breaks[i] }
   }
 
+  claim (result is none) == (start is some(time) and not @has_room(index, time))
+
   // There's always room for a break where it already is.
   claim if start is not none and start == @breaks[index].start { result == self }
 
   var breaks = copy @breaks
   breaks[index] = breaks[index].moved_to(start)
+
+  // If the break has no room, that shows in its first or last slot, or where it meets another.
+  prove if start is some(time) and @has_room(index, time) {
+    @hours.has(time) and @hours.has(time + @breaks[index].length - 1)
+  }
+
+  prove every i, other in @breaks {
+    if i != index
+        and (start, other.start) is (some(time), some(other_time))
+        and @has_room(index, time) {
+      not other.covers(time) and not breaks[index].covers(other_time)
+    }
+  }
+
   Shift.of(@hours, breaks)
+}
+
+// Each slot that the break would take is in the shift, and isn't another break's.
+spec fn Shift.has_room(self, index: Size, start: Time) -> Bool {
+  require index < @breaks.size
+
+  every slot in start..start + @breaks[index].length {
+    @hours.has(slot) and every i, other in @breaks { i == index or not other.covers(slot) }
+  }
 }
 
 pub fn Shift.with_pin(self, index: Size, is_pinned: Bool) -> Shift {
