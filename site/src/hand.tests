@@ -2,6 +2,7 @@ import json
 import test_tabs { BrowserTab, css }
 import ./clock { at }
 import ./fixtures { figures, mail, open_desk, rush_desk, short_rush, small_desk, staffing }
+import ./line { Line }
 
 with test_tabs
 
@@ -89,4 +90,15 @@ test "the star doesn't overload a line to space a lunch better" {
   tab = open_desk(rush_desk(short_rush, at(11)))
   tab.click("Ann: Lunch, 11:00–12:00")
   expect tab.texts(css(".hand-bar .primary")) == ["Best: 11:00"]
+}
+
+test "the minutes that a start adds count the extra callers of a busier day" {
+  var desk = small_desk()
+  desk.volume = 150
+  desk.put_line(Line { ..desk.lines[0], call_seconds: 200 })
+  tab = open_desk(desk)
+  tab.click(bobs_break)
+
+  // 4.5 callers bring one erlang, and each waits 66.667 s in place of 9.091 s.
+  expect tab.texts(css("#start-44")) == ["4.4"]
 }
