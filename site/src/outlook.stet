@@ -110,19 +110,24 @@ pub fn estimates(desk: Desk, index: Size) -> List<Estimate> {
   })
 }
 
-spec fn callers_in(slot: Estimate) -> Int { slot.demand.calls }
-
-// All of a slot's callers' milliseconds, added up.
+// The milliseconds of all the callers who really come in a slot, added up and rounded up.
 pub spec fn waiting_in(slot: Estimate) -> Int {
+  (weighted_wait(slot) * slot.demand.volume).ceil_div(100)
+}
+
+spec fn weight(slot: Estimate) -> Int { slot.demand.calls }
+
+spec fn weighted_wait(slot: Estimate) -> Int {
   if slot.wait is :average(milliseconds) { slot.demand.calls * milliseconds } else { 0 }
 }
 
-// Each caller waits their slot's average, and the answer is rounded up.
+// Each caller waits their slot's average, and the answer is rounded up. The volume is the same in
+// every slot of a desk, so the forecast gives each slot its share of the callers.
 spec fn is_average_of(wait: Wait, slots: [Estimate]) -> Bool {
   if slots.any(slot => slot.wait is :overloaded) { return wait is :overloaded }
-  callers = slots.sum(callers_in)
+  callers = slots.sum(weight)
   if callers <= 0 { return wait is :no_calls }
-  wait is :average(milliseconds) and milliseconds == slots.sum(waiting_in).ceil_div(callers)
+  wait is :average(milliseconds) and milliseconds == slots.sum(weighted_wait).ceil_div(callers)
 }
 
 // The average over every caller. An average that left out the overloaded slots would be a
@@ -133,7 +138,7 @@ pub fn average_wait(slots: [Estimate]) -> Wait {
 
   var calls = 0, waiting = 0
   for done, slot in slots {
-    invariant calls == slots[..done].sum(callers_in) and waiting == slots[..done].sum(waiting_in)
+    invariant calls == slots[..done].sum(weight) and waiting == slots[..done].sum(weighted_wait)
 
     match slot.wait {
       :overloaded => return :overloaded
