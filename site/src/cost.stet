@@ -37,8 +37,10 @@ pub fn cost_of(estimate: Estimate) -> Cost {
   match estimate.wait {
     :no_calls => Cost {}
     :average(milliseconds) => Cost {
-      lateness: estimate.demand.calls * max(0, milliseconds - estimate.target_seconds * 1000),
-      waiting: estimate.demand.calls * milliseconds,
+      lateness: estimate.demand.over_all_callers(
+        max(0, milliseconds - estimate.target_seconds * 1000)
+      ),
+      waiting: estimate.demand.over_all_callers(milliseconds),
     }
     // A line that's exactly full has no excess, but still has to cost something.
     :overloaded => Cost { overload: estimate.demand.excess(estimate.agents) + 1 }

@@ -24,6 +24,11 @@ fn Demand.work(self) -> Int { @calls * @call_seconds * @volume }
 // over.
 pub fn Demand.excess(self, agents: Size) -> Int { @work() - agents * work_per_agent }
 
+// The total if every caller who really comes waits this long, rounded up.
+pub fn Demand.over_all_callers(self, milliseconds: Int) -> Int {
+  (@calls * milliseconds * @volume).ceil_div(100)
+}
+
 // How long the average caller waits to be answered.
 pub fn Demand.wait(self, agents: Size) -> Wait {
   // A line is overloaded just when its calls bring at least as much talk as its agents have time.

@@ -18,9 +18,11 @@ pub fn merit(desk: Desk, agent: Size, day: Shift) -> Merit {
         :no_calls => {}
         :overloaded => overload += demand.excess(agents) + 1
         :average(milliseconds) => {
-          waiting += demand.calls * milliseconds
+          waiting += (demand.calls * plan.volume * milliseconds).ceil_div(100)
           over = milliseconds - line.target_seconds * 1000
-          if over > 0 { beyond_target += demand.calls * over }
+          if over > 0 {
+            beyond_target += (demand.calls * plan.volume * over).ceil_div(100)
+          }
         }
       }
     }
