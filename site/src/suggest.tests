@@ -1,5 +1,6 @@
 import ./clock { Span, at }
 import ./fixtures { long_rush, morning_shift, paired_desk, rush_desk, short_rush, small_desk }
+import ./model { merit, shortfall }
 import ./outlook { summarize }
 import ./risks { find_risks }
 import ./sample { sample_desk }
@@ -87,4 +88,26 @@ test "only a lunch that has moved gets its agent named, and only once" {
   desk.set_shift(1, morning_shift([unplaced, unplaced]))
   plan.set_shift(1, morning_shift([lunch, Break { ..lunch, start: last_slot }]))
   expect given_odd_lunches(desk, plan) == [plan.agents[1]]
+}
+
+test "placing a second break doesn't move a like one that's as good where it is" {
+  placed = Break { kind: :coffee, length: 1, start: at(9, minute: 30) }
+  var desk = small_desk()
+  desk.set_shift(2, morning_shift([placed, Break { ..placed, start: none }]))
+  desk.set_shift(1, morning_shift([]))
+  expect suggest_breaks(desk).agents[2].shift.breaks[0] == placed
+}
+
+test "each break that's moved on the sample desk would be worse where it was" {
+  desk = sample_desk()
+  plan = suggest_breaks(desk)
+  for index, agent in desk.agents {
+    given = plan.agents[index].shift
+    for i, item in agent.shift.breaks {
+      put_back = given.with_start(i, item.start) else continue
+      if put_back == given or not put_back.is_complete(desk.rules.longest_stretch) { continue }
+      expect shortfall(desk.rules, put_back, 4) > shortfall(desk.rules, given, 4)
+        or merit(plan, index, put_back) > merit(plan, index, given)
+    }
+  }
 }
