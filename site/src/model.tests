@@ -47,3 +47,13 @@ pub fn shortfall(rules: Rules, day: Shift, give: Int) -> Int {
 
   missed
 }
+
+// How many breaks start at another time than they did.
+pub fn breaks_moved(before: Shift, after: Shift) -> Int {
+  var moved = 0
+  for i, item in before.breaks {
+    if item.start != after.breaks[i].start { moved += 1 }
+  }
+
+  moved
+}

@@ -1,19 +1,19 @@
 import ./fixtures { morning, small_desk }
-import ./model { Merit, merit, shortfall }
+import ./model { Merit, breaks_moved, merit, shortfall }
 import ./shift { Break, Kind }
 
 type Small = Int where 1 <= it <= 3
 type Offset = Int where 0 <= it <= 11
 type Margin = Int where 1 <= it <= 10
-data Wish { kind: Kind, length: Small, pinned_at: Offset? }
+data Wish { kind: Kind, length: Small, offset: Offset?, is_pinned: Bool }
 
 fn Wish.as_break(self) -> Break {
-  start: Time? = @pinned_at.map(offset => morning.from + offset)
-  Break { kind: @kind, length: @length, start, is_pinned: start is not none }
+  start: Time? = @offset.map(offset => morning.from + offset)
+  Break { kind: @kind, length: @length, start, is_pinned: @is_pinned and start is not none }
 }
 
 // The score of a whole day, worked out plainly. It's none if the day isn't allowed.
-fn judge(desk: Desk, starts: [Time]) -> (Int, Merit)? {
+fn judge(desk: Desk, starts: [Time]) -> (Int, Merit, Int)? {
   wanted = desk.agents[2].shift.breaks
   var breaks = List<Break>()
   for i, item in wanted {
@@ -23,7 +23,11 @@ fn judge(desk: Desk, starts: [Time]) -> (Int, Merit)? {
 
   shift = try Shift.of(morning, breaks)
   if not shift.long_stretches(desk.rules.longest_stretch).is_empty() { return none }
-  (shortfall(desk.rules, shift, 4), merit(desk, 2, shift))
+  (
+    shortfall(desk.rules, shift, 4),
+    merit(desk, 2, shift),
+    breaks_moved(desk.agents[2].shift, shift),
+  )
 }
 
 test "the planner does as well as trying every arrangement" (
@@ -44,7 +48,7 @@ test "the planner does as well as trying every arrangement" (
 
   desk.set_shift(2, Shift.keeping_what_fits(morning, wishes.map(wish => wish.as_break())))
 
-  var scores = List<(Int, Merit)>()
+  var scores = List<(Int, Merit, Int)>()
   for n in 0..12 * 12 * 12 {
     starts: List<Time> = [36 + n % 12, 36 + n / 12 % 12, 36 + n / 144]
     if judge(desk, starts) is some(score) { scores.push(score) }

@@ -1,8 +1,8 @@
 // Suggest breaks and the star, against trying every choice.
 import ./alternatives { BreakRef, best, for_break }
-import ./desk { Rules }
+import ./desk { Desk, Rules }
 import ./fixtures { drawn_desk, morning }
-import ./model { merit, shortfall }
+import ./model { Merit, breaks_moved, merit, shortfall }
 import ./shift { Break, Shift }
 import ./suggest { suggest_breaks }
 
@@ -29,14 +29,19 @@ fn choices(rules: Rules, days: [Shift], present: Shift) -> List<Shift> {
   rested.filter(day => day == present or shortfall(rules, day, 4) == closest)
 }
 
+// In a tie, the better day is the one that moves fewer of the breaks that the lead had.
+fn standing(plan: Desk, agent: Size, day: Shift, original: Shift) -> (Merit, Int) {
+  (merit(plan, agent, day), breaks_moved(original, day))
+}
+
 test "after Suggest breaks, each agent has one of their choices, and none is better" (seed: u32) {
   desk = drawn_desk(seed)
   plan = suggest_breaks(desk)
   for index, agent in desk.agents {
     given = plan.agents[index].shift
     days = choices(desk.rules, every_day(agent.shift), agent.shift)
-    match days.map(day => merit(plan, index, day)).min() {
-      some(least) => expect days.has(given) and merit(plan, index, given) == least
+    match days.map(day => standing(plan, index, day, agent.shift)).min() {
+      some(least) => expect days.has(given) and standing(plan, index, given, agent.shift) == least
       none => expect given == agent.shift
     }
   }
