@@ -36,20 +36,26 @@ pub type Planner {
   must_follow: List<Int>,
 }
 
-pub fn Planner.new(desk: Desk, agent: Size) -> Planner {
-  shift = desk.agents[agent].shift
+// `shift` is the day that the lead gave the agent, so that moves are counted from there.
+pub fn Planner.new(desk: Desk, agent: Size, shift: Shift) -> Planner {
   must_follow = List.filled_by(shift.breaks.size, index => earlier_twins(shift.breaks, index))
   Planner { shift, rules: desk.rules, absences: Absences(desk, agent), must_follow }
 }
 
-// Swapping two breaks that are alike gains nothing, so only their present order is tried.
+fn are_twins(one: Break, other: Break) -> Bool {
+  one.kind == other.kind
+    and one.length == other.length
+    and not one.is_pinned
+    and not other.is_pinned
+}
+
+// Swapping twins gives the same day, so only their present order is tried.
 fn earlier_twins(breaks: [Break], index: Size) -> Int {
   item = breaks[index]
   var bits = 0
   for i, other in breaks {
-    if item.is_pinned or other.is_pinned { continue }
-    is_alike = other.kind == item.kind and other.length == item.length
-    if is_alike and (other.start else 0, i) < (item.start else 0, index) { bits |= 1 << i }
+    if not are_twins(item, other) { continue }
+    if (other.start else 0, i) < (item.start else 0, index) { bits |= 1 << i }
   }
 
   bits
@@ -75,7 +81,7 @@ pub fn Planner.best_starts(self) -> List<Time>? {
     }
   }
 
-  @best_finished(reached[hours.to])
+  @with_twins_in_place(try @best_finished(reached[hours.to]))
 }
 
 fn offer(edit drafts: Drafts, progress: Progress, draft: Draft) {
@@ -104,8 +110,23 @@ fn Planner.extend(self, take draft: Draft, progress: Progress, index: Size, span
   draft.score.rank.awkwardness += timing_awkwardness(@rules, @shift.hours, item.kind, span)
   draft.score.strain += timing_awkwardness(@rules, @shift.hours, item.kind, span, give: lunch_give)
   if item.kind.is_rest { draft.score.end_stretch(@rules, progress.worked) }
-  if item.start != span.from { draft.score.moves += 1 }
+  if not @was_start_of(item, span.from) { draft.score.moves += 1 }
   draft
+}
+
+// Taking a twin's start is no move, since `with_twins_in_place` gives it back to the twin.
+fn Planner.was_start_of(self, item: Break, start: Time) -> Bool {
+  item.start == start or @shift.breaks.any(other => are_twins(item, other) and other.start == start)
+}
+
+fn Planner.with_twins_in_place(self, take starts: List<Time>) -> List<Time> {
+  for index, item in @shift.breaks {
+    for i, other in @shift.breaks {
+      if are_twins(item, other) and item.start == starts[i] { starts.swap(index, i) }
+    }
+  }
+
+  starts
 }
 
 fn Planner.best_finished(self, drafts: Drafts) -> List<Time>? {

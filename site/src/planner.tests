@@ -12,6 +12,10 @@ fn Wish.as_break(self) -> Break {
   Break { kind: @kind, length: @length, start, is_pinned: @is_pinned and start is not none }
 }
 
+fn best_starts(desk: Desk, agent: Size) -> List<Time>? {
+  Planner(desk, agent, desk.agents[agent].shift).best_starts()
+}
+
 // The score of a whole day, worked out plainly. It's none if the day isn't allowed.
 fn judge(desk: Desk, starts: [Time]) -> (Int, Merit, Int)? {
   wanted = desk.agents[2].shift.breaks
@@ -54,7 +58,7 @@ test "the planner does as well as trying every arrangement" (
     if judge(desk, starts) is some(score) { scores.push(score) }
   }
 
-  match Planner(desk, 2).best_starts() {
+  match best_starts(desk, 2) {
     some(starts) => expect not scores.is_empty() and judge(desk, starts) == scores.min()
     none => expect scores.is_empty()
   }
@@ -63,7 +67,7 @@ test "the planner does as well as trying every arrangement" (
 test "a break stays where it is if nowhere is better" {
   var desk = small_desk()
   desk.set_shift(1, desk.agents[1].shift.with_start(0, 44) else panic("11:00 is free"))
-  expect Planner(desk, 1).best_starts() == some([44])
+  expect best_starts(desk, 1) == some([44])
 }
 
 test "eight breaks are fitted into a whole day with no time to spare" {
@@ -71,5 +75,5 @@ test "eight breaks are fitted into a whole day with no time to spare" {
   breaks = List.filled(8, Break { kind: :coffee, length: 3 })
   desk.set_shift(2, Shift.keeping_what_fits(Span { from: 0, to: 96 }, breaks))
   desk.rules.longest_stretch = 8
-  expect Planner(desk, 2).best_starts() == some([8, 19, 30, 41, 52, 63, 74, 85])
+  expect best_starts(desk, 2) == some([8, 19, 30, 41, 52, 63, 74, 85])
 }

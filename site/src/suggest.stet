@@ -35,8 +35,9 @@ fn checked(original: Shift, starts: [Time], longest_stretch: Length) -> Shift? {
   if shift.long_stretches(longest_stretch).is_empty() { shift } else { none }
 }
 
-// The planner's day replaces a complete one only if it ranks better. `original` is the day that the
-// lead gave the agent, which is still a choice after an earlier round has moved it.
+// A complete day is replaced only by one that ranks better, or as well with fewer moves. `original`
+// is the day that the lead gave the agent, which is still a choice after an earlier round has moved
+// it.
 fn best_day(plan: Desk, index: Size, original: Shift) -> Shift {
   spec present = plan.agents[index].shift
   proved require index < plan.agents.size and original.hours == plan.agents[index].shift.hours
@@ -49,7 +50,7 @@ fn best_day(plan: Desk, index: Size, original: Shift) -> Shift {
   }
 
   limit = plan.rules.longest_stretch
-  planner = Planner(plan, index)
+  planner = Planner(plan, index, original)
   var best = plan.agents[index].shift
   starts = planner.best_starts() else return best
   proposed = checked(original, starts, limit) else return best
@@ -62,7 +63,8 @@ fn best_day(plan: Desk, index: Size, original: Shift) -> Shift {
 
     if not day.is_complete(limit) { continue }
     rank = Rank(planner.absences, plan.rules, day)
-    if rank < best_rank or not best.is_complete(limit) { (best, best_rank) = (day, rank) }
+    is_better = (rank, moves_between(original, day)) < (best_rank, moves_between(original, best))
+    if is_better or not best.is_complete(limit) { (best, best_rank) = (day, rank) }
   }
 
   proof ranking_no_worse_does_no_harm(plan, index, planner.absences, best, best_rank, present_rank)
@@ -124,9 +126,16 @@ pub spec fn is_kept_or_fair(after: Agent, before: Agent, longest_stretch: Length
 pub fn count_moves(desk: Desk, suggestion: Desk) -> Int {
   var moves = 0
   for index, agent in desk.agents {
-    for i, item in agent.shift.breaks {
-      if item.start != suggestion.agents[index].shift.breaks[i].start { moves += 1 }
-    }
+    moves += moves_between(agent.shift, suggestion.agents[index].shift)
+  }
+
+  moves
+}
+
+fn moves_between(before: Shift, after: Shift) -> Int {
+  var moves = 0
+  for i, item in before.breaks {
+    if item.start != after.breaks[i].start { moves += 1 }
   }
 
   moves
