@@ -80,6 +80,10 @@ pub fn Shift.keeping_what_fits(hours: Span, breaks: [Break]) -> Shift {
   require breaks.size <= most_breaks
   claim result.hours == hours and result.breaks.size == breaks.size
   claim every i, item in breaks { result.breaks[i].is_kept_or_unplaced(item) }
+  claim every i, item in breaks {
+    result.breaks[i].start == item.start or item.is_crowded_out(hours, result.breaks)
+  }
+
   claim never panics
 
   var kept = List<Break>()
@@ -93,6 +97,13 @@ pub fn Shift.keeping_what_fits(hours: Span, breaks: [Break]) -> Shift {
 
 spec fn Break.is_kept_or_unplaced(self, original: Break) -> Bool {
   @kind == original.kind and @length == original.length and (@start is none or self == original)
+}
+
+// The break runs past the shift, or into one that stays. A pinned one gives way only to a pin.
+spec fn Break.is_crowded_out(self, hours: Span, kept: [Break]) -> Bool {
+  not @is_within(hours) or any other in kept {
+    not @is_apart_from(other) and (other.is_pinned or not @is_pinned)
+  }
 }
 
 // A break that has no place can't stay pinned.
