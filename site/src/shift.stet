@@ -86,13 +86,49 @@ pub fn Shift.keeping_what_fits(hours: Span, breaks: [Break]) -> Shift {
 
   claim never panics
 
-  var kept = List<Break>()
-  for item in breaks {
-    fits = item.is_within(hours) and kept.all(earlier => item.is_apart_from(earlier))
-    kept.push(item.moved_to(if fits { item.start } else { none }))
+  // The pinned breaks get their places first.
+  var kept = breaks.map(item => item.moved_to(none))
+  for i, item in breaks {
+    invariant kept.size == breaks.size and all_fit(hours, kept)
+    invariant every j, tried in breaks {
+      if tried.is_pinned and j < i {
+        tried.is_settled(j, hours, kept)
+      } else {
+        kept[j].start is none
+      }
+    }
+
+    if item.is_pinned and item.fits(hours, kept) { kept[i] = item }
+  }
+
+  for i, item in breaks {
+    invariant kept.size == breaks.size and all_fit(hours, kept)
+    invariant every j, tried in breaks {
+      if tried.is_pinned or j < i {
+        tried.is_settled(j, hours, kept)
+      } else {
+        kept[j].start is none
+      }
+    }
+
+    if not item.is_pinned and item.fits(hours, kept) { kept[i] = item }
   }
 
   Shift.of(hours, kept) else panic("every break that didn't fit has lost its start")
+}
+
+fn Break.fits(self, hours: Span, others: [Break]) -> Bool {
+  @start is not none and @is_within(hours) and others.all(other => @is_apart_from(other))
+}
+
+spec fn all_fit(hours: Span, breaks: [Break]) -> Bool {
+  every i, item in breaks {
+    item.is_within(hours) and every j, other in breaks { i == j or item.is_apart_from(other) }
+  }
+}
+
+spec fn Break.is_settled(self, index: Int, hours: Span, kept: [Break]) -> Bool {
+  kept.get(index)?.start == @start or @is_crowded_out(hours, kept)
 }
 
 spec fn Break.is_kept_or_unplaced(self, original: Break) -> Bool {
