@@ -1,5 +1,6 @@
 import test_tabs { BrowserTab, css }
 import ./fixtures { figures, open_desk, small_desk }
+import ./line { Line }
 
 with test_tabs
 
@@ -46,6 +47,18 @@ test "a new line that's filled from a total is overloaded until it has agents" {
   expect figures(tab) == ["80", "4 min 10 s", "1 min"]
   tab.click("Board")
   expect tab.texts(css(".risk.is-overloaded .plain"))[0] == "09:00–11:00 Notes"
+}
+
+test "a line with over 9,999 calls a day can be filled from its total" {
+  var desk = small_desk()
+  desk.put_line(Line { ..desk.lines[0], calls: List.filled(96, 125) })
+  tab = open_desk(desk)
+  for target in ["Calls", "Fill from a total", "Save"] { tab.click(target) }
+  expect figures(tab)[0] == "12000"
+  tab.click("Fill from a total")
+  tab.type("Calls in the day", "13000")
+  tab.click("Save")
+  expect figures(tab)[0] == "13000"
 }
 
 test "editing a line keeps its forecast" {
