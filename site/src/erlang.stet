@@ -1,6 +1,8 @@
 // The Erlang C estimate of waiting, for one phone line in one quarter hour.
 
-pub type Calls = Int where 0 <= it <= 9999, "must be a whole number from 0 to 9999"
+pub const most_calls = 9999
+
+pub type Calls = Int where 0 <= it <= most_calls, "must be a whole number from 0 to 9999"
 pub type CallSeconds = Int where 1 <= it <= 7200, "must be from 1 to 7200 seconds"
 
 // How many calls really come, as a percentage of the forecast.

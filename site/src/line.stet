@@ -1,12 +1,16 @@
 // A product's phone line, and its forecast of calls.
 import ./agent { Name }
 import ./clock { Span, slots_per_day }
-import ./erlang { CallSeconds, Calls, Demand, Volume }
+import ./erlang { CallSeconds, Calls, Demand, Volume, most_calls }
 
 pub type TargetSeconds = Int where 1 <= it <= 3600, "must be from 1 to 3600 seconds"
 
 // The calls that are expected in each slot of the day.
 pub type Forecast = List<Calls> where it.size == slots_per_day
+
+// Any total that a forecast can have.
+pub type DayCalls = Int
+  where 0 <= it <= most_calls * slots_per_day, "must be a whole number from 0 to 959904"
 
 pub data Line {
   key id: Int,
@@ -20,7 +24,11 @@ pub fn Line.demand(self, slot: Int, volume: Volume) -> Demand {
   Demand { calls: @calls[slot], call_seconds: @call_seconds, volume }
 }
 
-pub fn Line.total_calls(self) -> Int { @calls.sum(count => Int(count)) }
+pub fn Line.total_calls(self) -> DayCalls {
+  claim never panics
+
+  @calls.sum(count => Int(count))
+}
 
 // Shares a day's calls among its hours, with a peak in the morning and a lower one after lunch.
 pub fn typical_day(total: Calls, hours: Span) -> Forecast {

@@ -1,4 +1,7 @@
-test "a typical day has all of its calls, and only within its hours" (total: Calls, hours: Span) {
+test "a typical day has all of its calls, and only within its hours" (
+  total: DayCalls,
+  hours: Span,
+) {
   calls = typical_day(total, hours)
   expect calls.sum(count => Int(count)) == total
   expect calls[hours.from..hours.to].sum(count => Int(count)) == total
