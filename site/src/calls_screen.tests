@@ -56,6 +56,9 @@ test "a line with over 9,999 calls a day can be filled from its total" {
   for target in ["Calls", "Fill from a total", "Save"] { tab.click(target) }
   expect figures(tab)[0] == "12000"
   tab.click("Fill from a total")
+  tab.type("Calls in the day", "900000")
+  tab.click("Save")
+  expect tab.is_visible("That would put more than 9999 calls in a quarter hour.")
   tab.type("Calls in the day", "13000")
   tab.click("Save")
   expect figures(tab)[0] == "13000"

@@ -31,7 +31,8 @@ pub fn Line.total_calls(self) -> DayCalls {
 }
 
 // Shares a day's calls among its hours, with a peak in the morning and a lower one after lunch.
-pub fn typical_day(total: Calls, hours: Span) -> Forecast {
+// It's none if a quarter hour would get more calls than it can hold.
+pub fn typical_day(total: DayCalls, hours: Span) -> Forecast? {
   weights = List.filled_by(hours.length(), i => busyness((F64(i) + 0.5) / F64(hours.length())))
   whole = weights.sum()
 
@@ -39,7 +40,7 @@ pub fn typical_day(total: Calls, hours: Span) -> Forecast {
   var calls: List<Calls> = List.filled(slots_per_day, 0), carried = 0
   for i, weight in weights {
     share = total * weight + carried
-    calls[hours.from + i] = share / whole
+    calls[hours.from + i] = try Calls.of(share / whole)
     carried = share % whole
   }
 

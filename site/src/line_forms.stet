@@ -1,9 +1,9 @@
 // The dialogs that set a phone line up.
 import ./agent { Name }
 import ./clock { Span, Time, slots_per_day }
-import ./erlang { CallSeconds, Calls }
+import ./erlang { CallSeconds, most_calls }
 import ./form_parts { FormDialog, TimeSelect }
-import ./line { Forecast, Line, TargetSeconds, typical_day }
+import ./line { DayCalls, Forecast, Line, TargetSeconds, typical_day }
 import ./plan
 
 // `existing` is none for a new line. `on.saved` is given the line's id.
@@ -58,7 +58,7 @@ pub view LineForm(existing: Line?, on.saved: Int, on.close) {
 }
 
 pub view SpreadForm(chosen: Line, on.close) {
-  var total: Calls = Calls.of(chosen.total_calls()) else 0
+  var total: DayCalls = chosen.total_calls()
   var from: Time = plan.current.hours().from
   var to: Time = plan.current.hours().to
   var mistake = ""
@@ -69,7 +69,12 @@ pub view SpreadForm(chosen: Line, on.close) {
       return
     }
 
-    changed = Line { ..chosen, calls: typical_day(@total, hours) }
+    calls = typical_day(@total, hours) else {
+      @mistake = "That would put more than {most_calls} calls in a quarter hour."
+      return
+    }
+
+    changed = Line { ..chosen, calls }
     plan.change(it => it.put_line(changed))
     on.close()
   }

@@ -46,7 +46,8 @@ pub fn sample_desk() -> Desk {
 }
 
 fn product(id: Int, name: Name, calls: Int, call_seconds: Int, target_seconds: Int) -> Line {
-  Line { id, name, call_seconds, target_seconds, calls: typical_day(calls, opening_hours) }
+  forecast = typical_day(calls, opening_hours) else panic("the sample's lines are small")
+  Line { id, name, call_seconds, target_seconds, calls: forecast }
 }
 
 fn Member.as_agent(self) -> Agent {
