@@ -1,5 +1,7 @@
 import ./fixtures { mail, maps, morning, morning_shift, small_desk }
-import ./shift { Break }
+import ./erlang { Calls }
+import ./risks { find_risks }
+import ./shift { Break, Shift }
 
 const all_morning = Risk { line: mail, span: morning, worst: :overloaded, agents_short: 1 }
 
@@ -42,4 +44,30 @@ test "once a line has lent all that it can spare, nobody else is taken from it" 
   desk.put_agent(Agent { ..desk.agents[4], also_knows: [mail] })
   cover = find_cover(desk, all_morning) else panic("Di or Ed can help")
   expect cover.agent.home == maps and find_cover(cover.applied_to(desk), all_morning) is none
+}
+
+// Each line is overloaded in every other quarter hour, and each agent knows every line.
+fn crowded_desk(lines: Int, agents: Int) -> Desk {
+  var desk = Desk()
+  ids = List.filled_by(lines, id => id)
+  for id in ids {
+    calls: List<Calls> = List.filled_by(96, slot => (slot + id) % 2 * 999)
+    desk.put_line(Line { id, name: "Line", call_seconds: 300, target_seconds: 60, calls })
+  }
+
+  shift = Shift.keeping_what_fits(Span { from: 0, to: 96 }, [])
+  for id in 0..agents {
+    home = id % lines
+    also_knows = ids.filter(other => other != home)
+    desk.put_agent(Agent { id, name: "Agent", home, shift, also_knows })
+  }
+
+  desk
+}
+
+// The board asks for all of these after every change, so this has to stay within a test's limits.
+test "a large desk gets an offer for each of its many risks" {
+  desk = crowded_desk(8, 240)
+  risks = find_risks(desk)
+  expect risks.size == 384 and risks.all(risk => find_cover(desk, risk)?.loan.span == risk.span)
 }
