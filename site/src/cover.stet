@@ -38,6 +38,9 @@ pub fn find_cover(desk: Desk, risk: Risk) -> Cover? {
   claim (result is not none) == any agent in desk.agents { could_help(desk, agent, risk) }
   claim if result is some(cover) { cover.safely_helps(desk, risk) }
 
+  // The board asks this of every risk after every change, so no slot's agents are counted twice.
+  claim Desk.headcounts.calls.size <= risk.span.length()
+
   var offers = List<Cover>()
   for index, agent in desk.agents {
     invariant every offer in offers { offer.safely_helps(desk, risk) }
