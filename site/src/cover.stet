@@ -1,22 +1,23 @@
 // Finds someone on another line who could help through a period at risk.
 import ./agent { Agent, Loan }
 import ./clock { Span, Time }
-import ./cost { Absences, Cost }
+import ./cost { Cost, cost_of }
 import ./desk { Desk }
 import ./line { Line }
-import ./outlook { estimate_of, estimate_with, status_of }
+import ./outlook { Estimate, estimate_of, estimate_with, status_of }
 import ./risks { Risk }
 
 // `cost` is to the callers on the agent's own line.
 pub data Cover { agent: Agent, loan: Loan, cost: Cost }
 
+spec fn has_one_to_spare(desk: Desk, line: Line, slot: Int) -> Bool {
+  estimate_with(line, slot, desk.volume, desk.answering(line.id, slot) - 1)?.status() == :fine
+}
+
 // The agent is answering their own line, which would still meet its target with one fewer.
 spec fn is_spare(desk: Desk, agent: Agent, slot: Time) -> Bool {
-  agent.line_at(slot) == agent.home and any line in desk.lines {
-    line.id == agent.home
-      and estimate_with(line, slot, desk.volume, desk.answering(line.id, slot) - 1)?.status()
-        == :fine
-  }
+  agent.line_at(slot) == agent.home
+    and any line in desk.lines { line.id == agent.home and has_one_to_spare(desk, line, slot) }
 }
 
 spec fn Cover.safely_helps(self, desk: Desk, risk: Risk) -> Bool {
@@ -33,7 +34,8 @@ spec fn could_help(desk: Desk, agent: Agent, risk: Risk) -> Bool {
     and any slot in risk.span.from..risk.span.to { is_spare(desk, agent, slot) }
 }
 
-// Whoever can be spared for longest, and of those, the one who would be missed least.
+// Each agent's offer lasts from when they can first be spared until they next can't. The longest
+// wins, and of those, the one who would be missed least.
 pub fn find_cover(desk: Desk, risk: Risk) -> Cover? {
   claim (result is not none) == any agent in desk.agents { could_help(desk, agent, risk) }
   claim if result is some(cover) { cover.safely_helps(desk, risk) }
@@ -41,40 +43,87 @@ pub fn find_cover(desk: Desk, risk: Risk) -> Cover? {
   // The board asks this of every risk after every change, so no slot's agents are counted twice.
   claim Desk.headcounts.calls.size <= risk.span.length()
 
+  slack = Slack(desk, risk.span)
   var offers = List<Cover>()
-  for index, agent in desk.agents {
+  for agent in desk.agents {
     invariant every offer in offers { offer.safely_helps(desk, risk) }
 
     if agent.home == risk.line or not agent.also_knows.has(risk.line) { continue }
-    absences = Absences(desk, index)
-    span = first_spare_run(desk, index, absences, risk.span) else continue
-    offers.push(Cover { agent, loan: Loan { line: risk.line, span }, cost: absences.cost(span) })
+    (span, cost) = slack.first_spare_run(desk, agent) else continue
+    offers.push(Cover { agent, loan: Loan { line: risk.line, span }, cost })
   }
 
   offers.min_by(offer => (-offer.loan.span.length(), offer.cost))
 }
 
-fn first_spare_run(desk: Desk, agent: Size, absences: Absences, period: Span) -> Span? {
-  proved require agent < desk.agents.size and absences.describes(desk, agent)
-  claim match result {
-    some(run) => period.contains(run)
-      and every slot in run.from..run.to { is_spare(desk, desk.agents[agent], slot) }
-    none => every slot in period.from..period.to { not is_spare(desk, desk.agents[agent], slot) }
+// For each slot of a period and each line, what it would cost the line to lose an agent. That's
+// none if it would then miss its target.
+type Slack { period: Span, costs: List<List<Cost?>> = [] }
+
+fn Slack.new(desk: Desk, period: Span) -> Slack {
+  claim result.period == period and result.describes(desk, period.to)
+  claim Desk.headcounts.calls.size <= period.length()
+
+  var slack = Slack { period }
+  for slot in period.from..period.to {
+    invariant slack.period == period and slack.describes(desk, slot)
+    invariant Desk.headcounts.calls.size <= slot - period.from
+
+    counts = desk.headcounts(slot)
+    slack.costs.push(
+      List.filled_by(
+        desk.lines.size,
+        index => cost_of_losing_one(desk, desk.lines[index], slot, counts[index]),
+      )
+    )
   }
 
-  var from: Time = period.from
-  while from < period.to and not can_be_spared(desk, agent, absences, from) { from += 1 }
-  var to = from
-  while to < period.to and can_be_spared(desk, agent, absences, to) { to += 1 }
-  Span.between(from, to)
+  slack
 }
 
-fn can_be_spared(desk: Desk, agent: Size, absences: Absences, slot: Time) -> Bool {
-  proved require agent < desk.agents.size and absences.describes(desk, agent)
-  claim result == is_spare(desk, desk.agents[agent], slot)
+spec fn Slack.describes(self, desk: Desk, until: Int) -> Bool {
+  @costs.size == until - @period.from and every i, row in @costs {
+    row.size == desk.lines.size and every index, line in desk.lines {
+      (row[index] is not none) == has_one_to_spare(desk, line, @period.from + i)
+    }
+  }
+}
 
-  desk.agents[agent].line_at(slot) == desk.agents[agent].home
-    and absences.during(Span { from: slot, to: slot + 1 }).all(it => it.status() == :fine)
+fn cost_of_losing_one(desk: Desk, line: Line, slot: Int, agents: Size) -> Cost? {
+  proved require agents == desk.answering(line.id, slot)
+  claim (result is not none) == has_one_to_spare(desk, line, slot)
+
+  if agents == 0 { return none }
+  fewer = Estimate(line.demand(slot, desk.volume), agents - 1, line.target_seconds)
+  if fewer.status() != :fine { return none }
+  cost_of(fewer).minus(cost_of(Estimate(fewer.demand, agents, line.target_seconds)))
+}
+
+fn Slack.cost_of_sparing(self, desk: Desk, agent: Agent, slot: Time) -> Cost? {
+  proved require @describes(desk, @period.to) and @period.has(slot)
+  claim (result is not none) == is_spare(desk, agent, slot)
+
+  if agent.line_at(slot) != agent.home { return none }
+  @costs[slot - @period.from][desk.line_index(agent.home)]
+}
+
+fn Slack.first_spare_run(self, desk: Desk, agent: Agent) -> (Span, Cost)? {
+  proved require @describes(desk, @period.to)
+  claim match result {
+    some((run, _)) => @period.contains(run)
+      and every slot in run.from..run.to { is_spare(desk, agent, slot) }
+    none => every slot in @period.from..@period.to { not is_spare(desk, agent, slot) }
+  }
+
+  var from: Time = @period.from
+  while from < @period.to and @cost_of_sparing(desk, agent, from) is none { from += 1 }
+  var to = from, total = Cost {}
+  while to < @period.to and @cost_of_sparing(desk, agent, to) is some(cost) {
+    total = total.plus(cost)
+    to += 1
+  }
+
+  (try Span.between(from, to), total)
 }
 
 // The plan once the offer is accepted.
