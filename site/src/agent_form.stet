@@ -65,7 +65,7 @@ view BreakFields(edit breaks: List<Break>) {
           for kind in Kind.all { <option value={kind.name}>{kind.label}</option> }
         </select>
         <LengthSelect aria-label="Length of break {i + 1}" length={edit @breaks[i].length}/>
-        <RemoveButton aria-label="Remove break {i + 1}" on.click={_ = @breaks.remove(i)}/>
+        <RemoveButton aria-label="Remove break {i + 1}" on.remove={_ = @breaks.remove(i)}/>
       </div>
     }
     if @breaks.size < most_breaks {
@@ -104,7 +104,7 @@ view LoanFields(edit draft: AgentDraft) {
       </select>
       <TimeSelect aria-label="Start of cover {i + 1}" time={edit @draft.loans[i].from}/>
       <TimeSelect aria-label="End of cover {i + 1}" time={edit @draft.loans[i].to}/>
-      <RemoveButton aria-label="Remove cover {i + 1}" on.click={_ = @draft.loans.remove(i)}/>
+      <RemoveButton aria-label="Remove cover {i + 1}" on.remove={_ = @draft.loans.remove(i)}/>
     </div>
   }
   if @draft.other_lines().first() is some(line) {
@@ -120,6 +120,7 @@ view AddButton(children: view(), ...button) {
   <button type="button" class="small" ...><Icon name={icons.plus}/>children()</button>
 }
 
-view RemoveButton(...button) {
-  <button type="button" class="ghost icon" ...><Icon name={icons.x}/></button>
+// The next row slides under the pointer, and a double click mustn't remove that one too.
+view RemoveButton(on.remove, ...button) {
+  <button type="button" class="ghost icon" on.click={if event.click_count < 2 { on.remove() }} ...><Icon name={icons.x}/></button>
 }
