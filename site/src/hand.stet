@@ -53,15 +53,21 @@ pub fn aim_at_origin() {
 }
 
 pub fn aim_later() {
-  from = @aimed?.span.from else return aim_near(0)
+  from = @aimed?.span.from else return step_to(0)
   next = @options.first_where(option => option.span.from > from) else return
-  aim_near(next.span.from)
+  step_to(next.span.from)
 }
 
 pub fn aim_earlier() {
-  from = @aimed?.span.from else return aim_near(0)
+  from = @aimed?.span.from else return step_to(0)
   next = @options.last_where(option => option.span.from < from) else return
-  aim_near(next.span.from)
+  step_to(next.span.from)
+}
+
+// The arrows don't scroll while a break is held, so the board follows the aim.
+fn step_to(start: Int) {
+  aim_near(start)
+  if @aimed is some(option) { Window.scroll_into_view(shade_id(option.span.from)) }
 }
 
 pub fn put_down() { finish(@aimed?.shift) }
@@ -101,3 +107,5 @@ pub fn piece_id(target: BreakRef, is_placed: Bool) -> HtmlName {
     "unplaced-{target.agent}-{target.item}"
   }
 }
+
+pub fn shade_id(start: Time) -> HtmlName { "start-{start}" }

@@ -35,7 +35,7 @@ view ShadeCell(option: Alternative, hours: Span) {
     class.is-aimed={hand.aimed?.span == option.span}
     class.is-tiring={not option.shift.long_stretches(plan.current.rules.longest_stretch).is_empty()}
     class.is-awkward={option.awkwardness > 0}
-    id="start-{start}"
+    id={hand.shade_id(start)}
     tabindex="-1"
     aria-label="Start at {time_label(start)}. {effect_on_callers(option)}"
     style.left="{percent_of(hours, start - hours.from)}%"
