@@ -1,5 +1,5 @@
 import json
-import test_tabs { css, open_tab }
+import test_tabs { css, open_tab, role }
 import ./fixtures {
   as_version_1, mail, maps, open_desk, open_saved, saved_with_loans, small_desk, staffing,
 }
@@ -27,6 +27,19 @@ test "a saved plan with loans that overlap is shown only if it's an old one" wit
     .is_visible("The saved plan couldn't be read, so this is the sample desk.")
   tab = open_saved(as_version_1(saved))
   expect staffing(tab, mail) == "333321334444" and staffing(tab, maps) == "222222221111"
+}
+
+test "the lead's own plan isn't called the sample when another tab's can't be read" with test_tabs {
+  tab = open_desk(small_desk())
+  tab.store(
+    :local,
+    "desk",
+    json.encode(small_desk()).replace(`"stet_version":2`, `"stet_version":3`),
+  )
+  expect tab.texts(css(".line h2")) == ["Mail", "Maps"]
+  expect tab.texts(role(:alert)) == [
+    "Another tab saved a plan that couldn't be read, so this is the one from before. A change here replaces it.",
+  ]
 }
 
 test "random use never breaks the page" with test_tabs {
