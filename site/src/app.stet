@@ -27,11 +27,7 @@ view Page() {
       <div class="row end"><UndoButtons/><PlanMenu/></div>
     </header>
     <main>
-      if plan.is_unreadable {
-        <p class="alert warning" role="alert">
-          "The saved plan couldn't be read, so this is the sample desk."
-        </p>
-      }
+      if plan.is_unreadable { <UnreadablePlan/> }
       <tabs.Panel id="screens" class="screen">
         match navigation.screen {
           :board if plan.current.lines.is_empty() => <FirstSteps/>
@@ -45,6 +41,17 @@ view Page() {
     <toasts.ToastList/>
     <tooltips.Tooltips/>
   </div>
+}
+
+view UnreadablePlan() {
+  <p class="alert warning" role="alert">
+    if plan.is_untouched {
+      "The saved plan couldn't be read, so this is the sample desk."
+    } else {
+      "Another tab saved a plan that couldn't be read, so this is the one from before."
+    }
+    " A change here replaces the saved plan."
+  </p>
 }
 
 view UndoButtons() {

@@ -4,6 +4,8 @@ import ./fixtures {
   as_version_1, mail, maps, open_desk, open_saved, saved_with_loans, small_desk, staffing,
 }
 
+const unreadable = "The saved plan couldn't be read, so this is the sample desk. A change here replaces the saved plan."
+
 test "a first visit shows the sample desk, with its overloads" with test_tabs {
   tab = open_tab("/")
   expect tab.texts(css(".line h2")) == ["Ledger", "Payroll", "Backup"]
@@ -18,13 +20,12 @@ test "a saved plan that breaks a rule is never shown" with test_tabs {
   expect tab.count(css(".agent-row")) == 5
   tab.store(:local, "desk", json.encode(small_desk()).replace(good, bad))
   tab.reload()
-  expect tab.is_visible("The saved plan couldn't be read, so this is the sample desk.")
+  expect tab.is_visible(unreadable)
 }
 
 test "a saved plan with loans that overlap is shown only if it's an old one" with test_tabs {
   saved = saved_with_loans([(mail, 44, 47), (mail, 46, 60)])
-  expect open_saved(saved)
-    .is_visible("The saved plan couldn't be read, so this is the sample desk.")
+  expect open_saved(saved).is_visible(unreadable)
   tab = open_saved(as_version_1(saved))
   expect staffing(tab, mail) == "333321334444" and staffing(tab, maps) == "222222221111"
 }
@@ -38,7 +39,7 @@ test "the lead's own plan isn't called the sample when another tab's can't be re
   )
   expect tab.texts(css(".line h2")) == ["Mail", "Maps"]
   expect tab.texts(role(:alert)) == [
-    "Another tab saved a plan that couldn't be read, so this is the one from before. A change here replaces it.",
+    "Another tab saved a plan that couldn't be read, so this is the one from before. A change here replaces the saved plan.",
   ]
 }
 
