@@ -1,4 +1,5 @@
 import test_tabs { BrowserTab, css, open_tab, role }
+import ./agent { Agent }
 import ./clock { at }
 import ./fixtures { mail, maps, morning_shift, open_desk, small_desk, staffing }
 import ./shift { Break }
@@ -94,4 +95,14 @@ test "a removed agent stops counting, until Undo" {
   expect staffing(tab, mail) == "222211222222"
   tab.click("Undo")
   expect staffing(tab, mail) == "333321333333"
+}
+
+test "agents can be saved in a plan whose file used the largest id" {
+  var desk = small_desk()
+  desk.put_agent(Agent { ..desk.agents[4], id: Int.max_value(), name: "Max" })
+  tab = open_desk(desk)
+  for target in ["Team", "Add an agent"] { tab.click(target) }
+  tab.type("Name", "Flo")
+  tab.click("Save")
+  expect tab.is_visible("Edit Flo") and tab.is_visible("Edit Max")
 }
