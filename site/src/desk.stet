@@ -48,9 +48,19 @@ pub fn Desk.line_index(self, id: Int) -> Size {
 
 pub fn Desk.line_name(self, id: Int) -> Text { @lines[@line_index(id)].name }
 
-pub fn Desk.unused_line_id(self) -> Int { (@lines.map(line => line.id).max() else 0) + 1 }
+pub fn Desk.unused_line_id(self) -> Int {
+  claim every line in @lines { line.id != result }
 
-pub fn Desk.unused_agent_id(self) -> Int { (@agents.map(agent => agent.id).max() else 0) + 1 }
+  unused_id(@lines.map(line => line.id))
+}
+
+pub fn Desk.unused_agent_id(self) -> Int {
+  claim every agent in @agents { agent.id != result }
+
+  unused_id(@agents.map(agent => agent.id))
+}
+
+fn unused_id(ids: [Int]) -> Int { (ids.max() else 0) + 1 }
 
 // Adds a line, or replaces the one that has its id.
 pub fn Desk.put_line(edit self, line: Line) {

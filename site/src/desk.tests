@@ -37,3 +37,7 @@ test "the desk's hours stretch to calls that come when nobody is in" {
   desk.put_line(line)
   expect desk.hours().label() == "06:00–24:00"
 }
+
+test "there's always an id that isn't in use" (ids: List<Int>) {
+  expect not ids.has(unused_id(ids))
+}
