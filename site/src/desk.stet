@@ -60,7 +60,12 @@ pub fn Desk.unused_agent_id(self) -> Int {
   unused_id(@agents.map(agent => agent.id))
 }
 
-fn unused_id(ids: [Int]) -> Int { (ids.max() else 0) + 1 }
+// An opened file may have any ids, so there may be none above the largest.
+fn unused_id(ids: [Int]) -> Int {
+  var id = 1
+  while ids.has(id) { id += 1 }
+  id
+}
 
 // Adds a line, or replaces the one that has its id.
 pub fn Desk.put_line(edit self, line: Line) {
