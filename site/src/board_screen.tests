@@ -115,3 +115,9 @@ test "the Rules dialog says what may give way, and what suggestions prefer" {
     "The least waiting",
   ]
 }
+
+test "the board says what volume it assumes, even one that only a file can set" {
+  var desk = small_desk()
+  desk.volume = each(50, 60, 100, 125, 200)
+  expect open_desk(desk).value("Call volume") == "{desk.volume}"
+}
