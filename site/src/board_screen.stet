@@ -24,7 +24,9 @@ pub view BoardScreen() {
         value={plan.current.volume}
         on.change={plan.change(it => it.volume = value)}
       >
-        for volume in volumes { <option value={volume}>{volume_label(volume)}</option> }
+        for volume in volumes_with(plan.current.volume) {
+          <option value={volume}>{volume_label(volume)}</option>
+        }
       </select>
       <button on.click={@is_editing_rules = true}>
         <Icon name={icons.sliders_horizontal}/>"Rules"
@@ -46,6 +48,13 @@ pub view BoardScreen() {
     <RiskPanel/>
   </div>
   if @is_editing_rules { <RulesForm on.close={@is_editing_rules = false}/> }
+}
+
+// An opened file may have a volume that isn't one of the usual ones.
+fn volumes_with(chosen: Volume) -> List<Volume> {
+  claim result.has(chosen)
+
+  if volumes.has(chosen) { volumes } else { (volumes + [chosen]).sorted() }
 }
 
 fn volume_label(volume: Volume) -> Text {
