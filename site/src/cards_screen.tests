@@ -22,6 +22,16 @@ test "a card says what hasn't been placed, and so does its copy" {
     == "Cy, 09:00–12:00\n09:00–12:00 Mail calls\nTraining (30 min) has no time yet."
 }
 
+test "a card flags a stretch that's too long, and so does its copy" {
+  var strict = small_desk()
+  strict.rules.longest_stretch = 5
+  tab = open_desk(strict)
+  tab.click("Day cards")
+  expect tab.texts(css("[aria-label=Ann] p")) == ["10:30–12:00 is too long without a rest."]
+  tab.click("Copy Ann's card")
+  expect (tab.copied() else "").lines().last() == "10:30–12:00 is too long without a rest."
+}
+
 test "a search narrows what's printed" {
   tab = open_desk(small_desk())
   tab.click("Day cards")
