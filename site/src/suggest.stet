@@ -53,7 +53,7 @@ fn best_day(plan: Desk, index: Size, original: Shift) -> Shift {
   planner = Planner(plan, index, original)
   var best = plan.agents[index].shift
   starts = planner.best_starts() else return best
-  proposed = checked(original, starts, limit) else return best
+  proposed = checked(original, starts, limit) else panic("the planner keeps to the rules")
   var best_rank = Rank(planner.absences, plan.rules, best)
   spec present_rank = best_rank
   for day in [original, proposed] {
