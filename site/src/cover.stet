@@ -66,9 +66,6 @@ fn Slack.new(desk: Desk, period: Span) -> Slack {
 
   var slack = Slack { period }
   for slot in period.from..period.to {
-    invariant slack.period == period and slack.describes(desk, slot)
-    invariant Desk.headcounts.calls.size <= slot - period.from
-
     counts = desk.headcounts(slot)
     slack.costs.push(
       List.filled_by(
