@@ -122,5 +122,7 @@ view AddButton(children: view(), ...button) {
 
 // The next row slides under the pointer, and a double click mustn't remove that one too.
 view RemoveButton(on.remove, ...button) {
-  <button type="button" class="ghost icon" on.click={if event.click_count < 2 { on.remove() }} ...><Icon name={icons.x}/></button>
+  <button type="button" class="ghost icon" on.click={if event.click_count < 2 { on.remove() }} ...>
+    <Icon name={icons.x}/>
+  </button>
 }

@@ -61,7 +61,7 @@ pub fn find_cover(desk: Desk, risk: Risk) -> Cover? {
 type Slack { period: Span, costs: List<List<Cost?>> = [] }
 
 fn Slack.new(desk: Desk, period: Span) -> Slack {
-  claim result.period == period and result.describes(desk, period.to)
+  claim result.period == period and result.describes(desk)
   claim Desk.headcounts.calls.size <= period.length()
 
   var slack = Slack { period }
@@ -78,8 +78,8 @@ fn Slack.new(desk: Desk, period: Span) -> Slack {
   slack
 }
 
-spec fn Slack.describes(self, desk: Desk, until: Int) -> Bool {
-  @costs.size == until - @period.from and every i, row in @costs {
+spec fn Slack.describes(self, desk: Desk) -> Bool {
+  @costs.size == @period.length() and every i, row in @costs {
     row.size == desk.lines.size and every index, line in desk.lines {
       (row[index] is not none) == has_one_to_spare(desk, line, @period.from + i)
     }
@@ -97,7 +97,7 @@ fn cost_of_losing_one(desk: Desk, line: Line, slot: Int, agents: Size) -> Cost? 
 }
 
 fn Slack.cost_of_sparing(self, desk: Desk, agent: Agent, slot: Time) -> Cost? {
-  proved require @describes(desk, @period.to) and @period.has(slot)
+  proved require @describes(desk) and @period.has(slot)
   claim (result is not none) == is_spare(desk, agent, slot)
 
   if agent.line_at(slot) != agent.home { return none }
@@ -105,7 +105,7 @@ fn Slack.cost_of_sparing(self, desk: Desk, agent: Agent, slot: Time) -> Cost? {
 }
 
 fn Slack.first_spare_run(self, desk: Desk, agent: Agent) -> (Span, Cost)? {
-  proved require @describes(desk, @period.to)
+  proved require @describes(desk)
   claim match result {
     some((run, _)) => @period.contains(run)
       and every slot in run.from..run.to { is_spare(desk, agent, slot) }

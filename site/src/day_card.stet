@@ -63,7 +63,9 @@ pub fn Duty.label(self, desk: Desk) -> Text {
 
 // What's wrong with the day, which its card shouldn't hide.
 pub fn cautions(desk: Desk, agent: Agent) -> List<Text> {
-  claim result.is_empty() == (agent.shift.rests_often_enough(desk.rules.longest_stretch) and every item in agent.shift.breaks { item.start is not none })
+  claim result.is_empty()
+    == (agent.shift.rests_often_enough(desk.rules.longest_stretch)
+      and every item in agent.shift.breaks { item.start is not none })
 
   unplaced = agent.shift.breaks.filter(item => item.start is none)
   stretches = agent.shift.long_stretches(desk.rules.longest_stretch)
