@@ -1,5 +1,5 @@
 import test_tabs { BrowserTab, css }
-import ./fixtures { figures, open_desk, small_desk }
+import ./fixtures { breaks_due, figures, office_desk, open_desk, small_desk }
 import ./line { Line }
 
 with test_tabs
@@ -99,4 +99,22 @@ test "the forecast's bars are in proportion to its calls" {
   for key in ["right", "6", "enter"] { tab.press(key) }
   bars = tab.bounding_boxes(css(".forecast .bar"))
   expect (bars[1].height / bars[0].height - 2.0).abs() < 0.02
+}
+
+fn fill_quiet_line(total: Str) -> BrowserTab {
+  tab = open_desk(office_desk([breaks_due, breaks_due], _ => 0))
+  for target in ["Calls", "Fill from a total"] { tab.click(target) }
+  tab.type("Calls in the day", total)
+  tab.click("Save")
+  tab
+}
+
+test "a quiet line that's filled from a total is never left unanswered" {
+  tab = fill_quiet_line("20")
+  expect figures(tab)[0] == "20"
+  for target in ["Board", "Suggest breaks"] { tab.click(target) }
+  expect tab.count(css(".track .piece")) == 6 and figures(tab)[2] == "0"
+  on_the_phones = tab.texts(css(".staffed span"))
+  expect on_the_phones.size == 32 and not on_the_phones.has("0")
+  expect tab.count(css(`.column[aria-label*="No calls"]`)) == 0
 }

@@ -91,7 +91,7 @@ pub fn drawn_desk(seed: u32) -> Desk {
 pub const office_hours = Span { from: at(9), to: at(17) }
 
 // One line with a target of a minute, and an agent from 09:00 to 17:00 for each list of breaks.
-fn office_desk(days: [List<Break>], calls_in: fn(Int) -> Calls) -> Desk {
+pub fn office_desk(days: [List<Break>], calls_in: fn(Int) -> Calls) -> Desk {
   var desk = Desk()
   calls: List<Calls> =
     List.filled_by(96, slot => if office_hours.has(slot) { calls_in(slot) } else { 0 })
@@ -104,6 +104,13 @@ fn office_desk(days: [List<Break>], calls_in: fn(Int) -> Calls) -> Desk {
 
   desk
 }
+
+// Two breaks of 15 minutes and an hour's lunch, none of them placed.
+pub const breaks_due: List<Break> = [
+  Break { kind: :coffee, length: 1 },
+  Break { kind: :lunch, length: 4 },
+  Break { kind: :coffee, length: 1 },
+]
 
 // Eight agents who lunch in pairs from 11:00 to 15:00, with a break before and after.
 pub fn paired_desk(each_slot: Calls, is_placed: Bool = true) -> Desk {
