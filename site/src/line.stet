@@ -33,6 +33,11 @@ pub fn Line.total_calls(self) -> DayCalls {
 // Shares a day's calls among its hours, with a peak in the morning and a lower one after lunch.
 // It's none if a quarter hour would get more calls than it can hold.
 pub fn typical_day(total: DayCalls, hours: Span) -> Forecast? {
+  // A slot with no calls needs nobody, so a gap while the line is open could go unanswered.
+  claim if result is some(calls) {
+    every slot in 0..slots_per_day { (calls[slot] > 0) == (total > 0 and hours.has(slot)) }
+  }
+
   weights = List.filled_by(hours.length(), i => busyness((F64(i) + 0.5) / F64(hours.length())))
   whole = weights.sum()
 

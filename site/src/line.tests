@@ -17,3 +17,13 @@ test "a typical day peaks in the morning, and dips at lunch" {
   (opening, morning, lunch, afternoon) = (calls[32], calls[44], calls[52], calls[59])
   expect opening < lunch < afternoon < morning
 }
+
+type FewCalls = Int where 1 <= it <= 200
+
+test "a quiet day has calls in every quarter hour that the line is open" (
+  total: FewCalls,
+  hours: Span,
+) {
+  calls = typical_day(total, hours) else panic("a call or more can be shared out")
+  for slot, count in calls { expect (count > 0) == hours.has(slot) }
+}
