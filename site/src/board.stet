@@ -1,5 +1,6 @@
 // The board has a section for each line, with its waits above its agents' days.
 import ./agent_row { AgentRow }
+import ./calls_text { calls_label }
 import ./clock { Span }
 import ./erlang { seconds_label }
 import ./hand
@@ -37,7 +38,7 @@ view LineSection(index: Size, line: Line, hours: Span) {
         {@average.label()}
       </span>
       <small class="muted">
-        "{line.total_calls().with_noun("call", "calls")} of {seconds_label(line.call_seconds)}"
+        "{calls_label(line.total_calls())} of {seconds_label(line.call_seconds)}"
         " · target {seconds_label(line.target_seconds)}"
       </small>
     </header>

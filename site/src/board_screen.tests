@@ -1,5 +1,6 @@
 import test_tabs { css, open_tab }
 import ./clock { at }
+import ./erlang { CallCount }
 import ./fixtures {
   figures, long_rush, mail, open_desk, paired_desk, rush_desk, short_rush, small_desk, staffing,
 }
@@ -64,7 +65,7 @@ test "new rules flag days at once, and shape the next suggestion" {
 
 test "a line that meets its target still does after a suggestion" {
   (calls, worst) = each((12, "43 s"), (11, "27 s"))
-  tab = open_desk(paired_desk(calls))
+  tab = open_desk(paired_desk(CallCount(calls)))
   expect figures(tab)[1..] == [worst, "0", "0"]
   tab.click("Suggest breaks")
   expect figures(tab)[1..] == [worst, "0", "0"]

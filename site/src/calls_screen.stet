@@ -2,6 +2,7 @@
 import icons { Icon }
 import widgets/tabs
 import widgets/toasts
+import ./calls_text { calls_text }
 import ./clock { Span, slots_per_day }
 import ./erlang { seconds_label }
 import ./forecast_view { ForecastChart, ForecastSheet }
@@ -65,7 +66,7 @@ view LineSetup(chosen: Line) {
 
   <div class="sheet stack">
     <dl class="figures">
-      <div><dt>"Calls forecast"</dt><dd>{chosen.total_calls()}</dd></div>
+      <div><dt>"Calls forecast"</dt><dd>{calls_text(chosen.total_calls())}</dd></div>
       <div><dt>"Average call"</dt><dd>{seconds_label(chosen.call_seconds)}</dd></div>
       <div><dt>"Target wait"</dt><dd>{seconds_label(chosen.target_seconds)}</dd></div>
     </dl>

@@ -1,6 +1,7 @@
 // What it costs callers when an agent is away from the phones.
 import ./clock { Span, Time }
 import ./desk { Desk }
+import ./erlang { work_per_second }
 import ./line { Line }
 import ./outlook { Estimate, estimate_of, estimate_with, waiting_in }
 import ./shift { Shift }
@@ -43,7 +44,9 @@ pub fn cost_of(estimate: Estimate) -> Cost {
       waiting: estimate.demand.over_all_callers(milliseconds),
     }
     // A line that's exactly full has no excess, but still has to cost something.
-    :overloaded => Cost { overload: estimate.demand.excess(estimate.agents) + 1 }
+    :overloaded => Cost {
+      overload: estimate.demand.excess(estimate.agents) + work_per_second / 100,
+    }
   }
 }
 

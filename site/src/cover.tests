@@ -1,5 +1,5 @@
 import ./fixtures { mail, maps, morning, morning_shift, small_desk }
-import ./erlang { Calls }
+import ./erlang { CallCount, Calls }
 import ./risks { find_risks }
 import ./shift { Break, Shift }
 
@@ -51,7 +51,7 @@ fn crowded_desk(lines: Int, agents: Int) -> Desk {
   var desk = Desk()
   ids = List.filled_by(lines, id => id)
   for id in ids {
-    calls: List<Calls> = List.filled_by(96, slot => (slot + id) % 2 * 999)
+    calls: List<Calls> = List.filled_by(96, slot => CallCount((slot + id) % 2 * 999))
     desk.put_line(Line { id, name: "Line", call_seconds: 300, target_seconds: 60, calls })
   }
 

@@ -2,7 +2,11 @@
 
 pub const most_calls = 9999
 
-pub type Calls = Int where 0 <= it <= most_calls, "must be a whole number from 0 to 9999"
+// A forecast is an average, so it may have a fraction of a call. Its `units` are hundredths.
+pub type CallCount = Decimal(2)
+
+// The calls in one quarter hour.
+pub type Calls = CallCount where 0 <= it <= most_calls, "must be a number from 0 to 9999"
 pub type CallSeconds = Int where 1 <= it <= 7200, "must be from 1 to 7200 seconds"
 
 // How many calls really come, as a percentage of the forecast.
@@ -13,14 +17,17 @@ pub data Demand { calls: Calls, call_seconds: CallSeconds, volume: Volume = 100 
 // An overloaded queue grows for as long as the overload lasts, so that case has no wait to show.
 pub type Wait = no_calls | average(milliseconds: Int) | overloaded
 
-// Work is counted in hundredths of a second, so that whole numbers decide what's an overload, and
-// rounding never does. This is how much one agent can do in a quarter hour.
-const work_per_agent = 90_000
+// Work is counted in ten-thousandths of a second, so that whole numbers decide what's an overload,
+// and rounding never does.
+pub const work_per_second = 10_000
+
+// How much one agent can do in a quarter hour.
+const work_per_agent = 900 * work_per_second
 
 // No line that keeps up can reach this, so it only gives the conversion from a float a bound.
-const longest_wait = 1_000_000_000_000
+const longest_wait = 100_000_000_000_000
 
-fn Demand.work(self) -> Int { @calls * @call_seconds * @volume }
+fn Demand.work(self) -> Int { @calls.units * @call_seconds * @volume }
 
 // The work that's left when the agents have done all they can. It's negative if they have time
 // over.
@@ -28,14 +35,16 @@ pub fn Demand.excess(self, agents: Size) -> Int { @work() - agents * work_per_ag
 
 // The total if every caller who really comes waits this long, rounded up.
 pub fn Demand.over_all_callers(self, milliseconds: Int) -> Int {
-  (@calls * milliseconds * @volume).ceil_div(100)
+  // A line that's all but full has a wait so long that the plain product could overflow.
+  milliseconds.mul_div(@calls.units * @volume, 100 * 100, :ceiling)
+    else panic("no desk has that many agents")
 }
 
 // How long the average caller waits to be answered.
 pub fn Demand.wait(self, agents: Size) -> Wait {
   // A line is overloaded just when its calls bring at least as much talk as its agents have time.
   claim (result is :overloaded)
-    == (@calls > 0 and @calls * @call_seconds * @volume >= agents * 15 * 60 * 100)
+    == (@calls > 0 and @calls.units * @call_seconds * @volume >= agents * 15 * 60 * 100 * 100)
   claim (result is :no_calls) == (@calls == 0)
 
   // Callers to a line that nobody answers are never promised a wait.

@@ -1,4 +1,5 @@
 type Few = Int where 1 <= it <= 40
+type FewCalls = CallCount where 0.01 <= it <= 40
 
 // Five-minute calls, so that three of them keep one agent busy for the quarter hour.
 fn demand(calls: Calls) -> Demand { Demand { calls, call_seconds: 300 } }
@@ -33,9 +34,9 @@ test "the largest line gets a long wait when it's nearly full" {
   expect not largest.wait(159_985).meets(7000)
 }
 
-test "the wait matches the textbook's formula" (calls: Few, spare: Few) {
+test "the wait matches the textbook's formula" (calls: FewCalls, spare: Few) {
   load = F64(calls) / 3.0
-  agents = calls / 3 + spare
+  agents = calls.units / 300 + spare
   var term = 1.0, below = 0.0
   for count in 1..=agents {
     below += term
@@ -55,7 +56,10 @@ expect demand(3).agents_needed(99) == 3
 expect Wait.average(60_000).label() == "1 min"
 expect Wait.average(60_001).label() == "1 min 1 s"
 
-test "the agents needed meet the target, and one fewer don't" (calls: Few, target: CallSeconds) {
+test "the agents needed meet the target, and one fewer don't" (
+  calls: FewCalls,
+  target: CallSeconds,
+) {
   needed = demand(calls).agents_needed(target)
   expect demand(calls).wait(needed).meets(target)
   expect not demand(calls).wait(needed - 1).meets(target)

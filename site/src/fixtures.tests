@@ -12,7 +12,7 @@ import test_tabs { BrowserTab, css, open_blank_tab }
 import ./agent { Agent, Loan }
 import ./clock { Span, Time, at }
 import ./desk { Desk, Rules }
-import ./erlang { Calls }
+import ./erlang { CallCount, Calls }
 import ./line { Line }
 import ./shift { Break, Kind, Shift }
 
@@ -57,7 +57,7 @@ pub fn small_desk() -> Desk {
 }
 
 // Each agent has two breaks. Some aren't placed, some are pinned, and Di is lent for an hour.
-pub fn drawn_desk(seed: u32) -> Desk {
+pub fn drawn_desk(seed: u32, has_fractions: Bool = false) -> Desk {
   var dice = random.new(seed), desk = small_desk()
   desk.rules = Rules {
     longest_stretch: 4 + dice.below(9),
@@ -70,7 +70,14 @@ pub fn drawn_desk(seed: u32) -> Desk {
   for index in 0..desk.lines.size {
     var line = copy desk.lines[index]
     busiest = 1 + dice.below(6)
-    for slot in morning.from..morning.to { line.calls[slot] = dice.below(busiest + 1) }
+    for slot in morning.from..morning.to {
+      line.calls[slot] = if has_fractions {
+        CallCount.units(dice.below(busiest * 100 + 1))
+      } else {
+        CallCount(dice.below(busiest + 1))
+      }
+    }
+
     desk.put_line(line)
   }
 
@@ -146,8 +153,10 @@ pub fn saved_with_loans(loans: [(Int, Time, Time)]) -> Text {
   json.encode(small_desk()).replace("{field}[]", "{field}[{written.join(",")}]")
 }
 
-// A saved plan as it would have been before agents had a version.
-pub fn as_version_1(saved: Str) -> Text { saved.replace(`"stet_version":2,`, "") }
+// A saved plan as it would have been before lines and agents had a version, when calls were whole.
+pub fn as_version_1(saved: Str) -> Text {
+  saved.replace(`"stet_version":2,`, "").replace(".00", "")
+}
 
 pub fn open_desk(desk: Desk) -> BrowserTab { open_saved(json.encode(desk)) }
 

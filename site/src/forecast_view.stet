@@ -2,16 +2,19 @@
 import fields
 import extra/data_table { column }
 import extra/data_table/grid
+import ./calls_text { calls_label, calls_text, read_calls }
 import ./clock { Span, time_label }
 import ./erlang { Calls }
 import ./line { Line }
 import ./outlook { Status, estimates }
 import ./plan
 
+type TypedCalls = Text where read_calls(it) is not none, "must be a number from 0 to 9999"
+
 data ForecastRow {
   slot: Int,
   time: Text,
-  calls: Calls?,
+  calls: TypedCalls?,
   agents: Int,
   needed: Int,
   wait: Text,
@@ -28,7 +31,7 @@ fn forecast_rows(id: Int, hours: Span) -> List<ForecastRow> {
     ForecastRow {
       slot,
       time: time_label(slot),
-      calls: slots[slot].demand.calls,
+      calls: calls_text(slots[slot].demand.calls),
       agents: slots[slot].agents,
       needed: slots[slot].agents_needed(),
       wait: slots[slot].wait.label(),
@@ -41,7 +44,7 @@ pub view ForecastSheet(chosen: Line, hours: Span) {
   // Nothing sorts, so that a pasted column always runs in order of time.
   live columns = [
     column("time", "From", sortable: false, width: 80),
-    column("calls", "Calls", sortable: false, width: 90, cell_class: "editable"),
+    column("calls", "Calls", sortable: false, width: 90, numeric: true, cell_class: "editable"),
     column("agents", "On the phones", sortable: false, width: 130),
     column("needed", "Needed", sortable: false, width: 90),
     column("wait", "Average wait", sortable: false, width: 130, numeric: true),
@@ -53,7 +56,11 @@ pub view ForecastSheet(chosen: Line, hours: Span) {
   // A cell that's cleared has no calls.
   fn save(edits: [grid.Edit<ForecastRow>]) {
     var changed = copy chosen
-    for change in edits { changed.calls[change.after.slot] = change.after.calls else 0 }
+    for change in edits {
+      changed.calls[change.after.slot] =
+        read_calls(change.after.calls else "0") else panic("the grid refuses anything else")
+    }
+
     plan.change(it => it.put_line(changed))
   }
 
@@ -75,19 +82,22 @@ pub view ForecastSheet(chosen: Line, hours: Span) {
 }
 
 pub view ForecastChart(chosen: Line, hours: Span) {
-  live peak: Int = chosen.calls.max() else 0
+  live peak: Calls = chosen.calls.max() else 0
 
   <figure class="forecast">
     <div class="cells chart">
       for slot in hours.from..hours.to {
-        <div class="column" data-tip="{time_label(slot)}: {chosen.calls[slot]}">
-          <div class="bar" style.height="{chosen.calls[slot] * 100 / max(@peak, 1)}%"></div>
+        <div class="column" data-tip="{time_label(slot)}: {calls_text(chosen.calls[slot])}">
+          <div
+            class="bar"
+            style.height="{chosen.calls[slot].units * 100 / max(@peak.units, 1)}%"
+          ></div>
         </div>
       }
     </div>
     <figcaption>
       <span>{time_label(hours.from)}</span>
-      <span>"Up to {@peak.with_noun("call", "calls")} in a quarter hour"</span>
+      <span>"Up to {calls_label(@peak)} in a quarter hour"</span>
       <span>{time_label(hours.to)}</span>
     </figcaption>
   </figure>

@@ -2,7 +2,7 @@ import ./agent { Agent, Loan }
 import ./alternatives { BreakRef, best, for_break }
 import ./clock { Span }
 import ./desk { Rules }
-import ./erlang { Demand }
+import ./erlang { CallCount, Demand }
 import ./fixtures { mail, morning, small_desk }
 import ./outlook { Estimate, estimates, summarize }
 import ./risks { find_risks }
@@ -46,8 +46,8 @@ fn placed_shift(day: [Placed]) -> Shift {
   Shift.keeping_what_fits(morning, fitting)
 }
 
-fn Drawn.most_calls(self, slot: Estimate) -> Int {
-  var calls = 0
+fn Drawn.most_calls(self, slot: Estimate) -> CallCount {
+  var calls: CallCount = 0
   loop {
     busier = Estimate(Demand { ..slot.demand, calls: calls + 1 }, slot.agents, slot.target_seconds)
     if busier.status() == :overloaded or (busier.status() == :late and not @may_be_late) {

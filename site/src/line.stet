@@ -1,16 +1,19 @@
 // A product's phone line, and its forecast of calls.
+import json { Json }
 import ./agent { Name }
 import ./clock { Span, slots_per_day }
-import ./erlang { CallSeconds, Calls, Demand, Volume, most_calls }
+import ./erlang { CallCount, CallSeconds, Calls, Demand, Volume, most_calls }
+import ./line_v1 { LineV1 }
 
 pub type TargetSeconds = Int where 1 <= it <= 3600, "must be from 1 to 3600 seconds"
 
 // The calls that are expected in each slot of the day.
 pub type Forecast = List<Calls> where it.size == slots_per_day
 
+pub const most_day_calls = CallCount(most_calls * slots_per_day)
+
 // Any total that a forecast can have.
-pub type DayCalls = Int
-  where 0 <= it <= most_calls * slots_per_day, "must be a whole number from 0 to 959904"
+pub type DayCalls = CallCount where 0 <= it <= most_day_calls
 
 pub data Line {
   key id: Int,
@@ -20,6 +23,11 @@ pub data Line {
   calls: Forecast,
 }
 
+pub Line is Json {
+  version = 2
+  fn upgrade(take saved: LineV1) -> Line { saved.upgraded() }
+}
+
 pub fn Line.demand(self, slot: Int, volume: Volume) -> Demand {
   Demand { calls: @calls[slot], call_seconds: @call_seconds, volume }
 }
@@ -27,26 +35,30 @@ pub fn Line.demand(self, slot: Int, volume: Volume) -> Demand {
 pub fn Line.total_calls(self) -> DayCalls {
   claim never panics
 
-  @calls.sum(count => Int(count))
+  CallCount.units(@calls.sum(count => count.units))
 }
 
+// The least that a typical day gives a slot in which the line is open.
+pub const fewest_calls: Calls = 0.01
+
+pub type BadTotal = too_small | too_large
+
 // Shares a day's calls among its hours, with a peak in the morning and a lower one after lunch.
-// It's none if a quarter hour would get more calls than it can hold.
-pub fn typical_day(total: DayCalls, hours: Span) -> Forecast? {
+pub fn typical_day(total: DayCalls, hours: Span) -> Forecast {
   // A slot with no calls needs nobody, so a gap while the line is open could go unanswered.
-  claim if result is some(calls) {
-    every slot in 0..slots_per_day { (calls[slot] > 0) == (total > 0 and hours.has(slot)) }
+  claim if succeeds {
+    every slot in 0..slots_per_day { (result[slot] > 0) == (total > 0 and hours.has(slot)) }
   }
 
-  weights = List.filled_by(hours.length(), i => busyness((F64(i) + 0.5) / F64(hours.length())))
-  whole = weights.sum()
+  var calls: List<Calls> = List.filled(slots_per_day, 0)
+  if total == 0 { return calls }
+  spare = total - fewest_calls * hours.length()
+  if spare < 0 { fail BadTotal.too_small }
 
-  // What each slot rounds off is carried to the next, so that the calls add up to the total.
-  var calls: List<Calls> = List.filled(slots_per_day, 0), carried = 0
-  for i, weight in weights {
-    share = total * weight + carried
-    calls[hours.from + i] = try Calls.of(share / whole)
-    carried = share % whole
+  weights = List.filled_by(hours.length(), i => busyness((F64(i) + 0.5) / F64(hours.length())))
+  shares = spare.split_by_weights(weights) else panic("every weight is positive")
+  for i, share in shares {
+    calls[hours.from + i] = Calls.of(fewest_calls + share) else fail BadTotal.too_large
   }
 
   calls

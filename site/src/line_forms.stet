@@ -1,9 +1,11 @@
 // The dialogs that set a phone line up.
+import locale
 import ./agent { Name }
+import ./calls_text { calls_text, read_total }
 import ./clock { Span, Time, slots_per_day }
 import ./erlang { CallSeconds, most_calls }
 import ./form_parts { FormDialog, TimeSelect }
-import ./line { DayCalls, Forecast, Line, TargetSeconds, typical_day }
+import ./line { Forecast, Line, TargetSeconds, fewest_calls, most_day_calls, typical_day }
 import ./plan
 
 // `existing` is none for a new line. `on.saved` is given the line's id.
@@ -58,19 +60,28 @@ pub view LineForm(existing: Line?, on.saved: Int, on.close) {
 }
 
 pub view SpreadForm(chosen: Line, on.close) {
-  var total: DayCalls = chosen.total_calls()
+  var typed = calls_text(chosen.total_calls()).replace(".", locale.decimal_mark())
   var from: Time = plan.current.hours().from
   var to: Time = plan.current.hours().to
   var mistake = ""
 
   fn save() {
+    total = read_total(@typed, locale.decimal_mark()) else {
+      @mistake = "The total has to be a number from 0 to {calls_text(most_day_calls)}."
+      return
+    }
+
     hours = Span.between(@from, @to) else {
       @mistake = "The line has to close after it opens."
       return
     }
 
-    calls = typical_day(@total, hours) else {
-      @mistake = "That would put more than {most_calls} calls in a quarter hour."
+    calls = typical_day(total, hours) catch e {
+      @mistake = match e {
+        :too_small => "That's too few to give every quarter hour {fewest_calls} calls."
+        :too_large => "That would put more than {most_calls} calls in a quarter hour."
+      }
+
       return
     }
 
@@ -89,7 +100,7 @@ pub view SpreadForm(chosen: Line, on.close) {
       "This replaces the forecast with a typical day, which peaks in the morning and again after lunch."
     </p>
     <label>
-      "Calls in the day" <input autofocus inputmode="numeric" required value={edit @total}/>
+      "Calls in the day" <input autofocus inputmode="decimal" required value={edit @typed}/>
     </label>
     <div class="field-row">
       <label>"Opens" <TimeSelect time={edit @from}/></label>

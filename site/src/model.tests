@@ -16,12 +16,12 @@ pub fn merit(desk: Desk, agent: Size, day: Shift) -> Merit {
       demand = line.demand(slot, plan.volume)
       match demand.wait(agents) {
         :no_calls => {}
-        :overloaded => overload += demand.excess(agents) + 1
+        :overloaded => overload += demand.excess(agents) + 100
         :average(milliseconds) => {
-          waiting += (demand.calls * plan.volume * milliseconds).ceil_div(100)
+          waiting += (demand.calls.units * plan.volume * milliseconds).ceil_div(10_000)
           over = milliseconds - line.target_seconds * 1000
           if over > 0 {
-            beyond_target += (demand.calls * plan.volume * over).ceil_div(100)
+            beyond_target += (demand.calls.units * plan.volume * over).ceil_div(10_000)
           }
         }
       }

@@ -112,13 +112,14 @@ pub fn estimates(desk: Desk, index: Size) -> List<Estimate> {
 
 // The milliseconds of all the callers who really come in a slot, added up and rounded up.
 pub spec fn waiting_in(slot: Estimate) -> Int {
-  (weighted_wait(slot) * slot.demand.volume).ceil_div(100)
+  (weighted_wait(slot) * slot.demand.volume).ceil_div(100 * 100)
 }
 
-spec fn weight(slot: Estimate) -> Int { slot.demand.calls }
+// In hundredths of a call.
+spec fn weight(slot: Estimate) -> Int { slot.demand.calls.units }
 
 spec fn weighted_wait(slot: Estimate) -> Int {
-  if slot.wait is :average(milliseconds) { slot.demand.calls * milliseconds } else { 0 }
+  if slot.wait is :average(milliseconds) { weight(slot) * milliseconds } else { 0 }
 }
 
 // Each caller waits their slot's average, and the answer is rounded up. The volume is the same in
@@ -136,7 +137,8 @@ pub fn average_wait(slots: [Estimate]) -> Wait {
   claim (result is :overloaded) == slots.any(slot => slot.wait is :overloaded)
   claim is_average_of(result, slots)
 
-  var calls = 0, waiting = 0
+  // A line that's all but full has a wait so long that its sum may not fit in an Int.
+  var calls = 0, waiting: i128 = 0
   for done, slot in slots {
     invariant calls == slots[..done].sum(weight) and waiting == slots[..done].sum(weighted_wait)
 
@@ -144,13 +146,13 @@ pub fn average_wait(slots: [Estimate]) -> Wait {
       :overloaded => return :overloaded
       :no_calls => {}
       :average(milliseconds) => {
-        calls += slot.demand.calls
-        waiting += slot.demand.calls * milliseconds
+        calls += slot.demand.calls.units
+        waiting += i128(slot.demand.calls.units) * milliseconds
       }
     }
   }
 
-  if calls == 0 { :no_calls } else { :average(waiting.ceil_div(calls)) }
+  if calls == 0 { :no_calls } else { :average(Int(waiting.div_round(calls, :ceiling) else never)) }
 }
 
 pub fn worse_wait(first: Wait, second: Wait) -> Wait {

@@ -1,3 +1,4 @@
+import ./erlang { CallCount }
 import ./fixtures { morning, small_desk }
 import ./model { Merit, breaks_moved, merit, shortfall }
 import ./shift { Break, Kind }
@@ -42,7 +43,7 @@ test "the planner does as well as trying every arrangement" (
   margin: Margin,
 ) {
   var desk = small_desk(), line = copy desk.lines[0]
-  for i, count in calls { line.calls[morning.from + i] = count }
+  for i, count in calls { line.calls[morning.from + i] = CallCount(count) }
   desk.put_line(line)
   desk.rules = Rules {
     longest_stretch: 12 - limit,

@@ -35,7 +35,7 @@ fn standing(plan: Desk, agent: Size, day: Shift, original: Shift) -> (Merit, Int
 }
 
 test "after Suggest breaks, each agent has one of their choices, and none is better" (seed: u32) {
-  desk = drawn_desk(seed)
+  desk = drawn_desk(seed, has_fractions: each(false, true))
   plan = suggest_breaks(desk)
   for index, agent in desk.agents {
     given = plan.agents[index].shift
@@ -48,7 +48,7 @@ test "after Suggest breaks, each agent has one of their choices, and none is bet
 }
 
 test "the star is the best of a break's choices, and the earliest in a tie" (seed: u32) {
-  desk = drawn_desk(seed)
+  desk = drawn_desk(seed, has_fractions: each(false, true))
   for index, agent in desk.agents {
     for item in 0..agent.shift.breaks.size {
       days = choices(desk.rules, every_start(agent.shift, item), agent.shift)

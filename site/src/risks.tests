@@ -1,3 +1,4 @@
+import ./erlang { CallCount }
 import ./fixtures { mail, maps, morning, small_desk }
 
 test "an overload is listed first, and apart from the long wait that it touches" {
@@ -17,7 +18,7 @@ test "a line that nobody answers is one long overload" {
 test "every line's periods are listed in order of time, each with its own worst slot" {
   var desk = small_desk(), line = copy desk.lines[1]
   for (slot, calls) in [(0, 1), (37, 4), (38, 5), (39, 4), (94, 9), (95, 1)] {
-    line.calls[slot] = calls
+    line.calls[slot] = CallCount(calls)
   }
 
   desk.put_line(line)

@@ -1,8 +1,9 @@
 // The desk that a first visit shows. Its breaks are where habit would put them.
 import ./agent { Agent, Name }
-import ./clock { Span, Time, at }
+import ./clock { Span, Time, at, slots_per_day }
 import ./desk { Desk }
-import ./line { Line, typical_day }
+import ./erlang { Calls }
+import ./line { Line }
 import ./shift { Break, Shift }
 
 const ledger = 1
@@ -11,6 +12,22 @@ const backup = 3
 
 const opening_hours = Span { from: at(8), to: at(18) }
 const shift_length = 32
+
+// The calls in each quarter hour that the lines are open.
+const ledger_calls: List<Calls> = [
+  3, 4, 4, 5, 5, 6, 7, 8, 9, 10, 10, 11, 11, 10, 10, 9, 9, 7, 8, 7, 7, 7, 8, 8, 8, 10, 9, 10, 9, 8,
+  9, 7, 6, 6, 5, 5, 4, 4, 3, 4,
+]
+
+const payroll_calls: List<Calls> = [
+  1, 2, 2, 3, 3, 3, 3, 5, 4, 5, 6, 5, 6, 5, 5, 5, 4, 4, 4, 4, 3, 4, 4, 4, 5, 5, 4, 5, 5, 5, 4, 4, 3,
+  3, 3, 2, 2, 2, 2, 2,
+]
+
+const backup_calls: List<Calls> = [
+  1, 1, 1, 1, 2, 2, 2, 2, 3, 2, 4, 3, 3, 3, 3, 2, 3, 2, 2, 2, 2, 3, 2, 2, 3, 2, 3, 3, 3, 2, 3, 2, 2,
+  1, 2, 1, 1, 1, 2, 1,
+]
 
 table Member | full_name: Name | home: Int | also_knows: Int? | from: Time | lunch: Time
     | training: Time? {
@@ -38,15 +55,18 @@ table Member | full_name: Name | home: Int | also_knows: Int? | from: Time | lun
 
 pub fn sample_desk() -> Desk {
   var desk = Desk()
-  desk.put_line(product(ledger, "Ledger", calls: 290, call_seconds: 330, target_seconds: 60))
-  desk.put_line(product(payroll, "Payroll", calls: 150, call_seconds: 420, target_seconds: 90))
-  desk.put_line(product(backup, "Backup", calls: 85, call_seconds: 480, target_seconds: 120))
+  desk.put_line(product(ledger, "Ledger", ledger_calls, call_seconds: 330, target_seconds: 60))
+  desk.put_line(product(payroll, "Payroll", payroll_calls, call_seconds: 420, target_seconds: 90))
+  desk.put_line(product(backup, "Backup", backup_calls, call_seconds: 480, target_seconds: 120))
   for member in Member.all { desk.put_agent(member.as_agent()) }
   desk
 }
 
-fn product(id: Int, name: Name, calls: Int, call_seconds: Int, target_seconds: Int) -> Line {
-  forecast = typical_day(calls, opening_hours) else panic("the sample's lines are small")
+fn product(id: Int, name: Name, calls: [Calls], call_seconds: Int, target_seconds: Int) -> Line {
+  forecast: List<Calls> = List.filled_by(slots_per_day, slot => {
+    if opening_hours.has(slot) { calls[slot - opening_hours.from] } else { 0 }
+  })
+
   Line { id, name, call_seconds, target_seconds, calls: forecast }
 }
 

@@ -32,7 +32,7 @@ test shades_for {
 }
 
 test "a start that adds more waiting is never lighter" (seed: u32) {
-  desk = drawn_desk(seed)
+  desk = drawn_desk(seed, has_fractions: each(false, true))
   for agent in 0..desk.agents.size {
     options = for_break(desk, BreakRef { agent, item: 0 })
     shades = options.sorted_by(it => it.cost.waiting).filter_map(it => shade(it, options))

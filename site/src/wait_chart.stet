@@ -1,4 +1,5 @@
 // One line's wait in each slot, above how many agents it has and how many it needs.
+import ./calls_text { calls_label }
 import ./clock { Span, time_label }
 import ./outlook { Estimate }
 
@@ -15,7 +16,7 @@ fn bar_height(estimate: Estimate) -> Int {
 }
 
 fn describe(slot: Int, estimate: Estimate) -> Text {
-  calls = Int(estimate.demand.calls).with_noun("call", "calls")
+  calls = calls_label(estimate.demand.calls)
   staffing = "{estimate.agents} on the phones, {estimate.agents_needed()} needed"
   "{time_label(slot)}: {estimate.wait.label()}. {calls} forecast, {staffing}."
 }

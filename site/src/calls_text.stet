@@ -1,0 +1,40 @@
+// Numbers of calls, as people read and write them.
+import ./erlang { CallCount, Calls }
+import ./line { DayCalls }
+
+pub fn calls_text(count: CallCount) -> Text { count.text().without_trailing_zeros() }
+
+// As in "1 call" or "1,200.5 calls".
+pub fn calls_label(count: CallCount) -> Text {
+  "{calls_text(count).with_commas()} {if count == 1 { "call" } else { "calls" }}"
+}
+
+// Decimals past the second are rounded up, so that a few calls never turn into none. It goes by the
+// digits, since a float could round them away first.
+pub fn read_count(typed: Str) -> CallCount? {
+  (whole, after_point) = typed.trim().cut('.')
+  decimals = after_point else ""
+  if whole.bytes.any(c => c is 'e' | 'E') or not decimals.bytes.all(c => c.is_digit()) {
+    return none
+  }
+
+  kept = decimals.first_bytes(2)
+  count = try CallCount.read("{whole}.{kept}")
+  has_more = decimals[kept.size..].bytes.any(digit => digit != '0')
+  if whole.starts_with("-") and (count != 0 or has_more) { return none }
+  if has_more { count.checked_add(0.01) } else { count }
+}
+
+pub fn read_calls(typed: Str) -> Calls? { Calls.of(try read_count(typed)) }
+
+// A total may have its thousands marked, in the reader's way: 1,200.5 or 1.200,5.
+pub fn read_total(typed: Str, decimal_mark: Str) -> DayCalls? {
+  thousands_mark = if decimal_mark == "," { "." } else { "," }
+  (written, decimals) = typed.trim().cut_text(decimal_mark)
+  whole = match written.replace(thousands_mark, "").to_int() {
+    some(number) if number.with_commas().replace(",", thousands_mark) == written => "{number}"
+    else => Text(written)
+  }
+
+  DayCalls.of(try read_count(if decimals is some(digits) { "{whole}.{digits}" } else { whole }))
+}

@@ -1,0 +1,57 @@
+fn reads_as(typed: Str) -> Text {
+  read_calls(typed).map(calls => calls_text(calls)) else "refused"
+}
+
+test reads_as {
+  "3"                        => "3"
+  " +007.50 "                => "7.5"
+  "100"                      => "100"
+  ".07"                      => "0.07"
+  "0.333333"                 => "0.34"
+  "0.0000000000000000000001" => "0.01"
+  "2.5000000000000000000000" => "2.5"
+  "9998.991"                 => "9999"
+  "-0"                       => "0"
+  "9999.001"                 => "refused"
+  "92233720368547758.071"    => "refused"
+  "-0.001"                   => "refused"
+  "1e2"                      => "refused"
+  "1.5e2"                    => "refused"
+  "1,000"                    => "refused"
+  "1.2.3"                    => "refused"
+  "."                        => "refused"
+  "many"                     => "refused"
+}
+
+type Millionths = Int where 0 <= it <= 9_999_000_000
+
+test "calls are read as the least hundredth that isn't below them" (count: Millionths) {
+  calls = read_calls("{count / 1_000_000}.{(count % 1_000_000).zero_pad(6)}")
+  expect calls?.units == count.ceil_div(10_000)
+}
+
+test "what's shown reads back as it was" (calls: Calls, total: DayCalls) {
+  expect read_calls(calls_text(calls)) == calls
+  expect read_total(calls_text(total), ".") == total
+}
+
+fn total_reads_as(typed: Str, decimal_mark: Str) -> Text {
+  read_total(typed, decimal_mark).map(total => calls_text(total)) else "refused"
+}
+
+test total_reads_as {
+  "12,000", "."    => "12000"
+  "1,200.505", "." => "1200.51"
+  "1.200,5", ","   => "1200.5"
+  "0.333", ","     => "0.34"
+  "0,5", ","       => "0.5"
+  "0,5", "."       => "refused"
+  "-0.5", "."      => "refused"
+  "959904.01", "." => "refused"
+}
+
+test calls_label {
+  0.5    => "0.5 calls"
+  1      => "1 call"
+  1200.5 => "1,200.5 calls"
+}
