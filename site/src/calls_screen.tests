@@ -1,5 +1,5 @@
 import test_tabs { BrowserTab, css }
-import ./fixtures { breaks_due, figures, office_desk, open_desk, small_desk }
+import ./fixtures { breaks_due, figures, office_desk, open_desk, sheet_column, small_desk }
 import ./line { Line }
 
 with test_tabs
@@ -117,4 +117,25 @@ test "a quiet line that's filled from a total is never left unanswered" {
   on_the_phones = tab.texts(css(".staffed span"))
   expect on_the_phones.size == 32 and not on_the_phones.has("0")
   expect tab.count(css(`.column[aria-label*="No calls"]`)) == 0
+}
+
+test "the smallest total gives each quarter hour a hundredth, and 0 clears them" {
+  tab = fill_quiet_line("0.32")
+  expect figures(tab)[0] == "0.32" and sheet_column(tab, 1).all(calls => calls == "0.01")
+  tab.click("Fill from a total")
+  expect tab.value("Calls in the day") == "0.32"
+  tab.type("Calls in the day", "0")
+  tab.click("Save")
+  expect figures(tab)[0] == "0"
+}
+
+test "a total that's too small, or isn't a number, is refused" {
+  (total, message) = each(
+    ("0.31", "That's too few to give every quarter hour 0.01 calls."),
+    ("-1", "The total has to be a number from 0 to 959904."),
+  )
+  tab = fill_quiet_line(total)
+  expect tab.is_visible(message)
+  tab.click("Cancel")
+  expect figures(tab)[0] == "0" and tab.is_disabled("Undo")
 }

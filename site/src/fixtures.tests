@@ -173,3 +173,22 @@ pub fn staffing(tab: BrowserTab, line: Int) -> Text {
 }
 
 pub fn figures(tab: BrowserTab) -> List<Text> { tab.texts(css(".figures dd")) }
+
+// Pastes a column into the first line's calls, from 09:00.
+pub fn paste_calls(tab: BrowserTab, column: Str) {
+  tab.click("Calls")
+  tab.click(css("tbody td[id]", text: "09:00"))
+  tab.press("right")
+  tab.paste(css("[role=grid]"), column)
+}
+
+// One of the five columns of the sheet of calls, as far as it's drawn.
+pub fn sheet_column(tab: BrowserTab, column: Int) -> List<Text> {
+  tab.texts(css("tbody td[id]")).chunks(5).map(row => row[column])
+}
+
+pub fn open_file(tab: BrowserTab, contents: Str) {
+  tab.add_file("plan.json", "application/json", contents.bytes)
+  for target in ["Plan", "Open a file"] { tab.click(target) }
+  tab.drop_files(css(".drop-zone"), ["plan.json"])
+}

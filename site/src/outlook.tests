@@ -1,3 +1,4 @@
+import ./erlang { Demand }
 import ./fixtures { morning_shift, small_desk }
 
 test "each slot's wait follows who is on the phones" {
@@ -38,3 +39,12 @@ test "the day's average is over callers, and not over slots" {
 }
 
 expect summarize(Desk()).average == :no_calls
+
+test "a large line that's all but full has its whole wait, and its sums don't overflow" {
+  // 149 agents have a ten-thousandth of a second to spare. Exact fractions give 11,060,999,876 s.
+  demand = Demand { calls: 149.47, call_seconds: 1229, volume: 73 }
+  :average(milliseconds) = demand.wait(149) else panic("the agents just keep up")
+  expect (F64(milliseconds) / 11_060_999_876_492.0 - 1.0).abs() < 0.000_001
+  expect average_wait(List.filled(96, Estimate(demand, 149, 60))) == :average(milliseconds)
+  expect demand.over_all_callers(milliseconds) / milliseconds == 109
+}

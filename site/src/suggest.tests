@@ -1,5 +1,10 @@
 import ./clock { Span, at }
-import ./fixtures { long_rush, morning_shift, paired_desk, rush_desk, short_rush, small_desk }
+import ./erlang { CallCount }
+import ./line { Line, typical_day }
+import ./fixtures {
+  breaks_due, long_rush, morning_shift, office_desk, office_hours, paired_desk, rush_desk,
+  short_rush, small_desk,
+}
 import ./model { merit, shortfall }
 import ./outlook { summarize }
 import ./risks { find_risks }
@@ -110,4 +115,14 @@ test "each break that's moved on the sample desk would be worse where it was" {
         or merit(plan, index, put_back) > merit(plan, index, given)
     }
   }
+}
+
+type QuietTotal = CallCount where 0.32 <= it <= 50
+
+test "two agents on a quiet line are never both away" (total: QuietTotal) {
+  var desk = office_desk([breaks_due, breaks_due], _ => 0)
+  desk.put_line(Line { ..desk.lines[0], calls: typical_day(total, office_hours) })
+  plan = suggest_breaks(desk)
+  expect plan.agents.all(agent => agent.shift.unplaced_count() == 0)
+  for slot in office_hours.from..office_hours.to { expect plan.headcounts(slot)[0] > 0 }
 }
