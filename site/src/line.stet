@@ -50,6 +50,9 @@ pub fn typical_day(total: DayCalls, hours: Span) -> Forecast {
     every slot in 0..slots_per_day { (result[slot] > 0) == (total > 0 and hours.has(slot)) }
   }
 
+  claim if succeeds { result.sum(count => count.units) == total.units }
+  claim (fails BadTotal.too_small) == (0 < total.units < hours.length())
+
   var calls: List<Calls> = List.filled(slots_per_day, 0)
   if total == 0 { return calls }
   spare = total - fewest_calls * hours.length()
@@ -58,6 +61,13 @@ pub fn typical_day(total: DayCalls, hours: Span) -> Forecast {
   weights = List.filled_by(hours.length(), i => busyness((F64(i) + 0.5) / F64(hours.length())))
   shares = spare.split_by_weights(weights) else panic("every weight is positive")
   for i, share in shares {
+    invariant calls.size == slots_per_day
+    invariant every slot in 0..slots_per_day {
+      (calls[slot] > 0) == (hours.from <= slot < hours.from + i)
+    }
+
+    invariant calls.sum(count => count.units) == i + shares[..i].sum(count => count.units)
+
     calls[hours.from + i] = Calls.of(fewest_calls + share) else fail BadTotal.too_large
   }
 

@@ -131,3 +131,14 @@ pub proof fn every_overload_is_listed(desk: Desk, line: Line, slot: Int) {
     }
   }
 }
+
+// From the callers' side: however few they are, the lead is told if nobody is there to answer.
+pub proof fn unanswered_calls_are_at_risk(desk: Desk, line: Line, slot: Size) {
+  require desk.lines.has(line) and slot < slots_per_day
+  require line.calls[slot] > 0 and desk.answering(line.id, slot) == 0
+  claim if find_risks(desk) returns risks {
+    any risk in risks {
+      risk.line == line.id and risk.span.has(slot) and risk.worst is :overloaded
+    }
+  }
+}
