@@ -32,3 +32,10 @@ test "Undo brings back a plan that the sample replaced" {
 
   expect staffing(tab, mail) == "333321333333" and tab.count(css(".shade")) == 0
 }
+
+test "a plan outlasts choosing the sample and reloading" {
+  tab = open_desk(small_desk())
+  for target in ["Plan", "Load the sample desk"] { tab.click(target) }
+  tab.reload()
+  expect tab.texts(css(".line h2")) == ["Mail", "Maps"]
+}
