@@ -1,5 +1,6 @@
-import test_tabs { css }
-import ./fixtures { mail, open_desk, saved_with_loans, small_desk, staffing }
+import json
+import test_tabs { css, role }
+import ./fixtures { mail, open_desk, open_saved, saved_with_loans, small_desk, staffing }
 
 with test_tabs
 
@@ -38,4 +39,33 @@ test "a plan outlasts choosing the sample and reloading" {
   for target in ["Plan", "Load the sample desk"] { tab.click(target) }
   tab.reload()
   expect tab.texts(css(".line h2")) == ["Mail", "Maps"]
+}
+
+// The last three differ from the sample in just one thing.
+fn own_plans() -> List<Desk> {
+  var no_agents = Desk(), busier = sample_desk(), stricter = sample_desk()
+  no_agents.put_line(small_desk().lines[0])
+  busier.volume = 110
+  stricter.rules.longest_stretch = 11
+  unplaced = sample_desk().agents[0].shift.with_start(0, none) else panic("it needs no room")
+  [no_agents, busier, stricter, sample_desk().with_shift(0, unplaced)]
+}
+
+// It tries whatever the menu has, so that it covers an item that's added later.
+test "nothing in the menu replaces a plan of the lead's own unless she agrees" {
+  set_time_limit(120s)
+  saved = json.encode(own_plans()[each(0..4)])
+  tab = open_saved(saved)
+  tab.add_file("plan.json", "application/json", json.encode(small_desk()).bytes)
+  tab.click("Plan")
+  items = tab.texts(role(:menuitem))
+  tab.press("escape")
+  expect items.size >= 4
+  for item in items {
+    for target in ["Plan", item] { tab.click(target) }
+    if tab.count(css(".drop-zone")) == 1 { tab.drop_files(css(".drop-zone"), ["plan.json"]) }
+    expect tab.stored(:local, "desk") == saved
+    tab.press("escape")
+    expect tab.stored(:local, "desk") == saved and tab.count(css("dialog")) == 0
+  }
 }
