@@ -5,7 +5,7 @@ import ./plan
 
 // A form in a dialog. A click outside doesn't close it, since that would lose what was typed. It
 // can't be saved once another tab has changed the plan that it was filled in from.
-pub view FormDialog(title: Str, mistake: Str = "", on.save, on.close, children: view()) {
+pub view FormDialog(title: Str, mistake: Str = "", save_label: Str = "Save", on.save, on.close, more_buttons: view(), children: view()) {
   var opened_at = plan.version
   live is_stale = plan.version != @opened_at
 
@@ -21,8 +21,9 @@ pub view FormDialog(title: Str, mistake: Str = "", on.save, on.close, children: 
         <p class="alert danger" role="alert">{mistake}</p>
       }
       <footer>
+        more_buttons()
         <button type="button" on.click={on.close()}>"Cancel"</button>
-        <button class="primary" disabled={@is_stale}>"Save"</button>
+        <button class="primary" disabled={@is_stale}>{save_label}</button>
       </footer>
     </form>
   </dialog.AlertDialog>

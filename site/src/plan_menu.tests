@@ -1,12 +1,18 @@
 import json
-import test_tabs { css, role }
-import ./fixtures { mail, open_desk, open_saved, saved_with_loans, small_desk, staffing }
+import test_tabs { css, open_tab, role }
+import ./fixtures {
+  figures, office_desk, open_file, paste_calls, mail, open_desk, open_saved, saved_with_loans,
+  small_desk, staffing,
+}
 
 with test_tabs
 
 test "a plan that's saved to a file opens again" {
   tab = open_desk(small_desk())
-  for target in ["Plan", "Save to a file", "Plan", "Start an empty desk"] { tab.click(target) }
+  for target in ["Plan", "Save to a file", "Plan", "Start an empty desk", "Replace"] {
+    tab.click(target)
+  }
+
   expect tab.is_visible("Set up your desk")
   tab.add_file("plan.json", "application/json", tab.downloads()[0].body)
   for target in ["Plan", "Open a file"] { tab.click(target) }
@@ -27,7 +33,13 @@ test "a file that isn't a plan changes nothing" {
 
 test "Undo brings back a plan that the sample replaced" {
   tab = open_desk(small_desk())
-  for target in ["Plan", "Load the sample desk", "Tove Berg: Lunch, 14:00–14:45", "Undo"] {
+  for target in [
+    "Plan",
+    "Load the sample desk",
+    "Replace",
+    "Tove Berg: Lunch, 14:00–14:45",
+    "Undo",
+  ] {
     tab.click(target)
   }
 
@@ -68,4 +80,46 @@ test "nothing in the menu replaces a plan of the lead's own unless she agrees" {
     tab.press("escape")
     expect tab.stored(:local, "desk") == saved and tab.count(css("dialog")) == 0
   }
+}
+
+test "the question can be declined, or left open while the plan is saved to a file" {
+  tab = open_desk(office_desk([[], []], _ => 0))
+  paste_calls(tab, "0.4\n2.5\n0.333333\n0.001")
+  own = tab.stored(:local, "desk")
+  for target in ["Plan", "Load the sample desk", "Cancel"] { tab.click(target) }
+  tab.reload()
+  expect figures(tab) == ["49 s", "1 min 4 s", "0", "1"]
+
+  for target in ["Plan", "Load the sample desk", "Save to a file"] { tab.click(target) }
+  expect tab.downloads()[0].text() == own and tab.is_visible("Load the sample desk?")
+  tab.click("Replace")
+  expect figures(tab) == ["Overloaded", "Overloaded", "7", "11"] and tab.count(css(".risk")) == 17
+
+  for target in ["Plan", "Start an empty desk"] { tab.click(target) }
+  expect tab.is_visible("Set up your desk") and tab.count(css("dialog")) == 0
+  for _ in 0..2 { tab.click("Undo") }
+  expect tab.stored(:local, "desk") == own
+}
+
+test "a file replaces the lead's plan once she agrees" {
+  tab = open_desk(own_plans()[0])
+  open_file(tab, json.encode(small_desk()))
+  expect tab.texts(css("dialog h2")) == ["Open this file?"]
+  tab.click("Replace")
+  expect staffing(tab, mail) == "333321333333" and tab.count(css("dialog")) == 0
+}
+
+test "nothing is asked if the plan has no lines, is the sample, or is the same as the new one" {
+  var no_lines = Desk()
+  no_lines.volume = 150
+  tab = open_desk(each(no_lines, sample_desk(), small_desk()))
+  open_file(tab, json.encode(small_desk()))
+  expect staffing(tab, mail) == "333321333333" and tab.count(css("dialog")) == 0
+}
+
+test "an open question can't replace what another tab has changed since" {
+  tab = open_desk(small_desk())
+  for target in ["Plan", "Start an empty desk", "Save to a file"] { tab.click(target) }
+  open_tab("/").click("Suggest breaks")
+  expect tab.is_disabled("Replace") and tab.has_text(role(:alert), "Another tab")
 }
