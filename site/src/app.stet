@@ -8,7 +8,7 @@ import ./cards_screen { CardsScreen }
 import ./keys
 import ./navigation { Screen }
 import ./plan
-import ./plan_menu { PlanMenu }
+import ./plan_menu { PlanMenu, download_unreadable }
 import ./team_screen { TeamScreen }
 
 view Page() {
@@ -44,14 +44,19 @@ view Page() {
 }
 
 view UnreadablePlan() {
-  <p class="alert warning" role="alert">
-    if plan.is_untouched {
-      "The saved plan couldn't be read, so this is the sample desk."
-    } else {
-      "Another tab saved a plan that couldn't be read, so this is the one from before."
-    }
-    " A change here replaces the saved plan."
-  </p>
+  <div class="alert warning unreadable" role="alert">
+    <p>
+      if plan.is_untouched {
+        "The saved plan couldn't be read, so this is the sample desk."
+      } else {
+        "Another tab saved a plan that couldn't be read, so this is the one from before."
+      }
+      " A change here replaces the saved plan."
+    </p>
+    <button on.click={if plan.saved_text() is some(text) { download_unreadable(text) }}>
+      "Download the unreadable plan"
+    </button>
+  </div>
 }
 
 view UndoButtons() {

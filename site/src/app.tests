@@ -38,7 +38,7 @@ test "the lead's own plan isn't called the sample when another tab's can't be re
     json.encode(small_desk()).replace(`"stet_version":2`, `"stet_version":3`),
   )
   expect tab.texts(css(".line h2")) == ["Mail", "Maps"]
-  expect tab.texts(role(:alert)) == [
+  expect tab.texts(css("[role=alert] p")) == [
     "Another tab saved a plan that couldn't be read, so this is the one from before. A change here replaces the saved plan.",
   ]
 }
@@ -57,4 +57,44 @@ test "every screen fits a phone" with test_tabs {
     tab.click(screen)
     expect not tab.overflows_horizontally(css("html"))
   }
+}
+
+const download = "Download the unreadable plan"
+
+test "an unreadable plan can be downloaded exactly, before and after it's replaced" with test_tabs {
+  text = each("not a plan", "", " \{\"lines\": é😀\r\n\n")
+  tab = open_saved(text)
+  tab.click(download)
+  for target in ["Chloe Martin: Lunch, 11:30–12:15", "Best: 11:15"] { tab.click(target) }
+  expect not tab.is_visible(unreadable)
+  for target in ["Plan", download] { tab.click(target) }
+  tab.reload()
+  expect not tab.is_visible(unreadable)
+  for target in ["Plan", download] { tab.click(target) }
+  expect tab.downloads().map(file => file.text()) == List.filled(3, Text(text))
+}
+
+test "the warning has the latest unreadable plan, and the menu the replaced one" with test_tabs {
+  tab = open_desk(small_desk())
+  tab.store(:local, "desk.unread", "older")
+  tab.store(:local, "desk", "newer")
+  for target in [download, "Plan", role(:menuitem, download)] { tab.click(target) }
+  expect tab.downloads().map(file => file.text()) == ["newer", "older"]
+}
+
+test "the menu offers an unreadable plan only while the browser keeps one" with test_tabs {
+  tab = open_desk(small_desk())
+  tab.click("Plan")
+  expect tab.count(role(:menuitem)) == 4
+  tab.store(:local, "desk.unread", "not a plan")
+  expect tab.is_visible(download)
+  tab.store(:local, "desk.unread", none)
+  expect tab.count(role(:menuitem)) == 4
+}
+
+test "an unreadable plan stays in reach if storage is too full to replace it" with test_tabs {
+  tab = open_saved("not a plan")
+  tab.set_storage_full(true)
+  for target in ["Plan", "Start an empty desk", download] { tab.click(target) }
+  expect tab.downloads()[0].text() == "not a plan"
 }

@@ -11,11 +11,20 @@ var history = History<Desk>.new(max_steps: 200)
 
 live saved = storage.slot("desk", sample_desk(), on.outside_change: notice_other_tab())
 
+// The slot above keeps a text here when it replaces one that it couldn't read.
+live set_aside = storage.slot<Text>("desk.unread", "", from_text: as_found)
+
+fn as_found(text: Str) -> Text? { text }
+
 pub live current = @saved.value
 pub live is_unreadable = @saved.is_unreadable
+pub live replaced_unreadable: Text? = @set_aside.found
 pub live is_untouched = @saved.found is none
 pub live can_undo = @history.can_undo()
 pub live can_redo = @history.can_redo()
+
+// The saved plan as the browser has it, even if it can't be read.
+pub fn saved_text() -> Text? { Storage.get(:local, "desk") }
 
 // Saves a new plan, as one step of Undo.
 pub fn set(next: Desk) {

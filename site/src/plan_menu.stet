@@ -44,6 +44,9 @@ pub view PlanMenu() {
     <menus.MenuItem on.click={propose(sample_desk(), :sample)}>
       "Load the sample desk"
     </menus.MenuItem>
+    if plan.replaced_unreadable is some(text) {
+      <menus.MenuItem on.click={download_unreadable(text)}>"Download the unreadable plan"</menus.MenuItem>
+    }
   </menus.Menu>
   if @is_opening {
     <OpenDialog on.open={propose(value, :file)} on.close={@is_opening = false}/>
@@ -67,6 +70,10 @@ fn is_leads_own(desk: Desk) -> Bool { not desk.lines.is_empty() and desk != samp
 
 fn download() {
   Files.download(File([json.encode(plan.current)], "break-slots.json"))
+}
+
+pub fn download_unreadable(text: Str) {
+  Files.download(File([text], "break-slots-unreadable.json"))
 }
 
 view OpenDialog(on.open: Desk, on.close) {

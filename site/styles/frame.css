@@ -34,6 +34,9 @@ body { background: var(--page) }
 .top [role="tablist"] { align-self: stretch; margin: 0; border: 0; box-shadow: none }
 .top .end { --gap: 0.1rem; margin-left: auto }
 
+.unreadable { display: flex; flex-wrap: wrap; align-items: center; gap: 0.5rem 1rem }
+.unreadable p { margin: 0 }
+
 .toolbar { display: flex; flex-wrap: wrap; align-items: center; justify-content: space-between; gap: 1rem }
 .toolbar h2, .toolbar p { margin: 0 }
 .hint { display: flex; align-items: center; gap: 0.5rem; margin: 0; color: var(--muted-foreground) }
