@@ -122,3 +122,14 @@ test "the board says what volume it assumes, even one that only a file can set" 
   desk.volume = each(50, 60, 100, 125, 200)
   expect open_desk(desk).value("Call volume") == "{desk.volume}"
 }
+
+const all_clear = "Every line meets its target all day."
+
+test "the figures say that they leave out breaks which aren't placed" {
+  tab = open_desk(paired_desk(12, is_placed: false))
+  expect figures(tab) == ["5 s", "5 s", "0", "0"]
+  expect not tab.is_visible(all_clear)
+  expect tab.is_visible("24 breaks aren't placed, so the figures leave them out.")
+  tab.click("Suggest breaks")
+  expect not tab.screen().contains("placed")
+}
