@@ -1,5 +1,6 @@
 import test_tabs { css }
-import ./fixtures { mail, maps, open_desk, small_desk, staffing }
+import ./line { Line }
+import ./fixtures { drawn_desk, mail, maps, open_desk, small_desk, staffing }
 
 with test_tabs
 
@@ -38,4 +39,15 @@ test "a loan is drawn under the period that it covers" {
   tab.click(css(".risk.is-overloaded button", text: "Borrow Di"))
   loan = tab.bounding_box(css("#line-{maps} .on-loan", text: "Mail"))
   expect (loan.x - period.x).abs() < 1.0 and (loan.width - period.width).abs() < 1.0
+}
+
+// With no calls nothing is at risk, so only a break in a tray can stand in the way.
+test "the board reassures just when no break is left to place, and counts those that are" {
+  var desk = drawn_desk(u32(each(0..12)))
+  for line in copy desk.lines { desk.put_line(Line { ..line, calls: List.filled(96, 0) }) }
+  tab = open_desk(desk)
+  in_trays = tab.count(css(".tray .piece"))
+  expect tab.screen().contains("meets its target") == (in_trays == 0)
+  counts = tab.texts(css(".left-out")).map(note => note.cut(' ').0.to_int())
+  expect counts == if in_trays == 0 { [] } else { [some(in_trays)] }
 }
