@@ -9,7 +9,7 @@ import ./plan
 import ./risk_panel { RiskPanel }
 import ./rules_form { RulesForm }
 import ./suggest { count_moves, given_odd_lunches, suggest_breaks }
-import ./summary_view { SummaryFigures }
+import ./summary_view { LeftOutNote, SummaryFigures }
 
 const volumes: List<Volume> = [80, 90, 100, 110, 120, 130, 150]
 
@@ -17,7 +17,7 @@ pub view BoardScreen() {
   var is_editing_rules = false
 
   <div class="toolbar">
-    <SummaryFigures/>
+    <div class="headline"><SummaryFigures/><LeftOutNote/></div>
     <div class="row">
       <select
         aria-label="Call volume"

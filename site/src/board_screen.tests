@@ -133,3 +133,12 @@ test "the figures say that they leave out breaks which aren't placed" {
   tab.click("Suggest breaks")
   expect not tab.screen().contains("placed")
 }
+
+test "a break that's being tried is in the figures, and isn't said to be left out" {
+  tab = open_desk(small_desk())
+  note = "1 break isn't placed, so the figures leave it out."
+  tab.click("Cy: Training, 30 min, not placed")
+  expect tab.is_visible(note) and figures(tab)[3] == "1"
+  tab.hover(css("#start-36"))
+  expect not tab.is_visible(note) and figures(tab)[3] == "3"
+}

@@ -118,6 +118,16 @@ pub fn Desk.with_shift(self, index: Size, shift: Shift) -> Desk {
   changed
 }
 
+// The breaks and trainings that have no time yet, and so take nobody off the phones.
+pub fn Desk.unplaced_count(self) -> Int {
+  claim result == @agents.sum(agent => Int(agent.shift.breaks.count(item => item.start is none)))
+  claim (result == 0) == every agent in @agents {
+    every item in agent.shift.breaks { item.start is not none }
+  }
+
+  @agents.sum(agent => Int(agent.shift.unplaced_count()))
+}
+
 pub spec fn Desk.answering(self, line: Int, slot: Int) -> Int {
   @agents.count(agent => agent.line_at(slot) == line)
 }

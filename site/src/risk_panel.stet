@@ -9,7 +9,7 @@ pub view RiskPanel() {
 
   <aside class="attention" id="attention" tabindex="-1" aria-label="Needs attention">
     <h2>"Periods at risk" <span class="badge">{@found.size}</span></h2>
-    if @found.is_empty() {
+    if @found.is_empty() and plan.current.unplaced_count() == 0 {
       <p class="hint"><Icon name={icons.circle_check}/>"Every line meets its target all day."</p>
     }
     <ul>

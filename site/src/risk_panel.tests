@@ -23,7 +23,7 @@ test "a borrowed agent leaves their own line, and can't be borrowed twice" {
 
 test "a plan with no risks says so" {
   var easy = small_desk()
-  for index in 0..2 { easy.set_shift(index, fixtures.morning_shift([])) }
+  for index in 0..3 { easy.set_shift(index, fixtures.morning_shift([])) }
   expect open_desk(easy).is_visible("Every line meets its target all day.")
 }
 

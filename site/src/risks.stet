@@ -106,7 +106,7 @@ pub fn find_risks(desk: Desk) -> List<Risk> {
   claim lists_nothing_twice(result)
   claim every i in 1..result.size { result[i - 1].may_come_before(result[i]) }
 
-  // The page says that every line meets its target all day just when that's so.
+  // The page says that every line meets its target all day only if that's so.
   claim result.is_empty() == has_no_risk(desk)
 
   var found = List<Risk>()

@@ -46,14 +46,25 @@ body { background: var(--page) }
 .figures dt { color: var(--muted-foreground); font-size: 0.8rem }
 .figures dd { margin: 0; font-size: 1.4rem; font-weight: 650; font-variant-numeric: tabular-nums }
 
+.headline { display: grid; align-items: center; gap: 0.25rem 2rem }
+.left-out { font-size: 0.82rem; font-weight: 600 }
+.left-out.is-void { visibility: hidden }
+
 .kind-coffee { --kind: light-dark(#8a5a36, #dcae86) }
 .kind-lunch { --kind: light-dark(#2456a6, #8db4f5) }
 .kind-training { --kind: light-dark(#7240b8, #c3a1f5) }
+
+@media (min-width: 83rem) {
+  .headline { display: flex }
+  .left-out { width: 12.5rem }
+}
 
 @media (max-width: 45rem) {
   .top { gap: 0; padding: 0 0.75rem }
   .top [role="tablist"] { order: 1; width: 100% }
   .screen { padding-inline: 0.75rem }
   .toolbar .row, .toolbar .primary { flex-grow: 1 }
+  .headline { width: 100% }
+  .left-out { min-height: 2lh }
   .figures { display: grid; grid-template-columns: 1fr 1fr; width: 100% }
 }
