@@ -1,4 +1,4 @@
-import test_tabs { BrowserTab, css }
+import test_tabs { BrowserTab, css, open_tab }
 import ./fixtures { mail, open_desk, small_desk, staffing }
 
 with test_tabs
@@ -57,4 +57,22 @@ test "the bar doesn't cover the shades of a break at the foot of the window" {
   tab.resize(width, height)
   tab.click("Bob: Break, 10:15–10:30")
   expect not tab.bounding_box(css(".shades")).overlaps(tab.bounding_box(css(".hand-bar")))
+}
+
+test "a held break leaves the next agent and the periods at risk in view" {
+  tab = open_tab("/")
+  tab.resize(1440, 900)
+  lunch = "Chloe Martin: Lunch, 11:30–12:15"
+  before = tab.bounding_box(lunch)
+  tab.click(lunch)
+  expect tab.bounding_box(lunch) == before
+
+  (shades, bar) = (tab.bounding_box(css(".shades")), tab.bounding_box(css(".hand-bar")))
+  devs = tab.bounding_boxes(css(`.piece[aria-label^="Dev Patel"]`))
+  for box in devs + [tab.bounding_box(css(".lane-name span", text: "Dev Patel"))] {
+    expect box.y >= shades.y + shades.height and box.y + box.height <= bar.y
+  }
+
+  expect devs.size == 3 and not bar.overlaps(tab.bounding_box(css(".attention")))
+  expect tab.is_visible("Minutes added")
 }
