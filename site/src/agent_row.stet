@@ -41,10 +41,17 @@ pub view AgentRow(index: Size, agent: Agent, hours: Span) {
           style.width="{percent_of(hours, item.length)}%"
         />
       }
-      if @is_held { <ShadeStrip hours={hours}/> }
     </div>
   </div>
   <Tray index={index}/>
+  if hand.open_lanes.has(index) {
+    <div class="lane shade-lane">
+      if @is_held {
+        <div class="lane-name">"Minutes added"</div>
+        <ShadeStrip hours={hours}/>
+      }
+    </div>
+  }
 }
 
 view Loans(agent: Agent, hours: Span) {

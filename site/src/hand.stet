@@ -4,8 +4,17 @@ import ./clock { Time }
 import ./plan
 import ./shift { Shift }
 
-// `aim` is the start that's being tried.
-data Grip { target: BreakRef, plan_version: Int, aim: Time? }
+data Grip {
+  target: BreakRef,
+  plan_version: Int,
+  // The start that's being tried.
+  aim: Time?,
+  // The agents with a lane for shades under their row. Taking one break straight after another
+  // leaves any such lane above it open, since closing that would move the new one.
+  open_lanes: List<Size>,
+  // The bar is at the top of the window, and not at its foot.
+  is_bar_raised: Bool,
+}
 
 var grip: Grip? = none
 
@@ -15,6 +24,14 @@ pub live held: BreakRef? = if @grip is some(it) and it.plan_version == plan.vers
 } else {
   none
 }
+
+pub live open_lanes: List<Size> = if @held is not none and @grip is some(it) {
+  it.open_lanes
+} else {
+  []
+}
+
+pub live is_bar_raised = @grip?.is_bar_raised else false
 
 pub live options = if @held is some(target) {
   alternatives.for_break(plan.current, target)
@@ -34,12 +51,28 @@ pub live preview = if @held is some(target) and @aimed is some(option) {
 
 fn saved_shift(target: BreakRef) -> Shift { plan.current.agents[target.agent].shift }
 
-pub fn pick_up(target: BreakRef) {
+// `pointer_y` is from the top of the window, and is none for the keyboard.
+pub fn pick_up(target: BreakRef, pointer_y: F64?) {
+  lanes_above = @open_lanes.filter(agent => place_on_board(agent) < place_on_board(target.agent))
   @grip = Grip {
     target,
     plan_version: plan.version,
     aim: saved_shift(target).breaks[target.item].start,
+    open_lanes: lanes_above + [target.agent],
+    is_bar_raised: pointer_y is some(y) and has_room_only_above(y),
   }
+}
+
+fn place_on_board(agent: Size) -> (Size, Size) {
+  (plan.current.line_index(plan.current.agents[agent].home), agent)
+}
+
+// These are in pixels. The bar's room is the shades' scroll margin in hand.css, and the shades end
+// up to three lanes below the pointer.
+fn has_room_only_above(pointer_y: F64) -> Bool {
+  (width, height) = Window.size()
+  (bar, lane) = (if width > 992 { 152.0 } else { 288.0 }, 32.0)
+  pointer_y - lane > bar and pointer_y + 3.0 * lane > F64(height) - bar
 }
 
 // Aims at the nearest start that has room for the break.
@@ -49,7 +82,9 @@ pub fn aim_near(start: Int) {
 }
 
 pub fn aim_at_origin() {
-  if @held is some(target) { pick_up(target) }
+  target = @held else return
+  origin = saved_shift(target).breaks[target.item].start
+  if edit @grip is some(it) { it.aim = origin }
 }
 
 pub fn aim_later() {

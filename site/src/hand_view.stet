@@ -11,6 +11,7 @@ import ./timeline { KindIcon, percent_of }
 pub view ShadeStrip(hours: Span) {
   <div
     class="shades"
+    id="shades"
     role="group"
     aria-label="Places to start"
     on.pointerleave={hand.aim_at_origin()}
@@ -51,7 +52,7 @@ pub view HandBar(target: BreakRef) {
   agent = plan.current.agents.get(target.agent) else return
   item = agent.shift.breaks.get(target.item) else return
 
-  <div class="hand-bar" role="region" aria-label="Picked up">
+  <div class="hand-bar" class.is-raised={hand.is_bar_raised} role="region" aria-label="Picked up">
     <span class="swatch kind-{item.kind.name}"><KindIcon kind={item.kind}/></span>
     <div class="hand-words" role="status">
       <strong>

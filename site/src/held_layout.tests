@@ -37,3 +37,12 @@ test "a break in a tray stays put too, even as its starts are tried" {
   tab.hover(css("#start-36"))
   expect tab.bounding_box(css("#unplaced-2-0")) == before
 }
+
+test "from the keyboard, the page scrolls to show the shades above the bar" {
+  tab = open_desk(small_desk())
+  (width, height) = each((1200, 480), (800, 600), (390, 700))
+  tab.resize(width, height)
+  tab.press_in("Cy: Training, 30 min, not placed", "enter")
+  (shades, bar) = (tab.bounding_box(css(".shades")), tab.bounding_box(css(".hand-bar")))
+  expect shades.y > 0.0 and shades.y + shades.height <= bar.y
+}

@@ -21,7 +21,7 @@ pub view Piece(target: BreakRef, owner: Str, item: Break, ...button) {
   fn follow(event: PointerEvent) {
     if @gesture is :pressed(grab) and (event.x - grab).abs() > drag_threshold {
       @gesture = :dragging(grab)
-      hand.pick_up(target)
+      hand.pick_up(target, event.client_y)
     }
 
     if @gesture is :dragging(grab) and @is_held and item.start is some(start) {
@@ -45,10 +45,10 @@ pub view Piece(target: BreakRef, owner: Str, item: Break, ...button) {
   fn click(event: PointerEvent) {
     if @gesture is :dropped and event.click_count > 0 { return }
     if @is_held { return hand.put_down() }
-    hand.pick_up(target)
+    hand.pick_up(target, if event.click_count > 0 { event.client_y } else { none })
 
-    // The piece's scroll margin keeps its shades clear of the bar at the foot of the window.
-    Window.scroll_into_view(hand.piece_id(target, item.start is not none))
+    // This scrolls only for the keyboard, or in a window that's too short to raise the bar in.
+    if not hand.is_bar_raised { Window.scroll_into_view("shades") }
   }
 
   <button

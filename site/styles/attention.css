@@ -29,4 +29,5 @@
 @media screen and (min-width: 83rem) {
   .workspace { grid-template-columns: minmax(0, 1fr) 17rem }
   .attention { position: sticky; top: 1rem; max-height: calc(100dvh - 2rem); overflow-y: auto }
+  .workspace .hand-bar.is-raised { right: 19.75rem }
 }

@@ -15,7 +15,6 @@
   font-weight: 600;
   cursor: grab;
   user-select: none;
-  scroll-margin-bottom: 14rem;
 }
 .track .piece { touch-action: pan-y }
 .piece svg { flex: none; width: 0.85rem; height: 0.85rem }
@@ -35,24 +34,17 @@
 .tray { display: flex; flex-wrap: wrap; gap: 0.4rem; padding: 0.1rem 0 0.4rem }
 .tray .piece { width: auto; padding: 0 0.5rem; background: none; border: 1px dashed; color: var(--kind) }
 
-/* The strip floats over the next row, so that picking a break up moves nothing under the pointer. */
-.agent-row.is-held { position: relative; z-index: 6 }
 .is-held .lane-name { font-weight: 700 }
 .board:has(.is-held) .agent-row:not(.is-held) .track { opacity: 0.4 }
-.shades, .is-held .lane-name::after {
-  position: absolute;
-  inset: 100% 0 auto;
-  height: 1.9rem;
-  background: var(--secondary);
-  box-shadow: 0 6px 8px -4px rgb(0 0 0 / 0.3);
-}
-.is-held .lane-name::after {
-  content: "Minutes added";
-  padding-left: 1rem;
-  font-size: 0.75rem;
-  font-weight: 400;
-  line-height: 1.9rem;
-}
+
+/* The shades push the rows below them into their line's padding, so no other line moves. */
+.shade-lane { height: 1.9rem }
+.line:has(.shade-lane) { padding-bottom: 0.1rem }
+.shade-lane > * { background: var(--secondary) }
+.shade-lane .lane-name { font-size: 0.75rem }
+
+/* Showing the shades never scrolls the board sideways. hand.stet has the room for the bar too. */
+.shades { position: relative; scroll-margin: 0 100vw 152px }
 .shade {
   position: absolute;
   display: grid;
@@ -97,29 +89,32 @@
   text-align: center;
 }
 
+/* The bar stays over the board, and so off the periods at risk, whether they're beside it or below. */
 .hand-bar {
-  position: fixed;
-  inset: auto 0.75rem 0.75rem;
+  position: sticky;
+  bottom: 0.75rem;
   z-index: 10;
   display: flex;
   flex-wrap: wrap;
   align-items: center;
   gap: 0.5rem 1rem;
+  width: 100%;
   max-width: 58rem;
-  margin: auto;
+  margin-inline: auto;
   padding: 0.6rem 1rem;
   background: var(--popover);
   border: 1px solid var(--input);
   border-radius: 0.9rem;
   box-shadow: 0 10px 40px rgb(0 0 0 / 0.25);
 }
+.hand-bar.is-raised { position: fixed; inset: 0.75rem 0.75rem auto; width: auto }
 .hand-bar .legend { flex-basis: 100%; padding-top: 0.5rem; border-top: 1px solid var(--border) }
 .hand-bar > .swatch { width: 2.4rem; height: 2.4rem; font-size: 1.2rem }
 .hand-words { display: grid; align-content: center; flex: 1 1 16rem; min-height: 4rem }
 .hand-words p { margin: 0 }
 
-@media (max-width: 45rem) {
-  .piece { scroll-margin: 0 5rem 21rem }
+@media (max-width: 992px) {
+  .shades { scroll-margin-bottom: 288px }
 }
 
 @media (prefers-reduced-motion: no-preference) {
