@@ -46,3 +46,12 @@ test "from the keyboard, the page scrolls to show the shades above the bar" {
   (shades, bar) = (tab.bounding_box(css(".shades")), tab.bounding_box(css(".hand-bar")))
   expect shades.y > 0.0 and shades.y + shades.height <= bar.y
 }
+
+test "the held row stays put when trying a start turns an overload into a wait" {
+  tab = open_desk(small_desk())
+  tab.resize(each(1440, 1024, 390), 900)
+  click_in_place(tab, "#piece-1-0")
+  before = tab.bounding_box(css(".is-held"))
+  tab.hover(css("#start-39"))
+  expect tab.is_visible("29 s") and tab.bounding_box(css(".is-held")) == before
+}
