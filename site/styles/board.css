@@ -100,5 +100,6 @@
 
 @media (max-width: 45rem) {
   .board { --names: 6.75rem }
+  .line > header small { flex-basis: 100% }
   .board-width { min-width: calc(var(--names) + var(--slots) * 1.75rem) }
 }

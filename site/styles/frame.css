@@ -47,6 +47,8 @@ body { background: var(--page) }
 .figures dd { margin: 0; font-size: 1.4rem; font-weight: 650; font-variant-numeric: tabular-nums }
 
 .headline { display: grid; align-items: center; gap: 0.25rem 2rem }
+/* The waits keep their width as a held break is tried, or the toolbar would wrap and move it. */
+.headline .figures > :nth-child(-n + 2) { min-width: 8.5rem }
 .left-out { font-size: 0.82rem; font-weight: 600 }
 .left-out.is-void { visibility: hidden }
 
