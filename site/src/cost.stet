@@ -43,7 +43,7 @@ pub fn cost_of(estimate: Estimate) -> Cost {
       ),
       waiting: estimate.demand.over_all_callers(milliseconds),
     }
-    // A line that's exactly full has no excess, but still has to cost something.
+    // A line that's exactly full has no excess, so any overload costs a hundredth of a second more.
     :overloaded => Cost {
       overload: estimate.demand.excess(estimate.agents) + work_per_second / 100,
     }

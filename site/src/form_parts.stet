@@ -5,7 +5,15 @@ import ./plan
 
 // A form in a dialog. A click outside doesn't close it, since that would lose what was typed. It
 // can't be saved once another tab has changed the plan that it was filled in from.
-pub view FormDialog(title: Str, mistake: Str = "", save_label: Str = "Save", on.save, on.close, more_buttons: view(), children: view()) {
+pub view FormDialog(
+  title: Str,
+  mistake: Str = "",
+  save_label: Str = "Save",
+  on.save,
+  on.close,
+  more_buttons: view(),
+  children: view(),
+) {
   var opened_at = plan.version
   live is_stale = plan.version != @opened_at
 

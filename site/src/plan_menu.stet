@@ -45,7 +45,9 @@ pub view PlanMenu() {
       "Load the sample desk"
     </menus.MenuItem>
     if plan.replaced_unreadable is some(text) {
-      <menus.MenuItem on.click={download_unreadable(text)}>"Download the unreadable plan"</menus.MenuItem>
+      <menus.MenuItem on.click={download_unreadable(text)}>
+        "Download the unreadable plan"
+      </menus.MenuItem>
     }
   </menus.Menu>
   if @is_opening {
