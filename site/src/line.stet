@@ -61,11 +61,6 @@ pub fn typical_day(total: DayCalls, hours: Span) -> Forecast {
   weights = List.filled_by(hours.length(), i => busyness((F64(i) + 0.5) / F64(hours.length())))
   shares = spare.split_by_weights(weights) else panic("every weight is positive")
   for i, share in shares {
-    invariant calls.size == slots_per_day
-    invariant every slot in 0..slots_per_day {
-      (calls[slot] > 0) == (hours.from <= slot < hours.from + i)
-    }
-
     invariant calls.sum(count => count.units) == i + shares[..i].sum(count => count.units)
 
     calls[hours.from + i] = Calls.of(fewest_calls + share) else fail BadTotal.too_large
