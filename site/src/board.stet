@@ -6,6 +6,7 @@ import ./erlang { seconds_label }
 import ./hand
 import ./hand_view { HandBar }
 import ./line { Line }
+import ./now_view
 import ./outlook { average_wait, estimates }
 import ./plan
 import ./shift { Kind }
@@ -28,21 +29,21 @@ pub view Board() {
 
 view LineSection(index: Size, line: Line, hours: Span) {
   live slots = estimates(hand.preview, index)
-  live average = average_wait(@slots)
+  live average = average_wait(@slots[plan.current.time_now()..])
 
   <section class="line" id="line-{line.id}" aria-label={line.name}>
     <header>
       <h2>{line.name}</h2>
       <span class="badge" class.danger={@average is :overloaded}>
         if @average is :average(_) { "Average wait " }
-        {@average.label()}
+        "{@average.label()}{now_view.from_now}"
       </span>
       <small class="muted">
         "{calls_label(line.total_calls())} of {seconds_label(line.call_seconds)}"
         " · target {seconds_label(line.target_seconds)}"
       </small>
     </header>
-    <WaitChart line={line.id} slots={@slots} hours={hours}/>
+    <WaitChart line={line.id} slots={@slots} hours={hours} now={plan.current.time_now()}/>
     <div class="lane"><div class="lane-name"></div><HourMarks hours={hours}/></div>
     for position, agent in hand.preview.agents {
       if agent.home == line.id {

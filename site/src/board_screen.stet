@@ -5,6 +5,7 @@ import ./agent { Agent }
 import ./board { Board }
 import ./erlang { Volume }
 import ./hand
+import ./now_view { NowBar, QueueWarning }
 import ./plan
 import ./risk_panel { RiskPanel }
 import ./rules_form { RulesForm }
@@ -38,6 +39,8 @@ pub view BoardScreen() {
   </div>
   <div class="workspace">
     <div class="stack">
+      <NowBar/>
+      <QueueWarning/>
       <p class="hint">
         <Icon name={icons.pointer}/>
         "Click or drag any break to see the waiting it would cause at every other time."

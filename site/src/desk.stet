@@ -1,7 +1,7 @@
 // The whole plan for a day: the lines, the agents and the desk's own rules.
 import json { Json }
 import ./agent { Agent }
-import ./clock { Length, Span, at, slots_per_day, slots_per_hour }
+import ./clock { Length, Span, Time, at, slots_per_day, slots_per_hour }
 import ./erlang { Volume }
 import ./line { Line }
 import ./shift { Shift }
@@ -19,6 +19,8 @@ pub type Desk {
   pub readonly agents: List<Agent>,
   pub rules: Rules = Rules {},
   pub volume: Volume = 100,
+  // How far the day has got, as the lead has set it. It's none until the day has started.
+  pub readonly now: Time? = none,
 }
   // If two lines shared an id, an agent would count on both.
   // allow(slow-guard): A desk is small enough to draw.
@@ -41,6 +43,11 @@ fn has_lines_for(lines: [Line], agent: Agent) -> Bool {
 fn has_line(lines: [Line], id: Int) -> Bool { lines.any(line => line.id == id) }
 
 pub fn Desk.new() -> Desk { Desk { lines: [], agents: [] } }
+
+// The slots before this are past. A day that hasn't started has none.
+pub fn Desk.time_now(self) -> Time { @now else 0 }
+
+pub fn Desk.set_now(edit self, now: Time?) { @now = now }
 
 pub fn Desk.line_index(self, id: Int) -> Size {
   @lines.find_where(line => line.id == id) else panic("the desk has no such line")
@@ -111,6 +118,7 @@ pub fn Desk.set_shift(edit self, index: Size, shift: Shift) {
 
 pub fn Desk.with_shift(self, index: Size, shift: Shift) -> Desk {
   claim result.lines == @lines and result.rules == @rules and result.volume == @volume
+  claim result.now == @now
   claim result.agents == @agents.with_item_at(index, Agent { ..@agents[index], shift })
 
   var changed = copy self

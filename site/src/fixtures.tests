@@ -134,6 +134,17 @@ pub fn paired_desk(each_slot: Calls, is_placed: Bool = true) -> Desk {
   office_desk(days, _ => each_slot)
 }
 
+// Ann and Bob lunch at 12:00, and Cy and Di at 13:00. Di's lunch is pinned.
+pub fn the_four() -> Desk {
+  days: List<List<Break>> = List.filled_by(4, i => {
+    [Break { kind: :lunch, length: 4, start: at(12 + i / 2), is_pinned: i == 3 }]
+  })
+
+  var desk = office_desk(days, _ => 1)
+  desk.rules.longest_stretch = 20
+  desk
+}
+
 pub const short_rush = Span { from: at(12), to: at(14) }
 pub const long_rush = Span { from: at(11), to: at(15) }
 

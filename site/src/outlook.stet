@@ -1,4 +1,4 @@
-// What a plan means for callers: the wait in each slot, and over the whole day.
+// What a plan means for callers: the wait in each slot, and over the rest of the day.
 import ./clock { slots_per_day }
 import ./desk { Desk }
 import ./erlang { Demand, Volume, Wait }
@@ -58,17 +58,18 @@ pub spec fn estimate_with(line: Line, slot: Int, volume: Volume, agents: Int) ->
   Estimate(demand, count, line.target_seconds)
 }
 
+// This and the next are about Now onward.
 pub spec fn has_no_overload(desk: Desk) -> Bool {
   opaque
   every line in desk.lines {
-    every slot in 0..slots_per_day { status_of(desk, line, slot) != :overloaded }
+    every slot in desk.time_now()..slots_per_day { status_of(desk, line, slot) != :overloaded }
   }
 }
 
 pub spec fn has_no_risk(desk: Desk) -> Bool {
   opaque
   every line in desk.lines {
-    every slot in 0..slots_per_day { status_of(desk, line, slot) == :fine }
+    every slot in desk.time_now()..slots_per_day { status_of(desk, line, slot) == :fine }
   }
 }
 
@@ -84,7 +85,9 @@ pub spec fn day_of(desk: Desk, line: Line) -> [Estimate] {
   range_list(0, slots_per_day).filter_map(slot => estimate_of(desk, line, slot))
 }
 
-spec fn whole_board(desk: Desk) -> [Estimate] { desk.lines.flat_map(line => day_of(desk, line)) }
+spec fn board_ahead(desk: Desk) -> [Estimate] {
+  desk.lines.flat_map(line => day_of(desk, line)[desk.time_now()..])
+}
 
 // An estimate for each slot of the day, for the line at `index`.
 pub fn estimates(desk: Desk, index: Size) -> List<Estimate> {
@@ -184,24 +187,25 @@ pub fn worst_wait(slots: [Estimate]) -> Wait {
   worst
 }
 
-// The figures for every line together. A slot counts once for each line that's in trouble in it.
+// The figures for every line together, from Now onward. A slot counts once for each line that's in
+// trouble in it.
 pub data Summary { average: Wait, worst: Wait, late_slots: Size, overloaded_slots: Size }
 
 pub fn summarize(desk: Desk) -> Summary {
   claim (result.average is :overloaded) == (result.overloaded_slots > 0)
   claim (result.worst is :overloaded) == (result.overloaded_slots > 0)
 
-  // Each figure takes in every slot of every line.
-  claim is_average_of(result.average, whole_board(desk))
-  claim is_worst_of(result.worst, whole_board(desk))
-  claim result.late_slots == whole_board(desk).count(slot => slot.status() == :late)
-  claim result.overloaded_slots == whole_board(desk).count(slot => slot.status() == :overloaded)
+  // Each figure takes in every slot of every line, except those that are past.
+  claim is_average_of(result.average, board_ahead(desk))
+  claim is_worst_of(result.worst, board_ahead(desk))
+  claim result.late_slots == board_ahead(desk).count(slot => slot.status() == :late)
+  claim result.overloaded_slots == board_ahead(desk).count(slot => slot.status() == :overloaded)
 
   // From the lead's side: the figures are reassuring only if all of the board is.
   claim (result.overloaded_slots == 0) == has_no_overload(desk)
   claim (result.overloaded_slots == 0 and result.late_slots == 0) == has_no_risk(desk)
 
-  slots = all_estimates(desk)
+  slots = estimates_ahead(desk)
   Summary {
     average: average_wait(slots),
     worst: worst_wait(slots),
@@ -210,12 +214,12 @@ pub fn summarize(desk: Desk) -> Summary {
   }
 }
 
-fn all_estimates(desk: Desk) -> List<Estimate> {
-  claim identical(result, whole_board(desk))
+fn estimates_ahead(desk: Desk) -> List<Estimate> {
+  claim identical(result, board_ahead(desk))
   claim has_no_overload(desk) == every slot in result { slot.status() != :overloaded }
   claim has_no_risk(desk) == every slot in result { slot.status() == :fine }
 
   var slots = List<Estimate>()
-  for index in 0..desk.lines.size { slots.append(estimates(desk, index)) }
+  for index in 0..desk.lines.size { slots.extend(estimates(desk, index)[desk.time_now()..]) }
   slots
 }

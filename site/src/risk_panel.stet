@@ -1,6 +1,7 @@
 // What still needs attention in the saved plan.
 import icons { Icon }
 import ./cover { find_cover }
+import ./now_view
 import ./plan
 import ./risks { Risk, find_risks }
 
@@ -8,9 +9,10 @@ pub view RiskPanel() {
   live found = find_risks(plan.current)
 
   <aside class="attention" id="attention" tabindex="-1" aria-label="Needs attention">
-    <h2>"Periods at risk" <span class="badge">{@found.size}</span></h2>
+    <h2>"Periods at risk{now_view.from_now}" <span class="badge">{@found.size}</span></h2>
     if @found.is_empty() and plan.current.unplaced_count() == 0 {
-      <p class="hint"><Icon name={icons.circle_check}/>"Every line meets its target all day."</p>
+      when = if plan.current.now is none { " all day" } else { now_view.from_now }
+      <p class="hint"><Icon name={icons.circle_check}/>"Every line meets its target{when}."</p>
     }
     <ul>
       for risk in @found key "{risk.line}-{risk.span.label()}" { <RiskItem risk={risk}/> }

@@ -1,6 +1,6 @@
 // One line's wait in each slot, above how many agents it has and how many it needs.
 import ./calls_text { calls_label }
-import ./clock { Span, time_label }
+import ./clock { Span, Time, time_label }
 import ./outlook { Estimate }
 
 // How far up the chart the target is drawn, as a percentage.
@@ -21,7 +21,7 @@ fn describe(slot: Int, estimate: Estimate) -> Text {
   "{time_label(slot)}: {estimate.wait.label()}. {calls} forecast, {staffing}."
 }
 
-pub view WaitChart(line: Int, slots: [Estimate], hours: Span) {
+pub view WaitChart(line: Int, slots: [Estimate], hours: Span, now: Time) {
   <div class="lane">
     <div class="lane-name quiet">"Wait"</div>
     <div class="cells chart">
@@ -29,6 +29,7 @@ pub view WaitChart(line: Int, slots: [Estimate], hours: Span) {
         text = describe(slot, slots[slot])
         <div
           class="column is-{slots[slot].status().name}"
+          class.is-past={slot < now}
           id="wait-{line}-{slot}"
           tabindex="-1"
           role="img"
@@ -47,14 +48,14 @@ pub view WaitChart(line: Int, slots: [Estimate], hours: Span) {
     <div class="lane-name quiet">"On the phones"</div>
     <div class="cells counts staffed">
       for slot in hours.from..hours.to {
-        <span class="is-{slots[slot].status().name}">{slots[slot].agents}</span>
+        <span class="is-{slots[slot].status().name}" class.is-past={slot < now}>{slots[slot].agents}</span>
       }
     </div>
   </div>
   <div class="lane" aria-hidden="true">
     <div class="lane-name quiet">"Needed"</div>
     <div class="cells counts needed">
-      for slot in hours.from..hours.to { <span>{slots[slot].agents_needed()}</span> }
+      for slot in hours.from..hours.to { <span class.is-past={slot < now}>{slots[slot].agents_needed()}</span> }
     </div>
   </div>
 }

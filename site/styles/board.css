@@ -65,6 +65,8 @@
 .counts { text-align: center; font-size: 0.72rem; line-height: 1.2rem; font-variant-numeric: tabular-nums }
 .counts .is-late { background: var(--warning-soft); color: var(--warning); font-weight: 700 }
 .counts .is-overloaded { background: var(--destructive-soft); color: var(--destructive); font-weight: 700 }
+.is-past { opacity: 0.45 }
+.is-past.is-overloaded { opacity: 0.65 }
 .needed { color: var(--muted-foreground) }
 
 .hour-marks { margin-top: 0.4rem; font-size: 0.72rem; font-weight: 600 }

@@ -42,6 +42,10 @@ body { background: var(--page) }
 .hint { display: flex; align-items: center; gap: 0.5rem; margin: 0; color: var(--muted-foreground) }
 .hint svg { flex: none }
 
+.now-bar label { font-weight: 650 }
+.now-bar select { width: auto }
+.now-bar p, .queue { margin: 0 }
+
 .figures { display: flex; flex-wrap: wrap; gap: 0.75rem 2.5rem; margin: 0 }
 .figures dt { color: var(--muted-foreground); font-size: 0.8rem }
 .figures dd { margin: 0; font-size: 1.4rem; font-weight: 650; font-variant-numeric: tabular-nums }

@@ -1,0 +1,34 @@
+// How far the day has got.
+import ./clock { Time, slots_per_day, time_label }
+import ./plan
+import ./risks { still_queuing }
+
+// What to put after the name of a figure that leaves out the past.
+pub live from_now = if plan.current.now is some(now) { " from {time_label(now)}" } else { "" }
+
+pub view NowBar() {
+  <div class="now-bar row">
+    <label for="now">"Now"</label>
+    <select id="now" value={plan.current.now} on.change={set_now(value)}>
+      <option value="">"Not started"</option>
+      for choice in 0..=slots_per_day { <option value={choice}>{time_label(choice)}</option> }
+    </select>
+    if plan.current.now is some(now) {
+      <p class="muted">
+        "The figures, averages, periods at risk and offers cover only {time_label(now)} onward."
+      </p>
+    }
+  </div>
+}
+
+fn set_now(now: Time?) { plan.change(it => it.set_now(now)) }
+
+pub view QueueWarning() {
+  live names = still_queuing(plan.current).map(line => "{line.name}")
+
+  if @names.is_empty() { return }
+  <p class="alert warning queue" role="status">
+    "Callers may still be queuing on {@names.join(", ")}, after an overload just before "
+    "{time_label(plan.current.time_now())}. Waits may be longer than they're shown."
+  </p>
+}

@@ -1,0 +1,71 @@
+import test_tabs { BrowserTab, css, open_tab, wait }
+import ./fixtures { figures, mail, open_desk, small_desk, staffing, the_four }
+
+with test_tabs
+
+// The lines on which the page says that callers may still be queuing.
+fn queuing(tab: BrowserTab) -> List<Text> {
+  warning = tab.texts(css(".queue")).join("")
+  tab.texts(css(".line h2")).filter(name => warning.contains(name))
+}
+
+test "the sample's figures and periods cover Now onward, and an earlier overload still shows" {
+  tab = open_tab("/")
+  expect tab.count(css(".is-past, .queue")) == 0
+  tab.type("Now", "12:15")
+  expect figures(tab) == ["Overloaded", "Overloaded", "6", "7"] and tab.count(css(".risk")) == 12
+  expect tab.texts(css("#wait-1-48.is-past.is-overloaded")) == ["!"]
+  expect tab.name_of(css("#wait-1-48")).starts_with("12:00: Overloaded.")
+  expect tab.count(css(".column.is-past")) == 3 * 17
+  expect queuing(tab) == ["Ledger"]
+
+  tab.type("Now", "16:30")
+  expect figures(tab) == ["44 s", "3 min 11 s", "0", "4"] and tab.count(css(".risk")) == 3
+  expect queuing(tab) == ["Ledger", "Payroll", "Backup"]
+
+  tab.type("Now", "17:45")
+  expect figures(tab) == ["1 min 7 s", "1 min 57 s", "0", "1"]
+  expect tab.texts(css(".risk .plain")) == ["17:45–18:00 Payroll"] and tab.count(css(".queue")) == 0
+}
+
+test "the page says from when its figures run" {
+  tab = open_desk(the_four())
+  tab.type("Now", "12:15")
+  expect figures(tab) == ["4 s", "9 s", "0", "0"]
+  expect tab.texts(css(".line .badge")) == ["Average wait 4 s from 12:15"]
+  expect tab.has_text(css(".now-bar"), "cover only 12:15 onward")
+  expect tab.has_text(css(".attention h2"), "Periods at risk from 12:15")
+  expect tab.texts(css(".attention .hint")) == ["Every line meets its target from 12:15."]
+}
+
+test "a line's average leaves out an overload that's past" {
+  tab = open_desk(small_desk())
+  tab.type("Now", "10:30")
+  expect tab.texts(css(".line .badge"))[0] == "Average wait 14 s from 10:30"
+  expect queuing(tab) == ["Mail"]
+}
+
+test "a period that's under way starts at Now, and so does its loan" {
+  var desk = small_desk()
+  desk.remove_agent(12)
+  tab = open_desk(desk)
+  tab.type("Now", "10:15")
+  expect tab.texts(css(".risk .plain")) == ["10:15–10:30 Mail", "10:30–12:00 Mail"]
+  tab.click(css(".risk.is-overloaded button", text: "Borrow Di"))
+  expect staffing(tab, mail) == "222212222222"
+}
+
+test "Now is one step of Undo, is saved, and never follows the clock" {
+  tab = open_desk(small_desk())
+  tab.type("Now", each("00:00", "10:30", "24:00"))
+  chosen = tab.value("Now")
+  tab.click("Undo")
+  expect tab.value("Now") == "" and tab.is_disabled("Undo")
+  tab.click("Redo")
+  wait(2h)
+  tab.reload()
+  expect tab.value("Now") == chosen and chosen != ""
+  tab.type("Now", "Not started")
+  expect figures(tab) == ["Overloaded", "Overloaded", "1", "1"]
+    and tab.count(css(".now-bar p")) == 0
+}
