@@ -12,6 +12,7 @@ import ./timeline { During, percent_of }
 pub view AgentRow(index: Size, agent: Agent, hours: Span) {
   live stretches = agent.shift.long_stretches(plan.current.rules.longest_stretch)
   live is_held = hand.held?.agent == index
+  live now = plan.current.time_now()
 
   <div class="lane agent-row" class.is-held={@is_held}>
     <div class="lane-name">
@@ -26,6 +27,9 @@ pub view AgentRow(index: Size, agent: Agent, hours: Span) {
     </div>
     <div class="track">
       <During hours={hours} span={agent.shift.hours} class="on-shift"/>
+      if Span.between(hours.from, min(@now, hours.to)) is some(past) {
+        <During hours={hours} span={past} class="past"/>
+      }
       <Loans agent={agent} hours={hours}/>
       for stretch in @stretches key stretch.from {
         <During hours={hours} span={stretch} class="too-long"/>
@@ -36,6 +40,7 @@ pub view AgentRow(index: Size, agent: Agent, hours: Span) {
           target={BreakRef { agent: index, item: i }}
           owner={agent.name}
           item={item}
+          has_begun={agent.shift.has_begun(item, @now)}
           class="during"
           style.left="{percent_of(hours, start - hours.from)}%"
           style.width="{percent_of(hours, item.length)}%"

@@ -12,6 +12,16 @@ import ./shift { Shift, every_break_is_whole }
 // A break, by its agent's position on the desk and its own position in their shift.
 pub data BreakRef { agent: Size, item: Size }
 
+// The agent's day with the break at `start`, or unplaced. It's none if that isn't allowed.
+pub fn BreakRef.day_with(self, desk: Desk, start: Time?) -> Shift? {
+  desk.agents[@agent].shift.after_move(@item, start, desk.time_now())
+}
+
+pub fn BreakRef.has_begun(self, desk: Desk) -> Bool {
+  shift = desk.agents[@agent].shift
+  shift.has_begun(shift.breaks[@item], desk.time_now())
+}
+
 pub data Alternative {
   span: Span,
   // The agent's day with the break here.
@@ -31,8 +41,7 @@ pub data Alternative {
 
 // The agent's day is as it was, but that the held break takes up just the span.
 spec fn Alternative.moves_only(self, desk: Desk, held: BreakRef) -> Bool {
-  desk.agents[held.agent].shift.with_start(held.item, @span.from) == @shift
-    and @shift.breaks[held.item].span() == @span
+  held.day_with(desk, @span.from) == @shift and @shift.breaks[held.item].span() == @span
 }
 
 // `worst` is what the board shows once the break is here: the worst wait during it, on whichever
@@ -61,7 +70,7 @@ spec fn Alternative.counts_added_waiting(self, desk: Desk, held: BreakRef) -> Bo
     .sum(slot => waiting_added(desk, desk.agents[held.agent], slot))
 }
 
-// It's none if there's no room for the break at `start`.
+// It's none if the break can't go at `start`.
 fn alternative_at(desk: Desk, held: BreakRef, absences: Absences, start: Time) -> Alternative? {
   require held.agent < desk.agents.size and held.item < desk.agents[held.agent].shift.breaks.size
   proved require absences.describes(desk, held.agent) and absences.prices(desk, held.agent)
@@ -71,7 +80,7 @@ fn alternative_at(desk: Desk, held: BreakRef, absences: Absences, start: Time) -
   }
 
   current = desk.agents[held.agent].shift
-  shift = try current.with_start(held.item, start)
+  shift = try held.day_with(desk, start)
   span = Span { from: start, to: start + current.breaks[held.item].length }
   rank = Rank(absences, desk.rules, shift)
   prove every slot in span.from..span.to {
@@ -107,7 +116,8 @@ fn alternative_at(desk: Desk, held: BreakRef, absences: Absences, start: Time) -
 pub fn for_break(desk: Desk, held: BreakRef) -> List<Alternative> {
   require held.agent < desk.agents.size and held.item < desk.agents[held.agent].shift.breaks.size
   claim every option in result { option.shift.has_breaks_of(desk.agents[held.agent].shift) }
-  claim if desk.agents[held.agent].shift.breaks[held.item].start is not none {
+  claim if desk.agents[held.agent].shift.breaks[held.item].start is not none
+      and not held.has_begun(desk) {
     any here in result { here.is_current }
   }
 
@@ -117,10 +127,9 @@ pub fn for_break(desk: Desk, held: BreakRef) -> List<Alternative> {
 
   claim every option in result { option.counts_added_waiting(desk, held) }
 
-  // Every start that has room for the break is offered.
+  // Every start that the break may be moved to is offered.
   claim every start: Time {
-    desk.agents[held.agent].shift.with_start(held.item, start) is none
-      or any option in result { option.span.from == start }
+    held.day_with(desk, start) is none or any option in result { option.span.from == start }
   }
 
   // No start that ranks as well as the present one does any harm.
@@ -145,12 +154,14 @@ pub fn for_break(desk: Desk, held: BreakRef) -> List<Alternative> {
     }
 
     invariant every tried: Time {
-      if tried < start and current.with_start(held.item, tried) is not none {
+      if tried < start and held.day_with(desk, tried) is not none {
         any option in found { option.span.from == tried }
       }
     }
 
-    invariant if current.breaks[held.item].start is some(now) and now < start {
+    invariant if current.breaks[held.item].start is some(origin)
+        and origin < start
+        and not held.has_begun(desk) {
       any here in found { here.is_current }
     }
 
@@ -198,6 +209,7 @@ pub fn best(options: [Alternative], longest_stretch: Length) -> Alternative? {
 pub proof fn the_star_does_no_harm(desk: Desk, held: BreakRef) {
   require held.agent < desk.agents.size and held.item < desk.agents[held.agent].shift.breaks.size
   require desk.agents[held.agent].shift.is_complete(desk.rules.longest_stretch)
+  require not held.has_begun(desk)
   claim if for_break(desk, held) returns options {
     best(options, desk.rules.longest_stretch) is some(star)
       and does_no_harm(desk.with_shift(held.agent, star.shift), desk)

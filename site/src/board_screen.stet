@@ -43,7 +43,9 @@ pub view BoardScreen() {
       <QueueWarning/>
       <p class="hint">
         <Icon name={icons.pointer}/>
-        "Click or drag any break to see the waiting it would cause at every other time."
+        "Click or drag any break "
+        if plan.current.now is not none { "that hasn't begun " }
+        "to see the waiting it would cause at every other time."
         if plan.is_untouched { " This is a sample desk, and the Plan menu starts your own." }
       </p>
       <Board/>

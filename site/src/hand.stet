@@ -53,6 +53,8 @@ fn saved_shift(target: BreakRef) -> Shift { plan.current.agents[target.agent].sh
 
 // `pointer_y` is from the top of the window, and is none for the keyboard.
 pub fn pick_up(target: BreakRef, pointer_y: F64?) {
+  // A browser still tells a disabled button of a drag.
+  if target.has_begun(plan.current) { return }
   lanes_above = @open_lanes.filter(agent => place_on_board(agent) < place_on_board(target.agent))
   @grip = Grip {
     target,
@@ -124,7 +126,7 @@ pub fn put_down_pinned(is_pinned: Bool) {
 
 pub fn unplace() {
   target = @held else return
-  finish(saved_shift(target).with_start(target.item, none))
+  finish(target.day_with(plan.current, none))
 }
 
 fn finish(outcome: Shift?) {

@@ -1,7 +1,9 @@
 import json
-import test_tabs { BrowserTab, css }
+import test_tabs { BrowserTab, css, open_tab }
 import ./clock { at }
-import ./fixtures { figures, mail, open_desk, rush_desk, short_rush, small_desk, staffing }
+import ./fixtures {
+  figures, mail, open_desk, rush_desk, short_rush, small_desk, staffing, the_four,
+}
 import ./line { Line }
 
 with test_tabs
@@ -115,4 +117,29 @@ test "the start that the arrows reach is in view, on a board that's wider than t
     expect names.x + names.width <= cell.x + 1.0 and cell.x + cell.width <= 640.0
     expect not cell.overlaps(tab.bounding_box(css(".hand-bar")))
   }
+}
+
+test "a break that has begun can't be picked up" {
+  tab = open_tab("/")
+  tab.type("Now", "12:15")
+  expect tab.is_disabled("Amara Okafor: Lunch, 12:00–12:45")
+  expect not tab.is_disabled("Amara Okafor: Break, 14:15–14:30")
+}
+
+test "a break that starts at Now can be picked up, and is offered no earlier start" {
+  tab = open_desk(the_four())
+  lunch = "Cy: Lunch, 13:00–14:00"
+  tab.type("Now", "13:00")
+  tab.click(lunch)
+  tab.press("left")
+  expect words(tab)[0] == "Cy, lunch at 13:00–14:00" and tab.count(css(".shade")) == 13
+  tab.type("Now", "13:15")
+  expect tab.is_disabled(lunch) and tab.count(css(".shade")) == 0
+}
+
+test "a break that there's no time left for says so" {
+  tab = open_desk(small_desk())
+  tab.type("Now", "11:45")
+  tab.click("Cy: Training, 30 min, not placed")
+  expect words(tab)[1] == "There's no gap in this shift from 11:45 that's long enough."
 }

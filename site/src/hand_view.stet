@@ -3,6 +3,7 @@ import icons { Icon }
 import ./alternatives { Alternative, BreakRef }
 import ./clock { Span, time_label }
 import ./hand
+import ./now_view
 import ./plan
 import ./shading { cell_label, effect_on_agent, effect_on_callers, shade }
 import ./timeline { KindIcon, percent_of }
@@ -65,7 +66,7 @@ pub view HandBar(target: BreakRef) {
           <p class="warning">{effect}</p>
         }
       } else if hand.options.is_empty() {
-        <p class="warning">"There's no gap in this shift that's long enough."</p>
+        <p class="warning">"There's no gap in this shift{now_view.from_now} that's long enough."</p>
       } else {
         <p>"Choose a shaded slot, or use the arrow keys and Enter."</p>
       }

@@ -13,7 +13,7 @@ const drag_threshold = 4.0
 // there to ignore.
 type Gesture = idle | pressed(grab: F64) | dragging(grab: F64) | dropped
 
-pub view Piece(target: BreakRef, owner: Str, item: Break, ...button) {
+pub view Piece(target: BreakRef, owner: Str, item: Break, has_begun: Bool = false, ...button) {
   var gesture = Gesture.idle
   live is_held = hand.held == target
   live when = item.span()?.label() else "{length_label(item.length)}, not placed"
@@ -56,6 +56,7 @@ pub view Piece(target: BreakRef, owner: Str, item: Break, ...button) {
     id={hand.piece_id(target, item.start is not none)}
     aria-label="{owner}: {item.kind.label}, {@when}{if item.is_pinned { ", pinned" } else { "" }}"
     aria-pressed={@is_held}
+    disabled={has_begun}
     on.pointerdown={if event.button == 0 { @gesture = :pressed(event.x) }}
     on.pointermove={follow(event)}
     on.pointerup={release()}

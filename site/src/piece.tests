@@ -76,3 +76,23 @@ test "a held break leaves the next agent and the periods at risk in view" {
   expect devs.size == 3 and not bar.overlaps(tab.bounding_box(css(".attention")))
   expect tab.is_visible("Minutes added")
 }
+
+test "a drag stops at Now, and doesn't move a break that has begun" {
+  tab = open_desk(small_desk())
+  tab.type("Now", "09:30")
+  drag_lunch(tab, 36)
+  tab.pointer_up()
+  expect tab.is_visible("Ann: Lunch, 09:30–10:00")
+  tab.type("Now", "09:45")
+
+  // A test can't point at a disabled button, but it can at the row that's behind it.
+  tab.point_at(css(".track:has(.kind-lunch)"), middle_of(tab, 38), 15.0)
+  tab.pointer_down()
+  for slot in [39, 44] {
+    tab.point_at(css(".track:has(.kind-lunch)"), middle_of(tab, slot), 15.0)
+  }
+
+  expect tab.count(css(".hand-bar")) == 0
+  tab.pointer_up()
+  expect tab.is_visible("Ann: Lunch, 09:30–10:00")
+}

@@ -191,6 +191,27 @@ spec fn Shift.has_room(self, index: Size, start: Time) -> Bool {
   }
 }
 
+pub fn Shift.has_begun(self, item: Break, now: Time) -> Bool { item.start is some(start) and start < now }
+
+// Whether a break may be given this start, if no other is in the way.
+pub fn Shift.is_open(self, start: Time, length: Length, now: Time) -> Bool { start >= now }
+
+// A move that the lead may make, once the day has got as far as `now`.
+pub fn Shift.after_move(self, index: Size, start: Time?, now: Time) -> Shift? {
+  require index < @breaks.size
+  claim if result is some(moved) { @with_start(index, start) == moved }
+
+  // Any start from Now onward that has room will do, unless the break has begun.
+  claim (result is none)
+    == (@has_begun(@breaks[index], now)
+      or (start is some(time) and (time < now or not @has_room(index, time))))
+
+  item = @breaks[index]
+  if @has_begun(item, now) { return none }
+  if start is some(time) and not @is_open(time, item.length, now) { return none }
+  @with_start(index, start)
+}
+
 pub fn Shift.with_pin(self, index: Size, is_pinned: Bool) -> Shift {
   var changed = copy self
   changed.breaks[index].is_pinned = is_pinned

@@ -79,6 +79,7 @@
 }
 .during { position: absolute; top: 0.2rem; height: 1.5rem; border-radius: 5px }
 .on-shift { background: color-mix(in srgb, var(--calm) 18%, transparent) }
+.past { top: 0; height: 100%; background: color-mix(in srgb, var(--card) 55%, transparent); border-right: 2px solid var(--primary-text); border-radius: 0 }
 .on-loan {
   overflow: hidden;
   padding: 0 2px;

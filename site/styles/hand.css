@@ -19,7 +19,8 @@
 .track .piece { touch-action: pan-y }
 .piece svg { flex: none; width: 0.85rem; height: 0.85rem }
 .piece span { overflow: hidden; text-overflow: ellipsis; white-space: nowrap }
-.piece:hover { filter: brightness(1.15) }
+.piece:disabled { opacity: 0.5; cursor: not-allowed }
+.piece:enabled:hover { filter: brightness(1.15) }
 .piece[aria-pressed="true"] { z-index: 3; box-shadow: 0 0 0 2px var(--card), 0 0 0 4px var(--kind) }
 .piece .pin {
   position: absolute;
