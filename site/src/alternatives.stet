@@ -82,7 +82,7 @@ fn alternative_at(desk: Desk, held: BreakRef, absences: Absences, start: Time) -
   current = desk.agents[held.agent].shift
   shift = try held.day_with(desk, start)
   span = Span { from: start, to: start + current.breaks[held.item].length }
-  rank = Rank(absences, desk.rules, shift)
+  rank = Rank(absences, desk, shift)
   prove every slot in span.from..span.to {
     shift.hours.has(slot)
       and absences.during(span)[slot - span.from] == absences.estimate(shift, slot)
@@ -149,7 +149,7 @@ pub fn for_break(desk: Desk, held: BreakRef) -> List<Alternative> {
   for start in current.hours.from..current.hours.to {
     invariant every option in found {
       option.shift.has_breaks_of(current)
-        and option.rank.reflects(absences, option.shift)
+        and option.rank.reflects(absences, option.shift, desk.time_now())
         and (option.shift == current or not option.is_current)
     }
 

@@ -95,6 +95,13 @@ pub fn drawn_desk(seed: u32, has_fractions: Bool = false) -> Desk {
   desk
 }
 
+// A drawn desk, part of the way through its morning.
+pub fn replanned_desk(seed: u32) -> Desk {
+  var dice = random.new(seed +% 1), desk = drawn_desk(seed, has_fractions: true)
+  desk.set_now(morning.from + dice.below(9))
+  desk
+}
+
 pub const office_hours = Span { from: at(9), to: at(17) }
 
 // One line with a target of a minute, and an agent from 09:00 to 17:00 for each list of breaks.

@@ -6,7 +6,7 @@ import ./outlook { has_no_overload, has_no_risk, status_of }
 import ./rank { Rank }
 import ./shift { Shift }
 
-// A plan with no overload still has none, and one with no period at risk still has none.
+// From Now onward, a plan with no overload still has none, and likewise with periods at risk.
 pub spec fn does_no_harm(after: Desk, before: Desk) -> Bool {
   (has_no_overload(after) or not has_no_overload(before))
     and (has_no_risk(after) or not has_no_risk(before))
@@ -23,7 +23,8 @@ pub proof fn ranking_no_worse_does_no_harm(
 ) {
   require agent < desk.agents.size and day.hours == desk.agents[agent].shift.hours
   require absences.describes(desk, agent)
-  require rank.reflects(absences, day) and present_rank.reflects(absences, desk.agents[agent].shift)
+  require rank.reflects(absences, day, desk.time_now())
+  require present_rank.reflects(absences, desk.agents[agent].shift, desk.time_now())
   claim if rank <= present_rank { does_no_harm(desk.with_shift(agent, day), desk) }
 
   present = desk.agents[agent].shift

@@ -1,16 +1,17 @@
 // What suggestions prefer, worked out plainly from README.md. It shares only the Erlang C formula
 // and the headcounts with the code that it checks.
 import ./desk { Desk, Rules }
-import ./shift { Shift }
+import ./shift { Break, Shift }
 
 // Overload, waiting beyond the target, slots of spacing missed, and waiting. Lower is better.
 pub type Merit = (Int, Int, Int, Int)
 
-// How every line does through an agent's shift, if they work this day.
+// How every line does through what's left of an agent's shift, if they work this day.
 pub fn merit(desk: Desk, agent: Size, day: Shift) -> Merit {
   plan = desk.with_shift(agent, day)
   var overload = 0, beyond_target = 0, waiting = 0
   for slot in day.hours.from..day.hours.to {
+    if slot < (desk.now else 0) { continue }
     for index, agents in plan.headcounts(slot) {
       line = plan.lines[index]
       demand = line.demand(slot, plan.volume)
@@ -56,4 +57,30 @@ pub fn breaks_moved(before: Shift, after: Shift) -> Int {
   }
 
   moved
+}
+
+// Lower is better. Moves only settle a tie until Now is set, and then come before spacing.
+pub type Standing = (Int, Int, Int, Int, Int)
+
+pub fn standing(desk: Desk, agent: Size, day: Shift, original: Shift) -> Standing {
+  (overload, beyond_target, spacing, waiting) = merit(desk, agent, day)
+  moved = breaks_moved(original, day)
+  if desk.now is none { return (overload, beyond_target, spacing, waiting, moved) }
+  (overload, beyond_target, moved, spacing, waiting)
+}
+
+// The slots that a break takes.
+fn slots_of(item: Break) -> List<Int> {
+  start = item.start else return []
+  List.filled_by(item.length, i => start + i)
+}
+
+// Suggestions leave a break that has begun.
+pub fn must_stay(desk: Desk, day: Shift, item: Break) -> Bool {
+  slots_of(item).any(slot => slot < (desk.now else 0))
+}
+
+// Whether a break may be offered or suggested where it is.
+pub fn may_be_given(desk: Desk, day: Shift, item: Break) -> Bool {
+  slots_of(item).all(slot => slot >= (desk.now else 0))
 }

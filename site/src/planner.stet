@@ -2,6 +2,7 @@
 //
 // It walks through the shift a slot at a time. Two partial days that have taken the same breaks,
 // and worked for as long since a rest, have the same choices ahead, so only the better is kept.
+// The breaks that are fixed count as taken from the outset, and it walks through their slots.
 import ./clock { Span, Time }
 import ./comfort { lunch_give, stretch_awkwardness, timing_awkwardness }
 import ./cost { Absences }
@@ -32,29 +33,35 @@ type Drafts = Map<Progress, Draft>
 pub type Planner {
   shift: Shift,
   rules: Rules,
+  now: Time?,
   pub readonly absences: Absences,
-  must_follow: List<Int>,
+  must_follow: List<Int> = [],
 }
 
 // `shift` is the day that the lead gave the agent, so that moves are counted from there.
 pub fn Planner.new(desk: Desk, agent: Size, shift: Shift) -> Planner {
-  must_follow = List.filled_by(shift.breaks.size, index => earlier_twins(shift.breaks, index))
-  Planner { shift, rules: desk.rules, absences: Absences(desk, agent), must_follow }
+  var planner = Planner { shift, rules: desk.rules, now: desk.now, absences: Absences(desk, agent) }
+  planner.must_follow = List.filled_by(shift.breaks.size, index => planner.earlier_twins(index))
+  planner
 }
 
-fn are_twins(one: Break, other: Break) -> Bool {
+fn Planner.is_fixed(self, item: Break) -> Bool { @shift.is_fixed(item, @now else 0) }
+
+fn Planner.are_twins(self, one: Break, other: Break) -> Bool {
   one.kind == other.kind
     and one.length == other.length
     and not one.is_pinned
     and not other.is_pinned
+    and not @is_fixed(one)
+    and not @is_fixed(other)
 }
 
 // Swapping twins gives the same day, so only their present order is tried.
-fn earlier_twins(breaks: [Break], index: Size) -> Int {
-  item = breaks[index]
+fn Planner.earlier_twins(self, index: Size) -> Int {
+  item = @shift.breaks[index]
   var bits = 0
-  for i, other in breaks {
-    if not are_twins(item, other) { continue }
+  for i, other in @shift.breaks {
+    if not @are_twins(item, other) { continue }
     if (other.start else 0, i) < (item.start else 0, index) { bits |= 1 << i }
   }
 
@@ -65,17 +72,22 @@ fn earlier_twins(breaks: [Break], index: Size) -> Int {
 pub fn Planner.best_starts(self) -> List<Time>? {
   hours = @shift.hours
   var reached = List.filled(hours.to + 1, Drafts())
-  reached[hours.from][Progress {}] = Draft { starts: List.filled(@shift.breaks.size, hours.from) }
+  starts: List<Time> = @shift.breaks.map(item => item.start else hours.from)
+  reached[hours.from][Progress { taken: @fixed_bits() }] = Draft { starts }
+  fixed = @shift.with_only(item => @is_fixed(item))
 
-  for now in hours.from..hours.to {
-    for progress, draft in replace(edit reached[now], Drafts()) {
-      if progress.worked < @rules.longest_stretch {
-        offer(edit reached[now + 1], Progress { ..progress, worked: progress.worked + 1 }, draft)
+  for slot in hours.from..hours.to {
+    (is_resting, is_free) = (fixed.is_resting(slot), fixed.is_on_phones(slot))
+    for progress, draft in replace(edit reached[slot], Drafts()) {
+      if is_resting {
+        offer(edit reached[slot + 1], Progress { ..progress, worked: 0 }, draft)
+      } else if progress.worked < @rules.longest_stretch {
+        offer(edit reached[slot + 1], Progress { ..progress, worked: progress.worked + 1 }, draft)
       }
 
       for index, item in @shift.breaks {
-        if not @can_start(index, now, progress) { continue }
-        span = Span { from: now, to: now + item.length }
+        if not is_free or not @can_start(index, slot, progress) { continue }
+        span = Span { from: slot, to: slot + item.length }
         offer(edit reached[span.to], @after(index, progress), @extend(draft, progress, index, span))
       }
     }
@@ -84,16 +96,26 @@ pub fn Planner.best_starts(self) -> List<Time>? {
   @with_twins_in_place(try @best_finished(reached[hours.to]))
 }
 
+fn Planner.fixed_bits(self) -> Int {
+  var bits = 0
+  for i, item in @shift.breaks {
+    if @is_fixed(item) { bits |= 1 << i }
+  }
+
+  bits
+}
+
 fn offer(edit drafts: Drafts, progress: Progress, draft: Draft) {
   if drafts.get(progress) is some(known) and known.score <= draft.score { return }
   drafts[progress] = draft
 }
 
-fn Planner.can_start(self, index: Size, now: Int, progress: Progress) -> Bool {
+fn Planner.can_start(self, index: Size, slot: Time, progress: Progress) -> Bool {
   item = @shift.breaks[index]
-  if progress.taken & (1 << index) != 0 or now + item.length > @shift.hours.to { return false }
+  if progress.taken & (1 << index) != 0 or slot + item.length > @shift.hours.to { return false }
   if @must_follow[index] & ~progress.taken != 0 { return false }
-  if item.pinned_start() is some(start) and start != now { return false }
+  if item.pinned_start() is some(start) and start != slot { return false }
+  if not @shift.is_open(slot, item.length, @now else 0) { return false }
   item.kind.is_rest or progress.worked + item.length <= @rules.longest_stretch
 }
 
@@ -110,19 +132,24 @@ fn Planner.extend(self, take draft: Draft, progress: Progress, index: Size, span
   draft.score.rank.awkwardness += timing_awkwardness(@rules, @shift.hours, item.kind, span)
   draft.score.strain += timing_awkwardness(@rules, @shift.hours, item.kind, span, give: lunch_give)
   if item.kind.is_rest { draft.score.end_stretch(@rules, progress.worked) }
-  if not @was_start_of(item, span.from) { draft.score.moves += 1 }
+  if not @was_start_of(item, span.from) {
+    draft.score.moves += 1
+    draft.score.rank.add_moves(@now, 1)
+  }
+
   draft
 }
 
 // Taking a twin's start is no move, since `with_twins_in_place` gives it back to the twin.
 fn Planner.was_start_of(self, item: Break, start: Time) -> Bool {
-  item.start == start or @shift.breaks.any(other => are_twins(item, other) and other.start == start)
+  item.start == start
+    or @shift.breaks.any(other => @are_twins(item, other) and other.start == start)
 }
 
 fn Planner.with_twins_in_place(self, take starts: List<Time>) -> List<Time> {
   for index, item in @shift.breaks {
     for i, other in @shift.breaks {
-      if are_twins(item, other) and item.start == starts[i] { starts.swap(index, i) }
+      if @are_twins(item, other) and item.start == starts[i] { starts.swap(index, i) }
     }
   }
 

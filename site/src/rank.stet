@@ -1,31 +1,45 @@
 // The order in which both Suggest breaks and the star prefer one day to another.
+import ./clock { Time }
 import ./comfort { awkwardness }
 import ./cost { Absences, Cost, cost_of }
-import ./desk { Rules }
+import ./desk { Desk }
 import ./outlook { Status }
 import ./shift { Shift }
 
 // Lower is better, and the fields count in this order. So good spacing is worth some waiting, but
-// only while the line meets its target.
-pub data Rank { overload: Int = 0, lateness: Int = 0, awkwardness: Int = 0, waiting: Int = 0 }
+// only while the line meets its target. `upheaval` is only for Suggest breaks, once Now is set.
+pub data Rank {
+  overload: Int = 0,
+  lateness: Int = 0,
+  upheaval: Int = 0,
+  awkwardness: Int = 0,
+  waiting: Int = 0,
+}
+
 Rank is Ordered
 
-// A whole day's rank, from its spacing and from the agent's line in each slot of their shift.
-pub fn Rank.new(absences: Absences, rules: Rules, day: Shift) -> Rank {
-  claim result.reflects(absences, day)
+// A whole day's rank, from its spacing and from the agent's line in each slot that's left of it.
+pub fn Rank.new(absences: Absences, desk: Desk, day: Shift) -> Rank {
+  claim result.reflects(absences, day, desk.time_now())
 
-  var rank = Rank { awkwardness: awkwardness(rules, day) }
-  for slot in day.hours.from..day.hours.to {
+  now = desk.time_now()
+  var rank = Rank { awkwardness: awkwardness(desk.rules, day) }
+  for slot in max(day.hours.from, now)..day.hours.to {
     invariant rank.overload >= 0 and rank.lateness >= 0
 
     // No cost is negative, so a total stays at 0 only until its first slot in trouble.
-    invariant (rank.overload == 0) == is_never(:overloaded, absences, day, slot)
-      and (rank.lateness == 0) == is_never(:late, absences, day, slot)
+    invariant (rank.overload == 0) == is_never(:overloaded, absences, day, now, slot)
+      and (rank.lateness == 0) == is_never(:late, absences, day, now, slot)
 
     rank.add(cost_of(absences.estimate(day, slot)))
   }
 
   rank
+}
+
+// Once the day has started, each break that moves means telling someone, so spacing isn't worth it.
+pub fn Rank.add_moves(edit self, now: Time?, moves: Int) {
+  if now is not none { @upheaval += moves }
 }
 
 pub fn Rank.add(edit self, cost: Cost) {
@@ -34,14 +48,14 @@ pub fn Rank.add(edit self, cost: Cost) {
   @waiting += cost.waiting
 }
 
-// The rank has no overload just when the agent's line has none that day, and likewise lateness.
-pub spec fn Rank.reflects(self, absences: Absences, day: Shift) -> Bool {
+// The rank has no overload just when the agent's line has none from `now`, and likewise lateness.
+pub spec fn Rank.reflects(self, absences: Absences, day: Shift, now: Time) -> Bool {
   @overload >= 0
     and @lateness >= 0
-    and (@overload == 0) == is_never(:overloaded, absences, day, day.hours.to)
-    and (@lateness == 0) == is_never(:late, absences, day, day.hours.to)
+    and (@overload == 0) == is_never(:overloaded, absences, day, now, day.hours.to)
+    and (@lateness == 0) == is_never(:late, absences, day, now, day.hours.to)
 }
 
-spec fn is_never(status: Status, absences: Absences, day: Shift, until: Int) -> Bool {
-  every slot in day.hours.from..until { absences.estimate(day, slot).status() != status }
+spec fn is_never(status: Status, absences: Absences, day: Shift, now: Time, until: Int) -> Bool {
+  every slot in max(day.hours.from, now)..until { absences.estimate(day, slot).status() != status }
 }

@@ -1,22 +1,35 @@
 // Suggest breaks and the star, against trying every choice.
 import ./alternatives { BreakRef, best, for_break }
 import ./desk { Desk, Rules }
-import ./fixtures { drawn_desk, morning }
-import ./model { Merit, breaks_moved, merit, shortfall }
+import ./fixtures { drawn_desk, morning, replanned_desk }
+import ./model { may_be_given, merit, must_stay, shortfall, standing }
 import ./shift { Break, Shift }
 import ./suggest { suggest_breaks }
 
-fn every_start(day: Shift, item: Size) -> List<Shift> {
+fn each_kind_of_desk(seed: u32) -> List<Desk> {
+  [drawn_desk(seed), drawn_desk(seed, has_fractions: true), replanned_desk(seed)]
+}
+
+fn every_start(desk: Desk, day: Shift, item: Size) -> List<Shift> {
+  if must_stay(desk, day, day.breaks[item]) { return [] }
   List
     .filled_by(12, offset => morning.from + offset)
     .filter_map(start => day.with_start(item, start))
+    .filter(moved => may_be_given(desk, moved, moved.breaks[item]))
 }
 
-fn every_day(day: Shift) -> List<Shift> {
-  pins = day.breaks.map(item => Break { ..item, start: item.pinned_start() })
-  var days: List<Shift> = [Shift.keeping_what_fits(morning, pins)]
-  for i, item in pins {
-    if item.start is none { days = days.flat_map(partial => every_start(partial, i)) }
+fn every_day(desk: Desk, day: Shift) -> List<Shift> {
+  var bare = copy day
+  for i, item in day.breaks {
+    if item.is_pinned or must_stay(desk, day, item) { continue }
+    bare = bare.with_start(i, none) else panic("unplacing needs no room")
+  }
+
+  var days: List<Shift> = [bare]
+  for i, item in bare.breaks {
+    if item.start is none {
+      days = days.flat_map(partial => every_start(desk, partial, i))
+    }
   }
 
   days
@@ -29,17 +42,12 @@ fn choices(rules: Rules, days: [Shift], present: Shift) -> List<Shift> {
   rested.filter(day => day == present or shortfall(rules, day, 4) == closest)
 }
 
-// In a tie, the better day is the one that moves fewer of the breaks that the lead had.
-fn standing(plan: Desk, agent: Size, day: Shift, original: Shift) -> (Merit, Int) {
-  (merit(plan, agent, day), breaks_moved(original, day))
-}
-
 test "after Suggest breaks, each agent has one of their choices, and none is better" (seed: u32) {
-  desk = drawn_desk(seed, has_fractions: each(false, true))
+  desk = each_kind_of_desk(seed)[each(0..3)]
   plan = suggest_breaks(desk)
   for index, agent in desk.agents {
     given = plan.agents[index].shift
-    days = choices(desk.rules, every_day(agent.shift), agent.shift)
+    days = choices(desk.rules, every_day(desk, agent.shift), agent.shift)
     match days.map(day => standing(plan, index, day, agent.shift)).min() {
       some(least) => expect days.has(given) and standing(plan, index, given, agent.shift) == least
       none => expect given == agent.shift
@@ -48,10 +56,10 @@ test "after Suggest breaks, each agent has one of their choices, and none is bet
 }
 
 test "the star is the best of a break's choices, and the earliest in a tie" (seed: u32) {
-  desk = drawn_desk(seed, has_fractions: each(false, true))
+  desk = each_kind_of_desk(seed)[each(0..3)]
   for index, agent in desk.agents {
     for item in 0..agent.shift.breaks.size {
-      days = choices(desk.rules, every_start(agent.shift, item), agent.shift)
+      days = choices(desk.rules, every_start(desk, agent.shift, item), agent.shift)
       star = best(for_break(desk, BreakRef { agent: index, item }), desk.rules.longest_stretch)
       expect star?.shift == days.min_by(day => merit(desk, index, day))
     }

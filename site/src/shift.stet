@@ -193,6 +193,9 @@ spec fn Shift.has_room(self, index: Size, start: Time) -> Bool {
 
 pub fn Shift.has_begun(self, item: Break, now: Time) -> Bool { item.start is some(start) and start < now }
 
+// Suggestions leave such a break as it is.
+pub fn Shift.is_fixed(self, item: Break, now: Time) -> Bool { @has_begun(item, now) }
+
 // Whether a break may be given this start, if no other is in the way.
 pub fn Shift.is_open(self, start: Time, length: Length, now: Time) -> Bool { start >= now }
 
@@ -216,6 +219,10 @@ pub fn Shift.with_pin(self, index: Size, is_pinned: Bool) -> Shift {
   var changed = copy self
   changed.breaks[index].is_pinned = is_pinned
   changed
+}
+
+pub fn Shift.with_only(self, is_kept: fn(Break) -> Bool) -> Shift {
+  Shift { ..self, breaks: @breaks.filter(is_kept) }
 }
 
 // The two shifts have the same hours and the same breaks, each at its full length.

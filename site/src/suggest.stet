@@ -2,6 +2,7 @@
 import ./agent { Agent }
 import ./clock { Length, Time }
 import ./comfort { timing_awkwardness }
+import ./cost { Absences }
 import ./desk { Desk }
 import ./harm { does_no_harm, ranking_no_worse_does_no_harm }
 import ./planner { Planner }
@@ -12,22 +13,30 @@ import ./shift { Break, Shift }
 const most_rounds = 10
 
 // What any day that's suggested has to be, compared with the day that it replaces.
-pub spec fn is_fair(suggested: Shift, original: Shift, longest_stretch: Length) -> Bool {
+pub spec fn is_fair(suggested: Shift, original: Shift, longest_stretch: Length, now: Time) -> Bool {
   suggested.has_breaks_of(original)
     and suggested.rests_often_enough(longest_stretch)
     and every i in 0..original.breaks.size {
       suggested.breaks[i].start is not none
         and (original.breaks[i].pinned_start() is none or suggested.breaks[i] == original.breaks[i])
+        and (suggested.breaks[i] == original.breaks[i]
+          or (suggested.breaks[i].start is some(start)
+            and may_move(original, original.breaks[i], start, now)))
     }
 }
 
-fn checked(original: Shift, starts: [Time], longest_stretch: Length) -> Shift? {
+fn may_move(shift: Shift, item: Break, start: Time, now: Time) -> Bool {
+  not shift.is_fixed(item, now) and shift.is_open(start, item.length, now)
+}
+
+fn checked(original: Shift, starts: [Time], longest_stretch: Length, now: Time) -> Shift? {
   require starts.size == original.breaks.size
-  claim if result is some(shift) { is_fair(shift, original, longest_stretch) }
+  claim if result is some(shift) { is_fair(shift, original, longest_stretch, now) }
 
   var breaks = List<Break>()
   for i, item in original.breaks {
     if item.pinned_start() is some(start) and start != starts[i] { return none }
+    if item.start != starts[i] and not may_move(original, item, starts[i], now) { return none }
     breaks.push(Break { ..item, start: starts[i] })
   }
 
@@ -43,7 +52,7 @@ fn best_day(plan: Desk, index: Size, original: Shift) -> Shift {
   proved require index < plan.agents.size and original.hours == plan.agents[index].shift.hours
   claim result == present
     or result == original
-    or is_fair(result, original, plan.rules.longest_stretch)
+    or is_fair(result, original, plan.rules.longest_stretch, plan.time_now())
   claim if result != present and present.is_complete(plan.rules.longest_stretch) {
     result.is_complete(plan.rules.longest_stretch)
       and does_no_harm(plan.with_shift(index, result), plan)
@@ -53,8 +62,9 @@ fn best_day(plan: Desk, index: Size, original: Shift) -> Shift {
   planner = Planner(plan, index, original)
   var best = plan.agents[index].shift
   starts = planner.best_starts() else return best
-  proposed = checked(original, starts, limit) else panic("the planner keeps to the rules")
-  var best_rank = Rank(planner.absences, plan.rules, best)
+  proposed =
+    checked(original, starts, limit, plan.time_now()) else panic("the planner keeps to the rules")
+  var best_rank = rank_of(best, original, plan, planner.absences)
   spec present_rank = best_rank
   for day in [original, proposed] {
     invariant if present.is_complete(limit) {
@@ -62,7 +72,7 @@ fn best_day(plan: Desk, index: Size, original: Shift) -> Shift {
     }
 
     if not day.is_complete(limit) { continue }
-    rank = Rank(planner.absences, plan.rules, day)
+    rank = rank_of(day, original, plan, planner.absences)
     is_better = (rank, moves_between(original, day)) < (best_rank, moves_between(original, best))
     if is_better or not best.is_complete(limit) { (best, best_rank) = (day, rank) }
   }
@@ -71,14 +81,20 @@ fn best_day(plan: Desk, index: Size, original: Shift) -> Shift {
   best
 }
 
+fn rank_of(day: Shift, original: Shift, plan: Desk, absences: Absences) -> Rank {
+  claim result.reflects(absences, day, plan.time_now())
+
+  var rank = Rank(absences, plan, day)
+  rank.add_moves(plan.now, moves_between(original, day))
+  rank
+}
+
 // Gives each agent in turn their best day, until nobody's changes. Someone whose breaks can't keep
 // to the longest stretch is left as they are.
 pub fn suggest_breaks(desk: Desk) -> Desk {
   claim result.lines == desk.lines and result.rules == desk.rules and result.volume == desk.volume
-  claim result.agents.size == desk.agents.size
-  claim every i in 0..desk.agents.size {
-    is_kept_or_fair(result.agents[i], desk.agents[i], desk.rules.longest_stretch)
-  }
+  claim result.now == desk.now and result.agents.size == desk.agents.size
+  claim every i in 0..desk.agents.size { is_kept_or_fair(result.agents[i], desk.agents[i], desk) }
 
   claim if is_complete(desk) { does_no_harm(result, desk) }
 
@@ -111,15 +127,15 @@ spec fn keeps_days_fair(plan: Desk, desk: Desk) -> Bool {
   plan.lines == desk.lines
     and plan.rules == desk.rules
     and plan.volume == desk.volume
+    and plan.now == desk.now
     and plan.agents.size == desk.agents.size
-    and every i in 0..desk.agents.size {
-      is_kept_or_fair(plan.agents[i], desk.agents[i], desk.rules.longest_stretch)
-    }
+    and every i in 0..desk.agents.size { is_kept_or_fair(plan.agents[i], desk.agents[i], desk) }
 }
 
-pub spec fn is_kept_or_fair(after: Agent, before: Agent, longest_stretch: Length) -> Bool {
+pub spec fn is_kept_or_fair(after: Agent, before: Agent, desk: Desk) -> Bool {
   after == Agent { ..before, shift: after.shift }
-    and (after.shift == before.shift or is_fair(after.shift, before.shift, longest_stretch))
+    and (after.shift == before.shift
+      or is_fair(after.shift, before.shift, desk.rules.longest_stretch, desk.time_now()))
 }
 
 // How many breaks have a different start in a suggestion than they had on the desk.

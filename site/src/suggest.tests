@@ -2,7 +2,7 @@ import ./clock { Span, at }
 import ./erlang { CallCount }
 import ./line { Line, typical_day }
 import ./fixtures {
-  breaks_due, long_rush, morning_shift, office_desk, office_hours, paired_desk, rush_desk,
+  breaks_due, long_rush, mail, morning_shift, office_desk, office_hours, paired_desk, rush_desk,
   short_rush, small_desk,
 }
 import ./model { merit, shortfall }
@@ -125,4 +125,51 @@ test "two agents on a quiet line are never both away" (total: QuietTotal) {
   plan = suggest_breaks(desk)
   expect plan.agents.all(agent => agent.shift.unplaced_count() == 0)
   for slot in office_hours.from..office_hours.to { expect plan.headcounts(slot)[0] > 0 }
+}
+
+// Ann's break isn't placed, and she has to have it by 12:00. It's quietest at 11:45.
+fn late_break_desk(now: Time) -> Desk {
+  var desk = office_desk(
+    [],
+    slot => CallCount(if slot == 47 { 1 } else if 46 <= slot <= 48 { 2 } else { 0 }),
+  )
+  for (id, name, from, breaks) in [
+    (1, "Ann", at(9), breaks_due[..1]),
+    (2, "Bob", at(11), breaks_due[..0]),
+  ] {
+    shift = Shift.keeping_what_fits(Span { from, to: at(14) }, breaks)
+    desk.put_agent(Agent { id, name, home: mail, shift })
+  }
+
+  desk.set_now(now)
+  desk
+}
+
+test "work before Now counts toward a stretch" {
+  expect suggest_breaks(late_break_desk(at(11, minute: 30))).agents[0].shift.breaks[0].start
+    == at(11, minute: 45)
+  too_late = late_break_desk(at(12, minute: 15))
+  expect suggest_breaks(too_late) == too_late
+}
+
+test "once Now is set, no break moves just for spacing or a shorter wait" {
+  var desk = paired_desk(6)
+  expect suggest_breaks(desk) != desk
+  desk.set_now(each(at(0), at(9), at(12)))
+  expect suggest_breaks(desk) == desk
+}
+
+test "whoever on the sample goes home at noon, the morning isn't rewritten" {
+  var desk = sample_desk()
+  agent = copy desk.agents[each(0..20)]
+  hours = Span { from: agent.shift.hours.from, to: at(12) }
+  desk.put_agent(Agent { ..agent, shift: Shift.keeping_what_fits(hours, agent.shift.breaks) })
+  desk.set_now(at(12))
+  plan = suggest_breaks(desk)
+  expect plan != desk
+  for index, before in desk.agents {
+    for slot in 0..at(12) {
+      expect plan.agents[index].line_at(slot) == before.line_at(slot)
+    }
+  }
 }
