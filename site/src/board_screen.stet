@@ -5,11 +5,12 @@ import ./agent { Agent }
 import ./board { Board }
 import ./erlang { Volume }
 import ./hand
+import ./move_list { MoveList }
 import ./now_view { NowBar, QueueWarning }
 import ./plan
 import ./risk_panel { RiskPanel }
 import ./rules_form { RulesForm }
-import ./suggest { count_moves, given_odd_lunches, suggest_breaks }
+import ./suggest { given_odd_lunches, list_moves, suggest_breaks }
 import ./summary_view { LeftOutNote, SummaryFigures }
 
 const volumes: List<Volume> = [80, 90, 100, 110, 120, 130, 150]
@@ -41,6 +42,7 @@ pub view BoardScreen() {
     <div class="stack">
       <NowBar/>
       <QueueWarning/>
+      <MoveList/>
       <p class="hint">
         <Icon name={icons.pointer}/>
         "Click or drag any break "
@@ -70,14 +72,15 @@ fn volume_label(volume: Volume) -> Text {
 fn apply_suggestion() {
   hand.let_go()
   suggestion = suggest_breaks(plan.current)
-  moves = count_moves(plan.current, suggestion)
+  moves = list_moves(plan.current, suggestion)
   displaced = given_odd_lunches(plan.current, suggestion)
   plan.set(suggestion)
-  if moves == 0 {
+  if suggestion.now is not none { move_list.show(moves) }
+  if moves.is_empty() {
     toasts.show("No better places were found.")
   } else {
     toasts.show(
-      "Moved {moves.with_noun("break", "breaks")}. Undo brings back your plan.",
+      "Moved {Int(moves.size).with_noun("break", "breaks")}. Undo brings back your plan.",
       kind: :success,
     )
   }

@@ -7,7 +7,7 @@ import ./desk { Desk }
 import ./harm { does_no_harm, ranking_no_worse_does_no_harm }
 import ./planner { Planner }
 import ./rank { Rank }
-import ./shift { Break, Shift }
+import ./shift { Break, Kind, Shift }
 
 // Each round can only improve the plan, and the later ones gain very little.
 const most_rounds = 10
@@ -138,11 +138,18 @@ pub spec fn is_kept_or_fair(after: Agent, before: Agent, desk: Desk) -> Bool {
       or is_fair(after.shift, before.shift, desk.rules.longest_stretch, desk.time_now()))
 }
 
-// How many breaks have a different start in a suggestion than they had on the desk.
-pub fn count_moves(desk: Desk, suggestion: Desk) -> Int {
-  var moves = 0
+pub data Move { name: Text, kind: Kind, from: Time?, to: Time? }
+
+// The breaks that have a different start in a suggestion than they had on the desk.
+pub fn list_moves(desk: Desk, suggestion: Desk) -> List<Move> {
+  var moves = List<Move>()
   for index, agent in desk.agents {
-    moves += moves_between(agent.shift, suggestion.agents[index].shift)
+    for i, item in agent.shift.breaks {
+      to = suggestion.agents[index].shift.breaks[i].start
+      if to != item.start {
+        moves.push(Move { name: agent.name, kind: item.kind, from: item.start, to })
+      }
+    }
   }
 
   moves

@@ -16,7 +16,7 @@ test "suggestions clear the small desk's overload, and place the training" {
 
   // There are five slots away from the phones in all, and no two are at once.
   expect (summarize(plan).overloaded_slots, summarize(plan).late_slots) == (0, 5)
-  expect count_moves(small_desk(), plan) == 2
+  expect list_moves(small_desk(), plan).size == 2
 }
 
 test "pinned breaks stay, even in an overload" {

@@ -26,6 +26,12 @@
 .attention li button { min-height: 0; padding: 0; font-size: inherit; text-align: start; white-space: normal }
 .attention li .plain { font-weight: 650 }
 
+/* What the last suggestion moved, which is over the board. */
+.moves { padding: 0.6rem 1rem; background: var(--card); border: 1px solid var(--border); border-radius: 0.75rem }
+.moves h2 { margin: 0 0 0.25rem; font-size: 1rem }
+.moves ul { margin: 0; padding: 0; columns: 19rem; list-style: none; overflow-wrap: anywhere }
+.moves li { margin: 0 }
+
 @media screen and (min-width: 83rem) {
   .workspace { grid-template-columns: minmax(0, 1fr) 17rem }
   .attention { position: sticky; top: 1rem; max-height: calc(100dvh - 2rem); overflow-y: auto }

@@ -1,0 +1,27 @@
+import test_tabs { css }
+import ./fixtures { open_desk, small_desk }
+
+with test_tabs
+
+test "once Now is set, each move is listed until the plan next changes" {
+  var desk = small_desk(), line = copy desk.lines[0]
+  for slot in [44, 46, 47] { line.calls[slot] = 1 }
+  desk.put_line(line)
+  tab = open_desk(desk)
+  tab.type("Now", "10:15")
+  for target in ["Suggest breaks", "Day cards", "Board"] { tab.click(target) }
+
+  // Ann's lunch has begun. Bob's break leaves it, and he and Cy get the quiet slots.
+  expect tab.texts(css(".moves li"))
+    == ["Bob: Break, 10:15 → 11:00", "Cy: Training, not placed → 11:30"]
+  expect tab.is_visible("Bob: Break, 11:00–11:15") and tab.is_visible("Cy: Training, 11:30–12:00")
+  tab.click("Undo")
+  expect tab.count(css(".moves")) == 0
+}
+
+test "before the day has started, moves are only counted" {
+  tab = open_desk(small_desk())
+  tab.click("Suggest breaks")
+  expect tab.is_visible("Moved 2 breaks. Undo brings back your plan.")
+    and tab.count(css(".moves")) == 0
+}
