@@ -40,17 +40,19 @@ pub Agent is Json {
   fn upgrade(take saved: AgentV1) -> Agent { saved.upgraded() }
 }
 
-// From the lead's side: a loan that's drawn on the board is one that's counted, except for breaks.
+// From the lead's side: a loan that's drawn on the board is one that's counted, except for breaks
+// and time off.
 pub proof fn every_loan_counts(agent: Agent, index: Size, slot: Int) {
   require index < agent.loans.size and agent.loans[index].span.has(slot)
   claim agent.line_at(slot) == agent.loans[index].line
+    or agent.shift.is_off(slot)
     or any item in agent.shift.breaks { item.covers(slot) }
 }
 
 // The id of the one line that the agent answers in a slot, if there is one.
 pub fn Agent.line_at(self, slot: Int) -> Int? {
   claim (result is not none)
-    == (@shift.hours.has(slot) and every item in @shift.breaks { not item.covers(slot) })
+    == (@shift.hours.has(slot) and not @shift.is_off(slot) and every item in @shift.breaks { not item.covers(slot) })
   claim if result is some(line) { line == @home or @also_knows.has(line) }
 
   if @shift.is_on_phones(slot) { @post_at(slot) } else { none }

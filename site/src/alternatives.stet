@@ -22,6 +22,16 @@ pub fn BreakRef.has_begun(self, desk: Desk) -> Bool {
   shift.has_begun(shift.breaks[@item], desk.time_now())
 }
 
+pub fn BreakRef.is_excused(self, desk: Desk) -> Bool {
+  shift = desk.agents[@agent].shift
+  shift.is_excused(shift.breaks[@item])
+}
+
+// The break is placed, and its present start is one of those that are offered.
+spec fn BreakRef.may_stay(self, desk: Desk) -> Bool {
+  desk.agents[@agent].shift.breaks[@item].start is not none and not @has_begun(desk) and not @is_excused(desk)
+}
+
 pub data Alternative {
   span: Span,
   // The agent's day with the break here.
@@ -116,8 +126,7 @@ fn alternative_at(desk: Desk, held: BreakRef, absences: Absences, start: Time) -
 pub fn for_break(desk: Desk, held: BreakRef) -> List<Alternative> {
   require held.agent < desk.agents.size and held.item < desk.agents[held.agent].shift.breaks.size
   claim every option in result { option.shift.has_breaks_of(desk.agents[held.agent].shift) }
-  claim if desk.agents[held.agent].shift.breaks[held.item].start is not none
-      and not held.has_begun(desk) {
+  claim if held.may_stay(desk) {
     any here in result { here.is_current }
   }
 
@@ -161,7 +170,7 @@ pub fn for_break(desk: Desk, held: BreakRef) -> List<Alternative> {
 
     invariant if current.breaks[held.item].start is some(origin)
         and origin < start
-        and not held.has_begun(desk) {
+        and held.may_stay(desk) {
       any here in found { here.is_current }
     }
 
@@ -206,13 +215,19 @@ pub fn best(options: [Alternative], longest_stretch: Length) -> Alternative? {
   choices.min_by(option => option.rank)
 }
 
+// An excused break costs callers nothing where it is, and suggestions leave it there.
+pub fn star(desk: Desk, held: BreakRef, options: [Alternative]) -> Alternative? {
+  if held.is_excused(desk) { none } else { best(options, desk.rules.longest_stretch) }
+}
+
 pub proof fn the_star_does_no_harm(desk: Desk, held: BreakRef) {
   require held.agent < desk.agents.size and held.item < desk.agents[held.agent].shift.breaks.size
   require desk.agents[held.agent].shift.is_complete(desk.rules.longest_stretch)
-  require not held.has_begun(desk)
   claim if for_break(desk, held) returns options {
-    best(options, desk.rules.longest_stretch) is some(star)
-      and does_no_harm(desk.with_shift(held.agent, star.shift), desk)
+    match star(desk, held, options) {
+      some(starred) => held.may_stay(desk) and does_no_harm(desk.with_shift(held.agent, starred.shift), desk)
+      none => not held.may_stay(desk)
+    }
   }
 }
 

@@ -47,7 +47,11 @@ action copy_card(agent: Agent) {
 }
 
 fn duty_class(duty: Duty) -> HtmlName {
-  if duty is :away(kind) { "away kind-{kind.name}" } else { "answering" }
+  match duty {
+    :phones(_) => "answering"
+    :away(kind) => "away kind-{kind.name}"
+    :off => "away kind-off"
+  }
 }
 
 view DayCard(agent: Agent) {
@@ -83,10 +87,10 @@ view DayCard(agent: Agent) {
           class.lent={entry.duty is :phones(line) and line != agent.home}
         >
           <span>"{entry.span.label()} "</span>
-          if entry.duty is :away(kind) {
-            <KindIcon kind={kind}/>
-          } else {
-            <Icon name={icons.headset}/>
+          match entry.duty {
+            :phones(_) => <Icon name={icons.headset}/>
+            :away(kind) => <KindIcon kind={kind}/>
+            :off => <Icon name={icons.door_open}/>
           }
           {entry.duty.label(plan.current)}
         </li>

@@ -19,13 +19,19 @@ pub fn timing_awkwardness(rules: Rules, hours: Span, kind: Kind, span: Span, giv
 }
 
 pub fn awkwardness(rules: Rules, shift: Shift, give: Int = 0) -> Int {
-  var total = 0, rested_until: Int = shift.hours.from
-  for item in shift.breaks.sorted_by(it => it.start else 0) {
+  var total = 0, rests: List<Span> = if shift.time_off is some(off) { [off] } else { [] }
+  for item in shift.breaks {
     span = item.span() else continue
-    if not item.kind.is_rest { continue }
-    total += stretch_awkwardness(rules, span.from - rested_until)
+    if not item.kind.is_rest or shift.is_excused(item) { continue }
     total += timing_awkwardness(rules, shift.hours, item.kind, span, give: give)
-    rested_until = span.to
+    rests.push(span)
+  }
+
+  // A break that was cut short runs into the time off, and the two are one rest.
+  var rested_until: Int = shift.hours.from
+  for rest in rests.sorted_by(it => it.from) {
+    if rest.from >= rested_until { total += stretch_awkwardness(rules, rest.from - rested_until) }
+    rested_until = max(rested_until, rest.to)
   }
 
   total + stretch_awkwardness(rules, shift.hours.to - rested_until)

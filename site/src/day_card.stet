@@ -4,10 +4,11 @@ import ./clock { Span }
 import ./desk { Desk }
 import ./shift { Kind }
 
-pub type Duty = phones(line: Int) | away(Kind)
+pub type Duty = phones(line: Int) | away(Kind) | off
 pub data Entry { span: Span, duty: Duty }
 
 fn duty_at(agent: Agent, slot: Int) -> Duty {
+  if agent.shift.is_off(slot) { return :off }
   match agent.shift.breaks.first_where(item => item.covers(slot)) {
     some(item) => :away(item.kind)
     none => :phones(agent.post_at(slot))
@@ -24,8 +25,11 @@ pub fn entries(agent: Agent) -> List<Entry> {
     every slot in entry.span.from..entry.span.to { agent.line_at(slot) == entry.duty.line() }
   }
 
-  // It names each break for what it is, and each entry starts as the one before it ends.
+  // It names each break and any time off for what it is, and each entry starts as the one before it ends.
   claim every entry in result { entry.names_its_break(agent) }
+  claim every entry in result {
+    every slot in entry.span.from..entry.span.to { (entry.duty is :off) == agent.shift.is_off(slot) }
+  }
   claim every i in 1..result.size { result[i - 1].span.to == result[i].span.from }
 
   var found = List<Entry>()
@@ -58,6 +62,7 @@ pub fn Duty.label(self, desk: Desk) -> Text {
   match self {
     :phones(line) => "{desk.line_name(line)} calls"
     :away(kind) => kind.label
+    :off => "Off"
   }
 }
 
@@ -65,9 +70,9 @@ pub fn Duty.label(self, desk: Desk) -> Text {
 pub fn cautions(desk: Desk, agent: Agent) -> List<Text> {
   claim result.is_empty()
     == (agent.shift.rests_often_enough(desk.rules.longest_stretch)
-      and every item in agent.shift.breaks { item.start is not none })
+      and agent.shift.has_nothing_to_place())
 
-  unplaced = agent.shift.breaks.filter(item => item.start is none)
+  unplaced = agent.shift.breaks.filter(item => agent.shift.needs_place(item))
   stretches = agent.shift.long_stretches(desk.rules.longest_stretch)
   unplaced.map(item => "{item.kind.label} ({clock.length_label(item.length)}) has no time yet.")
     + stretches.map(stretch => "{stretch.label()} is too long without a rest.")

@@ -33,6 +33,8 @@ pub type Desk {
   }
   // allow(slow-guard): A desk is small enough to draw.
   claim every agent in @agents { has_lines_for(@lines, agent) }
+  // allow(slow-guard): A desk is small enough to draw.
+  claim every agent in @agents { agent.shift.suits_time_off(@now else 0) }
 
 pub Desk is Json { is_saved = true }
 
@@ -47,7 +49,15 @@ pub fn Desk.new() -> Desk { Desk { lines: [], agents: [] } }
 // The slots before this are past. A day that hasn't started has none.
 pub fn Desk.time_now(self) -> Time { @now else 0 }
 
-pub fn Desk.set_now(edit self, now: Time?) { @now = now }
+// If Now goes back to before a break that time off cut short, that break is unplaced.
+pub fn Desk.set_now(edit self, now: Time?) {
+  @agents = @agents.map(agent => Agent {
+    ..agent,
+    shift: agent.shift.with_time_off(agent.shift.time_off, now else 0),
+  })
+
+  @now = now
+}
 
 pub fn Desk.line_index(self, id: Int) -> Size {
   @lines.find_where(line => line.id == id) else panic("the desk has no such line")
@@ -95,6 +105,8 @@ pub fn Desk.remove_line(edit self, id: Int) {
 
 // Adds an agent, or replaces the one who has their id. Returns false if they name an unknown line.
 pub fn Desk.put_agent(edit self, agent: Agent) -> ignorable Bool {
+  require agent.shift.suits_time_off(@time_now())
+
   if not has_lines_for(@lines, agent) { return false }
   match @agents.find_where(other => other.id == agent.id) {
     some(index) => @agents[index] = agent
@@ -111,6 +123,7 @@ pub fn Desk.remove_agent(edit self, id: Int) {
 // Shorter hours could leave a loan outside the shift, so those have to come by `put_agent`.
 pub fn Desk.set_shift(edit self, index: Size, shift: Shift) {
   require index < @agents.size and shift.hours.contains(@agents[index].shift.hours)
+  require shift.suits_time_off(@time_now())
   claim never panics
 
   @agents[index].shift = shift
@@ -128,10 +141,14 @@ pub fn Desk.with_shift(self, index: Size, shift: Shift) -> Desk {
 
 // The breaks and trainings that have no time yet, and so take nobody off the phones.
 pub fn Desk.unplaced_count(self) -> Int {
-  claim result == @agents.sum(agent => Int(agent.shift.breaks.count(item => item.start is none)))
-  claim (result == 0) == every agent in @agents {
-    every item in agent.shift.breaks { item.start is not none }
-  }
+  claim result == @agents.sum(
+    agent => Int(
+      agent.shift.breaks.count(
+        item => item.start is none and agent.shift.time_off != agent.shift.hours
+      )
+    )
+  )
+  claim (result == 0) == every agent in @agents { agent.shift.has_nothing_to_place() }
 
   @agents.sum(agent => Int(agent.shift.unplaced_count()))
 }
@@ -147,7 +164,8 @@ pub fn Desk.headcounts(self, slot: Int) -> List<Size> {
     result[i] == @agents.count(agent => agent.line_at(slot) == @lines[i].id)
   }
 
-  // Nobody is counted twice, and nobody who is on a break or off shift is counted at all.
+  // Nobody is counted twice, and nobody who is on a break, on time off or off shift is counted at
+  // all.
   claim result.sum() == @agents.count(agent => agent.shift.is_on_phones(slot))
 
   var counts: List<Size> = List.filled(@lines.size, 0)

@@ -95,10 +95,20 @@ pub fn drawn_desk(seed: u32, has_fractions: Bool = false) -> Desk {
   desk
 }
 
-// A drawn desk, part of the way through its morning.
+pub fn give_time_off(edit desk: Desk, agent: Size, from: Time, to: Time) {
+  desk.set_shift(agent, desk.agents[agent].shift.with_time_off(Span { from, to }, desk.time_now()))
+}
+
+// A drawn desk on which about half the agents have time off. Its day has usually started.
 pub fn replanned_desk(seed: u32) -> Desk {
   var dice = random.new(seed +% 1), desk = drawn_desk(seed, has_fractions: true)
-  desk.set_now(morning.from + dice.below(9))
+  if dice.below(5) > 0 { desk.set_now(morning.from + dice.below(9)) }
+  for index in 0..desk.agents.size {
+    from = morning.from + max(0, dice.below(14) - 2)
+    length = if dice.below(4) == 0 { 12 } else { 1 + dice.below(4) }
+    if dice.below(2) == 0 { give_time_off(edit desk, index, from, min(morning.to, from + length)) }
+  }
+
   desk
 }
 

@@ -34,7 +34,9 @@ pub fn merit(desk: Desk, agent: Size, day: Shift) -> Merit {
 
 // The slots by which a day misses the spacing, if the time either side of lunch is `give` less.
 pub fn shortfall(rules: Rules, day: Shift, give: Int) -> Int {
-  rests = day.breaks.filter(item => item.kind != :training).filter_map(item => item.span())
+  taken = day.breaks.filter(item => not is_excused(day, item))
+  var rests = taken.filter(item => item.kind != :training).filter_map(item => item.span())
+  if day.time_off is some(off) { rests.push(off) }
   starts = ([day.hours.from] + rests.map(span => span.to)).sorted()
   ends = (rests.map(span => span.from) + [day.hours.to]).sorted()
   var missed = 0
@@ -42,7 +44,7 @@ pub fn shortfall(rules: Rules, day: Shift, give: Int) -> Int {
 
   earliest = day.hours.from + rules.lunch_margin - give
   latest = day.hours.to - rules.lunch_margin + give
-  for lunch in day.breaks.filter(item => item.kind == :lunch).filter_map(item => item.span()) {
+  for lunch in taken.filter(item => item.kind == :lunch).filter_map(item => item.span()) {
     missed += max(0, earliest - lunch.from) + max(0, lunch.to - latest)
   }
 
@@ -75,12 +77,18 @@ fn slots_of(item: Break) -> List<Int> {
   List.filled_by(item.length, i => start + i)
 }
 
-// Suggestions leave a break that has begun.
+fn is_off(day: Shift, slot: Int) -> Bool { day.time_off is some(off) and off.from <= slot < off.to }
+
+fn is_excused(day: Shift, item: Break) -> Bool {
+  item.start is not none and slots_of(item).all(slot => is_off(day, slot))
+}
+
+// Suggestions leave a break that is excused or has begun.
 pub fn must_stay(desk: Desk, day: Shift, item: Break) -> Bool {
-  slots_of(item).any(slot => slot < (desk.now else 0))
+  is_excused(day, item) or slots_of(item).any(slot => slot < (desk.now else 0))
 }
 
 // Whether a break may be offered or suggested where it is.
 pub fn may_be_given(desk: Desk, day: Shift, item: Break) -> Bool {
-  slots_of(item).all(slot => slot >= (desk.now else 0))
+  slots_of(item).all(slot => slot >= (desk.now else 0) and not is_off(day, slot))
 }

@@ -2,7 +2,8 @@
 //
 // It walks through the shift a slot at a time. Two partial days that have taken the same breaks,
 // and worked for as long since a rest, have the same choices ahead, so only the better is kept.
-// The breaks that are fixed count as taken from the outset, and it walks through their slots.
+// The breaks that are fixed count as taken from the outset, and it walks through their slots
+// as it does through time off.
 import ./clock { Span, Time }
 import ./comfort { lunch_give, stretch_awkwardness, timing_awkwardness }
 import ./cost { Absences }
@@ -80,7 +81,11 @@ pub fn Planner.best_starts(self) -> List<Time>? {
     (is_resting, is_free) = (fixed.is_resting(slot), fixed.is_on_phones(slot))
     for progress, draft in replace(edit reached[slot], Drafts()) {
       if is_resting {
-        offer(edit reached[slot + 1], Progress { ..progress, worked: 0 }, draft)
+        offer(
+          edit reached[slot + 1],
+          Progress { ..progress, worked: 0 },
+          @rest(draft, progress, slot),
+        )
       } else if progress.worked < @rules.longest_stretch {
         offer(edit reached[slot + 1], Progress { ..progress, worked: progress.worked + 1 }, draft)
       }
@@ -137,6 +142,12 @@ fn Planner.extend(self, take draft: Draft, progress: Progress, index: Size, span
     draft.score.rank.add_moves(@now, 1)
   }
 
+  draft
+}
+
+// Any other fixed rest starts before Now or within the time off, so it's spaced alike in every day.
+fn Planner.rest(self, take draft: Draft, progress: Progress, slot: Int) -> Draft {
+  if @shift.time_off?.from == slot { draft.score.end_stretch(@rules, progress.worked) }
   draft
 }
 

@@ -1,5 +1,5 @@
 // Suggest breaks and the star, against trying every choice.
-import ./alternatives { BreakRef, best, for_break }
+import ./alternatives { BreakRef, for_break, star }
 import ./desk { Desk, Rules }
 import ./fixtures { drawn_desk, morning, replanned_desk }
 import ./model { may_be_given, merit, must_stay, shortfall, standing }
@@ -60,8 +60,9 @@ test "the star is the best of a break's choices, and the earliest in a tie" (see
   for index, agent in desk.agents {
     for item in 0..agent.shift.breaks.size {
       days = choices(desk.rules, every_start(desk, agent.shift, item), agent.shift)
-      star = best(for_break(desk, BreakRef { agent: index, item }), desk.rules.longest_stretch)
-      expect star?.shift == days.min_by(day => merit(desk, index, day))
+      held = BreakRef { agent: index, item }
+      expect star(desk, held, for_break(desk, held))?.shift
+        == days.min_by(day => merit(desk, index, day))
     }
   }
 }

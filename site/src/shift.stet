@@ -1,4 +1,4 @@
-// One agent's working hours, and the breaks within them.
+// One agent's working hours, and the breaks and time off within them.
 import json { Json }
 import ./clock { Length, Span, Time }
 
@@ -38,7 +38,29 @@ fn Break.is_apart_from(self, other: Break) -> Bool {
   start + @length <= other_start or other_start + other.length <= start
 }
 
-pub type Shift { pub readonly hours: Span, pub readonly breaks: List<Break> }
+fn Break.is_clear_of(self, time_off: Span?) -> Bool {
+  (some(start), some(off)) = (@start, time_off) else return true
+  start + @length <= off.from or off.to <= start
+}
+
+fn Break.is_inside(self, time_off: Span?) -> Bool {
+  @start is not none and time_off is some(off) and @is_within(off)
+}
+
+// A break may be partly inside time off only if it was already under way, and so was cut short.
+fn Break.suits(self, time_off: Span?, now: Time) -> Bool {
+  (some(start), some(off)) = (@start, time_off) else return true
+  @is_clear_of(off) or @is_inside(off) or (start < now and start < off.from)
+}
+
+fn has_time_for(hours: Span, time_off: Span?) -> Bool { hours.contains(time_off else return true) }
+
+pub type Shift {
+  pub readonly hours: Span,
+  pub readonly breaks: List<Break>,
+  pub readonly time_off: Span? = none,
+}
+  claim has_time_for(@hours, @time_off)
   claim @breaks.size <= most_breaks
   // No break loses time by running past the shift, or into another break.
   claim every i in 0..@breaks.size { @breaks[i].is_within(@hours) }
@@ -59,24 +81,56 @@ pub proof fn every_break_is_whole(shift: Shift, index: Size, slot: Int) {
   }
 }
 
-// Returns none if the breaks don't fit where they are.
-pub fn Shift.of(hours: Span, breaks: [Break]) -> Shift? {
-  claim if result is some(shift) { shift.hours == hours and shift.breaks == breaks }
-  claim every shift: Shift {
-    if shift.hours == hours and shift.breaks == breaks { result is not none }
+// Returns none if the breaks or the time off don't fit where they are.
+pub fn Shift.of(hours: Span, breaks: [Break], time_off: Span? = none) -> Shift? {
+  claim if result is some(shift) {
+    shift.hours == hours and shift.breaks == breaks and shift.time_off == time_off
   }
 
-  if breaks.size > most_breaks { return none }
+  claim every shift: Shift {
+    if shift.hours == hours and shift.breaks == breaks and shift.time_off == time_off {
+      result is not none
+    }
+  }
+
+  if breaks.size > most_breaks or not has_time_for(hours, time_off) { return none }
   for i, item in breaks {
     if not item.is_within(hours) { return none }
     if not breaks[..i].all(earlier => item.is_apart_from(earlier)) { return none }
   }
 
-  Shift { hours, breaks }
+  Shift { hours, breaks, time_off }
 }
 
 // Keeps each break where it is if it fits there, and otherwise leaves it to be placed again.
-pub fn Shift.keeping_what_fits(hours: Span, breaks: [Break]) -> Shift {
+pub fn Shift.keeping_what_fits(
+  hours: Span,
+  breaks: [Break],
+  time_off: Span? = none,
+  now: Time = 0,
+) -> Shift {
+  require breaks.size <= most_breaks and has_time_for(hours, time_off)
+  claim result.hours == hours and result.time_off == time_off and result.breaks.size == breaks.size
+  claim result.suits_time_off(now)
+  claim every i, item in breaks { result.breaks[i].is_kept_or_unplaced(item) }
+  claim every i, item in breaks {
+    result.breaks[i].start == item.start
+      or not item.suits(time_off, now)
+      or item.is_crowded_out(hours, result.breaks)
+  }
+
+  claim never panics
+
+  // A break that the time off displaces mustn't crowd out another.
+  wanted = breaks.map(item => if item.suits(time_off, now) { item } else { item.moved_to(none) })
+  Shift { ..uncrowded(hours, wanted), time_off }
+}
+
+pub fn Shift.with_time_off(self, time_off: Span?, now: Time) -> Shift {
+  Shift.keeping_what_fits(@hours, @breaks, time_off: time_off, now: now)
+}
+
+fn uncrowded(hours: Span, breaks: [Break]) -> Shift {
   require breaks.size <= most_breaks
   claim result.hours == hours and result.breaks.size == breaks.size
   claim every i, item in breaks { result.breaks[i].is_kept_or_unplaced(item) }
@@ -179,7 +233,7 @@ pub fn Shift.with_start(self, index: Size, start: Time?) -> Shift? {
     }
   }
 
-  Shift.of(@hours, breaks)
+  Shift.of(@hours, breaks, time_off: @time_off)
 }
 
 // Each slot that the break would take is in the shift, and isn't another break's.
@@ -191,23 +245,55 @@ spec fn Shift.has_room(self, index: Size, start: Time) -> Bool {
   }
 }
 
-pub fn Shift.has_begun(self, item: Break, now: Time) -> Bool { item.start is some(start) and start < now }
+pub fn Shift.is_off(self, slot: Int) -> Bool { @time_off is some(off) and off.has(slot) }
+
+pub fn Shift.is_all_off(self) -> Bool { @time_off == @hours }
+
+pub fn Shift.suits_time_off(self, now: Time) -> Bool {
+  @breaks.all(item => item.suits(@time_off, now))
+}
+
+// An excused break keeps its start, so that it comes back if the time off is cleared.
+pub fn Shift.is_excused(self, item: Break) -> Bool {
+  claim result
+    == (item.start is some(start) and @is_off(start) and @is_off(start + item.length - 1))
+
+  item.is_inside(@time_off)
+}
+
+pub fn Shift.has_begun(self, item: Break, now: Time) -> Bool {
+  item.start is some(start) and start < now and not @is_excused(item)
+}
 
 // Suggestions leave such a break as it is.
-pub fn Shift.is_fixed(self, item: Break, now: Time) -> Bool { @has_begun(item, now) }
+pub fn Shift.is_fixed(self, item: Break, now: Time) -> Bool {
+  @has_begun(item, now) or @is_excused(item)
+}
 
 // Whether a break may be given this start, if no other is in the way.
-pub fn Shift.is_open(self, start: Time, length: Length, now: Time) -> Bool { start >= now }
+pub fn Shift.is_open(self, start: Time, length: Length, now: Time) -> Bool {
+  claim result == (start >= now and not @is_off_during(start, length))
+
+  start >= now and not (@time_off is some(off) and off.from < start + length and start < off.to)
+}
+
+spec fn Shift.is_off_during(self, start: Time, length: Length) -> Bool {
+  any slot in start..start + length { @is_off(slot) }
+}
 
 // A move that the lead may make, once the day has got as far as `now`.
 pub fn Shift.after_move(self, index: Size, start: Time?, now: Time) -> Shift? {
   require index < @breaks.size
   claim if result is some(moved) { @with_start(index, start) == moved }
 
-  // Any start from Now onward that has room will do, unless the break has begun.
+  // Any start from Now onward that has room and is clear of time off will do, unless the break has
+  // begun.
   claim (result is none)
     == (@has_begun(@breaks[index], now)
-      or (start is some(time) and (time < now or not @has_room(index, time))))
+      or (start is some(time)
+        and (time < now
+          or @is_off_during(time, @breaks[index].length)
+          or not @has_room(index, time))))
 
   item = @breaks[index]
   if @has_begun(item, now) { return none }
@@ -225,24 +311,28 @@ pub fn Shift.with_only(self, is_kept: fn(Break) -> Bool) -> Shift {
   Shift { ..self, breaks: @breaks.filter(is_kept) }
 }
 
-// The two shifts have the same hours and the same breaks, each at its full length.
+// The two shifts have the same hours, time off and breaks, each at its full length.
 pub spec fn Shift.has_breaks_of(self, other: Shift) -> Bool {
-  @hours == other.hours and @breaks.size == other.breaks.size and every i in 0..@breaks.size {
-    @breaks[i].kind == other.breaks[i].kind and @breaks[i].length == other.breaks[i].length
-  }
+  @hours == other.hours
+    and @time_off == other.time_off
+    and @breaks.size == other.breaks.size
+    and every i in 0..@breaks.size {
+      @breaks[i].kind == other.breaks[i].kind and @breaks[i].length == other.breaks[i].length
+    }
 }
 
 pub fn Shift.is_on_phones(self, slot: Int) -> Bool {
-  @hours.has(slot) and not @breaks.any(item => item.covers(slot))
+  @hours.has(slot) and not @is_off(slot) and not @breaks.any(item => item.covers(slot))
 }
 
 pub fn Shift.is_resting(self, slot: Int) -> Bool {
   // Training is work, and a break that isn't placed is no rest.
-  claim result == any item in @breaks {
-    item.kind != :training and item.start is some(start) and 0 <= slot - start < item.length
-  }
+  claim result
+    == (@is_off(slot) or any item in @breaks {
+      item.kind != :training and item.start is some(start) and 0 <= slot - start < item.length
+    })
 
-  @breaks.any(item => item.kind.is_rest and item.covers(slot))
+  @is_off(slot) or @breaks.any(item => item.kind.is_rest and item.covers(slot))
 }
 
 // Any run of the shift that's longer than `limit` has some rest in it.
@@ -278,11 +368,17 @@ pub fn Shift.long_stretches(self, limit: Length) -> List<Span> {
   found
 }
 
-pub fn Shift.unplaced_count(self) -> Size { @breaks.count(item => item.start is none) }
+// Someone who is off for their whole shift has nothing to place.
+pub fn Shift.needs_place(self, item: Break) -> Bool { item.start is none and not @is_all_off() }
+
+pub spec fn Shift.has_nothing_to_place(self) -> Bool {
+  @time_off == @hours or every item in @breaks { item.start is not none }
+}
+
+pub fn Shift.unplaced_count(self) -> Size { @breaks.count(item => @needs_place(item)) }
 
 pub fn Shift.is_complete(self, longest_stretch: Length) -> Bool {
-  claim result
-    == (@rests_often_enough(longest_stretch) and every item in @breaks { item.start is not none })
+  claim result == (@rests_often_enough(longest_stretch) and @has_nothing_to_place())
 
   @unplaced_count() == 0 and @long_stretches(longest_stretch).is_empty()
 }

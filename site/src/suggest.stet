@@ -40,7 +40,7 @@ fn checked(original: Shift, starts: [Time], longest_stretch: Length, now: Time) 
     breaks.push(Break { ..item, start: starts[i] })
   }
 
-  shift = try Shift.of(original.hours, breaks)
+  shift = try Shift.of(original.hours, breaks, time_off: original.time_off)
   if shift.long_stretches(longest_stretch).is_empty() { shift } else { none }
 }
 

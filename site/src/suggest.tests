@@ -2,8 +2,8 @@ import ./clock { Span, at }
 import ./erlang { CallCount }
 import ./line { Line, typical_day }
 import ./fixtures {
-  breaks_due, long_rush, mail, morning_shift, office_desk, office_hours, paired_desk, rush_desk,
-  short_rush, small_desk,
+  breaks_due, give_time_off, long_rush, mail, morning_shift, office_desk, office_hours, paired_desk,
+  rush_desk, short_rush, small_desk,
 }
 import ./model { merit, shortfall }
 import ./outlook { summarize }
@@ -150,6 +150,13 @@ test "work before Now counts toward a stretch" {
     == at(11, minute: 45)
   too_late = late_break_desk(at(12, minute: 15))
   expect suggest_breaks(too_late) == too_late
+}
+
+test "time off is a rest, for both the longest and the shortest stretch" {
+  var desk = late_break_desk(at(12, minute: 15))
+  give_time_off(edit desk, 0, at(10), at(10, minute: 30))
+  start = suggest_breaks(desk).agents[0].shift.breaks[0].start
+  expect start is some(time) and at(12, minute: 15) <= time <= at(12, minute: 45)
 }
 
 test "once Now is set, no break moves just for spacing or a shorter wait" {

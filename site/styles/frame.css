@@ -59,6 +59,7 @@ body { background: var(--page) }
 .kind-coffee { --kind: light-dark(#8a5a36, #dcae86) }
 .kind-lunch { --kind: light-dark(#2456a6, #8db4f5) }
 .kind-training { --kind: light-dark(#7240b8, #c3a1f5) }
+.kind-off { --kind: light-dark(#57504a, #b8b1aa) }
 
 @media (min-width: 83rem) {
   .headline { display: flex }
