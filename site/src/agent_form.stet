@@ -12,7 +12,7 @@ pub view AgentForm(initial: AgentDraft, on.close) {
   var mistake = ""
 
   fn save() {
-    agent = @draft.finish(plan.current.unused_agent_id()) catch e {
+    agent = @draft.finish(plan.current.unused_agent_id(), plan.current.time_now()) catch e {
       @mistake = e.message
       return
     }
@@ -45,6 +45,7 @@ pub view AgentForm(initial: AgentDraft, on.close) {
       <label>"Shift starts" <TimeSelect time={edit @draft.from}/></label>
       <label>"Shift ends" <TimeSelect time={edit @draft.to}/></label>
     </div>
+    <TimeOffFields draft={edit @draft}/>
     <BreakFields breaks={edit @draft.breaks}/>
     if plan.current.lines.size > 1 {
       <fieldset>
@@ -54,6 +55,34 @@ pub view AgentForm(initial: AgentDraft, on.close) {
       </fieldset>
     }
   </FormDialog>
+}
+
+view TimeOffFields(edit draft: AgentDraft) {
+  live rest = @draft.rest_of_day(plan.current.time_now())
+
+  <fieldset>
+    <legend>"Time off"</legend>
+    if @draft.has_time_off {
+      <div class="field-row">
+        <TimeSelect aria-label="Start of time off" time={edit @draft.off_from}/>
+        <TimeSelect aria-label="End of time off" time={edit @draft.off_to}/>
+        <RemoveButton aria-label="Clear the time off" on.remove={@draft.has_time_off = false}/>
+      </div>
+    }
+    <div class="row">
+      <button
+        type="button"
+        class="small"
+        disabled={@rest is none}
+        on.click={if @rest is some(span) { @draft.set_time_off(span.from, span.to) }}
+      >
+        <Icon name={icons.door_open}/>"Rest of the day"
+      </button>
+      if not @draft.has_time_off {
+        <AddButton on.click={@draft.set_time_off(@draft.from, @draft.to)}>"Add time off"</AddButton>
+      }
+    </div>
+  </fieldset>
 }
 
 view BreakFields(edit breaks: List<Break>) {

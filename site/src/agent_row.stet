@@ -7,16 +7,17 @@ import ./hand
 import ./hand_view { ShadeStrip }
 import ./piece { Piece }
 import ./plan
+import ./shift { Shift }
 import ./timeline { During, percent_of }
 
-pub view AgentRow(index: Size, agent: Agent, hours: Span) {
+pub view AgentRow(index: Size, agent: Agent, hours: Span, on.edit) {
   live stretches = agent.shift.long_stretches(plan.current.rules.longest_stretch)
   live is_held = hand.held?.agent == index
   live now = plan.current.time_now()
 
   <div class="lane agent-row" class.is-held={@is_held}>
     <div class="lane-name">
-      <span>{agent.name}</span>
+      <button class="plain" aria-haspopup="dialog" on.click={on.edit()}><span>{agent.name}</span></button>
       if @stretches.max_by(it => it.length()) is some(stretch) {
         text =
           "{agent.name} works {length_label(stretch.length())} without a rest, {stretch.label()}"
@@ -41,11 +42,13 @@ pub view AgentRow(index: Size, agent: Agent, hours: Span) {
           owner={agent.name}
           item={item}
           has_begun={agent.shift.has_begun(item, @now)}
+          is_excused={agent.shift.is_excused(item)}
           class="during"
           style.left="{percent_of(hours, start - hours.from)}%"
           style.width="{percent_of(hours, item.length)}%"
         />
       }
+      <TimeOff shift={agent.shift} hours={hours}/>
     </div>
   </div>
   <Tray index={index}/>
@@ -71,6 +74,18 @@ view Loans(agent: Agent, hours: Span) {
       {name}
     </During>
   }
+}
+
+view TimeOff(shift: Shift, hours: Span) {
+  off = shift.time_off else return
+
+  // Excused breaks are drawn over the time off, so its word goes where none would hide it.
+  slots = List.filled_by(off.length(), i => off.from + i)
+  clear = slots.first_where(slot => not shift.breaks.any(item => shift.is_excused(item) and item.covers(slot))) else off.from
+
+  <During hours={hours} span={off} class="time-off" data-tip="Off, {off.label()}">
+    <span style.margin-left="{percent_of(off, clear - off.from)}%">"Off"</span>
+  </During>
 }
 
 // The tray follows the saved plan, so that a break keeps the focus while it's tried in the day.

@@ -1,4 +1,6 @@
 // The board has a section for each line, with its waits above its agents' days.
+import ./agent_draft { AgentDraft }
+import ./agent_form { AgentForm }
 import ./agent_row { AgentRow }
 import ./calls_text { calls_label }
 import ./clock { Span }
@@ -14,20 +16,27 @@ import ./timeline { HourMarks, KindIcon }
 import ./wait_chart { WaitChart }
 
 pub view Board() {
+  var editing: AgentDraft? = none
   live hours = plan.current.hours()
+
+  fn open_form(agent: Size) {
+    hand.let_go()
+    @editing = AgentDraft.of(plan.current.agents[agent])
+  }
 
   <div class="board">
     <div class="board-width" style.--slots={@hours.length()}>
       for index, line in plan.current.lines {
-        <LineSection index={index} line={line} hours={@hours}/>
+        <LineSection index={index} line={line} hours={@hours} on.edit={open_form(value)}/>
       }
     </div>
   </div>
   <Legend/>
   if hand.held is some(target) { <HandBar target={target}/> }
+  if @editing is some(draft) { <AgentForm initial={draft} on.close={@editing = none}/> }
 }
 
-view LineSection(index: Size, line: Line, hours: Span) {
+view LineSection(index: Size, line: Line, hours: Span, on.edit: Size) {
   live slots = estimates(hand.preview, index)
   live average = average_wait(@slots[plan.current.time_now()..])
 
@@ -47,7 +56,7 @@ view LineSection(index: Size, line: Line, hours: Span) {
     <div class="lane"><div class="lane-name"></div><HourMarks hours={hours}/></div>
     for position, agent in hand.preview.agents {
       if agent.home == line.id {
-        <AgentRow index={position} agent={agent} hours={hours}/>
+        <AgentRow index={position} agent={agent} hours={hours} on.edit={on.edit(position)}/>
       }
     }
   </section>
@@ -59,6 +68,7 @@ view Legend() {
       <li><span class="swatch kind-{kind.name}"><KindIcon kind={kind}/></span>{kind.label}</li>
     }
     <li><span class="swatch on-loan"></span>"On another line"</li>
+    <li><span class="swatch time-off"></span>"Off"</li>
     <li><span class="swatch too-long"></span>"Too long without a rest"</li>
     <li class="is-late"><span class="swatch bar"></span>"Over target"</li>
     <li class="is-overloaded"><span class="swatch bar">"!"</span>"Overloaded"</li>

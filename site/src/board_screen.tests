@@ -2,7 +2,8 @@ import test_tabs { css, open_tab }
 import ./clock { at }
 import ./erlang { CallCount }
 import ./fixtures {
-  figures, long_rush, mail, open_desk, paired_desk, rush_desk, short_rush, small_desk, staffing,
+  figures, late_break_desk, long_rush, mail, open_desk, paired_desk, rush_desk, short_rush,
+  small_desk, staffing,
 }
 
 with test_tabs
@@ -32,6 +33,13 @@ test "a suggestion names those whom it couldn't help, and lets go of a held brea
     "No day fits the rules for Cy, Di, Ed. Try adding a rest, or unpinning a break."
   )
   expect tab.count(css(".shade")) == 0
+}
+
+test "someone who has already worked too long is left alone, and named" {
+  tab = open_desk(late_break_desk(at(12, minute: 15)))
+  tab.click("Suggest breaks")
+  expect tab.has_text(css("body"), "No day fits the rules for Ann.")
+  expect tab.is_visible("Ann: Break, 15 min, not placed")
 }
 
 test "a busier day lengthens the waits" {

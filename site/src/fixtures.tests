@@ -162,6 +162,24 @@ pub fn the_four() -> Desk {
   desk
 }
 
+// Ann's break isn't placed, and she has to have it by 12:00. It's quietest at 11:45.
+pub fn late_break_desk(now: Time) -> Desk {
+  var desk = office_desk(
+    [],
+    slot => CallCount(if slot == 47 { 1 } else if 46 <= slot <= 48 { 2 } else { 0 }),
+  )
+  for (id, name, from, breaks) in [
+    (1, "Ann", at(9), breaks_due[..1]),
+    (2, "Bob", at(11), breaks_due[..0]),
+  ] {
+    shift = Shift.keeping_what_fits(Span { from, to: at(14) }, breaks)
+    desk.put_agent(Agent { id, name, home: mail, shift })
+  }
+
+  desk.set_now(now)
+  desk
+}
+
 pub const short_rush = Span { from: at(12), to: at(14) }
 pub const long_rush = Span { from: at(11), to: at(15) }
 
@@ -201,6 +219,18 @@ pub fn staffing(tab: BrowserTab, line: Int) -> Text {
 }
 
 pub fn figures(tab: BrowserTab) -> List<Text> { tab.texts(css(".figures dd")) }
+
+pub fn give_rest_of_day_off(tab: BrowserTab, name: Str) {
+  for target in [name, "Rest of the day", "Save"] { tab.click(target) }
+}
+
+// The rows of an agent's card. It starts and ends on the board.
+pub fn card_rows(tab: BrowserTab, name: Str) -> List<Text> {
+  tab.click("Day cards")
+  rows = tab.texts(css("[aria-label=\"{name}\"] li"))
+  tab.click("Board")
+  rows
+}
 
 // Pastes a column into the first line's calls, from 09:00.
 pub fn paste_calls(tab: BrowserTab, column: Str) {

@@ -70,6 +70,9 @@ pub view HandBar(target: BreakRef) {
       } else {
         <p>"Choose a shaded slot, or use the arrow keys and Enter."</p>
       }
+      if hand.aimed is none and agent.shift.is_excused(item) {
+        <p>"It's excused by time off, so it needn't be moved."</p>
+      }
     </div>
     <div class="row">
       if hand.best is some(best) {

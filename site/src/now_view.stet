@@ -1,4 +1,5 @@
 // How far the day has got.
+import widgets/toasts
 import ./clock { Time, slots_per_day, time_label }
 import ./plan
 import ./risks { still_queuing }
@@ -21,7 +22,13 @@ pub view NowBar() {
   </div>
 }
 
-fn set_now(now: Time?) { plan.change(it => it.set_now(now)) }
+fn set_now(now: Time?) {
+  unplaced_before = plan.current.unplaced_count()
+  plan.change(it => it.set_now(now))
+  unplaced = plan.current.unplaced_count() - unplaced_before
+  if unplaced == 0 { return }
+  toasts.show("Unplaced {unplaced.with_noun("break", "breaks")} that would run into time off.", kind: :warning)
+}
 
 pub view QueueWarning() {
   live names = still_queuing(plan.current).map(line => "{line.name}")

@@ -13,10 +13,11 @@ const drag_threshold = 4.0
 // there to ignore.
 type Gesture = idle | pressed(grab: F64) | dragging(grab: F64) | dropped
 
-pub view Piece(target: BreakRef, owner: Str, item: Break, has_begun: Bool = false, ...button) {
+pub view Piece(target: BreakRef, owner: Str, item: Break, has_begun: Bool = false, is_excused: Bool = false, ...button) {
   var gesture = Gesture.idle
   live is_held = hand.held == target
   live when = item.span()?.label() else "{length_label(item.length)}, not placed"
+  live remarks = (if item.is_pinned { ", pinned" } else { "" }) + if is_excused { ", excused" } else { "" }
 
   fn follow(event: PointerEvent) {
     if @gesture is :pressed(grab) and (event.x - grab).abs() > drag_threshold {
@@ -53,8 +54,9 @@ pub view Piece(target: BreakRef, owner: Str, item: Break, has_begun: Bool = fals
 
   <button
     class="plain piece kind-{item.kind.name}"
+    class.is-excused={is_excused}
     id={hand.piece_id(target, item.start is not none)}
-    aria-label="{owner}: {item.kind.label}, {@when}{if item.is_pinned { ", pinned" } else { "" }}"
+    aria-label="{owner}: {item.kind.label}, {@when}{@remarks}"
     aria-pressed={@is_held}
     disabled={has_begun}
     on.pointerdown={if event.button == 0 { @gesture = :pressed(event.x) }}

@@ -2,8 +2,8 @@ import ./clock { Span, at }
 import ./erlang { CallCount }
 import ./line { Line, typical_day }
 import ./fixtures {
-  breaks_due, give_time_off, long_rush, mail, morning_shift, office_desk, office_hours, paired_desk,
-  rush_desk, short_rush, small_desk,
+  breaks_due, give_time_off, late_break_desk, long_rush, morning_shift, office_desk, office_hours,
+  paired_desk, rush_desk, short_rush, small_desk,
 }
 import ./model { merit, shortfall }
 import ./outlook { summarize }
@@ -125,24 +125,6 @@ test "two agents on a quiet line are never both away" (total: QuietTotal) {
   plan = suggest_breaks(desk)
   expect plan.agents.all(agent => agent.shift.unplaced_count() == 0)
   for slot in office_hours.from..office_hours.to { expect plan.headcounts(slot)[0] > 0 }
-}
-
-// Ann's break isn't placed, and she has to have it by 12:00. It's quietest at 11:45.
-fn late_break_desk(now: Time) -> Desk {
-  var desk = office_desk(
-    [],
-    slot => CallCount(if slot == 47 { 1 } else if 46 <= slot <= 48 { 2 } else { 0 }),
-  )
-  for (id, name, from, breaks) in [
-    (1, "Ann", at(9), breaks_due[..1]),
-    (2, "Bob", at(11), breaks_due[..0]),
-  ] {
-    shift = Shift.keeping_what_fits(Span { from, to: at(14) }, breaks)
-    desk.put_agent(Agent { id, name, home: mail, shift })
-  }
-
-  desk.set_now(now)
-  desk
 }
 
 test "work before Now counts toward a stretch" {

@@ -18,7 +18,8 @@ fn row_for(desk: Desk, agent: Agent) -> TeamRow {
     id: agent.id,
     name: agent.name,
     line: desk.line_name(agent.home),
-    hours: agent.shift.hours.label(),
+    hours: agent.shift.hours.label()
+      + (agent.shift.time_off.map(off => ", Off {off.label()}") else ""),
     breaks: agent.shift.breaks.map(it => "{it.kind.label} {length_label(it.length)}").join(", "),
     also_knows: agent.also_knows.map(id => desk.line_name(id)).join(", "),
   }
@@ -29,7 +30,7 @@ pub view TeamScreen() {
   live columns = [
     column("name", "Agent"),
     column("line", "Line", filter: true),
-    column("hours", "Shift"),
+    column("hours", "Shift", cell_class: "wrap"),
     column("breaks", "Breaks and training", sortable: false, cell_class: "wrap"),
     column("also_knows", "Other lines"),
     data_table.actions_column("Actions", width: 96),

@@ -40,6 +40,9 @@
   white-space: nowrap;
 }
 .lane-name > :first-child { overflow: hidden; text-overflow: ellipsis }
+.lane-name button { min-height: 0; min-width: 0; padding: 0; border-radius: 2px; font: inherit }
+.lane-name button span { overflow: hidden; text-overflow: ellipsis; white-space: nowrap }
+.lane-name button:hover { color: var(--primary-text); text-decoration: underline }
 .lane-name.quiet { color: var(--muted-foreground); font-size: 0.75rem }
 
 .cells { position: relative; display: grid; grid-auto-flow: column; grid-auto-columns: minmax(0, 1fr) }
@@ -89,6 +92,13 @@
   line-height: 1.4rem;
   text-align: center;
   white-space: nowrap;
+}
+.time-off {
+  background: repeating-linear-gradient(135deg, light-dark(#e4e0da, #35312e) 0 4px, light-dark(#efece7, #2a2724) 4px 8px);
+  font-size: 0.72rem;
+  font-weight: 650;
+  line-height: 1.5rem;
+  text-indent: 2px;
 }
 .too-long { border-bottom: 3px dotted var(--warning-mark); border-radius: 0; pointer-events: none }
 

@@ -21,6 +21,7 @@
 .piece span { overflow: hidden; text-overflow: ellipsis; white-space: nowrap }
 .piece:disabled { opacity: 0.5; cursor: not-allowed }
 .piece:enabled:hover { filter: brightness(1.15) }
+.piece.is-excused { z-index: 1; background: none; border: 1px dashed; color: var(--kind); text-decoration: line-through }
 .piece[aria-pressed="true"] { z-index: 3; box-shadow: 0 0 0 2px var(--card), 0 0 0 4px var(--kind) }
 .piece .pin {
   position: absolute;
