@@ -4,13 +4,15 @@ import icons { Icon }
 import text_search
 import widgets/toasts
 import ./agent { Agent }
-import ./day_card { Duty, as_message, cautions, entries }
+import ./day_card { Duty, as_message, cautions, entries, is_changed, mark_handed_out }
 import ./plan
 import ./timeline { KindIcon }
 
 pub view CardsScreen() {
   var search = ""
-  live shown = plan.current.agents.filter(it => text_search.contains(it.name, @search.trim()))
+  var is_only_changed = false
+  live named = plan.current.agents.filter(it => text_search.contains(it.name, @search.trim()))
+  live shown = @named.filter(it => not @is_only_changed or is_changed(plan.current, it))
 
   <div class="toolbar">
     <hgroup><h2>"Day cards"</h2><p>"Print them, or copy one into a message."</p></hgroup>
@@ -21,6 +23,10 @@ pub view CardsScreen() {
         placeholder="Find an agent"
         value={edit @search}
       />
+      <label><input type="checkbox" checked={edit @is_only_changed}/>"Only changed"</label>
+      <button disabled={plan.current.agents.is_empty()} on.click={hand_out()}>
+        <Icon name={icons.check_check}/>"Mark as handed out"
+      </button>
       <button class="primary" disabled={@shown.is_empty()} on.click={Window.print()}>
         <Icon name={icons.printer}/>"Print {Int(@shown.size).with_noun("card", "cards")}"
       </button>
@@ -28,12 +34,21 @@ pub view CardsScreen() {
   </div>
   if plan.current.agents.is_empty() {
     <p class="empty">"Each agent that you add under Team gets a card here."</p>
-  } else if @shown.is_empty() {
+  } else if @named.is_empty() {
     <p class="empty">"Nobody has that name."</p>
+  } else if @shown.is_empty() and plan.current.handed_out is none {
+    <p class="empty">"No card counts as changed until you've marked them as handed out."</p>
+  } else if @shown.is_empty() {
+    <p class="empty">"None of these cards has changed since it was handed out."</p>
   }
   <div class="day-cards">
     for agent in @shown { <DayCard agent={agent}/> }
   </div>
+}
+
+fn hand_out() {
+  plan.change(it => mark_handed_out(edit it))
+  toasts.show("Marked everyone's card as handed out.")
 }
 
 action copy_card(agent: Agent) {
@@ -65,6 +80,7 @@ view DayCard(agent: Agent) {
         <small class="muted">
           "{plan.current.line_name(agent.home)} · {agent.shift.hours.label()}"
         </small>
+        if is_changed(plan.current, agent) { <span class="badge warning changed">"Changed"</span> }
       </div>
       <button
         class="ghost icon"

@@ -1,4 +1,4 @@
-import test_tabs { css }
+import test_tabs { BrowserTab, css }
 import ./fixtures { open_desk, small_desk }
 
 with test_tabs
@@ -58,4 +58,36 @@ test "a card's ribbon is in proportion to the day" {
   tab.click("Day cards")
   parts = tab.bounding_boxes(css("[aria-label=Ann] .ribbon span"))
   expect parts.map(part => (part.width / parts[1].width).to_fixed(1)) == ["2.0", "1.0", "3.0"]
+}
+
+fn hand_out_and_move_bobs_break() -> BrowserTab {
+  tab = open_desk(small_desk())
+  for target in ["Day cards", "Mark as handed out", "Board", "Bob: Break, 10:15–10:30"] {
+    tab.click(target)
+  }
+
+  for target in [css("#start-44"), "Day cards"] { tab.click(target) }
+  tab
+}
+
+test "a changed card says so, in its copy and on paper too" {
+  tab = hand_out_and_move_bobs_break()
+  expect tab.texts(css(".day-card:has(.changed) h3")) == ["Bob"]
+  tab.click("Copy Ann's card")
+  expect (tab.copied() else "").lines()[..2] == ["Ann, 09:00–12:00", "09:00–10:00 Mail calls"]
+  tab.click("Copy Bob's card")
+  expect (tab.copied() else "").lines()[..3]
+    == ["Bob, 09:00–12:00", "Changed", "09:00–11:00 Mail calls"]
+  tab.click("Only changed")
+  tab.set_printing(true)
+  expect tab.texts(css(".day-card h3")) == ["Bob"] and tab.is_visible("Changed")
+}
+
+test "handing the cards out again clears every mark, as one step of Undo" {
+  tab = hand_out_and_move_bobs_break()
+  for target in ["Only changed", "Mark as handed out"] { tab.click(target) }
+  expect tab.is_visible("None of these cards has changed since it was handed out.")
+  expect tab.is_disabled("Print 0 cards")
+  tab.click("Undo")
+  expect tab.texts(css(".day-card h3")) == ["Bob"]
 }

@@ -1,7 +1,7 @@
 // An agent's day, as the list that's on their card.
 import ./agent { Agent }
 import ./clock { Span }
-import ./desk { Desk }
+import ./desk { Desk, HandedCard }
 import ./shift { Kind }
 
 pub type Duty = phones(line: Int) | away(Kind) | off
@@ -25,11 +25,15 @@ pub fn entries(agent: Agent) -> List<Entry> {
     every slot in entry.span.from..entry.span.to { agent.line_at(slot) == entry.duty.line() }
   }
 
-  // It names each break and any time off for what it is, and each entry starts as the one before it ends.
+  // It names each break and any time off for what it is, and each entry starts as the one before it
+  // ends.
   claim every entry in result { entry.names_its_break(agent) }
   claim every entry in result {
-    every slot in entry.span.from..entry.span.to { (entry.duty is :off) == agent.shift.is_off(slot) }
+    every slot in entry.span.from..entry.span.to {
+      (entry.duty is :off) == agent.shift.is_off(slot)
+    }
   }
+
   claim every i in 1..result.size { result[i - 1].span.to == result[i].span.from }
 
   var found = List<Entry>()
@@ -78,9 +82,24 @@ pub fn cautions(desk: Desk, agent: Agent) -> List<Text> {
     + stretches.map(stretch => "{stretch.label()} is too long without a rest.")
 }
 
+pub fn rows(desk: Desk, agent: Agent) -> List<Text> {
+  entries(agent).map(entry => "{entry.span.label()} {entry.duty.label(desk)}")
+}
+
+pub fn mark_handed_out(edit desk: Desk) {
+  desk.handed_out =
+    desk.agents.map(agent => HandedCard { agent: agent.id, rows: rows(desk, agent) })
+}
+
+// The cards have been handed out, and the agent wasn't given one that reads as theirs does now.
+pub fn is_changed(desk: Desk, agent: Agent) -> Bool {
+  cards = desk.handed_out else return false
+  not cards.has(HandedCard { agent: agent.id, rows: rows(desk, agent) })
+}
+
 // The card as plain text, to paste into a chat or an email.
 pub fn as_message(desk: Desk, agent: Agent) -> Text {
   var lines: List<Text> = ["{agent.name}, {agent.shift.hours.label()}"]
-  for entry in entries(agent) { lines.push("{entry.span.label()} {entry.duty.label(desk)}") }
-  (lines + cautions(desk, agent)).join("\n")
+  if is_changed(desk, agent) { lines.push("Changed") }
+  (lines + rows(desk, agent) + cautions(desk, agent)).join("\n")
 }

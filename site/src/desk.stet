@@ -14,6 +14,9 @@ pub data Rules {
   lunch_margin: Length = 12,
 }
 
+// An agent's card as it read when it was handed out.
+pub data HandedCard { agent: Int, rows: List<Text> }
+
 pub type Desk {
   pub readonly lines: List<Line>,
   pub readonly agents: List<Agent>,
@@ -21,6 +24,8 @@ pub type Desk {
   pub volume: Volume = 100,
   // How far the day has got, as the lead has set it. It's none until the day has started.
   pub readonly now: Time? = none,
+  // It's none until the cards have been handed out.
+  pub handed_out: List<HandedCard>? = none,
 }
   // If two lines shared an id, an agent would count on both.
   // allow(slow-guard): A desk is small enough to draw.
@@ -110,7 +115,11 @@ pub fn Desk.put_agent(edit self, agent: Agent) -> ignorable Bool {
   if not has_lines_for(@lines, agent) { return false }
   match @agents.find_where(other => other.id == agent.id) {
     some(index) => @agents[index] = agent
-    none => @agents.push(agent)
+    none => {
+      // The id may have been someone else's, and the card that they were given isn't this agent's.
+      if edit @handed_out is some(cards) { cards.retain(card => card.agent != agent.id) }
+      @agents.push(agent)
+    }
   }
 
   true

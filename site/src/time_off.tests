@@ -1,16 +1,12 @@
 import json
 import ./clock { Span, Time, at }
-import ./day_card { cautions, entries }
+import ./day_card { cautions, rows }
 import ./desk { Desk }
 import ./fixtures { give_time_off, morning, small_desk, the_four }
 import ./shift { Break, Shift }
 import ./suggest { suggest_breaks }
 
-fn card(desk: Desk, agent: Size) -> Text {
-  entries(desk.agents[agent])
-    .map(entry => "{entry.span.label()} {entry.duty.label(desk)}")
-    .join(", ")
-}
+fn card(desk: Desk, agent: Size) -> Text { rows(desk, desk.agents[agent]).join(", ") }
 
 // What becomes of Ann's lunch, which takes slots 48 to 51.
 fn fate_of_lunch(now: Time?, from: Time, to: Time) -> Str {

@@ -10,6 +10,7 @@
 }
 .day-card header { display: grid; grid-template-columns: auto 1fr auto; align-items: center; gap: 0.6rem }
 .day-card h3 { margin: 0; font-size: 1rem }
+.day-card .changed { display: flex; width: fit-content; margin-top: 0.2rem; border: 1px solid; font-weight: 700 }
 .day-card ol { margin: 0; padding: 0 }
 .day-card li { display: flex; align-items: center; gap: 0.5rem; margin: 0; padding: 0.2rem 0.5rem; border-radius: 5px }
 .day-card li span { flex: none; width: 6rem; font-variant-numeric: tabular-nums }
