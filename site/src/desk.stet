@@ -64,6 +64,21 @@ pub fn Desk.set_now(edit self, now: Time?) {
   @now = now
 }
 
+pub fn Desk.new_day(self) -> Desk {
+  claim result.now is none and result.handed_out is none
+  claim result.lines == @lines and result.rules == @rules and result.volume == @volume
+  claim result.agents.size == @agents.size
+  claim every i, agent in result.agents {
+    agent == Agent { ..@agents[i], shift: agent.shift }
+      and agent.shift.time_off is none
+      and agent.shift.hours == @agents[i].shift.hours
+      and agent.shift.breaks == @agents[i].shift.breaks
+  }
+
+  agents = @agents.map(agent => Agent { ..agent, shift: agent.shift.without_time_off() })
+  Desk { ..self, agents, now: none, handed_out: none }
+}
+
 pub fn Desk.line_index(self, id: Int) -> Size {
   @lines.find_where(line => line.id == id) else panic("the desk has no such line")
 }

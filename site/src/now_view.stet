@@ -1,4 +1,5 @@
 // How far the day has got.
+import icons { Icon }
 import widgets/toasts
 import ./clock { Time, slots_per_day, time_label }
 import ./plan
@@ -14,6 +15,9 @@ pub view NowBar() {
       <option value="">"Not started"</option>
       for choice in 0..=slots_per_day { <option value={choice}>{time_label(choice)}</option> }
     </select>
+    <button disabled={plan.current.new_day() == plan.current} on.click={start_new_day()}>
+      <Icon name={icons.sunrise}/>"New day"
+    </button>
     if plan.current.now is some(now) {
       <p class="muted">
         "The figures, averages, periods at risk and offers cover only {time_label(now)} onward."
@@ -27,7 +31,15 @@ fn set_now(now: Time?) {
   plan.change(it => it.set_now(now))
   unplaced = plan.current.unplaced_count() - unplaced_before
   if unplaced == 0 { return }
-  toasts.show("Unplaced {unplaced.with_noun("break", "breaks")} that would run into time off.", kind: :warning)
+  toasts.show(
+    "Unplaced {unplaced.with_noun("break", "breaks")} that would run into time off.",
+    kind: :warning,
+  )
+}
+
+fn start_new_day() {
+  plan.set(plan.current.new_day())
+  toasts.show("Cleared Now, all time off and the record of the cards. Undo brings them back.")
 }
 
 pub view QueueWarning() {

@@ -1,5 +1,8 @@
 import test_tabs { BrowserTab, css, open_tab, wait }
-import ./fixtures { figures, mail, open_desk, small_desk, staffing, the_four }
+import ./fixtures {
+  card_rows, figures, give_rest_of_day_off, mail, open_desk, open_file, small_desk, staffing,
+  the_four,
+}
 
 with test_tabs
 
@@ -68,4 +71,64 @@ test "Now is one step of Undo, is saved, and never follows the clock" {
   tab.type("Now", "Not started")
   expect figures(tab) == ["Overloaded", "Overloaded", "1", "1"]
     and tab.count(css(".now-bar p")) == 0
+}
+
+// The cards were handed out, Ann went home at 12:15, and Cy's lunch has moved to 14:00.
+fn open_replanned() -> BrowserTab {
+  tab = open_desk(the_four())
+  for target in ["Day cards", "Mark as handed out", "Board"] { tab.click(target) }
+  tab.type("Now", "12:15")
+  give_rest_of_day_off(tab, "Ann")
+  tab.click("Suggest breaks")
+  tab
+}
+
+fn changed_cards(tab: BrowserTab) -> List<Text> {
+  tab.click("Day cards")
+  names = tab.texts(css(".day-card:has(.changed) h3"))
+  tab.click("Board")
+  names
+}
+
+fn expect_replanned(tab: BrowserTab) {
+  expect tab.value("Now") == "49" and figures(tab) == ["6 s", "9 s", "0", "0"]
+  expect card_rows(tab, "Ann")[2] == "12:15–17:00 Off" and changed_cards(tab) == ["Ann", "Cy"]
+}
+
+test "just the cards that a replan changed say so, through Undo, a reload and a file" {
+  set_time_limit(120s)
+  tab = open_replanned()
+  expect_replanned(tab)
+  for target in ["Day cards", "Only changed"] { tab.click(target) }
+  expect tab.is_visible("Print 2 cards") and tab.texts(css(".day-card h3")) == ["Ann", "Cy"]
+  for target in ["Board", "Undo"] { tab.click(target) }
+  expect changed_cards(tab) == ["Ann"]
+  tab.click("Redo")
+  tab.reload()
+  expect_replanned(tab)
+
+  for target in ["Plan", "Save to a file"] { tab.click(target) }
+  fresh = open_tab("/", browser: "another")
+  open_file(fresh, tab.downloads()[0].text())
+  expect_replanned(fresh)
+}
+
+test "New day clears Now, time off and the marks, as one step of Undo" {
+  set_time_limit(120s)
+  tab = open_replanned()
+  tab.click("New day")
+  expect tab.value("Now") == "" and tab.is_disabled("New day") and changed_cards(tab).is_empty()
+  expect card_rows(tab, "Ann")
+    == ["09:00–12:00 Mail calls", "12:00–13:00 Lunch", "13:00–17:00 Mail calls"]
+  expect card_rows(tab, "Cy")[1] == "14:00–15:00 Lunch"
+  tab.click("Undo")
+  expect_replanned(tab)
+}
+
+test "when another tab sets Now, a held break is let go and an open form can't be saved" {
+  (holding, editing) = (open_desk(the_four()), open_tab("/"))
+  holding.click("Ann: Lunch, 12:00–13:00")
+  for target in ["Bob", "Rest of the day"] { editing.click(target) }
+  open_tab("/").type("Now", "12:15")
+  expect holding.count(css(".shade")) == 0 and editing.is_disabled("Save")
 }

@@ -130,6 +130,8 @@ pub fn Shift.with_time_off(self, time_off: Span?, now: Time) -> Shift {
   Shift.keeping_what_fits(@hours, @breaks, time_off: time_off, now: now)
 }
 
+pub fn Shift.without_time_off(self) -> Shift { Shift { ..self, time_off: none } }
+
 fn uncrowded(hours: Span, breaks: [Break]) -> Shift {
   require breaks.size <= most_breaks
   claim result.hours == hours and result.breaks.size == breaks.size
