@@ -52,7 +52,9 @@ pub proof fn every_loan_counts(agent: Agent, index: Size, slot: Int) {
 // The id of the one line that the agent answers in a slot, if there is one.
 pub fn Agent.line_at(self, slot: Int) -> Int? {
   claim (result is not none)
-    == (@shift.hours.has(slot) and not @shift.is_off(slot) and every item in @shift.breaks { not item.covers(slot) })
+    == (@shift.hours.has(slot)
+      and not @shift.is_off(slot)
+      and every item in @shift.breaks { not item.covers(slot) })
   claim if result is some(line) { line == @home or @also_knows.has(line) }
 
   if @shift.is_on_phones(slot) { @post_at(slot) } else { none }

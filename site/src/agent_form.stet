@@ -60,11 +60,17 @@ pub view AgentForm(initial: AgentDraft, on.close) {
 view TimeOffFields(edit draft: AgentDraft) {
   live rest = @draft.rest_of_day(plan.current.time_now())
 
+  // The button that's pressed goes, so the focus has to go somewhere else.
+  fn add() {
+    @draft.set_time_off(@draft.from, @draft.to)
+    Window.focus("time-off")
+  }
+
   <fieldset>
     <legend>"Time off"</legend>
     if @draft.has_time_off {
       <div class="field-row">
-        <TimeSelect aria-label="Start of time off" time={edit @draft.off_from}/>
+        <TimeSelect id="time-off" aria-label="Start of time off" time={edit @draft.off_from}/>
         <TimeSelect aria-label="End of time off" time={edit @draft.off_to}/>
         <RemoveButton aria-label="Clear the time off" on.remove={@draft.has_time_off = false}/>
       </div>
@@ -79,7 +85,7 @@ view TimeOffFields(edit draft: AgentDraft) {
         <Icon name={icons.door_open}/>"Rest of the day"
       </button>
       if not @draft.has_time_off {
-        <AddButton on.click={@draft.set_time_off(@draft.from, @draft.to)}>"Add time off"</AddButton>
+        <AddButton on.click={add()}>"Add time off"</AddButton>
       }
     </div>
   </fieldset>

@@ -17,7 +17,9 @@ pub view AgentRow(index: Size, agent: Agent, hours: Span, on.edit) {
 
   <div class="lane agent-row" class.is-held={@is_held}>
     <div class="lane-name">
-      <button class="plain" aria-haspopup="dialog" on.click={on.edit()}><span>{agent.name}</span></button>
+      <button class="plain" aria-haspopup="dialog" on.click={on.edit()}>
+        <span>{agent.name}</span>
+      </button>
       if @stretches.max_by(it => it.length()) is some(stretch) {
         text =
           "{agent.name} works {length_label(stretch.length())} without a rest, {stretch.label()}"
@@ -81,7 +83,9 @@ view TimeOff(shift: Shift, hours: Span) {
 
   // Excused breaks are drawn over the time off, so its word goes where none would hide it.
   slots = List.filled_by(off.length(), i => off.from + i)
-  clear = slots.first_where(slot => not shift.breaks.any(item => shift.is_excused(item) and item.covers(slot))) else off.from
+  clear = slots.first_where(
+    slot => not shift.breaks.any(item => shift.is_excused(item) and item.covers(slot))
+  ) else off.from
 
   <During hours={hours} span={off} class="time-off" data-tip="Off, {off.label()}">
     <span style.margin-left="{percent_of(off, clear - off.from)}%">"Off"</span>

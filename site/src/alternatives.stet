@@ -29,7 +29,9 @@ pub fn BreakRef.is_excused(self, desk: Desk) -> Bool {
 
 // The break is placed, and its present start is one of those that are offered.
 spec fn BreakRef.may_stay(self, desk: Desk) -> Bool {
-  desk.agents[@agent].shift.breaks[@item].start is not none and not @has_begun(desk) and not @is_excused(desk)
+  desk.agents[@agent].shift.breaks[@item].start is not none
+    and not @has_begun(desk)
+    and not @is_excused(desk)
 }
 
 pub data Alternative {
@@ -225,7 +227,8 @@ pub proof fn the_star_does_no_harm(desk: Desk, held: BreakRef) {
   require desk.agents[held.agent].shift.is_complete(desk.rules.longest_stretch)
   claim if for_break(desk, held) returns options {
     match star(desk, held, options) {
-      some(starred) => held.may_stay(desk) and does_no_harm(desk.with_shift(held.agent, starred.shift), desk)
+      some(starred) =>
+        held.may_stay(desk) and does_no_harm(desk.with_shift(held.agent, starred.shift), desk)
       none => not held.may_stay(desk)
     }
   }

@@ -8,7 +8,6 @@ import ./erlang { seconds_label }
 import ./hand
 import ./hand_view { HandBar }
 import ./line { Line }
-import ./now_view
 import ./outlook { average_wait, estimates }
 import ./plan
 import ./shift { Kind }
@@ -45,7 +44,7 @@ view LineSection(index: Size, line: Line, hours: Span, on.edit: Size) {
       <h2>{line.name}</h2>
       <span class="badge" class.danger={@average is :overloaded}>
         if @average is :average(_) { "Average wait " }
-        "{@average.label()}{now_view.from_now}"
+        {@average.label()}
       </span>
       <small class="muted">
         "{calls_label(line.total_calls())} of {seconds_label(line.call_seconds)}"

@@ -30,7 +30,10 @@ pub fn awkwardness(rules: Rules, shift: Shift, give: Int = 0) -> Int {
   // A break that was cut short runs into the time off, and the two are one rest.
   var rested_until: Int = shift.hours.from
   for rest in rests.sorted_by(it => it.from) {
-    if rest.from >= rested_until { total += stretch_awkwardness(rules, rest.from - rested_until) }
+    if rest.from >= rested_until {
+      total += stretch_awkwardness(rules, rest.from - rested_until)
+    }
+
     rested_until = max(rested_until, rest.to)
   }
 

@@ -106,7 +106,9 @@ pub fn replanned_desk(seed: u32) -> Desk {
   for index in 0..desk.agents.size {
     from = morning.from + max(0, dice.below(14) - 2)
     length = if dice.below(4) == 0 { 12 } else { 1 + dice.below(4) }
-    if dice.below(2) == 0 { give_time_off(edit desk, index, from, min(morning.to, from + length)) }
+    if dice.below(2) == 0 {
+      give_time_off(edit desk, index, from, min(morning.to, from + length))
+    }
   }
 
   desk

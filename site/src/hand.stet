@@ -39,7 +39,12 @@ pub live options = if @held is some(target) {
   []
 }
 
-pub live best = if @held is some(target) { alternatives.star(plan.current, target, @options) } else { none }
+pub live best = if @held is some(target) {
+  alternatives.star(plan.current, target, @options)
+} else {
+  none
+}
+
 pub live aimed = @options.first_where(option => @grip?.aim == option.span.from)
 
 // The plan as it would be if the break were put down where it's aimed.

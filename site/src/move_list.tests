@@ -9,7 +9,7 @@ test "once Now is set, each move is listed until the plan next changes" {
   desk.put_line(line)
   tab = open_desk(desk)
   tab.type("Now", "10:15")
-  for target in ["Suggest breaks", "Day cards", "Board"] { tab.click(target) }
+  for target in ["Suggest breaks", "Day cards", "Board", "Suggest breaks"] { tab.click(target) }
 
   // Ann's lunch has begun. Bob's break leaves it, and he and Cy get the quiet slots.
   expect tab.texts(css(".moves li"))

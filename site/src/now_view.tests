@@ -35,7 +35,7 @@ test "the page says from when its figures run" {
   tab = open_desk(the_four())
   tab.type("Now", "12:15")
   expect figures(tab) == ["4 s", "9 s", "0", "0"]
-  expect tab.texts(css(".line .badge")) == ["Average wait 4 s from 12:15"]
+  expect tab.texts(css(".line .badge")) == ["Average wait 4 s"]
   expect tab.has_text(css(".now-bar"), "cover only 12:15 onward")
   expect tab.has_text(css(".attention h2"), "Periods at risk from 12:15")
   expect tab.texts(css(".attention .hint")) == ["Every line meets its target from 12:15."]
@@ -44,7 +44,7 @@ test "the page says from when its figures run" {
 test "a line's average leaves out an overload that's past" {
   tab = open_desk(small_desk())
   tab.type("Now", "10:30")
-  expect tab.texts(css(".line .badge"))[0] == "Average wait 14 s from 10:30"
+  expect tab.texts(css(".line .badge"))[0] == "Average wait 14 s"
   expect queuing(tab) == ["Mail"]
 }
 

@@ -13,11 +13,19 @@ const drag_threshold = 4.0
 // there to ignore.
 type Gesture = idle | pressed(grab: F64) | dragging(grab: F64) | dropped
 
-pub view Piece(target: BreakRef, owner: Str, item: Break, has_begun: Bool = false, is_excused: Bool = false, ...button) {
+pub view Piece(
+  target: BreakRef,
+  owner: Str,
+  item: Break,
+  has_begun: Bool = false,
+  is_excused: Bool = false,
+  ...button,
+) {
   var gesture = Gesture.idle
   live is_held = hand.held == target
   live when = item.span()?.label() else "{length_label(item.length)}, not placed"
-  live remarks = (if item.is_pinned { ", pinned" } else { "" }) + if is_excused { ", excused" } else { "" }
+  live remarks = (if item.is_pinned { ", pinned" } else { "" })
+    + if is_excused { ", excused" } else { "" }
 
   fn follow(event: PointerEvent) {
     if @gesture is :pressed(grab) and (event.x - grab).abs() > drag_threshold {

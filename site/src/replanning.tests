@@ -10,6 +10,7 @@ with test_tabs
 
 fn enter_time_off(tab: BrowserTab, name: Str, from: Str, to: Str) {
   for target in [name, "Add time off"] { tab.click(target) }
+  expect tab.is_focused("Start of time off")
   tab.type("Start of time off", from)
   tab.type("End of time off", to)
   tab.click("Save")
@@ -110,6 +111,15 @@ test "an excused break has no star, but can be moved out by hand" {
   expect tab.count(css(".shade")) == 18 and tab.count(css(".is-best, .hand-bar .primary")) == 0
   tab.click(css("#start-64"))
   expect card_rows(tab, "Ann")[2] == "16:00–16:15 Break"
+}
+
+test "someone who is off all day has no tray, even for a break that's unplaced afterwards" {
+  tab = open_desk(the_four())
+  give_rest_of_day_off(tab, "Ann")
+  for target in ["Ann: Lunch, 12:00–13:00, excused", "Unplace"] { tab.click(target) }
+  expect tab.count(css(".tray, .left-out, .unfinished")) == 0
+  clear_time_off(tab, "Ann")
+  expect tab.is_visible("Ann: Lunch, 1 h, not placed")
 }
 
 // How many are on the phones at 12:30, on each of the sample's lines.

@@ -37,7 +37,9 @@ pub view RulesForm(on.close) {
         <li>"The best spacing, by these Rules as they're set"</li>
         <li>"The least waiting"</li>
       </ol>
-      <p>"Once Now is set, Suggest breaks prefers moving the fewest of an agent's breaks to the last two."</p>
+      <p>
+        "Once Now is set, Suggest breaks prefers moving the fewest of an agent's breaks to the last two."
+      </p>
     </div>
   </FormDialog>
 }

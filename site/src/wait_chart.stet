@@ -48,14 +48,18 @@ pub view WaitChart(line: Int, slots: [Estimate], hours: Span, now: Time) {
     <div class="lane-name quiet">"On the phones"</div>
     <div class="cells counts staffed">
       for slot in hours.from..hours.to {
-        <span class="is-{slots[slot].status().name}" class.is-past={slot < now}>{slots[slot].agents}</span>
+        <span class="is-{slots[slot].status().name}" class.is-past={slot < now}>
+          {slots[slot].agents}
+        </span>
       }
     </div>
   </div>
   <div class="lane" aria-hidden="true">
     <div class="lane-name quiet">"Needed"</div>
     <div class="cells counts needed">
-      for slot in hours.from..hours.to { <span class.is-past={slot < now}>{slots[slot].agents_needed()}</span> }
+      for slot in hours.from..hours.to {
+        <span class.is-past={slot < now}>{slots[slot].agents_needed()}</span>
+      }
     </div>
   </div>
 }
