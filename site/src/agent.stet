@@ -55,6 +55,7 @@ pub fn Agent.line_at(self, slot: Int) -> Int? {
     == (@shift.hours.has(slot)
       and not @shift.is_off(slot)
       and every item in @shift.breaks { not item.covers(slot) })
+  claim if @shift.time_off is some(off) and off.from <= slot < off.to { result is none }
   claim if result is some(line) { line == @home or @also_knows.has(line) }
 
   if @shift.is_on_phones(slot) { @post_at(slot) } else { none }

@@ -61,7 +61,10 @@ spec fn Alternative.moves_only(self, desk: Desk, held: BreakRef) -> Bool {
 spec fn Alternative.foresees_board(self, desk: Desk, held: BreakRef) -> Bool {
   opaque
   agent = desk.agents[held.agent]
-  if @shift.hours != agent.shift.hours { return false }
+  if @shift.hours != agent.shift.hours or not @shift.suits_time_off(desk.time_now()) {
+    return false
+  }
+
   after = desk.with_shift(held.agent, @shift)
   is_reached = any slot in @span.from..@span.to {
     any line in desk.lines {

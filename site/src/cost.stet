@@ -155,6 +155,7 @@ pub proof fn absences_foresee_each_change(
   slot: Int,
 ) {
   require agent < desk.agents.size and day.hours == desk.agents[agent].shift.hours
+  require day.suits_time_off(desk.time_now())
   require absences.describes(desk, agent) and desk.lines.has(line)
 
   spec shown = estimate_of(desk.with_shift(agent, day), line, slot)

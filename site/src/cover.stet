@@ -146,3 +146,10 @@ pub proof fn borrowing_spares_their_own_line(desk: Desk, risk: Risk, line: Line,
       }
   }
 }
+
+// From the agent's side: they're never offered for any part of their time off.
+pub proof fn nobody_is_borrowed_while_off(desk: Desk, risk: Risk, slot: Time) {
+  claim if find_cover(desk, risk) returns some(cover) and cover.agent.shift.time_off is some(off) {
+    not (off.has(slot) and cover.loan.span.has(slot))
+  }
+}

@@ -7,7 +7,7 @@ import ./shift { Kind }
 pub type Duty = phones(line: Int) | away(Kind) | off
 pub data Entry { span: Span, duty: Duty }
 
-fn duty_at(agent: Agent, slot: Int) -> Duty {
+pub fn duty_at(agent: Agent, slot: Int) -> Duty {
   if agent.shift.is_off(slot) { return :off }
   match agent.shift.breaks.first_where(item => item.covers(slot)) {
     some(item) => :away(item.kind)

@@ -22,7 +22,7 @@ pub proof fn ranking_no_worse_does_no_harm(
   present_rank: Rank,
 ) {
   require agent < desk.agents.size and day.hours == desk.agents[agent].shift.hours
-  require absences.describes(desk, agent)
+  require day.suits_time_off(desk.time_now()) and absences.describes(desk, agent)
   require rank.reflects(absences, day, desk.time_now())
   require present_rank.reflects(absences, desk.agents[agent].shift, desk.time_now())
   claim if rank <= present_rank { does_no_harm(desk.with_shift(agent, day), desk) }

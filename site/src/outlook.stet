@@ -86,7 +86,10 @@ pub spec fn day_of(desk: Desk, line: Line) -> [Estimate] {
 }
 
 spec fn board_ahead(desk: Desk) -> [Estimate] {
-  desk.lines.flat_map(line => day_of(desk, line)[desk.time_now()..])
+  desk.lines.flat_map(
+    line => range_list(desk.time_now(), slots_per_day)
+      .filter_map(slot => estimate_of(desk, line, slot))
+  )
 }
 
 // An estimate for each slot of the day, for the line at `index`.

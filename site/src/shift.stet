@@ -276,6 +276,10 @@ pub fn Shift.is_fixed(self, item: Break, now: Time) -> Bool {
 pub fn Shift.is_open(self, start: Time, length: Length, now: Time) -> Bool {
   claim result == (start >= now and not @is_off_during(start, length))
 
+  prove if @time_off is some(off) and off.from < start + length and start < off.to {
+    @is_off(max(start, off.from))
+  }
+
   start >= now and not (@time_off is some(off) and off.from < start + length and start < off.to)
 }
 
@@ -287,6 +291,7 @@ spec fn Shift.is_off_during(self, start: Time, length: Length) -> Bool {
 pub fn Shift.after_move(self, index: Size, start: Time?, now: Time) -> Shift? {
   require index < @breaks.size
   claim if result is some(moved) { @with_start(index, start) == moved }
+  claim if result is some(moved) and @suits_time_off(now) { moved.suits_time_off(now) }
 
   // Any start from Now onward that has room and is clear of time off will do, unless the break has
   // begun.

@@ -50,6 +50,8 @@ fn checked(original: Shift, starts: [Time], longest_stretch: Length, now: Time) 
 fn best_day(plan: Desk, index: Size, original: Shift) -> Shift {
   spec present = plan.agents[index].shift
   proved require index < plan.agents.size and original.hours == plan.agents[index].shift.hours
+  proved require original.suits_time_off(plan.time_now())
+  claim result.suits_time_off(plan.time_now())
   claim result == present
     or result == original
     or is_fair(result, original, plan.rules.longest_stretch, plan.time_now())
