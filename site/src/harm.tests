@@ -3,7 +3,7 @@ import ./alternatives { BreakRef, best, for_break }
 import ./clock { Span }
 import ./desk { Rules }
 import ./erlang { CallCount, Demand }
-import ./fixtures { mail, morning, small_desk }
+import ./fixtures { give_time_off, mail, morning, small_desk }
 import ./outlook { Estimate, estimates, summarize }
 import ./risks { find_risks }
 import ./shift { Break, Kind, Shift }
@@ -64,6 +64,32 @@ fn Drawn.still_copes(self, desk: Desk) -> Bool {
 
 test "Suggest breaks does no harm to a desk that only just copes" (drawn: Drawn) {
   desk = drawn.as_desk()
+  expect drawn.still_copes(desk)
+  expect drawn.still_copes(suggest_breaks(desk))
+}
+
+test "nor does it from Now onward, with time off, an overload behind and a day past mending" (
+  drawn: Drawn,
+  now: Offset,
+  off: Offset,
+) {
+  var desk = drawn.as_desk()
+  desk.set_now(morning.from + now)
+  give_time_off(edit desk, 0, morning.from + off, min(morning.to, morning.from + off + 3))
+  give_time_off(edit desk, 1, morning.from + now, morning.to)
+
+  // Bob has no time left for any break that's unplaced, and Ann's are dropped.
+  ann = copy desk.agents[0].shift
+  desk.set_shift(0, ann.with_only(item => item.start is not none))
+  for index in 0..desk.lines.size {
+    var line = copy desk.lines[index]
+    for slot, estimate in estimates(desk, index) {
+      line.calls[slot] = if slot < desk.time_now() { 99 } else { drawn.most_calls(estimate) }
+    }
+
+    desk.put_line(line)
+  }
+
   expect drawn.still_copes(desk)
   expect drawn.still_copes(suggest_breaks(desk))
 }

@@ -49,6 +49,13 @@ fn Break.is_inside(self, time_off: Span?) -> Bool {
 
 // A break may be partly inside time off only if it was already under way, and so was cut short.
 fn Break.suits(self, time_off: Span?, now: Time) -> Bool {
+  claim if (@start, time_off) is (some(start), some(off)) {
+    slots_inside = min(start + @length, off.to) - max(start, off.from)
+    result == (slots_inside <= 0 or slots_inside == @length or start < min(now, off.from))
+  } else {
+    result
+  }
+
   (some(start), some(off)) = (@start, time_off) else return true
   @is_clear_of(off) or @is_inside(off) or (start < now and start < off.from)
 }

@@ -55,6 +55,7 @@ fn best_day(plan: Desk, index: Size, original: Shift) -> Shift {
   claim result == present
     or result == original
     or is_fair(result, original, plan.rules.longest_stretch, plan.time_now())
+  claim result == present or result.is_complete(plan.rules.longest_stretch)
   claim if result != present and present.is_complete(plan.rules.longest_stretch) {
     result.is_complete(plan.rules.longest_stretch)
       and does_no_harm(plan.with_shift(index, result), plan)
@@ -100,14 +101,17 @@ pub fn suggest_breaks(desk: Desk) -> Desk {
 
   claim if is_complete(desk) { does_no_harm(result, desk) }
 
+  // By noon, someone may have a day that nothing can mend. The promise holds all the same.
+  claim if mends_no_day(result, desk) { does_no_harm(result, desk) }
+
   var plan = copy desk
   for _ in 0..most_rounds {
     invariant keeps_days_fair(plan, desk)
-    invariant if is_complete(desk) { is_complete(plan) and does_no_harm(plan, desk) }
+    invariant if mends_no_day(plan, desk) { does_no_harm(plan, desk) }
 
     var has_changed = false
     for index, agent in desk.agents {
-      invariant if is_complete(desk) { is_complete(plan) and does_no_harm(plan, desk) }
+      invariant if mends_no_day(plan, desk) { does_no_harm(plan, desk) }
 
       shift = best_day(plan, index, agent.shift)
       if shift == plan.agents[index].shift { continue }
@@ -123,6 +127,13 @@ pub fn suggest_breaks(desk: Desk) -> Desk {
 
 spec fn is_complete(desk: Desk) -> Bool {
   every agent in desk.agents { agent.shift.is_complete(desk.rules.longest_stretch) }
+}
+
+// Anyone who had a break to place, or too long a stretch, is as they were.
+spec fn mends_no_day(plan: Desk, desk: Desk) -> Bool {
+  every i, agent in desk.agents {
+    agent.shift.is_complete(desk.rules.longest_stretch) or plan.agents.get(i)?.shift == agent.shift
+  }
 }
 
 spec fn keeps_days_fair(plan: Desk, desk: Desk) -> Bool {
