@@ -87,6 +87,11 @@ pub fn rows(desk: Desk, agent: Agent) -> List<Text> {
 }
 
 pub fn mark_handed_out(edit desk: Desk) {
+  claim desk.handed_out is not none and desk.agents == old desk.agents
+  claim every agent in desk.agents {
+    if is_changed(desk, agent) returns is_marked { not is_marked }
+  }
+
   desk.handed_out =
     desk.agents.map(agent => HandedCard { agent: agent.id, rows: rows(desk, agent) })
 }

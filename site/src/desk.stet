@@ -56,6 +56,15 @@ pub fn Desk.time_now(self) -> Time { @now else 0 }
 
 // If Now goes back to before a break that time off cut short, that break is unplaced.
 pub fn Desk.set_now(edit self, now: Time?) {
+  claim @now == now and @agents.size == (old @agents).size
+
+  // Letting the day go on never costs a break its time.
+  claim if (now else 0) >= (old self).time_now() {
+    every i, agent in old @agents {
+      every j, item in agent.shift.breaks { @agents[i].shift.breaks.get(j)?.start == item.start }
+    }
+  }
+
   @agents = @agents.map(agent => Agent {
     ..agent,
     shift: agent.shift.with_time_off(agent.shift.time_off, now else 0),
