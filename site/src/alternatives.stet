@@ -98,6 +98,8 @@ fn alternative_at(desk: Desk, held: BreakRef, absences: Absences, start: Time) -
   shift = try held.day_with(desk, start)
   span = Span { from: start, to: start + current.breaks[held.item].length }
   rank = Rank(absences, desk, shift)
+
+  // The agent is off the phones in every slot of the break.
   prove every slot in span.from..span.to {
     shift.hours.has(slot)
       and absences.during(span)[slot - span.from] == absences.estimate(shift, slot)

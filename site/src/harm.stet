@@ -29,6 +29,8 @@ pub proof fn ranking_no_worse_does_no_harm(
 
   present = desk.agents[agent].shift
   after = desk.with_shift(agent, day)
+
+  // Each slot of each line is as it was, or as the absences foresaw.
   prove every line in desk.lines {
     every slot in 0..slots_per_day {
       status_of(after, line, slot) == status_of(desk, line, slot)

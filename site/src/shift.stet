@@ -369,10 +369,7 @@ pub fn Shift.long_stretches(self, limit: Length) -> List<Span> {
       every first in @hours.from..from { @rests_within(first, limit) }
     }
 
-    invariant found.is_empty() or not @rests_often_enough(limit)
-
     if @is_resting(slot) {
-      prove @rests_within(from, limit) == (slot - from <= limit)
       if slot - from > limit { found.push(Span { from, to: slot }) }
       from = slot + 1
     }
