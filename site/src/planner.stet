@@ -78,7 +78,8 @@ pub fn Planner.best_starts(self) -> List<Time>? {
   fixed = @shift.with_only(item => @is_fixed(item))
 
   for slot in hours.from..hours.to {
-    (is_resting, is_free) = (fixed.is_resting(slot), fixed.is_on_phones(slot))
+    is_resting = fixed.is_resting(slot)
+    startable: List<Size> = if fixed.is_on_phones(slot) { @startable_at(slot) } else { [] }
     for progress, draft in replace(edit reached[slot], Drafts()) {
       if is_resting {
         offer(
@@ -90,9 +91,9 @@ pub fn Planner.best_starts(self) -> List<Time>? {
         offer(edit reached[slot + 1], Progress { ..progress, worked: progress.worked + 1 }, draft)
       }
 
-      for index, item in @shift.breaks {
-        if not is_free or not @can_start(index, slot, progress) { continue }
-        span = Span { from: slot, to: slot + item.length }
+      for index in startable {
+        if not @can_take(index, progress) { continue }
+        span = Span { from: slot, to: slot + @shift.breaks[index].length }
         offer(edit reached[span.to], @after(index, progress), @extend(draft, progress, index, span))
       }
     }
@@ -115,12 +116,22 @@ fn offer(edit drafts: Drafts, progress: Progress, draft: Draft) {
   drafts[progress] = draft
 }
 
-fn Planner.can_start(self, index: Size, slot: Time, progress: Progress) -> Bool {
+// The positions of the breaks that may start in a slot, whatever came before it.
+fn Planner.startable_at(self, slot: Time) -> List<Size> {
+  var found = List<Size>()
+  for index, item in @shift.breaks {
+    if slot + item.length > @shift.hours.to { continue }
+    if item.pinned_start() is some(start) and start != slot { continue }
+    if @shift.is_open(slot, item.length, @now else 0) { found.push(index) }
+  }
+
+  found
+}
+
+fn Planner.can_take(self, index: Size, progress: Progress) -> Bool {
   item = @shift.breaks[index]
-  if progress.taken & (1 << index) != 0 or slot + item.length > @shift.hours.to { return false }
+  if progress.taken & (1 << index) != 0 { return false }
   if @must_follow[index] & ~progress.taken != 0 { return false }
-  if item.pinned_start() is some(start) and start != slot { return false }
-  if not @shift.is_open(slot, item.length, @now else 0) { return false }
   item.kind.is_rest or progress.worked + item.length <= @rules.longest_stretch
 }
 
@@ -154,7 +165,7 @@ fn Planner.rest(self, take draft: Draft, progress: Progress, slot: Int) -> Draft
 // Taking a twin's start is no move, since `with_twins_in_place` gives it back to the twin.
 fn Planner.was_start_of(self, item: Break, start: Time) -> Bool {
   item.start == start
-    or @shift.breaks.any(other => @are_twins(item, other) and other.start == start)
+    or @shift.breaks.any(other => other.start == start and @are_twins(item, other))
 }
 
 fn Planner.with_twins_in_place(self, take starts: List<Time>) -> List<Time> {
