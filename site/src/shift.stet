@@ -271,11 +271,16 @@ pub fn Shift.is_excused(self, item: Break) -> Bool {
 }
 
 pub fn Shift.has_begun(self, item: Break, now: Time) -> Bool {
+  claim result == (not @is_excused(item) and any slot in 0..now { item.covers(slot) })
+
+  prove if item.start is some(start) { item.covers(start) }
   item.start is some(start) and start < now and not @is_excused(item)
 }
 
 // Suggestions leave such a break as it is.
 pub fn Shift.is_fixed(self, item: Break, now: Time) -> Bool {
+  claim result == (@is_excused(item) or (item.start is some(start) and start < now))
+
   @has_begun(item, now) or @is_excused(item)
 }
 
