@@ -43,6 +43,15 @@ test "a search narrows what's printed" {
   expect tab.texts(css(".day-card h3")) == ["Bob"] and not tab.is_visible("Print 1 card")
 }
 
+test "with a single card, the page's color reaches the foot of the window, and no further" {
+  tab = open_desk(small_desk())
+  tab.resize(1440, 900)
+  tab.click("Day cards")
+  tab.type("Find an agent", "bo")
+  body = tab.bounding_box(css("body"))
+  expect tab.count(css(".day-card")) == 1 and (body.y, body.height) == (0.0, 900.0)
+}
+
 test "leaving the board puts a held break back" {
   tab = open_desk(small_desk())
   tab.click("Bob: Break, 10:15–10:30")

@@ -9,6 +9,10 @@
 }
 
 body { background: var(--page) }
+/* The look has another color behind the body, which would show below a short screen. */
+@media screen {
+  body { min-height: 100dvh }
+}
 
 .top {
   display: flex;
