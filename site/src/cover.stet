@@ -131,6 +131,14 @@ pub fn Cover.applied_to(self, desk: Desk) -> Desk {
   changed
 }
 
+// The same offer on a plan that has gained loans since, with the agent as that plan has them. It's
+// none if they can no longer be spared for all of it.
+pub fn Cover.renewed(self, desk: Desk) -> Cover? {
+  agent = try desk.agents.first_where(other => other.id == @agent.id)
+  (span, cost) = try Slack(desk, @loan.span).first_spare_run(desk, agent)
+  if span == @loan.span { Cover { agent, loan: @loan, cost } } else { none }
+}
+
 // From the callers' side: through the loan, the line at risk gains an agent, and the agent's own
 // line meets its target. Nothing else on the board changes.
 pub proof fn borrowing_spares_their_own_line(desk: Desk, risk: Risk, line: Line, slot: Time) {

@@ -1,4 +1,5 @@
 import ./alternatives { for_break }
+import ./borrowing { borrow_all }
 import ./fixtures { replanned_desk }
 
 // What everyone did before Now, and how many were on each line.
@@ -13,6 +14,7 @@ test "nothing that the board offers changes the past, or uses someone's time off
   desk = replanned_desk(seed)
   past = history(desk)
   expect history(suggest_breaks(desk)) == past
+  expect history(borrow_all(desk).desk) == past
   for risk in find_risks(desk) {
     cover = find_cover(desk, risk) else continue
     expect history(cover.applied_to(desk)) == past
