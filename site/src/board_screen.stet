@@ -75,7 +75,7 @@ fn apply_suggestion() {
   moves = list_moves(plan.current, suggestion)
   displaced = given_odd_lunches(plan.current, suggestion)
   plan.set(suggestion)
-  if suggestion.now is not none and not moves.is_empty() { move_list.show(moves) }
+  if suggestion.now is not none and not moves.is_empty() { move_list.show(:breaks(moves)) }
   if moves.is_empty() {
     toasts.show("No better places were found.")
   } else {

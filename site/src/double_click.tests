@@ -56,3 +56,5 @@ test "a double click removes one agent" { expect acts_once(["Team"], "Remove Ann
 test "a double click removes one line" { expect acts_once(["Calls"], "Remove the line") }
 
 test "a double click takes one offer" { expect acts_once([], css(".risk:first-child .link")) }
+
+test "a double click on Borrow all is one press" { expect acts_once([], "Borrow all") }

@@ -234,6 +234,13 @@ pub fn card_rows(tab: BrowserTab, name: Str) -> List<Text> {
   rows
 }
 
+pub fn changed_cards(tab: BrowserTab) -> List<Text> {
+  tab.click("Day cards")
+  names = tab.texts(css(".day-card:has(.changed) h3"))
+  tab.click("Board")
+  names
+}
+
 // Pastes a column into the first line's calls, from 09:00.
 pub fn paste_calls(tab: BrowserTab, column: Str) {
   tab.click("Calls")

@@ -1,25 +1,36 @@
-// What Suggest breaks moved once the day had started, so that the lead can tell those agents.
+// What Suggest breaks moved once the day had started, or whom Borrow all lent, so that the lead can
+// tell those agents.
 import ./clock { Time, time_label }
+import ./cover { Cover }
 import ./plan
 import ./suggest { Move }
 
-var latest: List<Move> = []
+pub type Moves = breaks(List<Move>) | loans(List<Cover>)
+
+var latest: Moves? = none
 var plan_version = 0
 
 // Any later change to the plan could make the list untrue.
-live moves: List<Move> = if @plan_version == plan.version { @latest } else { [] }
+live moves: Moves? = if @plan_version == plan.version { @latest } else { none }
 
-pub fn show(made: [Move]) {
+pub fn show(made: Moves) {
   @latest = made
   @plan_version = plan.version
 }
 
 pub view MoveList() {
-  if @moves.is_empty() { return }
+  match @moves {
+    some(:breaks(moved)) => <MovedBreaks moved={moved}/>
+    some(:loans(taken)) => <LoansMade taken={taken}/>
+    none => {}
+  }
+}
+
+view MovedBreaks(moved: [Move]) {
   <section class="moves" aria-label="Suggested moves">
     <h2>"Suggest breaks moved"</h2>
     <ul>
-      for i, move in @moves key i {
+      for i, move in moved key i {
         <li>
           <strong>{move.name}</strong>
           ": {move.kind.label}, {start_label(move.from)} → {start_label(move.to)}"
@@ -30,3 +41,17 @@ pub view MoveList() {
 }
 
 fn start_label(start: Time?) -> Text { time_label(start else return "not placed") }
+
+view LoansMade(taken: [Cover]) {
+  <section class="moves" id="loans-made" tabindex="-1" aria-label="Loans made">
+    <h2>"{Int(taken.size).with_noun("loan", "loans")} made"</h2>
+    <ul>
+      for i, cover in taken key i {
+        <li>
+          <strong>{cover.agent.name}</strong>
+          " to {plan.current.line_name(cover.loan.line)} for {cover.loan.span.label()}"
+        </li>
+      }
+    </ul>
+  </section>
+}

@@ -1,7 +1,7 @@
 import test_tabs { BrowserTab, css, open_tab, wait }
 import ./fixtures {
-  card_rows, figures, give_rest_of_day_off, mail, open_desk, open_file, small_desk, staffing,
-  the_four,
+  card_rows, changed_cards, figures, give_rest_of_day_off, mail, open_desk, open_file, small_desk,
+  staffing, the_four,
 }
 
 with test_tabs
@@ -81,13 +81,6 @@ fn open_replanned() -> BrowserTab {
   give_rest_of_day_off(tab, "Ann")
   tab.click("Suggest breaks")
   tab
-}
-
-fn changed_cards(tab: BrowserTab) -> List<Text> {
-  tab.click("Day cards")
-  names = tab.texts(css(".day-card:has(.changed) h3"))
-  tab.click("Board")
-  names
 }
 
 fn expect_replanned(tab: BrowserTab) {

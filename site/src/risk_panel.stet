@@ -1,21 +1,34 @@
 // What still needs attention in the saved plan.
 import icons { Icon }
-import ./cover { find_cover }
+import widgets/toasts
+import ./borrowing { borrow_all }
+import ./cover { Cover, find_cover }
+import ./hand
+import ./move_list
 import ./now_view
 import ./plan
 import ./risks { Risk, find_risks }
 
 pub view RiskPanel() {
   live found = find_risks(plan.current)
+  live offers = @found.map(risk => find_cover(plan.current, risk))
 
   <aside class="attention" id="attention" tabindex="-1" aria-label="Needs attention">
     <h2>"Periods at risk{now_view.from_now}" <span class="badge">{@found.size}</span></h2>
+    if @offers.any(offer => offer is not none) {
+      // New offers can keep the button here, and a double click mustn't take those too.
+      <button on.click={if event.click_count < 2 { take_offers() }}>
+        <Icon name={icons.users}/>"Borrow all"
+      </button>
+    }
     if @found.is_empty() and plan.current.unplaced_count() == 0 {
       when = if plan.current.now is none { " all day" } else { now_view.from_now }
       <p class="hint"><Icon name={icons.circle_check}/>"Every line meets its target{when}."</p>
     }
     <ul>
-      for risk in @found key "{risk.line}-{risk.span.label()}" { <RiskItem risk={risk}/> }
+      for i, risk in @found key "{risk.line}-{risk.span.label()}" {
+        <RiskItem risk={risk} offer={@offers[i]}/>
+      }
     </ul>
     if @found.any(risk => risk.worst is :overloaded) {
       <small class="muted">
@@ -27,9 +40,29 @@ pub view RiskPanel() {
   </aside>
 }
 
-view RiskItem(risk: Risk) {
-  live offer = find_cover(plan.current, risk)
+fn take_offers() {
+  hand.let_go()
+  done = borrow_all(plan.current)
+  plan.set(done.desk)
+  move_list.show(:loans(done.taken))
+  toasts.show(
+    "Made {Int(done.taken.size).with_noun("loan", "loans")}. Undo brings back your plan.",
+    kind: :success,
+  )
 
+  if done.passed_over > 0 {
+    toasts.show(
+      "Passed over {done.passed_over.with_noun("offer", "offers")}, since an earlier loan took the agent, or all that their line could spare.",
+      kind: :warning,
+      duration: 15s,
+    )
+  }
+
+  // The button may be gone, and the list may be far above it.
+  Window.focus("loans-made")
+}
+
+view RiskItem(risk: Risk, offer: Cover?) {
   <li class="risk" class.is-overloaded={risk.worst is :overloaded}>
     <button class="plain" on.click={Window.focus("wait-{risk.line}-{risk.span.from}")}>
       "{risk.span.label()} {plan.current.line_name(risk.line)}"
@@ -42,7 +75,7 @@ view RiskItem(risk: Risk) {
       }
       " · {risk.agents_short.with_noun("agent", "agents")} short"
     </p>
-    if @offer is some(help) {
+    if offer is some(help) {
       // Another offer can take this one's place, and a double click mustn't accept both.
       <button
         class="link"

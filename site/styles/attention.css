@@ -3,6 +3,7 @@
 
 .attention { display: grid; gap: 0.7rem; outline: none }
 .attention h2 { display: flex; align-items: center; gap: 0.5rem; margin: 0; font-size: 1rem }
+.attention > button { justify-self: start }
 .attention ul {
   display: grid;
   grid-template-columns: repeat(auto-fill, minmax(15rem, 1fr));
@@ -26,8 +27,9 @@
 .attention li button { min-height: 0; padding: 0; font-size: inherit; text-align: start; white-space: normal }
 .attention li .plain { font-weight: 650 }
 
-/* What the last suggestion moved, which is over the board. */
+/* What the last suggestion moved, or Borrow all lent, which is over the board. */
 .moves { padding: 0.6rem 1rem; background: var(--card); border: 1px solid var(--border); border-radius: 0.75rem }
+.moves:focus { outline: none }
 .moves h2 { margin: 0 0 0.25rem; font-size: 1rem }
 .moves ul { margin: 0; padding: 0; columns: 19rem; list-style: none; overflow-wrap: anywhere }
 .moves li { margin: 0 }
