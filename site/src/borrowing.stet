@@ -1,6 +1,9 @@
 // Borrow all, which takes the offers that the periods at risk list.
+import ./agent { Agent }
+import ./clock { slots_per_day }
 import ./cover { Cover, find_cover }
 import ./desk { Desk }
+import ./outlook { estimate_with, status_of }
 import ./risks { find_risks }
 
 // The plan afterwards, the offers that were taken, in order, and how many weren't.
@@ -9,10 +12,38 @@ pub data Borrowing { desk: Desk, taken: List<Cover> = [], passed_over: Int = 0 }
 // Each offer was found as if it were the only one. So two may count on the same agent, or on the
 // one agent that a line can spare, and then the lower one is passed over.
 pub fn borrow_all(desk: Desk) -> Borrowing {
+  claim only_adds_loans(result.desk, desk, result.taken)
+  claim takes_only_spare_agents(result.desk, desk)
+
+  // From the callers' side: wherever a line met its target, it still does.
+  claim every line in desk.lines {
+    every slot in 0..slots_per_day {
+      status_of(desk, line, slot) != :fine or status_of(result.desk, line, slot) == :fine
+    }
+  }
+
+  // Every loan was on offer at the press.
+  claim every cover in result.taken {
+    any risk in find_risks(desk) {
+      find_cover(desk, risk) is some(offer)
+        and cover.agent.id == offer.agent.id
+        and cover.loan == offer.loan
+    }
+  }
+
+  claim every cover in result.taken { cover.loan.span.from >= desk.time_now() }
+
   var done = Borrowing { desk }
   for risk in find_risks(desk) {
+    invariant only_adds_loans(done.desk, desk, done.taken)
+    invariant takes_only_spare_agents(done.desk, desk)
+    invariant helps_only_lines_at_risk(done.desk, desk)
+
     offer = find_cover(desk, risk) else continue
     if offer.renewed(done.desk) is some(cover) {
+      proof renewal_can_be_taken(desk, done, offer, cover)
+      proof taking_adds_one_loan(desk, done, cover)
+      proof taking_spares_other_lines(desk, done.desk, cover)
       done.desk = cover.applied_to(done.desk)
       done.taken.push(cover)
     } else {
@@ -21,4 +52,75 @@ pub fn borrow_all(desk: Desk) -> Borrowing {
   }
 
   done
+}
+
+// Each agent has their old loans and then those that were taken, and all else is as it was.
+spec fn only_adds_loans(after: Desk, before: Desk, taken: [Cover]) -> Bool {
+  opaque
+  after.lines == before.lines
+    and after.rules == before.rules
+    and after.volume == before.volume
+    and after.now == before.now
+    and after.handed_out == before.handed_out
+    and after.agents.size == before.agents.size
+    and every i, agent in before.agents {
+      Agent { ..after.agents[i], loans: [] } == Agent { ..agent, loans: [] }
+        and after.agents[i].loans
+          == agent.loans + taken.filter(it => it.agent.id == agent.id).map(it => it.loan)
+    }
+}
+
+// A line that has fewer agents than it had meets its target with them, as it would with any number
+// in between.
+spec fn takes_only_spare_agents(after: Desk, before: Desk) -> Bool {
+  opaque
+  every line in before.lines {
+    every slot in 0..slots_per_day {
+      every agents in after.answering(line.id, slot)..before.answering(line.id, slot) {
+        estimate_with(line, slot, before.volume, agents)?.status() == :fine
+      }
+    }
+  }
+}
+
+spec fn helps_only_lines_at_risk(after: Desk, before: Desk) -> Bool {
+  opaque
+  every line in before.lines {
+    every slot in 0..slots_per_day {
+      status_of(before, line, slot) != :fine
+        or after.answering(line.id, slot) <= before.answering(line.id, slot)
+    }
+  }
+}
+
+proof fn renewal_can_be_taken(before: Desk, done: Borrowing, offer: Cover, cover: Cover) {
+  require only_adds_loans(done.desk, before, done.taken)
+  require before.agents.has(offer.agent) and offer.agent.can_take(offer.loan)
+  require cover.agent.id == offer.agent.id
+    and cover.loan == offer.loan
+    and cover.stands_on(done.desk)
+  claim cover.agent.can_take(cover.loan)
+}
+
+proof fn taking_adds_one_loan(before: Desk, done: Borrowing, cover: Cover) {
+  require only_adds_loans(done.desk, before, done.taken)
+  require done.desk.agents.has(cover.agent) and cover.agent.can_take(cover.loan)
+  claim if cover.applied_to(done.desk) returns after {
+    only_adds_loans(after, before, done.taken + [cover])
+  }
+}
+
+proof fn taking_spares_other_lines(before: Desk, desk: Desk, cover: Cover) {
+  require desk.lines == before.lines and desk.volume == before.volume
+  require takes_only_spare_agents(desk, before) and helps_only_lines_at_risk(desk, before)
+  require cover.stands_on(desk) and cover.agent.can_take(cover.loan)
+  require every line in before.lines {
+    every slot in cover.loan.span.from..cover.loan.span.to {
+      line.id != cover.loan.line or status_of(before, line, slot) != :fine
+    }
+  }
+
+  claim if cover.applied_to(desk) returns after {
+    takes_only_spare_agents(after, before) and helps_only_lines_at_risk(after, before)
+  }
 }

@@ -1,6 +1,6 @@
 // Finds someone on another line who could help through a period at risk.
 import ./agent { Agent, Loan }
-import ./clock { Span, Time }
+import ./clock { Span, Time, slots_per_day }
 import ./cost { Cost, cost_of }
 import ./desk { Desk }
 import ./line { Line }
@@ -25,6 +25,12 @@ spec fn Cover.safely_helps(self, desk: Desk, risk: Risk) -> Bool {
     and @loan.line == risk.line
     and risk.span.contains(@loan.span)
     and @agent.can_take(@loan)
+    and every slot in @loan.span.from..@loan.span.to { is_spare(desk, @agent, slot) }
+}
+
+// The agent is as the plan has them, and can be spared all through the loan.
+pub spec fn Cover.stands_on(self, desk: Desk) -> Bool {
+  desk.agents.has(@agent)
     and every slot in @loan.span.from..@loan.span.to { is_spare(desk, @agent, slot) }
 }
 
@@ -125,6 +131,24 @@ fn Slack.first_spare_run(self, desk: Desk, agent: Agent) -> (Span, Cost)? {
 
 // The plan once the offer is accepted.
 pub fn Cover.applied_to(self, desk: Desk) -> Desk {
+  // One agent goes from their own line to the other, for just the length of the loan.
+  claim if @stands_on(desk) and @agent.can_take(@loan) {
+    every line in desk.lines {
+      every slot in 0..slots_per_day {
+        result.answering(line.id, slot) - desk.answering(line.id, slot)
+          == if not @loan.span.has(slot) {
+            0
+          } else if line.id == @loan.line {
+            1
+          } else if line.id == @agent.home {
+            -1
+          } else {
+            0
+          }
+      }
+    }
+  }
+
   var changed = copy desk, agent = copy @agent
   agent.lend(@loan)
   changed.put_agent(agent)
@@ -134,6 +158,16 @@ pub fn Cover.applied_to(self, desk: Desk) -> Desk {
 // The same offer on a plan that has gained loans since, with the agent as that plan has them. It's
 // none if they can no longer be spared for all of it.
 pub fn Cover.renewed(self, desk: Desk) -> Cover? {
+  claim if result is some(cover) {
+    cover.loan == @loan and cover.agent.id == @agent.id and cover.stands_on(desk)
+  }
+
+  claim if result is none {
+    every agent in desk.agents {
+      agent.id != @agent.id or not Cover { ..self, agent }.stands_on(desk)
+    }
+  }
+
   agent = try desk.agents.first_where(other => other.id == @agent.id)
   (span, cost) = try Slack(desk, @loan.span).first_spare_run(desk, agent)
   if span == @loan.span { Cover { agent, loan: @loan, cost } } else { none }

@@ -1,5 +1,7 @@
-// Once Now is set, no suggestion, move, Unplace or Borrow changes what anyone did before it.
+// Once Now is set, no suggestion, move, Unplace, Borrow or Borrow all changes what anyone did
+// before it.
 import ./alternatives { BreakRef }
+import ./borrowing { borrow_all }
 import ./clock { Time }
 import ./cover { find_cover }
 import ./day_card { duty_at }
@@ -35,4 +37,8 @@ pub proof fn borrowing_keeps_the_past(desk: Desk, risk: Risk) {
       and cover.applied_to(desk) returns after {
     keeps_the_past(after, desk)
   }
+}
+
+pub proof fn borrowing_all_keeps_the_past(desk: Desk) {
+  claim if borrow_all(desk) returns done { keeps_the_past(done.desk, desk) }
 }
