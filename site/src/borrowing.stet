@@ -1,6 +1,6 @@
 // Borrow all, which takes the offers that the periods at risk list.
 import ./agent { Agent }
-import ./clock { slots_per_day }
+import ./clock { Span, slots_per_day }
 import ./cover { Cover, find_cover }
 import ./desk { Desk }
 import ./outlook { estimate_with, status_of }
@@ -31,6 +31,11 @@ pub fn borrow_all(desk: Desk) -> Borrowing {
     }
   }
 
+  // An offer is taken, unless another loan is made for some of the same time.
+  claim every risk in find_risks(desk) {
+    if find_cover(desk, risk) is some(offer) { has_loan_during(result.taken, offer.loan.span) }
+  }
+
   claim every cover in result.taken { cover.loan.span.from >= desk.time_now() }
 
   var done = Borrowing { desk }
@@ -47,6 +52,7 @@ pub fn borrow_all(desk: Desk) -> Borrowing {
       done.desk = cover.applied_to(done.desk)
       done.taken.push(cover)
     } else {
+      proof offer_stands_if_nothing_overlaps(desk, done, offer)
       done.passed_over += 1
     }
   }
@@ -90,6 +96,26 @@ spec fn helps_only_lines_at_risk(after: Desk, before: Desk) -> Bool {
       status_of(before, line, slot) != :fine
         or after.answering(line.id, slot) <= before.answering(line.id, slot)
     }
+  }
+}
+
+spec fn has_loan_during(taken: [Cover], span: Span) -> Bool {
+  any cover in taken { cover.loan.span.overlaps(span) }
+}
+
+proof fn offer_stands_if_nothing_overlaps(before: Desk, done: Borrowing, offer: Cover) {
+  require only_adds_loans(done.desk, before, done.taken) and offer.stands_on(before)
+  claim has_loan_during(done.taken, offer.loan.span) or any agent in done.desk.agents {
+    agent.id == offer.agent.id and Cover { ..offer, agent }.stands_on(done.desk)
+  }
+
+  if has_loan_during(done.taken, offer.loan.span) { return }
+  prove every slot in offer.loan.span.from..offer.loan.span.to {
+    every i, agent in before.agents { done.desk.agents[i].line_at(slot) == agent.line_at(slot) }
+  }
+
+  prove every slot in offer.loan.span.from..offer.loan.span.to {
+    done.desk.answering(offer.agent.home, slot) == before.answering(offer.agent.home, slot)
   }
 }
 
