@@ -169,8 +169,13 @@ pub fn Cover.renewed(self, desk: Desk) -> Cover? {
   }
 
   agent = try desk.agents.first_where(other => other.id == @agent.id)
-  (span, cost) = try Slack(desk, @loan.span).first_spare_run(desk, agent)
-  if span == @loan.span { Cover { agent, loan: @loan, cost } } else { none }
+  slack = Slack(desk, @loan.span)
+  var cost = Cost {}
+  for slot in @loan.span.from..@loan.span.to {
+    cost = cost.plus(try slack.cost_of_sparing(desk, agent, slot))
+  }
+
+  Cover { agent, loan: @loan, cost }
 }
 
 // From the callers' side: through the loan, the line at risk gains an agent, and the agent's own
