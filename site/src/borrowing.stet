@@ -40,6 +40,7 @@ pub fn borrow_all(desk: Desk) -> Borrowing {
 
   var done = Borrowing { desk }
   for risk in find_risks(desk) {
+    // The lemmas below start from these three, and show that one more loan keeps them.
     invariant only_adds_loans(done.desk, desk, done.taken)
     invariant takes_only_spare_agents(done.desk, desk)
     invariant helps_only_lines_at_risk(done.desk, desk)
@@ -89,6 +90,7 @@ spec fn takes_only_spare_agents(after: Desk, before: Desk) -> Bool {
   }
 }
 
+// Where a line met its target, it has gained nobody.
 spec fn helps_only_lines_at_risk(after: Desk, before: Desk) -> Bool {
   opaque
   every line in before.lines {
