@@ -1,3 +1,4 @@
+import ./borrowing { borrow_all }
 import ./fixtures { mail, maps, morning, morning_shift, small_desk }
 import ./erlang { CallCount, Calls }
 import ./risks { find_risks }
@@ -70,4 +71,11 @@ test "a large desk gets an offer for each of its many risks" {
   desk = crowded_desk(8, 240)
   risks = find_risks(desk)
   expect risks.size == 384 and risks.all(risk => find_cover(desk, risk)?.loan.span == risk.span)
+}
+
+// In each quarter hour, the same agent is offered to all four lines that are overloaded.
+test "on a large desk, Borrow all makes one loan in each quarter hour" {
+  done = borrow_all(crowded_desk(8, 240))
+  expect done.taken.size == 96 and done.passed_over == 288
+  expect done.desk.agents.sum(agent => Int(agent.loans.size)) == 96
 }
