@@ -56,6 +56,9 @@ test "the loans are listed before the day has started too" {
 test "when Jonas goes home, each press takes what's listed, and is one step of Undo" {
   set_time_limit(120s)
   tab = open_tab("/")
+
+  // In the wider window the button stays under the pointer, and in the other the page scrolls.
+  tab.resize(each(1440, 1280), 720)
   for target in ["Suggest breaks", "Day cards", "Mark as handed out", "Board"] { tab.click(target) }
   tab.type("Now", "12:00")
   give_rest_of_day_off(tab, "Jonas Weber")
@@ -71,7 +74,7 @@ test "when Jonas goes home, each press takes what's listed, and is one step of U
       "Chloe Martin to Payroll for 14:15–14:45",
       "Chloe Martin to Payroll for 15:30–16:00",
     ]
-  expect figures(tab) == after_one
+  expect figures(tab) == after_one and tab.count(css(".shade, dialog")) == 0
   expect changed_cards(tab) == ["Chloe Martin", "Grace Liu", "Jonas Weber"]
 
   expect tab.texts(css(".risk:has(.link) button")) == ["13:30–13:45 Payroll", "Borrow Chloe Martin"]
