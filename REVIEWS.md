@@ -1,5 +1,40 @@
 # Reviews
 
+## 2027-01-08, second review, at commit 5e1f330
+
+**Two bugs were found,** both in entering calls. It looked where the first review, below, didn't.
+
+### Bugs
+
+1. **Clearing an early quarter hour sends the next entries to the wrong times, over calls that were there.** It happens when the cleared calls were all that kept their hour on the sheet. Nothing warns, and only Undo brings the old numbers back.
+   - **Pasting.** On the sample, fill Ledger from a total of 290 with Opens at 07:00. Click the Calls cell at 07:00, Shift-click the one at 08:45, press Delete, and paste a column of 1 to 8.
+     - Right: 07:00–08:45 hold 1 to 8, since those cells were selected, and 09:00 keeps 7.46. That's what happens with "Show all 24 hours" on.
+     - Seen: 07:00–08:30 have no calls, and 1 to 8 are in 08:45–10:30. The morning's calls from 09:00 (7.46, 8.24, 8.93 and so on) are replaced by 2, 3, 4 and so on. The sheet says "Changed 8 cells".
+   - **Typing.** On a fresh sample, turn on "Show all 24 hours", give Ledger 2 calls at 07:00, and turn it off. Click that cell, and type 0, 1, 1 and 2, with Enter after each.
+     - Right: 07:00–07:45 hold 0, 1, 1 and 2, since Enter goes down one row, and 08:15–08:45 keep 4, 4 and 5.
+     - Seen: the 07:00 hour leaves the sheet at the first Enter, and 1, 1 and 2 replace the calls at 08:15–08:45.
+   - It happens at the foot too. If the last calls are at 18:00, typing 0 down that hour also clears 17:45.
+2. **A day's total ignores the browser's decimal mark, so it can be read a thousand times too small.** With the browser in German (de-DE), open Ledger's "Fill from a total" on the sample, and enter `1.200`.
+   - Right: 1,200 calls, which overloads Ledger. README.md says that a total "may have its thousands marked, and uses the browser's decimal mark".
+   - Seen: it's taken as 1.2 calls, with no warning, and the board gives Ledger "Average wait 1 s". `1.200,5` and `12,5` are refused with "The total has to be a number from 0 to 959904." In French (fr-FR), `12,5` is refused too, and `1,200` is read as 1200 in place of 1.2.
+
+### What else was tried
+
+All of it was on the released page, in Chromium, and none of it failed.
+
+- Printing the cards, in light and dark mode and with a toast showing, and copying one as text.
+- Dragging by mouse and by finger: past the shift's ends, over other breaks, off the row, and with Escape or Undo on the way. Tapping, scrolling and opening a cell on a phone's screen.
+- Keys while a dialog is open, typing a whole column at speed, and leaving a cell for another line. In the agent's form, removing a middle break and changing their own line. Sorting the team and then removing someone.
+- Plans saved by four earlier builds, which opened with the same figures, breaks, periods at risk and cards. Going Back to the page after another tab changed the plan, and a browser that blocks storage.
+- About 6,000 random clicks, double clicks, drags, keys and form entries at three widths, which made 702 changes. After each, the board's counts or the cards that were showing agreed with the saved plan.
+
+### For the owner to decide
+
+1. **The slightest drag of an excused break brings it back into the day.** On the sample, give Amara Okafor time off for 11:00–16:00. Press her excused 14:15 break, move 5 pixels and back, and let go. It lands at 10:45 and takes her off the phones, with no message. Should a drag that ends where it began leave it?
+2. **Typing past the sheet's last row overwrites that row.** On the sample, type 4, 2 and 1 from Ledger's 17:45, as for a line that's open until 18:30. 17:45 ends up with 1, and 18:00 has none. Should the sheet grow, or say that it has ended?
+
+README.md's "The build before this one" is out of date. The build before Borrow all keeps Now. It's the one before replanning that opens a plan without it.
+
 ## 2027-01-08, at commit 0287590
 
 **No bug was found.**
