@@ -153,6 +153,17 @@ pub fn paired_desk(each_slot: Calls, is_placed: Bool = true) -> Desk {
   office_desk(days, _ => each_slot)
 }
 
+// Everyone is due two breaks and 45 minutes' lunch. If they're placed, it's at the same times for all.
+pub fn swamped_desk(agents: Size, each_slot: Calls, is_placed: Bool = false) -> Desk {
+  breaks = [
+    Break { kind: :coffee, length: 1, start: at(14, minute: 30) },
+    Break { kind: :lunch, length: 3, start: at(12) },
+    Break { kind: :coffee, length: 1, start: at(15, minute: 45) },
+  ]
+  day = breaks.map(item => Break { ..item, start: if is_placed { item.start } else { none } })
+  office_desk(List.filled(agents, day), _ => each_slot)
+}
+
 // Ann and Bob lunch at 12:00, and Cy and Di at 13:00. Di's lunch is pinned.
 pub fn the_four() -> Desk {
   days: List<List<Break>> = List.filled_by(4, i => {

@@ -1,0 +1,45 @@
+// Suggestions for a line that's overloaded wherever its breaks go.
+import test_tabs { BrowserTab, css, open_tab }
+import ./fixtures { figures, open_desk, swamped_desk }
+
+fn on_the_phones(tab: BrowserTab) -> List<Int> {
+  tab.texts(css(".staffed span")).map(count => count.to_int() else panic("it's a count"))
+}
+
+test "eight agents on a swamped line take their breaks in turn" with test_tabs {
+  tab = open_desk(swamped_desk(8, 30))
+  tab.click("Suggest breaks")
+  expect tab.count(css(".track .piece")) == 24 and tab.count(css(".left-out")) == 0
+  expect on_the_phones(tab).size == 32 and on_the_phones(tab).all(count => count >= 4)
+  expect figures(tab) == ["Overloaded", "Overloaded", "32", "0"]
+}
+
+test "two agents on a swamped line are never both away" with test_tabs {
+  tab = open_desk(swamped_desk(2, 6))
+  tab.click("Suggest breaks")
+  expect on_the_phones(tab).sorted() == List.filled(10, 1) + List.filled(22, 2)
+}
+
+test "the star keeps someone on a swamped line" with test_tabs {
+  tab = open_desk(swamped_desk(2, 6, is_placed: true))
+  tab.click("Ann: Lunch, 12:00–12:45")
+  expect tab.is_visible("Best: 11:15, overloaded")
+}
+
+test "once Now is set, just enough moves to keep someone on a swamped line" with test_tabs {
+  tab = open_desk(swamped_desk(8, 30, is_placed: true))
+  tab.type("Now", "11:00")
+  tab.click("Suggest breaks")
+  expect tab.texts(css(".moves li")).map(move => Text(move.cut(':').0)) == ["Ann", "Ann", "Ann"]
+  expect not on_the_phones(tab).has(0)
+  replanned = tab.stored(:local, "desk")
+  tab.click("Suggest breaks")
+  expect tab.is_visible("No better places were found.") and tab.stored(:local, "desk") == replanned
+}
+
+test "the sample, which can be cleared of overloads, is planned for the least waiting"
+    with test_tabs {
+  tab = open_tab("/")
+  tab.click("Suggest breaks")
+  expect figures(tab) == ["17 s", "3 min 11 s", "0", "3"]
+}
