@@ -3,21 +3,27 @@
 import ./desk { Desk, Rules }
 import ./shift { Break, Shift }
 
-// Overload, waiting beyond the target, slots of spacing missed, and waiting. Lower is better.
-pub type Merit = (Int, Int, Int, Int)
+// Overload, slots with calls and nobody on, waiting beyond the target, agents left in an overload
+// (negated), slots of spacing missed, and waiting. Lower is better.
+pub type Merit = (Int, Int, Int, Int, Int, Int)
 
 // How every line does through what's left of an agent's shift, if they work this day.
 pub fn merit(desk: Desk, agent: Size, day: Shift) -> Merit {
   plan = desk.with_shift(agent, day)
-  var overload = 0, beyond_target = 0, waiting = 0
+  var overload = 0, deserted = 0, beyond_target = 0, left = 0, waiting = 0
   for slot in day.hours.from..day.hours.to {
     if slot < (desk.now else 0) { continue }
+    is_on_break = not is_off(day, slot) and day.breaks.any(item => slots_of(item).has(slot))
     for index, agents in plan.headcounts(slot) {
       line = plan.lines[index]
       demand = line.demand(slot, plan.volume)
+      if demand.calls > 0 and agents == 0 { deserted += 1 }
       match demand.wait(agents) {
         :no_calls => {}
-        :overloaded => overload += demand.excess(agents) + 100
+        :overloaded => {
+          overload += demand.excess(agents) + 100
+          if is_on_break and line.id == plan.agents[agent].post_at(slot) { left += agents }
+        }
         :average(milliseconds) => {
           waiting += (demand.calls.units * plan.volume * milliseconds).ceil_div(10_000)
           over = milliseconds - line.target_seconds * 1000
@@ -29,7 +35,7 @@ pub fn merit(desk: Desk, agent: Size, day: Shift) -> Merit {
     }
   }
 
-  (overload, beyond_target, shortfall(desk.rules, day, 0), waiting)
+  (overload, deserted, beyond_target, -left, shortfall(desk.rules, day, 0), waiting)
 }
 
 // The slots by which a day misses the spacing, if the time either side of lunch is `give` less.
@@ -61,14 +67,14 @@ pub fn breaks_moved(before: Shift, after: Shift) -> Int {
   moved
 }
 
-// Lower is better. Moves only settle a tie until Now is set, and then come before spacing.
-pub type Standing = (Int, Int, Int, Int, Int)
+// Lower is better. Moves only settle a tie until Now is set, and then come before the agents left.
+pub type Standing = (Int, Int, Int, Int, Int, Int, Int)
 
 pub fn standing(desk: Desk, agent: Size, day: Shift, original: Shift) -> Standing {
-  (overload, beyond_target, spacing, waiting) = merit(desk, agent, day)
+  (overload, deserted, beyond_target, left, spacing, waiting) = merit(desk, agent, day)
   moved = breaks_moved(original, day)
-  if desk.now is none { return (overload, beyond_target, spacing, waiting, moved) }
-  (overload, beyond_target, moved, spacing, waiting)
+  if desk.now is none { return (overload, deserted, beyond_target, left, spacing, waiting, moved) }
+  (overload, deserted, beyond_target, moved, left, spacing, waiting)
 }
 
 // The slots that a break takes.

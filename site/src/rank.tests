@@ -2,12 +2,28 @@
 import ./alternatives { BreakRef, for_break, star }
 import ./desk { Desk, Rules }
 import ./fixtures { drawn_desk, morning, replanned_desk }
+import ./line { Line }
 import ./model { may_be_given, merit, must_stay, shortfall, standing }
 import ./shift { Break, Shift }
 import ./suggest { suggest_breaks }
 
 fn each_kind_of_desk(seed: u32) -> List<Desk> {
-  [drawn_desk(seed), drawn_desk(seed, has_fractions: true), replanned_desk(seed)]
+  [
+    drawn_desk(seed),
+    drawn_desk(seed, has_fractions: true),
+    replanned_desk(seed),
+    swamped(drawn_desk(seed)),
+    swamped(replanned_desk(seed)),
+  ]
+}
+
+// Most slots are overloaded whoever is on, so that many days tie for the least overload.
+fn swamped(take desk: Desk) -> Desk {
+  for line in copy desk.lines {
+    desk.put_line(Line { ..line, calls: line.calls.map(count => count * 10) })
+  }
+
+  desk
 }
 
 fn every_start(desk: Desk, day: Shift, item: Size) -> List<Shift> {
@@ -43,7 +59,7 @@ fn choices(rules: Rules, days: [Shift], present: Shift) -> List<Shift> {
 }
 
 test "after Suggest breaks, each agent has one of their choices, and none is better" (seed: u32) {
-  desk = each_kind_of_desk(seed)[each(0..3)]
+  desk = each_kind_of_desk(seed)[each(0..5)]
   plan = suggest_breaks(desk)
   for index, agent in desk.agents {
     given = plan.agents[index].shift
@@ -56,7 +72,7 @@ test "after Suggest breaks, each agent has one of their choices, and none is bet
 }
 
 test "the star is the best of a break's choices, and the earliest in a tie" (seed: u32) {
-  desk = each_kind_of_desk(seed)[each(0..3)]
+  desk = each_kind_of_desk(seed)[each(0..5)]
   for index, agent in desk.agents {
     for item in 0..agent.shift.breaks.size {
       days = choices(desk.rules, every_start(desk, agent.shift, item), agent.shift)

@@ -1,6 +1,8 @@
 // Suggestions for a line that's overloaded wherever its breaks go.
 import test_tabs { BrowserTab, css, open_tab }
-import ./fixtures { figures, open_desk, swamped_desk }
+import ./erlang { CallCount }
+import ./fixtures { figures, office_hours, open_desk, swamped_desk }
+import ./suggest { suggest_breaks }
 
 fn on_the_phones(tab: BrowserTab) -> List<Int> {
   tab.texts(css(".staffed span")).map(count => count.to_int() else panic("it's a count"))
@@ -42,4 +44,21 @@ test "the sample, which can be cleared of overloads, is planned for the least wa
   tab = open_tab("/")
   tab.click("Suggest breaks")
   expect figures(tab) == ["17 s", "3 min 11 s", "0", "3"]
+}
+
+type TeamSize = Int where 2 <= it <= 8
+type Flood = CallCount where 24 <= it <= 9999
+type Morning = Int where 0 <= it <= 44
+
+test "however swamped a team is, someone is left to answer" (
+  agents: TeamSize,
+  calls: Flood,
+  is_placed: Bool,
+  now: Morning?,
+) {
+  var desk = swamped_desk(agents, calls, is_placed: is_placed)
+  desk.set_now(now)
+  plan = suggest_breaks(desk)
+  expect plan.unplaced_count() == 0
+  for slot in office_hours.from..office_hours.to { expect plan.headcounts(slot)[0] > 0 }
 }
