@@ -119,10 +119,13 @@ test "the Rules dialog says what may give way, and what suggestions prefer" {
   )
   expect tab.texts(css("dialog ol li")) == [
     "The least overload",
+    "The fewest quarter hours with calls and nobody on the line",
     "The least waiting beyond the line's target, added over all callers",
+    "The most agents left on an overloaded line during the agent's breaks and training",
     "The best spacing, by these Rules as they're set",
     "The least waiting",
   ]
+  expect tab.has_text(css("dialog"), "the fewest of an agent's breaks to the last three.")
 }
 
 test "the board says what volume it assumes, even one that only a file can set" {

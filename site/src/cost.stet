@@ -8,14 +8,15 @@ import ./shift { Shift }
 import ./agent { Agent }
 
 // Costs compare by `overload` first, so no saving in waiting is ever worth more overload.
-// `overload` is work that can't be done, and `waiting` is all callers' milliseconds added up.
-// `lateness` is the part of that waiting which is beyond the line's target.
-pub data Cost { overload: Int = 0, lateness: Int = 0, waiting: Int = 0 }
+// `overload` is work that can't be done, and `deserted` counts slots with calls and no agent.
+// `waiting` is all callers' milliseconds added up, and `lateness` the part that's beyond the target.
+pub data Cost { overload: Int = 0, deserted: Int = 0, lateness: Int = 0, waiting: Int = 0 }
 Cost is Ordered
 
 pub fn Cost.plus(self, other: Cost) -> Cost {
   Cost {
     overload: @overload + other.overload,
+    deserted: @deserted + other.deserted,
     lateness: @lateness + other.lateness,
     waiting: @waiting + other.waiting,
   }
@@ -24,6 +25,7 @@ pub fn Cost.plus(self, other: Cost) -> Cost {
 pub fn Cost.minus(self, other: Cost) -> Cost {
   Cost {
     overload: @overload - other.overload,
+    deserted: @deserted - other.deserted,
     lateness: @lateness - other.lateness,
     waiting: @waiting - other.waiting,
   }
@@ -32,6 +34,7 @@ pub fn Cost.minus(self, other: Cost) -> Cost {
 pub fn cost_of(estimate: Estimate) -> Cost {
   claim result.overload >= 0 and result.lateness >= 0
   claim (result.overload > 0) == (estimate.status() == :overloaded)
+  claim result.deserted == if estimate.demand.calls > 0 and estimate.agents == 0 { 1 } else { 0 }
   claim (result.lateness > 0) == (estimate.status() == :late)
   claim result.waiting == waiting_in(estimate)
 
@@ -46,6 +49,7 @@ pub fn cost_of(estimate: Estimate) -> Cost {
     // A line that's exactly full has no excess, so any overload costs a hundredth of a second more.
     :overloaded => Cost {
       overload: estimate.demand.excess(estimate.agents) + work_per_second / 100,
+      deserted: if estimate.agents == 0 { 1 } else { 0 },
     }
   }
 }
@@ -138,6 +142,11 @@ pub fn Absences.cost(self, span: Span) -> Cost {
   var total = Cost {}
   for slot in span.from..span.to { total = total.plus(@costs[slot - @hours.from]) }
   total
+}
+
+// The agents who stay on the line while this one is away, added over the slots that are overloaded.
+pub fn Absences.agents_left(self, span: Span) -> Int {
+  @during(span).sum(slot => if slot.wait is :overloaded { Int(slot.agents) } else { 0 })
 }
 
 // The agent's line in a slot of their shift, if they work this day.

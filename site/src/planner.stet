@@ -145,6 +145,7 @@ fn Planner.extend(self, take draft: Draft, progress: Progress, index: Size, span
   item = @shift.breaks[index]
   draft.starts[index] = span.from
   draft.score.rank.add(@absences.cost(span))
+  draft.score.rank.thinning -= @absences.agents_left(span)
   draft.score.rank.awkwardness += timing_awkwardness(@rules, @shift.hours, item.kind, span)
   draft.score.strain += timing_awkwardness(@rules, @shift.hours, item.kind, span, give: lunch_give)
   if item.kind.is_rest { draft.score.end_stretch(@rules, progress.worked) }

@@ -33,12 +33,14 @@ pub view RulesForm(on.close) {
       <p>"Among those choices, Suggest breaks and the star prefer, in this order:"</p>
       <ol>
         <li>"The least overload"</li>
+        <li>"The fewest quarter hours with calls and nobody on the line"</li>
         <li>"The least waiting beyond the line's target, added over all callers"</li>
+        <li>"The most agents left on an overloaded line during the agent's breaks and training"</li>
         <li>"The best spacing, by these Rules as they're set"</li>
         <li>"The least waiting"</li>
       </ol>
       <p>
-        "Once Now is set, Suggest breaks prefers moving the fewest of an agent's breaks to the last two."
+        "Once Now is set, Suggest breaks prefers moving the fewest of an agent's breaks to the last three."
       </p>
     </div>
   </FormDialog>
