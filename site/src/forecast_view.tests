@@ -1,9 +1,11 @@
 // What's entered on the sheet of calls lands at the times that it was meant for.
 import json
+import random
 import test_tabs { BrowserTab, css, open_tab }
 import ./clock { Time, at, slots_per_day }
 import ./desk { Desk }
-import ./fixtures { figures }
+import ./erlang { CallCount }
+import ./fixtures { figures, office_desk, open_desk, sheet_column }
 
 with test_tabs
 
@@ -35,9 +37,12 @@ fn type_down(tab: BrowserTab, digits: Str) {
   }
 }
 
+fn saved_forecast(tab: BrowserTab) -> List<Calls> {
+  json.decode<Desk>(tab.stored(:local, "desk") else "").lines[0].calls
+}
+
 fn saved_calls(tab: BrowserTab, from: Time, count: Size) -> Text {
-  desk = json.decode<Desk>(tab.stored(:local, "desk") else "")
-  desk.lines[0].calls[from..from + count].map(calls => calls_text(calls)).join(" ")
+  saved_forecast(tab)[from..from + count].map(calls => calls_text(calls)).join(" ")
 }
 
 test "a column that's pasted over cleared cells goes where they were" {
@@ -77,4 +82,83 @@ test "typing goes on past the last row" {
   go_to_calls(tab, "17:45")
   type_down(tab, "4 2 1")
   expect saved_calls(tab, at(17, minute: 30), 5) == "3 4 2 1 0"
+}
+
+type Step = move(key: Text) | enter(calls: Int) | paste(column: List<Int>) | clear | undo | redo
+
+// Half of the numbers are 0, so that hours often lose their last calls.
+fn drawn_steps(seed: u32) -> List<Step> {
+  var dice = random.new(seed), steps = List<Step>()
+  for _ in 0..30 {
+    numbers = List.filled_by(2 + dice.below(4), _ => dice.below(2) * (1 + dice.below(9)))
+    steps.push(match dice.below(11) {
+      0 | 1 => :move("up")
+      2 => :move("shift+up")
+      3 => :move("shift+down")
+      4..=6 => :enter(numbers[0])
+      7 => :paste(numbers)
+      8 => :clear
+      9 => :undo
+      else => :redo
+    })
+  }
+
+  steps
+}
+
+fn slot_of(time: Str) -> Time {
+  at(
+    time[..2].to_int() else panic("it's a time"),
+    minute: time[3..].to_int() else panic("it's a time"),
+  )
+}
+
+fn selected_slots(tab: BrowserTab) -> List<Time> { selected_times(tab).map(time => slot_of(time)) }
+
+// Takes a step, and expects it to touch just the times that the sheet showed as selected.
+fn take_step(tab: BrowserTab, step: Step) {
+  var calls = saved_forecast(tab), selected = selected_slots(tab)
+  match step {
+    :move(key) => return tab.press(key)
+    :enter(number) => {
+      tab.press("{number}")
+      slot = slot_of(tab.texts(css("tr:has(input) td[id]"))[0])
+      expect selected.has(slot)
+      tab.press("enter")
+      calls[slot] = CallCount(number)
+      selected = [min(slot + 1, slots_per_day - 1)]
+    }
+    :paste(column) => {
+      last_row = slot_of(sheet_column(tab, 0).last() else panic("the sheet has rows"))
+      tab.paste(css("[role=grid]"), column.map(number => "{number}").join("\n"))
+      if selected[0] + column.size - 1 <= last_row {
+        for i, number in column { calls[selected[0] + i] = CallCount(number) }
+      }
+    }
+    :clear => {
+      tab.press("delete")
+      for slot in selected { calls[slot] = 0 }
+    }
+    :undo | :redo => {
+      tab.press(if step is :undo { "ctrl+z" } else { "ctrl+shift+z" })
+      calls = saved_forecast(tab)
+    }
+  }
+
+  expect saved_forecast(tab) == calls and selected_slots(tab) == selected
+}
+
+test "whatever is entered or undone, the selection keeps its times, and only they change" {
+  set_time_limit(180s)
+
+  // A lone quarter hour's calls are all that puts its hour on the sheet.
+  lone = each(at(7, minute: 15), at(17, minute: 45), at(23, minute: 15))
+  var desk = office_desk([[]], _ => 1), line = copy desk.lines[0]
+  line.calls[lone] = 5
+  desk.put_line(line)
+  tab = open_desk(desk)
+  tab.resize(1280, 4000)
+  for target in ["Calls", css("tbody td[id]", text: time_label(lone))] { tab.click(target) }
+  tab.press("right")
+  for step in drawn_steps(u32(lone * 10 + each(0..3))) { take_step(tab, step) }
 }
