@@ -87,7 +87,9 @@ view LineSetup(chosen: Line) {
       </p>
     }
   </div>
-  <div class="sheet"><ForecastSheet chosen={chosen} hours={@hours}/></div>
+  <div class="sheet">
+    <ForecastSheet chosen={chosen} hours={@hours} shows_all_day={@shows_all_day}/>
+  </div>
   match @open {
     some(:details) => <LineForm key={chosen.id} existing={copy chosen} on.close={@open = none}/>
     some(:spread) => <SpreadForm chosen={chosen} on.close={@open = none}/>

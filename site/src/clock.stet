@@ -25,6 +25,11 @@ pub fn Span.contains(self, other: Span) -> Bool { @from <= other.from and other.
 
 pub fn Span.overlaps(self, other: Span) -> Bool { @from < other.to and other.from < @to }
 
+// The shortest span that takes in both.
+pub fn Span.joined(self, other: Span) -> Span {
+  Span { from: min(@from, other.from), to: max(@to, other.to) }
+}
+
 pub fn Span.label(self) -> Text { "{time_label(@from)}–{time_label(@to)}" }
 
 pub fn time_label(time: Int) -> Text {

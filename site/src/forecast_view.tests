@@ -9,22 +9,21 @@ import ./fixtures { figures, office_desk, open_desk, sheet_column }
 
 with test_tabs
 
+// Only the rows in view are drawn, so the window is tall enough for all of them.
+fn show_sheet(tab: BrowserTab) {
+  tab.resize(1280, 4000)
+  tab.click("Calls")
+}
+
 fn open_ledger() -> BrowserTab {
   tab = open_tab("/")
-  tab.click("Calls")
+  show_sheet(tab)
   tab
 }
 
-// Only the rows in view are drawn, so it goes there by the keys.
 fn go_to_calls(tab: BrowserTab, time: Str) {
-  tab.press_in(css("[role=grid]"), "ctrl+home")
+  tab.click(css("tbody td[id]", text: time))
   tab.press("right")
-  for _ in 0..slots_per_day {
-    if selected_times(tab) == [time] { return }
-    tab.press("down")
-  }
-
-  panic("the sheet has no row for {time}")
 }
 
 fn selected_times(tab: BrowserTab) -> List<Text> {
@@ -157,8 +156,82 @@ test "whatever is entered or undone, the selection keeps its times, and only the
   line.calls[lone] = 5
   desk.put_line(line)
   tab = open_desk(desk)
-  tab.resize(1280, 4000)
-  for target in ["Calls", css("tbody td[id]", text: time_label(lone))] { tab.click(target) }
-  tab.press("right")
+  show_sheet(tab)
+  go_to_calls(tab, time_label(lone))
   for step in drawn_steps(u32(lone * 10 + each(0..3))) { take_step(tab, step) }
+}
+
+// The sheet is opened afresh after its only calls before 08:00 were cleared.
+fn open_after_clearing_early_calls() -> BrowserTab {
+  tab = open_ledger()
+  tab.click("Show all 24 hours")
+  go_to_calls(tab, "00:15")
+  for key in ["2", "enter", "up", "delete"] { tab.press(key) }
+  for screen in ["Board", "Calls"] { tab.click(screen) }
+  tab
+}
+
+test "a block keeps its times when Undo puts hours above it" {
+  tab = open_after_clearing_early_calls()
+  go_to_calls(tab, "08:15")
+  for key in ["shift+down", "shift+down", "ctrl+z"] { tab.press(key) }
+  expect sheet_column(tab, 0)[0] == "00:00" and selected_times(tab) == ["08:15", "08:30", "08:45"]
+  tab.press("delete")
+  expect saved_calls(tab, at(8), 5) == "3 0 0 0 5"
+}
+
+test "the cell that the sheet starts on keeps its time too" {
+  tab = open_after_clearing_early_calls()
+  tab.press_in(css("[role=grid]"), "ctrl+z")
+  expect sheet_column(tab, 0)[0] == "00:00" and selected_times(tab) == ["08:00"]
+}
+
+test "an hour that Undo brought back stays through Redo" {
+  tab = open_after_clearing_early_calls()
+  tab.click("Undo")
+  go_to_calls(tab, "00:30")
+  tab.press("ctrl+shift+z")
+  type_down(tab, "7")
+  expect saved_calls(tab, 0, 4) == "0 0 7 0"
+}
+
+test "a paste that runs past the last row is refused whole" {
+  tab = open_ledger()
+  go_to_calls(tab, "17:30")
+  tab.paste(css("[role=grid]"), "7\n8\n9")
+  expect tab.is_disabled("Undo")
+  tab.paste(css("[role=grid]"), "7\n8")
+  expect saved_calls(tab, at(17, minute: 30), 3) == "7 8 0"
+}
+
+test "Enter goes on as far as 23:45, with each row in view" {
+  tab = open_ledger()
+  go_to_calls(tab, "17:45")
+  tab.resize(1280, 600)
+  type_down(tab, "0 ".repeat(24))
+  expect selected_times(tab) == ["23:45"]
+  type_down(tab, "6")
+  expect selected_times(tab) == ["23:45"] and saved_calls(tab, at(23, minute: 30), 2) == "0 6"
+}
+
+test "the switch takes empty hours away, and no selection slides from them" {
+  (time, after) = each(("09:00", "09:00"), ("07:00", "08:00"))
+  tab = open_ledger()
+  tab.click("Show all 24 hours")
+  go_to_calls(tab, time)
+  tab.click("Show all 24 hours")
+  expect sheet_column(tab, 0).size == 40 and selected_times(tab) == [after]
+  expect tab.is_focused("Show all 24 hours")
+  tab.paste(css("[role=grid]"), "9")
+  expect figures(tab)[0] == if time == after { "294" } else { "290" }
+}
+
+test "a phone doesn't scroll to the sheet when a total gives it more hours" {
+  tab = open_ledger()
+  tab.resize(390, 700)
+  tab.click("Fill from a total")
+  tab.type("Opens", "02:00")
+  chart = tab.bounding_box(css(".forecast"))
+  tab.click("Save")
+  expect sheet_column(tab, 0)[0] == "02:00" and tab.bounding_box(css(".forecast")) == chart
 }
