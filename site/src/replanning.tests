@@ -1,6 +1,8 @@
 // Time off, from the agent's form to the board, the suggestions and the cards.
+import json
 import test_tabs { BrowserTab, css, open_tab, role }
 import ./clock { at }
+import ./desk { Desk }
 import ./fixtures {
   card_rows, figures, give_rest_of_day_off, office_hours, open_desk, small_desk, the_four,
 }
@@ -191,4 +193,52 @@ test "someone who has gone home is still due a break that isn't placed, until it
   expect tab.texts(css(".unfinished > *")) == ["Cy", "1 break to place"]
   for target in ["Cy", "Remove break 1", "Save"] { tab.click(target) }
   expect tab.count(css(".left-out, .unfinished")) == 0
+}
+
+fn lengthen(tab: BrowserTab, name: Str, item: Int, length: Str) {
+  tab.click(name)
+  tab.type("Length of break {item}", length)
+  tab.click("Save")
+}
+
+test "a training that overruns keeps its place over the break that it runs into" {
+  set_time_limit(120s)
+  tab = open_tab("/")
+  tab.type("Now", "14:30")
+  lengthen(tab, "Elena Rossi", 4, "1 h 30 min")
+  rows = card_rows(tab, "Elena Rossi")
+  expect rows[rows.size - 3..]
+    == ["12:45–14:00 Ledger calls", "14:00–15:30 Training", "15:30–17:00 Ledger calls"]
+  expect tab.is_visible("Elena Rossi: Break, 15 min, not placed")
+  expect tab.texts(css("#line-1 .staffed span"))[at(14, minute: 30) - at(8)] == "6"
+}
+
+test "until the day has started, the later of two that clash is unplaced" {
+  tab = open_tab("/")
+  lengthen(tab, "Elena Rossi", 4, "1 h 30 min")
+  expect tab.is_visible("Elena Rossi: Training, 1 h 30 min, not placed")
+  expect tab.is_visible("Elena Rossi: Break, 15:15–15:30")
+}
+
+fn elenas_breaks(tab: BrowserTab) -> List<Break> {
+  json.decode<Desk>(tab.stored(:local, "desk") else "").agents[4].shift.breaks
+}
+
+test "a lunch that overruns keeps its place over a pinned training, and isn't given twice" {
+  set_time_limit(120s)
+  tab = open_tab("/")
+  for target in ["Elena Rossi: Training, 14:00–15:00", css("#start-51")] { tab.click(target) }
+  for target in ["Elena Rossi: Training, 12:45–13:45", "Pin"] { tab.click(target) }
+  tab.type("Now", "12:30")
+  before = elenas_breaks(tab)
+  expect before[1].length == 3 and before[3].pinned_start() == at(12, minute: 45)
+
+  lengthen(tab, "Elena Rossi", 2, "1 h")
+  expect tab.is_visible("Elena Rossi: Lunch, 12:00–13:00")
+  expect elenas_breaks(tab)[3] == Break { kind: :training, length: 4 }
+  tab.click("Suggest breaks")
+  expect card_rows(tab, "Elena Rossi").filter(row => row.ends_with("Lunch"))
+    == ["12:00–13:00 Lunch"]
+  for _ in 0..2 { tab.click("Undo") }
+  expect elenas_breaks(tab) == before
 }
