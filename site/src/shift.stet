@@ -126,6 +126,16 @@ pub fn Shift.keeping_what_fits(
       or item.is_crowded_out(hours, result.breaks)
   }
 
+  // From the agent's side: a break that they've begun never loses its place to one that they
+  // haven't.
+  claim every i, item in breaks {
+    if result.has_begun(item, now) and item.is_within(hours) and item.suits(time_off, now) {
+      result.breaks[i] == item or any other in result.breaks {
+        result.has_begun(other, now) and not item.is_apart_from(other)
+      }
+    }
+  }
+
   claim never panics
 
   // A break that the time off displaces mustn't crowd out another.
