@@ -153,7 +153,8 @@ pub fn paired_desk(each_slot: Calls, is_placed: Bool = true) -> Desk {
   office_desk(days, _ => each_slot)
 }
 
-// Everyone is due two breaks and 45 minutes' lunch. If they're placed, it's at the same times for all.
+// Everyone is due two breaks and 45 minutes' lunch. If they're placed, it's at the same times for
+// all.
 pub fn swamped_desk(agents: Size, each_slot: Calls, is_placed: Bool = false) -> Desk {
   breaks = [
     Break { kind: :coffee, length: 1, start: at(14, minute: 30) },

@@ -73,7 +73,10 @@ pub type Standing = (Int, Int, Int, Int, Int, Int, Int)
 pub fn standing(desk: Desk, agent: Size, day: Shift, original: Shift) -> Standing {
   (overload, deserted, beyond_target, left, spacing, waiting) = merit(desk, agent, day)
   moved = breaks_moved(original, day)
-  if desk.now is none { return (overload, deserted, beyond_target, left, spacing, waiting, moved) }
+  if desk.now is none {
+    return (overload, deserted, beyond_target, left, spacing, waiting, moved)
+  }
+
   (overload, deserted, beyond_target, moved, left, spacing, waiting)
 }
 
