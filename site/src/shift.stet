@@ -123,7 +123,7 @@ pub fn Shift.keeping_what_fits(
   claim every i, item in breaks {
     result.breaks[i].start == item.start
       or not item.suits(time_off, now)
-      or item.is_crowded_out(hours, result.breaks)
+      or item.is_crowded_out(hours, result.breaks, time_off, now)
   }
 
   // From the agent's side: a break that they've begun never loses its place to one that they
@@ -136,11 +136,22 @@ pub fn Shift.keeping_what_fits(
     }
   }
 
+  // A pinned one gives way only to another pin, or to one that has begun when it hasn't.
+  claim every i, item in breaks {
+    if item.is_pinned and item.is_within(hours) and item.suits(time_off, now) {
+      result.breaks[i].start == item.start or any other in result.breaks {
+        not item.is_apart_from(other)
+          and (other.is_pinned
+            or (result.has_begun(other, now) and not result.has_begun(item, now)))
+      }
+    }
+  }
+
   claim never panics
 
   // A break that the time off displaces mustn't crowd out another.
   wanted = breaks.map(item => if item.suits(time_off, now) { item } else { item.moved_to(none) })
-  Shift { ..uncrowded(hours, wanted), time_off }
+  Shift { ..uncrowded(hours, wanted, time_off, now), time_off }
 }
 
 pub fn Shift.with_time_off(self, time_off: Span?, now: Time) -> Shift {
@@ -149,42 +160,46 @@ pub fn Shift.with_time_off(self, time_off: Span?, now: Time) -> Shift {
 
 pub fn Shift.without_time_off(self) -> Shift { Shift { ..self, time_off: none } }
 
-fn uncrowded(hours: Span, breaks: [Break]) -> Shift {
+const highest_precedence = 3
+
+// Of two breaks that clash, the higher keeps its place. Having begun counts for more than a pin.
+fn Break.precedence(self, time_off: Span?, now: Time) -> Int {
+  has_begun = @start is some(start) and start < now and not @is_inside(time_off)
+  (if has_begun { 2 } else { 0 }) + (if @is_pinned { 1 } else { 0 })
+}
+
+fn uncrowded(hours: Span, breaks: [Break], time_off: Span?, now: Time) -> Shift {
   require breaks.size <= most_breaks
   claim result.hours == hours and result.breaks.size == breaks.size
   claim every i, item in breaks { result.breaks[i].is_kept_or_unplaced(item) }
-  claim every i, item in breaks {
-    result.breaks[i].start == item.start or item.is_crowded_out(hours, result.breaks)
-  }
-
+  claim every i, item in breaks { item.is_settled(i, hours, result.breaks, time_off, now) }
   claim never panics
 
-  // The pinned breaks get their places first.
   var kept = breaks.map(item => item.moved_to(none))
-  for i, item in breaks {
+  for turn in reverse 0..=highest_precedence {
     invariant kept.size == breaks.size and all_fit(hours, kept)
+    invariant every j, tried in breaks { kept[j].is_kept_or_unplaced(tried) }
     invariant every j, tried in breaks {
-      if tried.is_pinned and j < i {
-        tried.is_settled(j, hours, kept)
+      if tried.precedence(time_off, now) > turn {
+        tried.is_settled(j, hours, kept, time_off, now)
       } else {
         kept[j].start is none
       }
     }
 
-    if item.is_pinned and item.fits(hours, kept) { kept[i] = item }
-  }
-
-  for i, item in breaks {
-    invariant kept.size == breaks.size and all_fit(hours, kept)
-    invariant every j, tried in breaks {
-      if tried.is_pinned or j < i {
-        tried.is_settled(j, hours, kept)
-      } else {
-        kept[j].start is none
+    for i, item in breaks {
+      invariant kept.size == breaks.size and all_fit(hours, kept)
+      invariant every j, tried in breaks { kept[j].is_kept_or_unplaced(tried) }
+      invariant every j, tried in breaks {
+        if tried.precedence(time_off, now) > (if j < i { turn - 1 } else { turn }) {
+          tried.is_settled(j, hours, kept, time_off, now)
+        } else {
+          kept[j].start is none
+        }
       }
-    }
 
-    if not item.is_pinned and item.fits(hours, kept) { kept[i] = item }
+      if item.precedence(time_off, now) == turn and item.fits(hours, kept) { kept[i] = item }
+    }
   }
 
   Shift.of(hours, kept) else panic("every break that didn't fit has lost its start")
@@ -200,18 +215,25 @@ spec fn all_fit(hours: Span, breaks: [Break]) -> Bool {
   }
 }
 
-spec fn Break.is_settled(self, index: Int, hours: Span, kept: [Break]) -> Bool {
-  kept.get(index)?.start == @start or @is_crowded_out(hours, kept)
+spec fn Break.is_settled(
+  self,
+  index: Int,
+  hours: Span,
+  kept: [Break],
+  time_off: Span?,
+  now: Time,
+) -> Bool {
+  kept.get(index)?.start == @start or @is_crowded_out(hours, kept, time_off, now)
 }
 
 spec fn Break.is_kept_or_unplaced(self, original: Break) -> Bool {
   @kind == original.kind and @length == original.length and (@start is none or self == original)
 }
 
-// The break runs past the shift, or into one that stays. A pinned one gives way only to a pin.
-spec fn Break.is_crowded_out(self, hours: Span, kept: [Break]) -> Bool {
+// The break runs past the shift, or into one that stays and has as good a right to.
+spec fn Break.is_crowded_out(self, hours: Span, kept: [Break], time_off: Span?, now: Time) -> Bool {
   not @is_within(hours) or any other in kept {
-    not @is_apart_from(other) and (other.is_pinned or not @is_pinned)
+    not @is_apart_from(other) and other.precedence(time_off, now) >= @precedence(time_off, now)
   }
 }
 
