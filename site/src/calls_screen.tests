@@ -1,4 +1,4 @@
-import test_tabs { BrowserTab, css }
+import test_tabs { BrowserTab, css, open_blank_tab, role }
 import ./fixtures { breaks_due, figures, office_desk, open_desk, sheet_column, small_desk }
 import ./line { Line }
 
@@ -138,4 +138,42 @@ test "a total that's too small, or isn't a number, is refused" {
   expect tab.is_visible(message)
   tab.click("Cancel")
   expect figures(tab)[0] == "0" and tab.is_disabled("Undo")
+}
+
+const no_number = "The total has to be a number from 0 to 959904."
+
+const could_be_thousands =
+  "That point could mark thousands. Leave the point out, or give two decimals at most."
+
+test "a total is read by one rule in every browser" {
+  set_time_limit(120s)
+  tab = open_blank_tab()
+  tab.set_language(each("en-US", "de-DE", "fr-FR"))
+  tab.visit("/")
+  for target in ["Calls", "Fill from a total"] { tab.click(target) }
+  for (typed, message) in [
+    ("1.200", could_be_thousands),
+    ("12,5", no_number),
+    ("12.345", could_be_thousands),
+    ("1.200,5", no_number),
+  ] {
+    tab.type("Calls in the day", typed)
+    tab.click("Save")
+    expect tab.texts(role(:alert)) == [message] and figures(tab)[0] == "290"
+  }
+
+  for (typed, total) in [
+    ("1200", "1200"),
+    ("1.2", "1.2"),
+    ("1,200", "1200"),
+    ("1.20", "1.2"),
+    ("1234.567", "1234.57"),
+    ("1.2000", "1.2"),
+  ] {
+    tab.type("Calls in the day", typed)
+    tab.click("Save")
+    expect figures(tab)[0] == total
+    tab.click("Fill from a total")
+    expect tab.value("Calls in the day") == total
+  }
 }
