@@ -55,3 +55,11 @@ test calls_label {
   1      => "1 call"
   1200.5 => "1,200.5 calls"
 }
+
+type Thousands = Int where 1000 <= it <= 959_904
+
+test "a total is never misread, however its thousands are marked" (total: Thousands) {
+  mark = each("", ",", ".", " ", "'")
+  typed = "{each("", " ", "+")}{total.with_commas().replace(",", mark)}"
+  expect ["{total}", "refused"].has(total_reads_as(typed, "."))
+}
