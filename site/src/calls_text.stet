@@ -27,14 +27,29 @@ pub fn read_count(typed: Str) -> CallCount? {
 
 pub fn read_calls(typed: Str) -> Calls? { Calls.of(try read_count(typed)) }
 
-// A total may have its thousands marked, in the reader's way: 1,200.5 or 1.200,5.
-pub fn read_total(typed: Str, decimal_mark: Str) -> DayCalls? {
-  thousands_mark = if decimal_mark == "," { "." } else { "," }
-  (written, decimals) = typed.trim().cut_text(decimal_mark)
-  whole = match written.replace(thousands_mark, "").to_int() {
-    some(number) if number.with_commas().replace(",", thousands_mark) == written => "{number}"
+pub type UnreadTotal = not_a_total | could_be_thousands
+
+// In every browser, a point marks decimals and commas only mark thousands, as in 1,200.5.
+pub fn read_total(typed: Str) -> DayCalls {
+  (written, decimals) = typed.trim().cut('.')
+  if decimals is some(digits) and could_be_thousands(written, digits) {
+    fail UnreadTotal.could_be_thousands
+  }
+
+  whole = match written.replace(",", "").to_int() {
+    some(number) if number.with_commas() == written => "{number}"
     else => Text(written)
   }
 
-  DayCalls.of(try read_count(if decimals is some(digits) { "{whole}.{digits}" } else { whole }))
+  count = read_count(if decimals is some(digits) { "{whole}.{digits}" } else { whole })
+  DayCalls.of(count else fail UnreadTotal.not_a_total) else fail UnreadTotal.not_a_total
+}
+
+// Many people write 1.200 for 1,200.
+fn could_be_thousands(before_point: Str, after_point: Str) -> Bool {
+  leading = before_point.strip_prefix("+") else before_point
+  1 <= leading.size <= 3
+    and not leading.starts_with("0")
+    and after_point.size == 3
+    and "{leading}{after_point}".bytes.all(c => c.is_digit())
 }

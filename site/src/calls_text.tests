@@ -32,23 +32,37 @@ test "calls are read as the least hundredth that isn't below them" (count: Milli
 
 test "what's shown reads back as it was" (calls: Calls, total: DayCalls) {
   expect read_calls(calls_text(calls)) == calls
-  expect read_total(calls_text(total), ".") == total
+  expect read_total(calls_text(total)) == total
 }
 
-fn total_reads_as(typed: Str, decimal_mark: Str) -> Text {
-  read_total(typed, decimal_mark).map(total => calls_text(total)) else "refused"
+fn total_reads_as(typed: Str) -> Text {
+  calls_text(read_total(typed)) catch e {
+    if e is :could_be_thousands { "could be thousands" } else { "refused" }
+  }
 }
 
 test total_reads_as {
-  "12,000", "."    => "12000"
-  "1,200.505", "." => "1200.51"
-  "1.200,5", ","   => "1200.5"
-  "0.333", ","     => "0.34"
-  "0,5", ","       => "0.5"
-  "0,5", "."       => "refused"
-  "-0.5", "."      => "refused"
-  "959904.01", "." => "refused"
+  "12,000"     => "12000"
+  "1,200.505"  => "1200.51"
+  "1234.567"   => "1234.57"
+  "0.333"      => "0.34"
+  ".333"       => "0.34"
+  "01.200"     => "1.2"
+  "1.2000"     => "1.2"
+  "1.200"      => "could be thousands"
+  " +999.999 " => "could be thousands"
+  "1.200,5"    => "refused"
+  "1.200.000"  => "refused"
+  "1.2,5"      => "refused"
+  "0,5"        => "refused"
+  "0,500"      => "refused"
+  "-0.5"       => "refused"
+  "-1.200"     => "refused"
+  "959904.01"  => "refused"
 }
+
+// On the sheet, a point always marks decimals.
+expect reads_as("1.200") == "1.2"
 
 test calls_label {
   0.5    => "0.5 calls"
@@ -61,5 +75,5 @@ type Thousands = Int where 1000 <= it <= 959_904
 test "a total is never misread, however its thousands are marked" (total: Thousands) {
   mark = each("", ",", ".", " ", "'")
   typed = "{each("", " ", "+")}{total.with_commas().replace(",", mark)}"
-  expect ["{total}", "refused"].has(total_reads_as(typed, "."))
+  expect ["{total}", "refused", "could be thousands"].has(total_reads_as(typed))
 }

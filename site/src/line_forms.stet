@@ -1,5 +1,4 @@
 // The dialogs that set a phone line up.
-import locale
 import ./agent { Name }
 import ./calls_text { calls_text, read_total }
 import ./clock { Span, Time, slots_per_day }
@@ -60,14 +59,19 @@ pub view LineForm(existing: Line?, on.saved: Int, on.close) {
 }
 
 pub view SpreadForm(chosen: Line, on.close) {
-  var typed = calls_text(chosen.total_calls()).replace(".", locale.decimal_mark())
+  var typed = calls_text(chosen.total_calls())
   var from: Time = plan.current.hours().from
   var to: Time = plan.current.hours().to
   var mistake = ""
 
   fn save() {
-    total = read_total(@typed, locale.decimal_mark()) else {
-      @mistake = "The total has to be a number from 0 to {calls_text(most_day_calls)}."
+    total = read_total(@typed) catch e {
+      @mistake = match e {
+        :not_a_total => "The total has to be a number from 0 to {calls_text(most_day_calls)}."
+        :could_be_thousands =>
+          "That point could mark thousands. Leave the point out, or give two decimals at most."
+      }
+
       return
     }
 
