@@ -1,6 +1,9 @@
 // What the page says after Suggest breaks, of those whom no day fits.
+import json
 import test_tabs { BrowserTab, css, open_tab }
-import ./fixtures { give_rest_of_day_off }
+import ./desk { Desk }
+import ./fixtures { give_rest_of_day_off, morning, open_desk, replanned_desk }
+import ./shift { Shift }
 
 with test_tabs
 
@@ -31,4 +34,37 @@ test "someone with too few rests is told to add one" {
   for target in ["Amara Okafor", "Remove break 3", "Remove break 1", "Save"] { tab.click(target) }
   expect advice_after_suggesting(tab)
     == ["No day fits the rules for Amara Okafor. Try adding a rest, or unpinning a break."]
+}
+
+// Words from the advice that someone is due, worked out plainly from README.md.
+fn advice_due(desk: Desk, day: Shift) -> Str? {
+  var worked = 0, is_too_long = false, was_too_long = false, has_work_left = false
+  for slot in day.hours.from..day.hours.to {
+    is_past = slot < (desk.now else 0)
+    worked = if day.is_resting(slot) { 0 } else { worked + 1 }
+    if worked > 0 and not is_past { has_work_left = true }
+    if worked > desk.rules.longest_stretch {
+      is_too_long = true
+      if is_past { was_too_long = true }
+    }
+  }
+
+  has_break_to_place = day.time_off != day.hours and day.breaks.any(item => item.start is none)
+  if has_break_to_place and not has_work_left { return "no time left" }
+  if was_too_long { return "already worked" }
+  if has_break_to_place or is_too_long { "Try adding a rest" } else { none }
+}
+
+test "everyone whom no day fits gets just the advice that they're due, and nobody else gets any" {
+  var desk = replanned_desk(u32(each(0..12)))
+  desk.set_now(each(none, some(morning.from + 5), some(morning.from + 9), some(morning.to)))
+  tab = open_desk(desk)
+  advice = advice_after_suggesting(tab)
+  for agent in json.decode<Desk>(tab.stored(:local, "desk") else "").agents {
+    said = advice.filter(text => text.contains(agent.name))
+    match advice_due(desk, agent.shift) {
+      some(words) => expect said.size == 1 and said[0].contains(words)
+      none => expect said.is_empty()
+    }
+  }
 }
