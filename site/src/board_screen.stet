@@ -1,7 +1,7 @@
 // The main screen, with the day's figures and tools above the board.
 import icons { Icon }
 import widgets/toasts
-import ./agent { Agent }
+import ./advice { advice_for, names }
 import ./board { Board }
 import ./erlang { Volume }
 import ./hand
@@ -93,14 +93,5 @@ fn apply_suggestion() {
     )
   }
 
-  limit = suggestion.rules.longest_stretch
-  stuck = suggestion.agents.filter(agent => not agent.shift.is_complete(limit))
-  if stuck.is_empty() { return }
-  toasts.show(
-    "No day fits the rules for {names(stuck)}. Try adding a rest, or unpinning a break.",
-    kind: :warning,
-    duration: 15s,
-  )
+  for message in advice_for(suggestion) { toasts.show(message, kind: :warning, duration: 15s) }
 }
-
-fn names(agents: [Agent]) -> Text { agents.map(agent => "{agent.name}").join(", ") }

@@ -38,7 +38,7 @@ test "a suggestion names those whom it couldn't help, and lets go of a held brea
 test "someone who has already worked too long is left alone, and named" {
   tab = open_desk(late_break_desk(at(12, minute: 15)))
   tab.click("Suggest breaks")
-  expect tab.has_text(css("body"), "No day fits the rules for Ann.")
+  expect tab.has_text(css("body"), "Ann has already worked too long a stretch")
   expect tab.is_visible("Ann: Break, 15 min, not placed")
 }
 

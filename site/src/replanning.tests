@@ -179,7 +179,8 @@ test "a stretch that was too long still shows once it's over, and that agent get
   tab = open_desk(desk)
   tab.click("Suggest breaks")
   expect tab.texts(css(".unfinished:first-child > *")) == ["Ann", "No rest 09:00–13:00"]
-  expect tab.has_text(css("body"), "No day fits the rules for Ann")
+  expect tab.has_text(css("body"), "Ann, Cy, Di have already worked too long a stretch")
+  expect tab.has_text(css("body"), "No day fits the rules for Bob.")
   tab.click("Ann: Lunch, 15:00–16:00")
   expect tab.count(css(".shade")) == 9 and tab.count(css(".is-best")) == 0
 }
