@@ -9,8 +9,8 @@ import ./agent { Agent }
 
 // Costs compare by `overload` first, so no saving in waiting is ever worth more overload.
 // `overload` is work that can't be done, and `deserted` counts slots with calls and no agent.
-// `waiting` is all callers' milliseconds added up, and `lateness` the part that's beyond the
-// target.
+// `waiting` is all callers' milliseconds added up. `lateness` is the part of that waiting which is
+// beyond the line's target.
 pub data Cost { overload: Int = 0, deserted: Int = 0, lateness: Int = 0, waiting: Int = 0 }
 Cost is Ordered
 

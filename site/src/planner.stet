@@ -6,7 +6,7 @@
 // as it does through time off.
 import ./clock { Span, Time }
 import ./comfort { lunch_give, stretch_awkwardness, timing_awkwardness }
-import ./cost { Absences }
+import ./cost { Absences, Cost }
 import ./desk { Desk, Rules }
 import ./rank { Rank }
 import ./shift { Break, Shift }
@@ -27,6 +27,9 @@ fn Score.end_stretch(edit self, rules: Rules, worked: Int) {
 data Progress { taken: Int = 0, worked: Int = 0 }
 
 data Draft { score: Score = Score {}, starts: List<Time> }
+
+// A place for the break at `index`, and what it means for callers whatever came before it.
+data Opening { index: Size, span: Span, cost: Cost, agents_left: Int }
 
 type Drafts = Map<Progress, Draft>
 
@@ -79,7 +82,7 @@ pub fn Planner.best_starts(self) -> List<Time>? {
 
   for slot in hours.from..hours.to {
     is_resting = fixed.is_resting(slot)
-    startable: List<Size> = if fixed.is_on_phones(slot) { @startable_at(slot) } else { [] }
+    openings: List<Opening> = if fixed.is_on_phones(slot) { @openings_at(slot) } else { [] }
     for progress, draft in replace(edit reached[slot], Drafts()) {
       if is_resting {
         offer(
@@ -91,10 +94,10 @@ pub fn Planner.best_starts(self) -> List<Time>? {
         offer(edit reached[slot + 1], Progress { ..progress, worked: progress.worked + 1 }, draft)
       }
 
-      for index in startable {
+      for opening in openings {
+        (index, span) = (opening.index, opening.span)
         if not @can_take(index, progress) { continue }
-        span = Span { from: slot, to: slot + @shift.breaks[index].length }
-        offer(edit reached[span.to], @after(index, progress), @extend(draft, progress, index, span))
+        offer(edit reached[span.to], @after(index, progress), @extend(draft, progress, opening))
       }
     }
   }
@@ -116,13 +119,15 @@ fn offer(edit drafts: Drafts, progress: Progress, draft: Draft) {
   drafts[progress] = draft
 }
 
-// The positions of the breaks that may start in a slot, whatever came before it.
-fn Planner.startable_at(self, slot: Time) -> List<Size> {
-  var found = List<Size>()
+fn Planner.openings_at(self, slot: Time) -> List<Opening> {
+  var found = List<Opening>()
   for index, item in @shift.breaks {
     if slot + item.length > @shift.hours.to { continue }
     if item.pinned_start() is some(start) and start != slot { continue }
-    if @shift.is_open(slot, item.length, @now else 0) { found.push(index) }
+    if not @shift.is_open(slot, item.length, @now else 0) { continue }
+    span = Span { from: slot, to: slot + item.length }
+    (cost, agents_left) = (@absences.cost(span), @absences.agents_left(span))
+    found.push(Opening { index, span, cost, agents_left })
   }
 
   found
@@ -141,11 +146,12 @@ fn Planner.after(self, index: Size, progress: Progress) -> Progress {
   Progress { taken: progress.taken | (1 << index), worked }
 }
 
-fn Planner.extend(self, take draft: Draft, progress: Progress, index: Size, span: Span) -> Draft {
+fn Planner.extend(self, take draft: Draft, progress: Progress, opening: Opening) -> Draft {
+  (index, span) = (opening.index, opening.span)
   item = @shift.breaks[index]
   draft.starts[index] = span.from
-  draft.score.rank.add(@absences.cost(span))
-  draft.score.rank.thinning -= @absences.agents_left(span)
+  draft.score.rank.add(opening.cost)
+  draft.score.rank.thinning -= opening.agents_left
   draft.score.rank.awkwardness += timing_awkwardness(@rules, @shift.hours, item.kind, span)
   draft.score.strain += timing_awkwardness(@rules, @shift.hours, item.kind, span, give: lunch_give)
   if item.kind.is_rest { draft.score.end_stretch(@rules, progress.worked) }
