@@ -95,3 +95,14 @@ test advice_at {
   at(16, minute: 45) => "Ann, Bob have already worked too long a stretch, so get no more suggestions today."
   at(17)             => "Ann, Bob have no time left for a break. You can remove it in their form."
 }
+
+test "training counts as work left, until the shift is over" with test_tabs {
+  (now, advice) = each(
+    ("16:15", "No day fits the rules for Rosa Mendez. Try adding a rest, or unpinning a break."),
+    ("17:00", "Rosa Mendez has no time left for a break. You can remove it in their form."),
+  )
+  tab = open_tab("/")
+  tab.type("Now", now)
+  for target in ["Rosa Mendez", "Add a break", "Save"] { tab.click(target) }
+  expect advice_after_suggesting(tab) == [advice]
+}

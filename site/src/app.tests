@@ -98,3 +98,13 @@ test "an unreadable plan stays in reach if storage is too full to replace it" wi
   for target in ["Plan", "Start an empty desk", download] { tab.click(target) }
   expect tab.downloads()[0].text() == "not a plan"
 }
+
+test "on an empty desk, each screen says what to do first" with test_tabs {
+  tab = open_tab("/")
+  for target in ["Plan", "Start an empty desk", "Day cards"] { tab.click(target) }
+  expect tab.is_visible("Each agent that you add under Team gets a card here.")
+  tab.click("Team")
+  expect tab.is_visible("Add a phone line under Calls first, so that agents have one to answer.")
+  for target in ["Board", "Begin with the calls"] { tab.click(target) }
+  expect tab.is_visible("Add a phone line for each product that you support.")
+}

@@ -1,4 +1,4 @@
-import test_tabs { css, open_tab }
+import test_tabs { BrowserTab, css, open_tab }
 import ./clock { at }
 import ./erlang { CallCount }
 import ./fixtures {
@@ -152,4 +152,54 @@ test "a break that's being tried is in the figures, and isn't said to be left ou
   expect tab.is_visible(note) and figures(tab)[3] == "1"
   tab.hover(css("#start-36"))
   expect not tab.is_visible(note) and figures(tab)[3] == "3"
+}
+
+const amaras_lunch = "Amara Okafor: Lunch, 12:00–12:45"
+
+test "Suggest breaks leaves a pinned lunch where it is" {
+  tab = open_tab("/")
+  for target in [amaras_lunch, "Pin", "Suggest breaks"] { tab.click(target) }
+  expect tab.is_visible("Moved 43 breaks. Undo brings back your plan.")
+  expect tab.is_visible("{amaras_lunch}, pinned")
+}
+
+test "Suggest breaks moves that lunch once it's unpinned" {
+  tab = open_tab("/")
+  for target in [amaras_lunch, "Pin", "{amaras_lunch}, pinned", "Unpin", "Suggest breaks"] {
+    tab.click(target)
+  }
+
+  expect tab.is_visible("Moved 42 breaks. Undo brings back your plan.")
+  expect tab.is_visible("Amara Okafor: Lunch, 11:15–12:00")
+}
+
+fn suggest_with_rule(rule: Str, length: Str) -> BrowserTab {
+  tab = open_tab("/")
+  tab.click("Rules")
+  tab.type(rule, length)
+  for target in ["Save", "Suggest breaks"] { tab.click(target) }
+  tab
+}
+
+test "a longer shortest stretch shapes the sample's suggestion" {
+  tab = suggest_with_rule("Shortest stretch of work", "1 h 30 min")
+  expect tab.is_visible("Moved 43 breaks. Undo brings back your plan.")
+  expect tab.is_visible("{odd_lunch}: Olga Novak.") and tab.count(css("[data-kind=warning]")) == 1
+  expect figures(tab) == ["20 s", "3 min 11 s", "0", "3"]
+}
+
+test "so does less time either side of lunch" {
+  tab = suggest_with_rule("Time either side of lunch", "2 h")
+  expect tab.is_visible("Moved 48 breaks. Undo brings back your plan.")
+  expect tab.count(css("[data-kind=warning]")) == 0
+  expect figures(tab) == ["17 s", "3 min 11 s", "0", "3"]
+}
+
+test "a quieter day shortens the waits, and Calls says so beside the whole forecast" {
+  tab = open_tab("/")
+  tab.type("Call volume", "20% fewer calls")
+  expect figures(tab) == ["Overloaded", "Overloaded", "4", "5"]
+  tab.click("Calls")
+  expect figures(tab)[0] == "290"
+  expect tab.is_visible("The waits assume 80% of these calls, as set on the board.")
 }

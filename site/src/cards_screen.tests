@@ -1,4 +1,4 @@
-import test_tabs { BrowserTab, css }
+import test_tabs { BrowserTab, css, open_tab }
 import ./fixtures { open_desk, small_desk }
 
 with test_tabs
@@ -99,4 +99,11 @@ test "handing the cards out again clears every mark, as one step of Undo" {
   expect tab.is_disabled("Print 0 cards")
   tab.click("Undo")
   expect tab.texts(css(".day-card h3")) == ["Bob"]
+}
+
+test "Only changed says why it shows nothing before the cards are handed out" {
+  tab = open_tab("/")
+  for target in ["Day cards", "Only changed"] { tab.click(target) }
+  expect tab.texts(css(".empty, .day-card"))
+    == ["No card counts as changed until you've marked them as handed out."]
 }

@@ -235,3 +235,13 @@ test "a phone doesn't scroll to the sheet when a total gives it more hours" {
   tab.click("Save")
   expect sheet_column(tab, 0)[0] == "02:00" and tab.bounding_box(css(".forecast")) == chart
 }
+
+test "if the switch moves a block's rows, just its current cell stays selected" {
+  tab = open_ledger()
+  for _ in 0..2 {
+    go_to_calls(tab, "09:00")
+    for _ in 0..2 { tab.press("shift+down") }
+    tab.click("Show all 24 hours")
+    expect selected_times(tab) == ["09:30"]
+  }
+}

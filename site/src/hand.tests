@@ -143,3 +143,16 @@ test "a break that there's no time left for says so" {
   tab.click("Cy: Training, 30 min, not placed")
   expect words(tab)[1] == "There's no gap in this shift from 11:45 that's long enough."
 }
+
+test "the bar warns of a start that's badly spaced, or else of too long a stretch" {
+  tab = open_tab("/")
+  tab.click("Chloe Martin: Lunch, 11:30–12:15")
+  tab.hover(css("#start-{at(11)}"))
+  expect words(tab)[1..] == [
+    "Adds 3.4 min of waiting in all. The average wait peaks at 16 s.",
+    "Leaves a rest close to another, or to an end of the shift.",
+  ]
+  tab.hover(css("#start-{at(10, minute: 15)}"))
+  expect words(tab)[1].starts_with("Adds 1.4 min of waiting in all.")
+  expect words(tab)[2..] == ["Leaves 3 h 15 min of work without a rest."]
+}

@@ -243,3 +243,25 @@ test "a lunch that overruns keeps its place over a pinned training, and isn't gi
   for _ in 0..2 { tab.click("Undo") }
   expect elenas_breaks(tab) == before
 }
+
+test "a training that has begun is unplaced if it's lengthened past the end of the shift" {
+  set_time_limit(120s)
+  tab = open_tab("/")
+  tab.type("Now", "16:30")
+  lengthen(tab, "Rosa Mendez", 4, "1 h 30 min")
+  expect tab.is_visible("Rosa Mendez: Training, 1 h 30 min, not placed")
+  expect card_rows(tab, "Rosa Mendez").last() == "15:30–17:00 Backup calls"
+  expect figures(tab) == ["36 s", "3 min 11 s", "0", "3"]
+}
+
+test "that training stays if the same form lengthens the shift too" {
+  set_time_limit(120s)
+  tab = open_tab("/")
+  tab.type("Now", "16:30")
+  tab.click("Rosa Mendez")
+  tab.type("Length of break 4", "1 h 30 min")
+  tab.type("Shift ends", "17:30")
+  tab.click("Save")
+  expect card_rows(tab, "Rosa Mendez").last() == "16:00–17:30 Training"
+  expect figures(tab) == ["44 s", "3 min 11 s", "0", "4"]
+}

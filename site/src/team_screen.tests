@@ -106,3 +106,26 @@ test "agents can be saved in a plan whose file used the largest id" {
   tab.click("Save")
   expect tab.is_visible("Edit Flo") and tab.is_visible("Edit Max")
 }
+
+test "the form stops offering breaks and training at eight" {
+  tab = open_tab("/")
+  tab.click("Amara Okafor")
+  for _ in 0..5 {
+    expect tab.is_visible("Add training")
+    tab.click("Add a break")
+  }
+
+  expect not tab.is_visible("Add a break") and not tab.is_visible("Add training")
+}
+
+test "a shift may be as short as its breaks, and no shorter" {
+  tab = open_tab("/")
+  tab.click("Amara Okafor")
+  tab.type("Shift ends", "09:00")
+  tab.click("Save")
+  expect tab.texts(role(:alert)) == ["The breaks and training add up to more than the shift."]
+  tab.type("Shift ends", "09:15")
+  tab.click("Save")
+  expect tab.texts(css(".tray .piece")) == ["Break, 15 min", "Lunch, 45 min", "Break, 15 min"]
+  expect tab.is_visible("Amara Okafor has 3 breaks to place on the board.")
+}
