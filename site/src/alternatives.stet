@@ -152,7 +152,7 @@ pub fn for_break(desk: Desk, held: BreakRef) -> List<Alternative> {
   claim every here in result {
     if here.is_current {
       here.shift == desk.agents[held.agent].shift and every option in result {
-        if option.rank <= here.rank {
+        if option.rank.order() <= here.rank.order() {
           does_no_harm(desk.with_shift(held.agent, option.shift), desk)
         }
       }
@@ -186,7 +186,7 @@ pub fn for_break(desk: Desk, held: BreakRef) -> List<Alternative> {
 
   prove every here in found {
     every option in found {
-      if here.is_current and option.rank <= here.rank {
+      if here.is_current and option.rank.order() <= here.rank.order() {
         does_no_harm(desk.with_shift(held.agent, option.shift), desk)
       }
     }
@@ -212,14 +212,14 @@ pub fn best(options: [Alternative], longest_stretch: Length) -> Alternative? {
   // The star never ranks worse than staying put.
   claim every here in options {
     if here.is_current and here.shift.rests_often_enough(longest_stretch) {
-      result is some(chosen) and chosen.rank <= here.rank
+      result is some(chosen) and chosen.rank.order() <= here.rank.order()
     }
   }
 
   allowed = options.filter(option => option.shift.long_stretches(longest_stretch).is_empty())
   least_strain = try allowed.map(option => option.strain).min()
   choices = allowed.filter(option => option.strain == least_strain or option.is_current)
-  choices.min_by(option => option.rank)
+  choices.min_by(option => option.rank.order())
 }
 
 // An excused break costs callers nothing where it is, and suggestions leave it there.

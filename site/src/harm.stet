@@ -25,7 +25,7 @@ pub proof fn ranking_no_worse_does_no_harm(
   require day.suits_time_off(desk.time_now()) and absences.describes(desk, agent)
   require rank.reflects(absences, day, desk.time_now())
   require present_rank.reflects(absences, desk.agents[agent].shift, desk.time_now())
-  claim if rank <= present_rank { does_no_harm(desk.with_shift(agent, day), desk) }
+  claim if rank.order() <= present_rank.order() { does_no_harm(desk.with_shift(agent, day), desk) }
 
   present = desk.agents[agent].shift
   after = desk.with_shift(agent, day)

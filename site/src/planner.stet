@@ -8,28 +8,27 @@ import ./clock { Span, Time }
 import ./comfort { lunch_give, stretch_awkwardness, timing_awkwardness }
 import ./cost { Absences, Cost }
 import ./desk { Desk, Rules }
-import ./rank { Rank }
+import ./rank { Order, Rank }
 import ./shift { Break, Shift }
 
-// Lower is better, and the fields count in this order. So only the days with the least strain are
-// ranked, and `moves` settles ties, so that no break is moved for nothing.
-data Score { strain: Int = 0, rank: Rank = Rank {}, moves: Int = 0 }
-Score is Ordered
+// `taken` has a bit for each break.
+data Progress { taken: Int = 0, worked: Int = 0 }
+
+// A day as far as it has got. Its rank has only what its breaks add, since all days share the rest.
+data Draft { strain: Int = 0, rank: Rank, starts: List<Time> }
+
+// Only the days with the least strain are choices, so that comes before any step of the order.
+fn Draft.order(self) -> (Int, Order) { (@strain, @rank.order()) }
 
 // The shortest stretch doesn't give way, so missing it is a strain too.
-fn Score.end_stretch(edit self, rules: Rules, worked: Int) {
+fn Draft.end_stretch(edit self, rules: Rules, worked: Int) {
   missed = stretch_awkwardness(rules, worked)
   @strain += missed
   @rank.awkwardness += missed
 }
 
-// `taken` has a bit for each break.
-data Progress { taken: Int = 0, worked: Int = 0 }
-
-data Draft { score: Score = Score {}, starts: List<Time> }
-
-// A place for the break at `index`, and what it means for callers whatever came before it.
-data Opening { index: Size, span: Span, cost: Cost, agents_left: Int }
+// A place for the break at `index`, and what it adds to a day whatever came before it.
+data Opening { index: Size, span: Span, cost: Cost, agents_left: Int, moves: Int }
 
 type Drafts = Map<Progress, Draft>
 
@@ -77,7 +76,7 @@ pub fn Planner.best_starts(self) -> List<Time>? {
   hours = @shift.hours
   var reached = List.filled(hours.to + 1, Drafts())
   starts: List<Time> = @shift.breaks.map(item => item.start else hours.from)
-  reached[hours.from][Progress { taken: @fixed_bits() }] = Draft { starts }
+  reached[hours.from][Progress { taken: @fixed_bits() }] = Draft { rank: Rank.blank(@now), starts }
   fixed = @shift.with_only(item => @is_fixed(item))
 
   for slot in hours.from..hours.to {
@@ -85,19 +84,27 @@ pub fn Planner.best_starts(self) -> List<Time>? {
     openings: List<Opening> = if fixed.is_on_phones(slot) { @openings_at(slot) } else { [] }
     for progress, draft in replace(edit reached[slot], Drafts()) {
       if is_resting {
-        offer(
+        keep_better(
           edit reached[slot + 1],
           Progress { ..progress, worked: 0 },
           @rest(draft, progress, slot),
         )
       } else if progress.worked < @rules.longest_stretch {
-        offer(edit reached[slot + 1], Progress { ..progress, worked: progress.worked + 1 }, draft)
+        keep_better(
+          edit reached[slot + 1],
+          Progress { ..progress, worked: progress.worked + 1 },
+          draft,
+        )
       }
 
       for opening in openings {
         (index, span) = (opening.index, opening.span)
         if not @can_take(index, progress) { continue }
-        offer(edit reached[span.to], @after(index, progress), @extend(draft, progress, opening))
+        keep_better(
+          edit reached[span.to],
+          @after(index, progress),
+          @extend(draft, progress, opening),
+        )
       }
     }
   }
@@ -114,8 +121,8 @@ fn Planner.fixed_bits(self) -> Int {
   bits
 }
 
-fn offer(edit drafts: Drafts, progress: Progress, draft: Draft) {
-  if drafts.get(progress) is some(known) and known.score <= draft.score { return }
+fn keep_better(edit drafts: Drafts, progress: Progress, draft: Draft) {
+  if drafts.get(progress) is some(known) and known.order() <= draft.order() { return }
   drafts[progress] = draft
 }
 
@@ -127,7 +134,8 @@ fn Planner.openings_at(self, slot: Time) -> List<Opening> {
     if not @shift.is_open(slot, item.length, @now else 0) { continue }
     span = Span { from: slot, to: slot + item.length }
     (cost, agents_left) = (@absences.cost(span), @absences.agents_left(span))
-    found.push(Opening { index, span, cost, agents_left })
+    moves = if @was_start_of(item, slot) { 0 } else { 1 }
+    found.push(Opening { index, span, cost, agents_left, moves })
   }
 
   found
@@ -150,22 +158,18 @@ fn Planner.extend(self, take draft: Draft, progress: Progress, opening: Opening)
   (index, span) = (opening.index, opening.span)
   item = @shift.breaks[index]
   draft.starts[index] = span.from
-  draft.score.rank.add(opening.cost)
-  draft.score.rank.thinning -= opening.agents_left
-  draft.score.rank.awkwardness += timing_awkwardness(@rules, @shift.hours, item.kind, span)
-  draft.score.strain += timing_awkwardness(@rules, @shift.hours, item.kind, span, give: lunch_give)
-  if item.kind.is_rest { draft.score.end_stretch(@rules, progress.worked) }
-  if not @was_start_of(item, span.from) {
-    draft.score.moves += 1
-    draft.score.rank.add_moves(@now, 1)
-  }
-
+  draft.rank.add(opening.cost)
+  draft.rank.agents_left += opening.agents_left
+  draft.rank.awkwardness += timing_awkwardness(@rules, @shift.hours, item.kind, span)
+  draft.rank.moves += opening.moves
+  draft.strain += timing_awkwardness(@rules, @shift.hours, item.kind, span, give: lunch_give)
+  if item.kind.is_rest { draft.end_stretch(@rules, progress.worked) }
   draft
 }
 
 // Any other fixed rest starts before Now or within the time off, so it's spaced alike in every day.
 fn Planner.rest(self, take draft: Draft, progress: Progress, slot: Int) -> Draft {
-  if @shift.time_off?.from == slot { draft.score.end_stretch(@rules, progress.worked) }
+  if @shift.time_off?.from == slot { draft.end_stretch(@rules, progress.worked) }
   draft
 }
 
@@ -191,9 +195,9 @@ fn Planner.best_finished(self, drafts: Drafts) -> List<Time>? {
   for progress, draft in drafts {
     if progress.taken != every_break { continue }
     var whole = copy draft
-    whole.score.end_stretch(@rules, progress.worked)
+    whole.end_stretch(@rules, progress.worked)
     finished.push(whole)
   }
 
-  finished.min_by(draft => draft.score)?.starts
+  finished.min_by(draft => draft.order())?.starts
 }

@@ -6,30 +6,47 @@ import ./desk { Desk }
 import ./outlook { Status }
 import ./shift { Shift }
 
-// Lower is better, and the fields count in this order. So good spacing is worth some waiting, but
-// only while the line meets its target. `upheaval` is only for Suggest breaks, once Now is set.
-//
-// An overload is as large whether agents are away together or in turn. `deserted` and `thinning`
-// are what make them take turns.
+// How one agent's day does on each step of the order. README.md gives the steps these names.
 pub data Rank {
   overload: Int = 0,
   deserted: Int = 0,
   lateness: Int = 0,
-  upheaval: Int = 0,
-  // It goes down by one for each agent who is left in an overloaded slot of a break.
-  thinning: Int = 0,
+  agents_left: Size = 0,
   awkwardness: Int = 0,
   waiting: Int = 0,
+  // The star doesn't count moves, so for it this is always 0.
+  moves: Int = 0,
+  // Now is set, so each move means telling someone.
+  is_replan: Bool,
 }
 
-Rank is Ordered
+// The lower is better, and the first step that differs decides.
+pub type Order = (Int, Int, Int, Int, Int, Int, Int, Int)
+
+// Good spacing is worth some waiting, but only while the line meets its target. An overload is as
+// large whether agents are away together or in turn, so it's steps 2 and 4 that make them take
+// turns.
+pub fn Rank.order(self) -> Order {
+  (
+    @overload,                            // 1
+    @deserted,                            // 2
+    @lateness,                            // 3
+    if @is_replan { @moves } else { 0 },  // Once Now is set
+    -@agents_left,                        // 4, the only one where more is better
+    @awkwardness,                         // 5
+    @waiting,                             // 6
+    @moves,                               // In a tie
+  )
+}
+
+pub fn Rank.blank(now: Time?) -> Rank { Rank { is_replan: now is not none } }
 
 // A whole day's rank, from its spacing and from the agent's line in each slot that's left of it.
-pub fn Rank.new(absences: Absences, desk: Desk, day: Shift) -> Rank {
+pub fn Rank.new(absences: Absences, desk: Desk, day: Shift, moves: Int = 0) -> Rank {
   claim result.reflects(absences, day, desk.time_now())
 
   now = desk.time_now()
-  var rank = Rank { awkwardness: awkwardness(desk.rules, day) }
+  var rank = Rank { ..Rank.blank(desk.now), awkwardness: awkwardness(desk.rules, day), moves }
   for slot in max(day.hours.from, now)..day.hours.to {
     invariant 0 <= rank.deserted <= rank.overload and rank.lateness >= 0
 
@@ -39,16 +56,11 @@ pub fn Rank.new(absences: Absences, desk: Desk, day: Shift) -> Rank {
 
     rank.add(cost_of(absences.estimate(day, slot)))
     if not day.is_on_phones(slot) and not day.is_off(slot) {
-      rank.thinning -= absences.agents_left(Span { from: slot, to: slot + 1 })
+      rank.agents_left += absences.agents_left(Span { from: slot, to: slot + 1 })
     }
   }
 
   rank
-}
-
-// Once the day has started, each break that moves means telling someone, so spacing isn't worth it.
-pub fn Rank.add_moves(edit self, now: Time?, moves: Int) {
-  if now is not none { @upheaval += moves }
 }
 
 pub fn Rank.add(edit self, cost: Cost) {

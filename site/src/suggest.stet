@@ -2,7 +2,6 @@
 import ./agent { Agent }
 import ./clock { Length, Time }
 import ./comfort { timing_awkwardness }
-import ./cost { Absences }
 import ./desk { Desk }
 import ./harm { does_no_harm, ranking_no_worse_does_no_harm }
 import ./planner { Planner }
@@ -44,9 +43,9 @@ fn checked(original: Shift, starts: [Time], longest_stretch: Length, now: Time) 
   if shift.long_stretches(longest_stretch).is_empty() { shift } else { none }
 }
 
-// A complete day is replaced only by one that ranks better, or as well with fewer moves. `original`
-// is the day that the lead gave the agent, which is still a choice after an earlier round has moved
-// it.
+// A complete day is replaced only by one that ranks better. `original` is the day that the lead
+// gave the agent. Moves are counted from it, and it's still a choice after an earlier round has
+// moved it.
 fn best_day(plan: Desk, index: Size, original: Shift) -> Shift {
   spec present = plan.agents[index].shift
   proved require index < plan.agents.size and original.hours == plan.agents[index].shift.hours
@@ -67,29 +66,21 @@ fn best_day(plan: Desk, index: Size, original: Shift) -> Shift {
   starts = planner.best_starts() else return best
   proposed =
     checked(original, starts, limit, plan.time_now()) else panic("the planner keeps to the rules")
-  var best_rank = rank_of(best, original, plan, planner.absences)
+  var best_rank = Rank(planner.absences, plan, best, moves: moves_between(original, best))
   spec present_rank = best_rank
   for day in [original, proposed] {
     invariant if present.is_complete(limit) {
-      best.is_complete(limit) and best_rank <= present_rank
+      best.is_complete(limit) and best_rank.order() <= present_rank.order()
     }
 
     if not day.is_complete(limit) { continue }
-    rank = rank_of(day, original, plan, planner.absences)
-    is_better = (rank, moves_between(original, day)) < (best_rank, moves_between(original, best))
+    rank = Rank(planner.absences, plan, day, moves: moves_between(original, day))
+    is_better = rank.order() < best_rank.order()
     if is_better or not best.is_complete(limit) { (best, best_rank) = (day, rank) }
   }
 
   proof ranking_no_worse_does_no_harm(plan, index, planner.absences, best, best_rank, present_rank)
   best
-}
-
-fn rank_of(day: Shift, original: Shift, plan: Desk, absences: Absences) -> Rank {
-  claim result.reflects(absences, day, plan.time_now())
-
-  var rank = Rank(absences, plan, day)
-  rank.add_moves(plan.now, moves_between(original, day))
-  rank
 }
 
 // Gives each agent in turn their best day, until nobody's changes. Someone whose breaks can't keep
