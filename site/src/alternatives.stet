@@ -42,8 +42,6 @@ pub data Alternative {
   cost: Cost,
   // The worst wait on the agent's line while they're away.
   worst: Wait,
-  // How much worse the rests are spaced than they have to be, given where the others are.
-  awkwardness: Int,
   // These two are for the whole day, and choose the star.
   strain: Int,
   rank: Rank,
@@ -97,7 +95,6 @@ fn alternative_at(desk: Desk, held: BreakRef, absences: Absences, start: Time) -
   current = desk.agents[held.agent].shift
   shift = try held.day_with(desk, start)
   span = Span { from: start, to: start + current.breaks[held.item].length }
-  rank = Rank(absences, desk, shift)
 
   // The agent is off the phones in every slot of the break.
   prove every slot in span.from..span.to {
@@ -122,9 +119,8 @@ fn alternative_at(desk: Desk, held: BreakRef, absences: Absences, start: Time) -
     span,
     cost: absences.cost(span),
     worst: worst_wait(absences.during(span)),
-    awkwardness: rank.awkwardness,
     strain: strain(desk.rules, shift),
-    rank,
+    rank: Rank(absences, desk, shift),
     is_current: current.breaks[held.item].start == start,
     shift,
   }
@@ -194,8 +190,7 @@ pub fn for_break(desk: Desk, held: BreakRef) -> List<Alternative> {
     ranking_no_worse_does_no_harm(desk, held.agent, absences, option.shift, option.rank, here.rank)
   }
 
-  unavoidable = found.map(option => option.awkwardness).min() else 0
-  found.map(option => Alternative { ..option, awkwardness: option.awkwardness - unavoidable })
+  found
 }
 
 // The alternative to suggest, from those with the least strain and the one where the break is now.
@@ -237,6 +232,11 @@ pub proof fn the_star_does_no_harm(desk: Desk, held: BreakRef) {
       none => not held.may_stay(desk)
     }
   }
+}
+
+// The rests are spaced worse than they have to be, given where the agent's other breaks are.
+pub fn Alternative.is_badly_spaced(self, options: [Alternative]) -> Bool {
+  options.any(other => other.rank.awkwardness < @rank.awkwardness)
 }
 
 // What the break adds to all callers' waits together, in tenths of a minute. An overload has no

@@ -59,5 +59,6 @@ test "training isn't blamed for a lunch that's badly placed" {
   var desk = small_desk()
   lunch = Break { kind: :lunch, length: 2, start: 36 }
   desk.set_shift(2, morning_shift([Break { kind: :training, length: 2 }, lunch]))
-  expect for_break(desk, BreakRef { agent: 2, item: 0 }).all(it => it.awkwardness == 0)
+  options = for_break(desk, BreakRef { agent: 2, item: 0 })
+  expect not options.any(it => it.is_badly_spaced(options))
 }

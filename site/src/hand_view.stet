@@ -36,7 +36,7 @@ view ShadeCell(option: Alternative, hours: Span) {
     class.is-best={hand.best?.span == option.span}
     class.is-aimed={hand.aimed?.span == option.span}
     class.is-tiring={not option.shift.long_stretches(plan.current.rules.longest_stretch).is_empty()}
-    class.is-awkward={option.awkwardness > 0}
+    class.is-awkward={option.is_badly_spaced(hand.options)}
     id={hand.shade_id(start)}
     tabindex="-1"
     aria-label="Start at {time_label(start)}. {effect_on_callers(option)}"
@@ -62,7 +62,8 @@ pub view HandBar(target: BreakRef) {
       </strong>
       if hand.aimed is some(option) {
         <p class.danger={option.worst is :overloaded}>{effect_on_callers(option)}</p>
-        if effect_on_agent(option, plan.current.rules.longest_stretch) is some(effect) {
+        if effect_on_agent(option, hand.options, plan.current.rules.longest_stretch)
+            is some(effect) {
           <p class="warning">{effect}</p>
         }
       } else if hand.options.is_empty() {

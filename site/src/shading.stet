@@ -55,12 +55,16 @@ pub fn effect_on_callers(option: Alternative) -> Text {
   }
 }
 
-pub fn effect_on_agent(option: Alternative, longest_stretch: Length) -> Text? {
+pub fn effect_on_agent(
+  option: Alternative,
+  options: [Alternative],
+  longest_stretch: Length,
+) -> Text? {
   if option.shift.long_stretches(longest_stretch).max_by(it => it.length()) is some(stretch) {
     return "Leaves {length_label(stretch.length())} of work without a rest."
   }
 
-  if option.awkwardness > 0 {
+  if option.is_badly_spaced(options) {
     "Leaves a rest close to another, or to an end of the shift."
   } else {
     none
