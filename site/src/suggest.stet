@@ -12,7 +12,7 @@ import ./shift { Break, Kind, Shift }
 const most_rounds = 10
 
 // What any day that's suggested has to be, compared with the day that it replaces.
-pub spec fn is_fair(suggested: Shift, original: Shift, longest_stretch: Length, now: Time) -> Bool {
+spec fn is_fair(suggested: Shift, original: Shift, longest_stretch: Length, now: Time) -> Bool {
   suggested.has_breaks_of(original)
     and suggested.rests_often_enough(longest_stretch)
     and every i in 0..original.breaks.size {
@@ -56,8 +56,7 @@ fn best_day(plan: Desk, index: Size, original: Shift) -> Shift {
     or is_fair(result, original, plan.rules.longest_stretch, plan.time_now())
   claim result == present or result.is_complete(plan.rules.longest_stretch)
   claim if result != present and present.is_complete(plan.rules.longest_stretch) {
-    result.is_complete(plan.rules.longest_stretch)
-      and does_no_harm(plan.with_shift(index, result), plan)
+    does_no_harm(plan.with_shift(index, result), plan)
   }
 
   limit = plan.rules.longest_stretch
@@ -86,13 +85,10 @@ fn best_day(plan: Desk, index: Size, original: Shift) -> Shift {
 // Gives each agent in turn their best day, until nobody's changes. Someone whose breaks can't keep
 // to the longest stretch is left as they are.
 pub fn suggest_breaks(desk: Desk) -> Desk {
-  claim result.lines == desk.lines and result.rules == desk.rules and result.volume == desk.volume
-  claim result.now == desk.now and result.agents.size == desk.agents.size
-  claim every i in 0..desk.agents.size { is_kept_or_fair(result.agents[i], desk.agents[i], desk) }
+  claim keeps_days_fair(result, desk)
 
-  claim if is_complete(desk) { does_no_harm(result, desk) }
-
-  // By noon, someone may have a day that nothing can mend. The promise holds all the same.
+  // This covers a desk on which every day is complete. It also covers one on which someone has a
+  // day that nothing can mend, as they may by noon.
   claim if mends_no_day(result, desk) { does_no_harm(result, desk) }
 
   var plan = copy desk
@@ -116,10 +112,6 @@ pub fn suggest_breaks(desk: Desk) -> Desk {
   plan
 }
 
-spec fn is_complete(desk: Desk) -> Bool {
-  every agent in desk.agents { agent.shift.is_complete(desk.rules.longest_stretch) }
-}
-
 // Anyone who had a break to place, or too long a stretch, is as they were.
 spec fn mends_no_day(plan: Desk, desk: Desk) -> Bool {
   every i, agent in desk.agents {
@@ -136,7 +128,7 @@ spec fn keeps_days_fair(plan: Desk, desk: Desk) -> Bool {
     and every i in 0..desk.agents.size { is_kept_or_fair(plan.agents[i], desk.agents[i], desk) }
 }
 
-pub spec fn is_kept_or_fair(after: Agent, before: Agent, desk: Desk) -> Bool {
+spec fn is_kept_or_fair(after: Agent, before: Agent, desk: Desk) -> Bool {
   after == Agent { ..before, shift: after.shift }
     and (after.shift == before.shift
       or is_fair(after.shift, before.shift, desk.rules.longest_stretch, desk.time_now()))
