@@ -1,16 +1,16 @@
 // The main screen, with the day's figures and tools above the board.
 import icons { Icon }
 import widgets/toasts
-import ./advice { advice_for, names }
 import ./board { Board }
 import ./erlang { Volume }
 import ./hand
 import ./move_list { MoveList }
 import ./now_view { NowBar, QueueWarning }
 import ./plan
+import ./report { Report }
 import ./risk_panel { RiskPanel }
 import ./rules_form { RulesForm }
-import ./suggest { given_odd_lunches, list_moves, suggest_breaks }
+import ./suggest { suggest_breaks }
 import ./summary_view { LeftOutNote, SummaryFigures }
 
 const volumes: List<Volume> = [80, 90, 100, 110, 120, 130, 150]
@@ -72,26 +72,9 @@ fn volume_label(volume: Volume) -> Text {
 fn apply_suggestion() {
   hand.let_go()
   suggestion = suggest_breaks(plan.current)
-  moves = list_moves(plan.current, suggestion)
-  displaced = given_odd_lunches(plan.current, suggestion)
+  told = Report(plan.current, suggestion)
   plan.set(suggestion)
-  if suggestion.now is not none and not moves.is_empty() { move_list.show(:breaks(moves)) }
-  if moves.is_empty() {
-    toasts.show("No better places were found.")
-  } else {
-    toasts.show(
-      "Moved {Int(moves.size).with_noun("break", "breaks")}. Undo brings back your plan.",
-      kind: :success,
-    )
-  }
-
-  if not displaced.is_empty() {
-    toasts.show(
-      "Lunch is now outside the time that the Rules ask for: {names(displaced)}.",
-      kind: :warning,
-      duration: 15s,
-    )
-  }
-
-  for message in advice_for(suggestion) { toasts.show(message, kind: :warning, duration: 15s) }
+  if not told.listed_moves.is_empty() { move_list.show(:breaks(told.listed_moves)) }
+  toasts.show(told.news, kind: if told.has_moves { :success } else { :info })
+  for warning in told.warnings { toasts.show(warning, kind: :warning, duration: 15s) }
 }

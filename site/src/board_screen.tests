@@ -1,10 +1,6 @@
 import test_tabs { BrowserTab, css, open_tab }
-import ./clock { at }
 import ./erlang { CallCount }
-import ./fixtures {
-  figures, late_break_desk, long_rush, mail, open_desk, paired_desk, rush_desk, short_rush,
-  small_desk, staffing,
-}
+import ./fixtures { figures, mail, open_desk, paired_desk, small_desk, staffing }
 
 with test_tabs
 
@@ -21,25 +17,6 @@ test "a suggestion is one step of Undo, however often it's asked for" {
   expect staffing(tab, mail) == "333321333333" and tab.is_disabled("Undo")
   tab.click("Redo")
   expect figures(tab)[0] == "40 s"
-}
-
-test "a suggestion names those whom it couldn't help, and lets go of a held break" {
-  var strict = small_desk()
-  strict.rules.longest_stretch = 6
-  tab = open_desk(strict)
-  tab.click("Bob: Break, 10:15–10:30")
-  tab.click("Suggest breaks")
-  expect tab.is_visible(
-    "No day fits the rules for Cy, Di, Ed. Try adding a rest, or unpinning a break."
-  )
-  expect tab.count(css(".shade")) == 0
-}
-
-test "someone who has already worked too long is left alone, and named" {
-  tab = open_desk(late_break_desk(at(12, minute: 15)))
-  tab.click("Suggest breaks")
-  expect tab.has_text(css("body"), "Ann has already worked too long a stretch")
-  expect tab.is_visible("Ann: Break, 15 min, not placed")
 }
 
 test "a busier day lengthens the waits" {
@@ -78,36 +55,6 @@ test "a line that meets its target still does after a suggestion" {
   tab.click("Suggest breaks")
   expect figures(tab)[1..] == [worst, "0", "0"]
   expect tab.is_visible("Every line meets its target all day.")
-}
-
-const odd_lunch = "Lunch is now outside the time that the Rules ask for"
-
-test "a suggestion names an agent whose lunch it moves or places outside its time" {
-  tab = open_desk(rush_desk(short_rush, each(some(at(12)), some(at(10)), none)))
-  tab.click("Suggest breaks")
-  expect tab.is_visible("{odd_lunch}: Ann.")
-}
-
-test "everyone who is given an early or a late lunch is named" {
-  tab = open_desk(paired_desk(12, is_placed: false))
-  tab.click("Suggest breaks")
-  usual = ["12:00–13:00", "12:15–13:15", "12:30–13:30", "12:45–13:45", "13:00–14:00"]
-  everyone = paired_desk(12).agents.map(agent => "{agent.name}")
-  odd = everyone.filter(name => not usual.any(time => tab.is_visible("{name}: Lunch, {time}")))
-  expect odd.size >= 4 and tab.is_visible("{odd_lunch}: {odd.join(", ")}.")
-}
-
-test "nobody is named for a lunch that stays, or that moves to its proper time" {
-  tab = open_desk(
-    each(
-      paired_desk(6),
-      rush_desk(short_rush, at(11)),
-      rush_desk(long_rush, none),
-      rush_desk(long_rush, at(10)),
-    )
-  )
-  tab.click("Suggest breaks")
-  expect not tab.screen().contains(odd_lunch)
 }
 
 test "the Rules dialog says what may give way, and what suggestions prefer" {
@@ -184,7 +131,8 @@ fn suggest_with_rule(rule: Str, length: Str) -> BrowserTab {
 test "a longer shortest stretch shapes the sample's suggestion" {
   tab = suggest_with_rule("Shortest stretch of work", "1 h 30 min")
   expect tab.is_visible("Moved 43 breaks. Undo brings back your plan.")
-  expect tab.is_visible("{odd_lunch}: Olga Novak.") and tab.count(css("[data-kind=warning]")) == 1
+  expect tab.is_visible("Lunch is now outside the time that the Rules ask for: Olga Novak.")
+  expect tab.count(css("[data-kind=warning]")) == 1
   expect figures(tab) == ["20 s", "3 min 11 s", "0", "3"]
 }
 

@@ -3,7 +3,7 @@
 import ./clock { Time, time_label }
 import ./cover { Cover }
 import ./plan
-import ./suggest { Move }
+import ./report { Move }
 
 pub type Moves = breaks(List<Move>) | loans(List<Cover>)
 

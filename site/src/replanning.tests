@@ -168,23 +168,6 @@ test "setting Now back says so if it unplaces a break" {
   expect tab.is_disabled("Ann: Lunch, 12:00–13:00")
 }
 
-test "a stretch that was too long still shows once it's over, and that agent gets no star" {
-  var desk = the_four()
-  desk.rules.longest_stretch = 12
-  desk.set_shift(0, Shift.keeping_what_fits(office_hours, [
-    Break { kind: :coffee, length: 1, start: at(13) },
-    Break { kind: :lunch, length: 4, start: at(15) },
-  ]))
-  desk.set_now(at(14))
-  tab = open_desk(desk)
-  tab.click("Suggest breaks")
-  expect tab.texts(css(".unfinished:first-child > *")) == ["Ann", "No rest 09:00–13:00"]
-  expect tab.has_text(css("body"), "Ann, Cy, Di have already worked too long a stretch")
-  expect tab.has_text(css("body"), "No day fits the rules for Bob.")
-  tab.click("Ann: Lunch, 15:00–16:00")
-  expect tab.count(css(".shade")) == 9 and tab.count(css(".is-best")) == 0
-}
-
 test "someone who has gone home is still due a break that isn't placed, until it's removed" {
   var desk = small_desk()
   desk.set_now(at(11))

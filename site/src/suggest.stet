@@ -1,12 +1,11 @@
 // Suggests a place for every break. The planner proposes, and a proved check decides.
 import ./agent { Agent }
 import ./clock { Length, Time }
-import ./comfort { timing_awkwardness }
 import ./desk { Desk }
 import ./harm { does_no_harm, ranking_no_worse_does_no_harm }
 import ./planner { Planner }
 import ./rank { Rank }
-import ./shift { Break, Kind, Shift }
+import ./shift { Break, Shift }
 
 // Each round can only improve the plan, and the later ones gain very little.
 const most_rounds = 10
@@ -134,23 +133,6 @@ spec fn is_kept_or_fair(after: Agent, before: Agent, desk: Desk) -> Bool {
       or is_fair(after.shift, before.shift, desk.rules.longest_stretch, desk.time_now()))
 }
 
-pub data Move { name: Text, kind: Kind, from: Time?, to: Time? }
-
-// The breaks that have a different start in a suggestion than they had on the desk.
-pub fn list_moves(desk: Desk, suggestion: Desk) -> List<Move> {
-  var moves = List<Move>()
-  for index, agent in desk.agents {
-    for i, item in agent.shift.breaks {
-      to = suggestion.agents[index].shift.breaks[i].start
-      if to != item.start {
-        moves.push(Move { name: agent.name, kind: item.kind, from: item.start, to })
-      }
-    }
-  }
-
-  moves
-}
-
 fn moves_between(before: Shift, after: Shift) -> Int {
   var moves = 0
   for i, item in before.breaks {
@@ -158,21 +140,4 @@ fn moves_between(before: Shift, after: Shift) -> Int {
   }
 
   moves
-}
-
-// Those for whom a suggestion has moved or placed a lunch outside the time that the rules ask for.
-pub fn given_odd_lunches(desk: Desk, suggestion: Desk) -> List<Agent> {
-  var found = List<Agent>()
-  for index, agent in suggestion.agents {
-    for i, item in agent.shift.breaks {
-      if item.start == desk.agents[index].shift.breaks[i].start { continue }
-      span = item.span() else continue
-      if timing_awkwardness(desk.rules, agent.shift.hours, item.kind, span) > 0 {
-        found.push(agent)
-        break
-      }
-    }
-  }
-
-  found
 }

@@ -7,6 +7,7 @@ import ./fixtures {
 }
 import ./model { merit, shortfall }
 import ./outlook { summarize }
+import ./report { Report }
 import ./risks { find_risks }
 import ./sample { sample_desk }
 
@@ -16,7 +17,7 @@ test "suggestions clear the small desk's overload, and place the training" {
 
   // There are five slots away from the phones in all, and no two are at once.
   expect (summarize(plan).overloaded_slots, summarize(plan).late_slots) == (0, 5)
-  expect list_moves(small_desk(), plan).size == 2
+  expect Report(small_desk(), plan).news == "Moved 2 breaks. Undo brings back your plan."
 }
 
 test "pinned breaks stay, even in an overload" {
@@ -80,19 +81,6 @@ test "a lunch leaves the rush unless it's pinned" {
 test "a lunch gives way by no more than an hour, and not at all if that doesn't help" {
   plan = suggest_breaks(rush_desk(long_rush, none))
   expect short_rush.contains(lunches(plan)[0]) and summarize(plan).overloaded_slots == 4
-}
-
-test "only a lunch that has moved gets its agent named, and only once" {
-  lunch = Break { kind: :lunch, length: 1, start: at(9) }
-  coffee = Break { kind: :coffee, length: 1, start: at(10) }
-  unplaced = Break { ..lunch, start: none }
-  last_slot = at(11, minute: 45)
-  var desk = small_desk(), plan = small_desk()
-  desk.set_shift(0, morning_shift([lunch, coffee]))
-  plan.set_shift(0, morning_shift([lunch, Break { ..coffee, start: last_slot }]))
-  desk.set_shift(1, morning_shift([unplaced, unplaced]))
-  plan.set_shift(1, morning_shift([lunch, Break { ..lunch, start: last_slot }]))
-  expect given_odd_lunches(desk, plan) == [plan.agents[1]]
 }
 
 test "placing a second break doesn't move a like one that's as good where it is" {
