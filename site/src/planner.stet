@@ -131,7 +131,7 @@ fn Planner.openings_at(self, slot: Time) -> List<Opening> {
   for index, item in @shift.breaks {
     if slot + item.length > @shift.hours.to { continue }
     if item.pinned_start() is some(start) and start != slot { continue }
-    if not @shift.is_open(slot, item.length, @now else 0) { continue }
+    if not @shift.is_open(item, slot, @now else 0) { continue }
     span = Span { from: slot, to: slot + item.length }
     (cost, agents_left) = (@absences.cost(span), @absences.agents_left(span))
     moves = if @was_start_of(item, slot) { 0 } else { 1 }

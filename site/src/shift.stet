@@ -47,6 +47,11 @@ fn Break.is_inside(self, time_off: Span?) -> Bool {
   @start is not none and time_off is some(off) and @is_within(off)
 }
 
+// A break that's excused by time off hasn't begun, however late it is.
+fn Break.has_begun(self, time_off: Span?, now: Time) -> Bool {
+  @start is some(start) and start < now and not @is_inside(time_off)
+}
+
 // A break may be partly inside time off only if it was already under way, and so was cut short.
 fn Break.suits(self, time_off: Span?, now: Time) -> Bool {
   claim if (@start, time_off) is (some(start), some(off)) {
@@ -160,12 +165,16 @@ pub fn Shift.with_time_off(self, time_off: Span?, now: Time) -> Shift {
 
 pub fn Shift.without_time_off(self) -> Shift { Shift { ..self, time_off: none } }
 
-const highest_precedence = 3
+// Of two breaks that clash, the one that comes first here keeps its place.
+type Precedence = begun_and_pinned | begun | pinned | ordinary
 
-// Of two breaks that clash, the higher keeps its place. Having begun counts for more than a pin.
-fn Break.precedence(self, time_off: Span?, now: Time) -> Int {
-  has_begun = @start is some(start) and start < now and not @is_inside(time_off)
-  (if has_begun { 2 } else { 0 }) + (if @is_pinned { 1 } else { 0 })
+fn Break.precedence(self, time_off: Span?, now: Time) -> Precedence {
+  match (@has_begun(time_off, now), @is_pinned) {
+    (true, true) => :begun_and_pinned
+    (true, false) => :begun
+    (false, true) => :pinned
+    (false, false) => :ordinary
+  }
 }
 
 fn uncrowded(hours: Span, breaks: [Break], time_off: Span?, now: Time) -> Shift {
@@ -176,11 +185,11 @@ fn uncrowded(hours: Span, breaks: [Break], time_off: Span?, now: Time) -> Shift 
   claim never panics
 
   var kept = breaks.map(item => item.moved_to(none))
-  for turn in reverse 0..=highest_precedence {
+  for turn, precedence in Precedence.all {
     invariant kept.size == breaks.size and all_fit(hours, kept)
     invariant every j, tried in breaks { kept[j].is_kept_or_unplaced(tried) }
     invariant every j, tried in breaks {
-      if tried.precedence(time_off, now) > turn {
+      if Int(tried.precedence(time_off, now)) < turn {
         tried.is_settled(j, hours, kept, time_off, now)
       } else {
         kept[j].start is none
@@ -191,14 +200,14 @@ fn uncrowded(hours: Span, breaks: [Break], time_off: Span?, now: Time) -> Shift 
       invariant kept.size == breaks.size and all_fit(hours, kept)
       invariant every j, tried in breaks { kept[j].is_kept_or_unplaced(tried) }
       invariant every j, tried in breaks {
-        if tried.precedence(time_off, now) > (if j < i { turn - 1 } else { turn }) {
+        if Int(tried.precedence(time_off, now)) < (if j < i { turn + 1 } else { turn }) {
           tried.is_settled(j, hours, kept, time_off, now)
         } else {
           kept[j].start is none
         }
       }
 
-      if item.precedence(time_off, now) == turn and item.fits(hours, kept) { kept[i] = item }
+      if item.precedence(time_off, now) == precedence and item.fits(hours, kept) { kept[i] = item }
     }
   }
 
@@ -233,7 +242,8 @@ spec fn Break.is_kept_or_unplaced(self, original: Break) -> Bool {
 // The break runs past the shift, or into one that stays and has as good a right to.
 spec fn Break.is_crowded_out(self, hours: Span, kept: [Break], time_off: Span?, now: Time) -> Bool {
   not @is_within(hours) or any other in kept {
-    not @is_apart_from(other) and other.precedence(time_off, now) >= @precedence(time_off, now)
+    not @is_apart_from(other)
+      and Int(other.precedence(time_off, now)) <= Int(@precedence(time_off, now))
   }
 }
 
@@ -306,7 +316,7 @@ pub fn Shift.has_begun(self, item: Break, now: Time) -> Bool {
   claim result == (not @is_excused(item) and any slot in 0..now { item.covers(slot) })
 
   prove if item.start is some(start) { item.covers(start) }
-  item.start is some(start) and start < now and not @is_excused(item)
+  item.has_begun(@time_off, now)
 }
 
 // Suggestions leave such a break as it is.
@@ -317,14 +327,12 @@ pub fn Shift.is_fixed(self, item: Break, now: Time) -> Bool {
 }
 
 // Whether a break may be given this start, if no other is in the way.
-pub fn Shift.is_open(self, start: Time, length: Length, now: Time) -> Bool {
-  claim result == (start >= now and not @is_off_during(start, length))
+pub fn Shift.is_open(self, item: Break, start: Time, now: Time) -> Bool {
+  claim result == (start >= now and not @is_off_during(start, item.length))
 
-  prove if @time_off is some(off) and off.from < start + length and start < off.to {
-    @is_off(max(start, off.from))
-  }
-
-  start >= now and not (@time_off is some(off) and off.from < start + length and start < off.to)
+  moved = item.moved_to(start)
+  prove if @time_off is some(off) and not moved.is_clear_of(off) { @is_off(max(start, off.from)) }
+  start >= now and moved.is_clear_of(@time_off)
 }
 
 spec fn Shift.is_off_during(self, start: Time, length: Length) -> Bool {
@@ -348,7 +356,7 @@ pub fn Shift.after_move(self, index: Size, start: Time?, now: Time) -> Shift? {
 
   item = @breaks[index]
   if @has_begun(item, now) { return none }
-  if start is some(time) and not @is_open(time, item.length, now) { return none }
+  if start is some(time) and not @is_open(item, time, now) { return none }
   @with_start(index, start)
 }
 

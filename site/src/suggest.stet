@@ -24,7 +24,7 @@ spec fn is_fair(suggested: Shift, original: Shift, longest_stretch: Length, now:
 }
 
 fn may_move(shift: Shift, item: Break, start: Time, now: Time) -> Bool {
-  not shift.is_fixed(item, now) and shift.is_open(start, item.length, now)
+  not shift.is_fixed(item, now) and shift.is_open(item, start, now)
 }
 
 fn checked(original: Shift, starts: [Time], longest_stretch: Length, now: Time) -> Shift? {
