@@ -3,12 +3,12 @@ import icons { Icon }
 import widgets/tabs
 import widgets/toasts
 import ./calls_text { calls_text }
-import ./clock { Span, slots_per_day }
 import ./erlang { seconds_label }
 import ./forecast_view { ForecastChart, ForecastSheet }
 import ./line { Line }
 import ./line_forms { LineForm, SpreadForm }
 import ./plan
+import ./sheet_hours { shown_hours }
 
 pub view CallsScreen() {
   var chosen_id: Int? = none
@@ -57,12 +57,7 @@ type Form = details | spread
 
 view LineSetup(chosen: Line) {
   var open: Form? = none
-  var shows_all_day = false
-  live hours = if @shows_all_day {
-    Span { from: 0, to: slots_per_day }
-  } else {
-    plan.current.hours()
-  }
+  live hours = shown_hours()
 
   <div class="sheet stack">
     <dl class="figures">
@@ -70,9 +65,15 @@ view LineSetup(chosen: Line) {
       <div><dt>"Average call"</dt><dd>{seconds_label(chosen.call_seconds)}</dd></div>
       <div><dt>"Target wait"</dt><dd>{seconds_label(chosen.target_seconds)}</dd></div>
     </dl>
-    <ForecastChart chosen={chosen} hours={@hours}/>
+    <ForecastChart chosen={chosen} hours={@hours.on_chart}/>
     <label>
-      <input type="checkbox" role="switch" checked={edit @shows_all_day}/>"Show all 24 hours"
+      <input
+        type="checkbox"
+        role="switch"
+        checked={@hours.is_all_day}
+        on.change={@hours.set_all_day(checked)}
+      />
+      "Show all 24 hours"
     </label>
     <div class="row">
       <button on.click={@open = :details}>"Edit the line"</button>
@@ -88,7 +89,7 @@ view LineSetup(chosen: Line) {
     }
   </div>
   <div class="sheet">
-    <ForecastSheet chosen={chosen} hours={@hours} shows_all_day={@shows_all_day}/>
+    <ForecastSheet chosen={chosen} hours={@hours}/>
   </div>
   match @open {
     some(:details) => <LineForm key={chosen.id} existing={copy chosen} on.close={@open = none}/>

@@ -4,11 +4,12 @@ import extra/data_table { column }
 import extra/data_table/cells { Block, Cell }
 import extra/data_table/grid
 import ./calls_text { calls_label, calls_text, read_calls }
-import ./clock { Span, slots_per_day, slots_per_hour, time_label }
+import ./clock { Span, time_label }
 import ./erlang { Calls }
 import ./line { Line }
 import ./outlook { Status, estimates }
 import ./plan
+import ./sheet_hours { shown_hours }
 
 type TypedCalls = Text where read_calls(it) is not none, "must be a number from 0 to 9999"
 
@@ -41,19 +42,32 @@ fn forecast_rows(id: Int, hours: Span) -> List<ForecastRow> {
   })
 }
 
-fn far_corner(block: Block, corner: Cell) -> Cell {
-  Cell {
-    line: block.top + block.bottom - corner.line,
-    column: block.left + block.right - corner.column,
+// A corner of the selection, by its slot of the day. That stays true when rows come and go.
+data Corner { slot: Int, column: Size }
+
+fn Corner.cell_in(self, hours: Span) -> Cell { Cell { line: @slot - hours.from, column: @column } }
+
+// The block runs from `anchor` to the cell that the cursor is on.
+data Selection { anchor: Corner, current: Corner }
+
+fn Selection.new(block: Block, cell: Cell, hours: Span) -> Selection {
+  Selection {
+    anchor: Corner {
+      slot: hours.from + block.top + block.bottom - cell.line,
+      column: block.left + block.right - cell.column,
+    },
+    current: Corner { slot: hours.from + cell.line, column: cell.column },
   }
 }
 
-pub view ForecastSheet(chosen: Line, hours: Span, shows_all_day: Bool) {
-  // If a row left the sheet, its selection would slide to another time. So the sheet keeps every
-  // hour that it has shown, even one whose last calls are cleared.
-  var shown = hours
+fn Selection.is_within(self, hours: Span) -> Bool {
+  hours.has(@anchor.slot) and hours.has(@current.slot)
+}
+
+pub view ForecastSheet(chosen: Line, hours: shown_hours) {
+  // The hours that the grid has rows for. Only `keep_selection_at_its_times` changes them.
+  var drawn = hours.on_sheet
   var has_had_focus = false
-  live desk_hours = plan.current.hours()
 
   // Nothing sorts, so that a pasted column always runs in order of time.
   live columns = [
@@ -63,45 +77,42 @@ pub view ForecastSheet(chosen: Line, hours: Span, shows_all_day: Bool) {
     column("needed", "Needed", sortable: false, width: 90),
     column("wait", "Average wait", sortable: false, width: 130, numeric: true),
   ]
-  live rows = forecast_rows(chosen.id, @shown)
+  live rows = forecast_rows(chosen.id, @drawn)
   live table = data_table.table(@rows, row => row.time, @columns, is_paged: false)
   live cursor = grid.cursor(@table, can_edit: (_, field) => field == "calls", on.edit: save(value))
 
-  // Selecting a cell scrolls the page to it, so the tasks leave a sheet that nobody has been in.
-  live selection = if @has_had_focus and @cursor.editing is none { @cursor.block } else { none }
+  // Selecting a cell scrolls the page to it, so a sheet that nobody has been in has no selection to
+  // keep. Nor has one whose cell is being edited.
+  fn selection() -> Selection? {
+    if not @has_had_focus or @cursor.editing is not none { return none }
+    Selection(try @cursor.block, try @cursor.cell, @drawn)
+  }
 
-  task add_desk_hours {
-    restart on @desk_hours
+  // When rows move, the grid keeps just its current cell at its time, and when that row goes, it
+  // slides to another. So the selection is read before the rows change, and mended afterwards.
+  task keep_selection_at_its_times {
+    restart on hours.on_sheet
 
-    wider = @shown.joined(@desk_hours)
-    rows_above = @shown.from - wider.from
-    selected = (@selection, @cursor.cell)
-    @shown = wider
-
-    // The grid lets go of a block whose rows have moved down, so it's selected again.
-    if rows_above > 0 and selected is (some(block), some(cell)) {
+    (selected, earlier) = (selection(), @drawn)
+    @drawn = hours.on_sheet
+    kept = selected else return
+    if not kept.is_within(@drawn) {
+      // This cell can't be edited, so nothing can land at a time that wasn't chosen.
+      @cursor.go_to(Cell { line: 0, column: 0 })
+    } else if @drawn.from < earlier.from and not hours.is_all_day {
+      // A change to the plan has put hours above the block. The switch leaves just the current
+      // cell.
       await next_draw()
-      anchor = far_corner(block, cell)
-      @cursor.go_to(Cell { ..anchor, line: anchor.line + rows_above })
-      @cursor.go_to(Cell { ..cell, line: cell.line + rows_above }, extend: true)
+      @cursor.go_to(kept.anchor.cell_in(@drawn))
+      @cursor.go_to(kept.current.cell_in(@drawn), extend: true)
     }
   }
 
   // The grid goes down only to a row that's already there, so an edit of the last one adds an hour.
-  task add_hour_below {
-    run while @cursor.editing?.record.slot == @shown.to - 1
+  task make_room_below {
+    run while @cursor.editing?.record.slot == hours.on_sheet.to - 1
 
-    @shown.to = min(@shown.to + slots_per_hour, slots_per_day)
-  }
-
-  // Only the switch takes hours away. A selection in them goes to a cell that can't be edited.
-  task follow_switch {
-    restart on shows_all_day
-
-    is_lost = @selection is some(block)
-      and not (hours.has(@shown.from + block.top) and hours.has(@shown.from + block.bottom))
-    @shown = hours
-    if is_lost { @cursor.go_to(Cell { line: 0, column: 0 }) }
+    hours.add_hour_below()
   }
 
   // A cell that's cleared has no calls.
