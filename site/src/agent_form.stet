@@ -3,6 +3,7 @@ import text_search
 import widgets/combobox { Option }
 import widgets/toasts
 import ./agent_draft { AgentDraft, LoanDraft }
+import ./clicks { is_first_press }
 import ./form_parts { FormDialog, LengthSelect, TimeSelect }
 import ./plan
 import ./shift { Break, Kind, most_breaks }
@@ -155,9 +156,8 @@ view AddButton(children: view(), ...button) {
   <button type="button" class="small" ...><Icon name={icons.plus}/>children()</button>
 }
 
-// The next row slides under the pointer, and a double click mustn't remove that one too.
 view RemoveButton(on.remove, ...button) {
-  <button type="button" class="ghost icon" on.click={if event.click_count < 2 { on.remove() }} ...>
+  <button type="button" class="ghost icon" on.click={if is_first_press(event) { on.remove() }} ...>
     <Icon name={icons.x}/>
   </button>
 }

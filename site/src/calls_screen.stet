@@ -3,6 +3,7 @@ import icons { Icon }
 import widgets/tabs
 import widgets/toasts
 import ./calls_text { calls_text }
+import ./clicks { is_first_press }
 import ./erlang { seconds_label }
 import ./forecast_view { ForecastChart, ForecastSheet }
 import ./line { Line }
@@ -78,7 +79,7 @@ view LineSetup(chosen: Line) {
     <div class="row">
       <button on.click={@open = :details}>"Edit the line"</button>
       <button on.click={@open = :spread}>"Fill from a total"</button>
-      <button class="ghost end" on.click={if event.click_count < 2 { remove(chosen) }}>
+      <button class="ghost end" on.click={if is_first_press(event) { remove(chosen) }}>
         "Remove the line"
       </button>
     </div>

@@ -51,6 +51,15 @@ test "a double click removes one break, or one loan" {
   expect acts_once(["Team", "Edit Di"], each("Remove break 1", "Remove cover 1"))
 }
 
+test "a double click removes a break, and not the lunch that slides under the pointer" {
+  tab = open_desk(small_desk())
+  tab.click("Team")
+  tab.resize(1200, 480)
+  tab.click("Add an agent")
+  tab.double_click("Remove break 1")
+  expect tab.value("Kind of break 1") == "lunch" and tab.value("Kind of break 2") == "coffee"
+}
+
 test "a double click removes one agent" { expect acts_once(["Team"], "Remove Ann") }
 
 test "a double click removes one line" { expect acts_once(["Calls"], "Remove the line") }

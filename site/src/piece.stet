@@ -1,6 +1,7 @@
 // A break on the board, which can be picked up with a click or a key, or dragged.
 import icons { Icon }
 import ./alternatives { BreakRef }
+import ./clicks { is_from_pointer }
 import ./clock { length_label }
 import ./hand
 import ./shift { Break }
@@ -52,9 +53,9 @@ pub view Piece(
   }
 
   fn click(event: PointerEvent) {
-    if @gesture is :dropped and event.click_count > 0 { return }
+    if @gesture is :dropped and is_from_pointer(event) { return }
     if @is_held { return hand.put_down() }
-    hand.pick_up(target, if event.click_count > 0 { event.client_y } else { none })
+    hand.pick_up(target, if is_from_pointer(event) { event.client_y } else { none })
 
     // This scrolls only for the keyboard, or in a window that's too short to raise the bar in.
     if not hand.is_bar_raised { Window.scroll_into_view("shades") }

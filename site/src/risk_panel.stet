@@ -2,6 +2,7 @@
 import icons { Icon }
 import widgets/toasts
 import ./borrowing { borrow_all }
+import ./clicks { is_first_press }
 import ./cover { Cover, find_cover }
 import ./hand
 import ./move_list
@@ -16,8 +17,7 @@ pub view RiskPanel() {
   <aside class="attention" id="attention" tabindex="-1" aria-label="Needs attention">
     <h2>"Periods at risk{now_view.from_now}" <span class="badge">{@found.size}</span></h2>
     if @offers.any(offer => offer is not none) {
-      // New offers can keep the button here, and a double click mustn't take those too.
-      <button on.click={if event.click_count < 2 { take_offers() }}>
+      <button on.click={if is_first_press(event) { take_offers() }}>
         <Icon name={icons.users}/>"Borrow all"
       </button>
     }
@@ -76,10 +76,9 @@ view RiskItem(risk: Risk, offer: Cover?) {
       " · {risk.agents_short.with_noun("agent", "agents")} short"
     </p>
     if offer is some(help) {
-      // Another offer can take this one's place, and a double click mustn't accept both.
       <button
         class="link"
-        on.click={if event.click_count < 2 { plan.set(help.applied_to(plan.current)) }}
+        on.click={if is_first_press(event) { plan.set(help.applied_to(plan.current)) }}
       >
         "Borrow {help.agent.name}"
         if help.loan.span != risk.span { " for {help.loan.span.label()}" }

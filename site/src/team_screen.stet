@@ -6,6 +6,7 @@ import widgets/toasts
 import ./agent { Agent }
 import ./agent_draft { AgentDraft }
 import ./agent_form { AgentForm }
+import ./clicks { is_first_press }
 import ./clock { length_label }
 import ./desk { Desk }
 import ./plan
@@ -76,12 +77,10 @@ view RowButtons(id: Int, on.edit: AgentDraft) {
   >
     <Icon name={icons.pencil}/>
   </button>
-
-  // The next row slides under the pointer, and a double click mustn't remove that one too.
   <button
     class="ghost icon"
     aria-label="Remove {agent.name}"
-    on.click={if event.click_count < 2 { remove(agent) }}
+    on.click={if is_first_press(event) { remove(agent) }}
   >
     <Icon name={icons.trash_2}/>
   </button>

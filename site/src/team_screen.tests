@@ -63,14 +63,6 @@ test "a longer lunch doesn't cost a pinned training its time" {
   expect tab.is_visible("Ann: Lunch, 45 min, not placed")
 }
 
-test "a double click removes a break, and not the lunch that slides under the pointer" {
-  tab = open_team()
-  tab.resize(1200, 480)
-  tab.click("Add an agent")
-  tab.double_click("Remove break 1")
-  expect tab.value("Kind of break 1") == "lunch" and tab.value("Kind of break 2") == "coffee"
-}
-
 test "a form that's abandoned changes nothing, and starts afresh" {
   tab = open_team()
   tab.click("Edit Ann")
