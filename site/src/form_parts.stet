@@ -14,14 +14,13 @@ pub view FormDialog(
   more_buttons: view(),
   children: view(),
 ) {
-  var opened_at = plan.version
-  live is_stale = plan.version != @opened_at
+  live since_opening = plan.watch()
 
   <dialog.AlertDialog class="form-dialog" aria-label={title} on.close={on.close()}>
-    <form on.submit={if not @is_stale { on.save() }}>
+    <form on.submit={if not @since_opening.has_changed { on.save() }}>
       <h2>{title}</h2>
       children()
-      if @is_stale {
+      if @since_opening.has_changed {
         <p class="alert warning" role="alert">
           "Another tab changed the plan. Cancel, and try again."
         </p>
@@ -31,7 +30,7 @@ pub view FormDialog(
       <footer>
         more_buttons()
         <button type="button" on.click={on.close()}>"Cancel"</button>
-        <button class="primary" disabled={@is_stale}>{save_label}</button>
+        <button class="primary" disabled={@since_opening.has_changed}>{save_label}</button>
       </footer>
     </form>
   </dialog.AlertDialog>

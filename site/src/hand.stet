@@ -6,7 +6,6 @@ import ./shift { Shift }
 
 data Grip {
   target: BreakRef,
-  plan_version: Int,
   // The start that's being tried.
   aim: Time?,
   // The agents with a lane for shades under their row. Taking one break straight after another
@@ -17,13 +16,10 @@ data Grip {
 }
 
 var grip: Grip? = none
+live since_pick_up = plan.watch()
 
 // Any change to the plan lets go, since the break may no longer be there.
-pub live held: BreakRef? = if @grip is some(it) and it.plan_version == plan.version {
-  it.target
-} else {
-  none
-}
+pub live held: BreakRef? = if @since_pick_up.has_changed { none } else { @grip?.target }
 
 pub live open_lanes: List<Size> = if @held is not none and @grip is some(it) {
   it.open_lanes
@@ -63,11 +59,12 @@ pub fn pick_up(target: BreakRef, pointer_y: F64?) {
   lanes_above = @open_lanes.filter(agent => place_on_board(agent) < place_on_board(target.agent))
   @grip = Grip {
     target,
-    plan_version: plan.version,
     aim: saved_shift(target).breaks[target.item].start,
     open_lanes: lanes_above + [target.agent],
     is_bar_raised: pointer_y is some(y) and has_room_only_above(y),
   }
+
+  @since_pick_up.restart()
 }
 
 fn place_on_board(agent: Size) -> (Size, Size) {

@@ -8,14 +8,14 @@ import ./report { Move }
 pub type Moves = breaks(List<Move>) | loans(List<Cover>)
 
 var latest: Moves? = none
-var plan_version = 0
+live since_shown = plan.watch()
 
 // Any later change to the plan could make the list untrue.
-live moves: Moves? = if @plan_version == plan.version { @latest } else { none }
+live moves: Moves? = if @since_shown.has_changed { none } else { @latest }
 
 pub fn show(made: Moves) {
   @latest = made
-  @plan_version = plan.version
+  @since_shown.restart()
 }
 
 pub view MoveList() {

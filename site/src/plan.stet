@@ -4,8 +4,8 @@ import extra/undo { History }
 import ./desk { Desk }
 import ./sample { sample_desk }
 
-// This goes up at every change, so that anything which was about an earlier plan can tell.
-pub var version = 0
+// This goes up at every change, including Undo, Redo and another tab's.
+var version = 0
 
 var history = History<Desk>.new(max_steps: 200)
 
@@ -22,6 +22,14 @@ pub live replaced_unreadable: Text? = @set_aside.found
 pub live is_untouched = @saved.found is none
 pub live can_undo = @history.can_undo()
 pub live can_redo = @history.can_redo()
+
+// For anything that's only true of the plan as it was. It watches from when it's made or restarted.
+pub helper watch() {
+  var seen = @version
+  pub live has_changed = @seen != @version
+
+  pub fn restart() { @seen = @version }
+}
 
 // The saved plan as the browser has it, even if it can't be read.
 pub fn saved_text() -> Text? { Storage.get(:local, "desk") }
