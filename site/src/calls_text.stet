@@ -36,13 +36,18 @@ pub fn read_total(typed: Str) -> DayCalls {
     fail UnreadTotal.could_be_thousands
   }
 
-  whole = match written.replace(",", "").to_int() {
+  whole = without_thousands_commas(written)
+  count = read_count(if decimals is some(digits) { "{whole}.{digits}" } else { whole })
+  DayCalls.of(count else fail UnreadTotal.not_a_total) else fail UnreadTotal.not_a_total
+}
+
+// The commas mark thousands just if writing the number out puts them back where they were. Any
+// others, as in 12,5, are left in, so that the total is refused.
+fn without_thousands_commas(written: Str) -> Text {
+  match written.replace(",", "").to_int() {
     some(number) if number.with_commas() == written => "{number}"
     else => Text(written)
   }
-
-  count = read_count(if decimals is some(digits) { "{whole}.{digits}" } else { whole })
-  DayCalls.of(count else fail UnreadTotal.not_a_total) else fail UnreadTotal.not_a_total
 }
 
 // Many people write 1.200 for 1,200.
