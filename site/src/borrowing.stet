@@ -1,13 +1,13 @@
 // Borrow all, which takes the offers that the periods at risk list.
 import ./agent { Agent }
 import ./clock { Span, slots_per_day }
-import ./cover { Cover, find_cover }
+import ./offer as offer { Offer, find_offer }
 import ./desk { Desk }
 import ./outlook { estimate_with, status_of }
 import ./risks { find_risks }
 
 // The plan afterwards, the offers that were taken, in order, and how many weren't.
-pub data Borrowing { desk: Desk, taken: List<Cover> = [], passed_over: Int = 0 }
+pub data Borrowing { desk: Desk, taken: List<Offer> = [], passed_over: Int = 0 }
 
 // Each offer was found as if it were the only one. So two may count on the same agent, or on the
 // one agent that a line can spare, and then the lower one is passed over.
@@ -23,20 +23,20 @@ pub fn borrow_all(desk: Desk) -> Borrowing {
   }
 
   // Every loan was on offer at the press.
-  claim every cover in result.taken {
+  claim every taken in result.taken {
     any risk in find_risks(desk) {
-      find_cover(desk, risk) is some(offer)
-        and cover.agent.id == offer.agent.id
-        and cover.loan == offer.loan
+      find_offer(desk, risk) is some(offer)
+        and taken.agent.id == offer.agent.id
+        and taken.loan == offer.loan
     }
   }
 
   // An offer is taken, unless another loan is made for some of the same time.
   claim every risk in find_risks(desk) {
-    if find_cover(desk, risk) is some(offer) { has_loan_during(result.taken, offer.loan.span) }
+    if find_offer(desk, risk) is some(offer) { has_loan_during(result.taken, offer.loan.span) }
   }
 
-  claim every cover in result.taken { cover.loan.span.from >= desk.time_now() }
+  claim every offer in result.taken { offer.loan.span.from >= desk.time_now() }
 
   var done = Borrowing { desk }
   for risk in find_risks(desk) {
@@ -45,13 +45,13 @@ pub fn borrow_all(desk: Desk) -> Borrowing {
     invariant takes_only_spare_agents(done.desk, desk)
     invariant helps_only_lines_at_risk(done.desk, desk)
 
-    offer = find_cover(desk, risk) else continue
-    if offer.renewed(done.desk) is some(cover) {
-      proof renewal_can_be_taken(desk, done, offer, cover)
-      proof taking_adds_one_loan(desk, done, cover)
-      proof taking_spares_other_lines(desk, done.desk, cover)
-      done.desk = cover.applied_to(done.desk)
-      done.taken.push(cover)
+    offer = find_offer(desk, risk) else continue
+    if offer.renewed(done.desk) is some(renewed) {
+      proof renewal_can_be_taken(desk, done, offer, renewed)
+      proof taking_adds_one_loan(desk, done, renewed)
+      proof taking_spares_other_lines(desk, done.desk, renewed)
+      done.desk = renewed.applied_to(done.desk)
+      done.taken.push(renewed)
     } else {
       proof offer_stands_if_nothing_overlaps(desk, done, offer)
       done.passed_over += 1
@@ -62,7 +62,7 @@ pub fn borrow_all(desk: Desk) -> Borrowing {
 }
 
 // Each agent has their old loans and then those that were taken, and all else is as it was.
-spec fn only_adds_loans(after: Desk, before: Desk, taken: [Cover]) -> Bool {
+spec fn only_adds_loans(after: Desk, before: Desk, taken: [Offer]) -> Bool {
   opaque
   after.lines == before.lines
     and after.rules == before.rules
@@ -101,14 +101,14 @@ spec fn helps_only_lines_at_risk(after: Desk, before: Desk) -> Bool {
   }
 }
 
-spec fn has_loan_during(taken: [Cover], span: Span) -> Bool {
-  any cover in taken { cover.loan.span.overlaps(span) }
+spec fn has_loan_during(taken: [Offer], span: Span) -> Bool {
+  any offer in taken { offer.loan.span.overlaps(span) }
 }
 
-proof fn offer_stands_if_nothing_overlaps(before: Desk, done: Borrowing, offer: Cover) {
+proof fn offer_stands_if_nothing_overlaps(before: Desk, done: Borrowing, offer: Offer) {
   require only_adds_loans(done.desk, before, done.taken) and offer.stands_on(before)
   claim has_loan_during(done.taken, offer.loan.span) or any agent in done.desk.agents {
-    agent.id == offer.agent.id and Cover { ..offer, agent }.stands_on(done.desk)
+    agent.id == offer.agent.id and Offer { ..offer, agent }.stands_on(done.desk)
   }
 
   if has_loan_during(done.taken, offer.loan.span) { return }
@@ -121,34 +121,34 @@ proof fn offer_stands_if_nothing_overlaps(before: Desk, done: Borrowing, offer: 
   }
 }
 
-proof fn renewal_can_be_taken(before: Desk, done: Borrowing, offer: Cover, cover: Cover) {
+proof fn renewal_can_be_taken(before: Desk, done: Borrowing, offer: Offer, renewed: Offer) {
   require only_adds_loans(done.desk, before, done.taken)
   require before.agents.has(offer.agent) and offer.agent.can_take(offer.loan)
-  require cover.agent.id == offer.agent.id
-    and cover.loan == offer.loan
-    and cover.stands_on(done.desk)
-  claim cover.agent.can_take(cover.loan)
+  require renewed.agent.id == offer.agent.id
+    and renewed.loan == offer.loan
+    and renewed.stands_on(done.desk)
+  claim renewed.agent.can_take(renewed.loan)
 }
 
-proof fn taking_adds_one_loan(before: Desk, done: Borrowing, cover: Cover) {
+proof fn taking_adds_one_loan(before: Desk, done: Borrowing, offer: Offer) {
   require only_adds_loans(done.desk, before, done.taken)
-  require done.desk.agents.has(cover.agent) and cover.agent.can_take(cover.loan)
-  claim if cover.applied_to(done.desk) returns after {
-    only_adds_loans(after, before, done.taken + [cover])
+  require done.desk.agents.has(offer.agent) and offer.agent.can_take(offer.loan)
+  claim if offer.applied_to(done.desk) returns after {
+    only_adds_loans(after, before, done.taken + [offer])
   }
 }
 
-proof fn taking_spares_other_lines(before: Desk, desk: Desk, cover: Cover) {
+proof fn taking_spares_other_lines(before: Desk, desk: Desk, offer: Offer) {
   require desk.lines == before.lines and desk.volume == before.volume
   require takes_only_spare_agents(desk, before) and helps_only_lines_at_risk(desk, before)
-  require cover.stands_on(desk) and cover.agent.can_take(cover.loan)
+  require offer.stands_on(desk) and offer.agent.can_take(offer.loan)
   require every line in before.lines {
-    every slot in cover.loan.span.from..cover.loan.span.to {
-      line.id != cover.loan.line or status_of(before, line, slot) != :fine
+    every slot in offer.loan.span.from..offer.loan.span.to {
+      line.id != offer.loan.line or status_of(before, line, slot) != :fine
     }
   }
 
-  claim if cover.applied_to(desk) returns after {
+  claim if offer.applied_to(desk) returns after {
     takes_only_spare_agents(after, before) and helps_only_lines_at_risk(after, before)
   }
 }

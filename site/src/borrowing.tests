@@ -8,11 +8,11 @@ import ./sample { sample_desk }
 
 const chat = 9
 
-fn label(cover: Cover) -> Text {
-  "{cover.agent.name} {cover.loan.line} {cover.loan.span.label()}"
+fn label(offer: Offer) -> Text {
+  "{offer.agent.name} {offer.loan.line} {offer.loan.span.label()}"
 }
 
-fn listed(desk: Desk) -> List<Cover> { find_risks(desk).filter_map(risk => find_cover(desk, risk)) }
+fn listed(desk: Desk) -> List<Offer> { find_risks(desk).filter_map(risk => find_offer(desk, risk)) }
 
 fn line_with(id: Int, from: Int, to: Int) -> Line {
   calls: List<Calls> = List.filled_by(96, slot => if from <= slot < to { 1 } else { 0 })
@@ -34,7 +34,7 @@ fn one_helper(chat_opens: Int) -> Desk {
 test "an agent who is offered twice keeps both loans" {
   done = borrow_all(one_helper(40))
   expect done.taken.map(label) == ["Di 7 09:00–10:00", "Di 9 10:00–11:00"] and done.passed_over == 0
-  expect done.desk.agents[0].loans == done.taken.map(cover => cover.loan)
+  expect done.desk.agents[0].loans == done.taken.map(offer => offer.loan)
 }
 
 test "an offer whose agent is already lent for part of it leaves the rest for the next press" {
@@ -56,7 +56,7 @@ test "a line that can spare only one of the two who are offered lends the higher
   expect listed(sample_desk())[..2].map(label)
     == ["Priya Nair 1 12:30–12:45", "Tove Berg 2 12:30–12:45"]
   done = borrow_all(sample_desk())
-  expect done.taken.map(cover => "{cover.agent.name}")
+  expect done.taken.map(offer => "{offer.agent.name}")
     == ["Priya Nair", "Ines Moreau", "Ines Moreau"]
   expect done.passed_over == 1
 }

@@ -1,11 +1,11 @@
 // What Suggest breaks moved once the day had started, or whom Borrow all lent, so that the lead can
 // tell those agents.
 import ./clock { Time, time_label }
-import ./cover { Cover }
+import ./offer { Offer }
 import ./plan
 import ./report { Move }
 
-pub type Moves = breaks(List<Move>) | loans(List<Cover>)
+pub type Moves = breaks(List<Move>) | loans(List<Offer>)
 
 var latest: Moves? = none
 live since_shown = plan.watch()
@@ -42,14 +42,14 @@ view MovedBreaks(moved: [Move]) {
 
 fn start_label(start: Time?) -> Text { time_label(start else return "not placed") }
 
-view LoansMade(taken: [Cover]) {
+view LoansMade(taken: [Offer]) {
   <section class="moves" id="loans-made" tabindex="-1" aria-label="Loans made">
     <h2>"{Int(taken.size).with_noun("loan", "loans")} made"</h2>
     <ul>
-      for i, cover in taken key i {
+      for i, offer in taken key i {
         <li>
-          <strong>{cover.agent.name}</strong>
-          " to {plan.current.line_name(cover.loan.line)} for {cover.loan.span.label()}"
+          <strong>{offer.agent.name}</strong>
+          " to {plan.current.line_name(offer.loan.line)} for {offer.loan.span.label()}"
         </li>
       }
     </ul>

@@ -3,9 +3,9 @@
 import ./alternatives { BreakRef }
 import ./borrowing { borrow_all }
 import ./clock { Time }
-import ./cover { find_cover }
 import ./day_card { duty_at }
 import ./desk { Desk }
+import ./offer { find_offer }
 import ./risks { Risk, find_risks }
 import ./suggest { suggest_breaks }
 
@@ -33,8 +33,8 @@ pub proof fn moving_keeps_the_past(desk: Desk, held: BreakRef, start: Time?) {
 pub proof fn borrowing_keeps_the_past(desk: Desk, risk: Risk) {
   claim if find_risks(desk) returns risks
       and risks.has(risk)
-      and find_cover(desk, risk) returns some(cover)
-      and cover.applied_to(desk) returns after {
+      and find_offer(desk, risk) returns some(offer)
+      and offer.applied_to(desk) returns after {
     keeps_the_past(after, desk)
   }
 }

@@ -16,9 +16,9 @@ test "nothing that the board offers changes the past, or uses someone's time off
   expect history(suggest_breaks(desk)) == past
   expect history(borrow_all(desk).desk) == past
   for risk in find_risks(desk) {
-    cover = find_cover(desk, risk) else continue
-    expect history(cover.applied_to(desk)) == past
-    expect not (cover.agent.shift.time_off is some(off) and off.overlaps(cover.loan.span))
+    offer = find_offer(desk, risk) else continue
+    expect history(offer.applied_to(desk)) == past
+    expect not (offer.agent.shift.time_off is some(off) and off.overlaps(offer.loan.span))
   }
 
   for agent in 0..desk.agents.size {

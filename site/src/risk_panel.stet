@@ -3,7 +3,7 @@ import icons { Icon }
 import widgets/toasts
 import ./borrowing { borrow_all }
 import ./clicks { is_first_press }
-import ./cover { Cover, find_cover }
+import ./offer as offer { Offer, find_offer }
 import ./hand
 import ./move_list
 import ./now_view
@@ -12,7 +12,7 @@ import ./risks { Risk, find_risks }
 
 pub view RiskPanel() {
   live found = find_risks(plan.current)
-  live offers = @found.map(risk => find_cover(plan.current, risk))
+  live offers = @found.map(risk => find_offer(plan.current, risk))
 
   <aside class="attention" id="attention" tabindex="-1" aria-label="Needs attention">
     <h2>"Periods at risk{now_view.from_now}" <span class="badge">{@found.size}</span></h2>
@@ -27,7 +27,7 @@ pub view RiskPanel() {
     }
     <ul>
       for i, risk in @found key "{risk.line}-{risk.span.label()}" {
-        <RiskItem risk={risk} offer={@offers[i]}/>
+        <RiskItem risk={risk} help={@offers[i]}/>
       }
     </ul>
     if @found.any(risk => risk.worst is :overloaded) {
@@ -62,7 +62,7 @@ fn take_offers() {
   Window.focus("loans-made")
 }
 
-view RiskItem(risk: Risk, offer: Cover?) {
+view RiskItem(risk: Risk, help: Offer?) {
   <li class="risk" class.is-overloaded={risk.worst is :overloaded}>
     <button class="plain" on.click={Window.focus("wait-{risk.line}-{risk.span.from}")}>
       "{risk.span.label()} {plan.current.line_name(risk.line)}"
@@ -75,13 +75,13 @@ view RiskItem(risk: Risk, offer: Cover?) {
       }
       " · {risk.agents_short.with_noun("agent", "agents")} short"
     </p>
-    if offer is some(help) {
+    if help is some(offer) {
       <button
         class="link"
-        on.click={if is_first_press(event) { plan.set(help.applied_to(plan.current)) }}
+        on.click={if is_first_press(event) { plan.set(offer.applied_to(plan.current)) }}
       >
-        "Borrow {help.agent.name}"
-        if help.loan.span != risk.span { " for {help.loan.span.label()}" }
+        "Borrow {offer.agent.name}"
+        if offer.loan.span != risk.span { " for {offer.loan.span.label()}" }
       </button>
     }
   </li>

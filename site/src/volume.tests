@@ -1,9 +1,9 @@
 // The volume that's chosen on the board means nothing but that more or fewer calls come.
 import ./alternatives { BreakRef, for_break }
-import ./cover { find_cover }
 import ./desk { Desk }
 import ./fixtures { drawn_desk }
 import ./line { Line }
+import ./offer { find_offer }
 import ./outlook { summarize }
 import ./risks { find_risks }
 import ./suggest { suggest_breaks }
@@ -32,7 +32,7 @@ test "a volume gives the same answers as a forecast of that many calls" (
   expect find_risks(by_volume) == find_risks(by_forecast)
   expect suggest_breaks(by_volume).agents == suggest_breaks(by_forecast).agents
   for risk in find_risks(by_volume) {
-    expect find_cover(by_volume, risk) == find_cover(by_forecast, risk)
+    expect find_offer(by_volume, risk) == find_offer(by_forecast, risk)
   }
 
   for agent in 0..by_volume.agents.size {

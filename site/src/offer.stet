@@ -7,8 +7,8 @@ import ./line { Line }
 import ./outlook { Estimate, estimate_of, estimate_with, status_of }
 import ./risks { Risk }
 
-// `cost` is to the callers on the agent's own line.
-pub data Cover { agent: Agent, loan: Loan, cost: Cost }
+// A loan that the page proposes. `cost` is to the callers on the agent's own line.
+pub data Offer { agent: Agent, loan: Loan, cost: Cost }
 
 spec fn has_one_to_spare(desk: Desk, line: Line, slot: Int) -> Bool {
   estimate_with(line, slot, desk.volume, desk.answering(line.id, slot) - 1)?.status() == :fine
@@ -20,7 +20,7 @@ spec fn is_spare(desk: Desk, agent: Agent, slot: Time) -> Bool {
     and any line in desk.lines { line.id == agent.home and has_one_to_spare(desk, line, slot) }
 }
 
-spec fn Cover.safely_helps(self, desk: Desk, risk: Risk) -> Bool {
+spec fn Offer.safely_helps(self, desk: Desk, risk: Risk) -> Bool {
   desk.agents.has(@agent)
     and @loan.line == risk.line
     and risk.span.contains(@loan.span)
@@ -29,7 +29,7 @@ spec fn Cover.safely_helps(self, desk: Desk, risk: Risk) -> Bool {
 }
 
 // The agent is as the plan has them, and can be spared all through the loan.
-pub spec fn Cover.stands_on(self, desk: Desk) -> Bool {
+pub spec fn Offer.stands_on(self, desk: Desk) -> Bool {
   desk.agents.has(@agent)
     and every slot in @loan.span.from..@loan.span.to { is_spare(desk, @agent, slot) }
 }
@@ -42,21 +42,21 @@ spec fn could_help(desk: Desk, agent: Agent, risk: Risk) -> Bool {
 
 // Each agent's offer lasts from when they can first be spared until they next can't. The longest
 // wins, and of those, the one who would be missed least.
-pub fn find_cover(desk: Desk, risk: Risk) -> Cover? {
+pub fn find_offer(desk: Desk, risk: Risk) -> Offer? {
   claim (result is not none) == any agent in desk.agents { could_help(desk, agent, risk) }
-  claim if result is some(cover) { cover.safely_helps(desk, risk) }
+  claim if result is some(offer) { offer.safely_helps(desk, risk) }
 
   // The board asks this of every risk after every change, so no slot's agents are counted twice.
   claim Desk.headcounts.calls.size <= risk.span.length()
 
   slack = Slack(desk, risk.span)
-  var offers = List<Cover>()
+  var offers = List<Offer>()
   for agent in desk.agents {
     invariant every offer in offers { offer.safely_helps(desk, risk) }
 
     if agent.home == risk.line or not agent.also_knows.has(risk.line) { continue }
     (span, cost) = slack.first_spare_run(desk, agent) else continue
-    offers.push(Cover { agent, loan: Loan { line: risk.line, span }, cost })
+    offers.push(Offer { agent, loan: Loan { line: risk.line, span }, cost })
   }
 
   offers.min_by(offer => (-offer.loan.span.length(), offer.cost))
@@ -130,7 +130,7 @@ fn Slack.first_spare_run(self, desk: Desk, agent: Agent) -> (Span, Cost)? {
 }
 
 // The plan once the offer is accepted.
-pub fn Cover.applied_to(self, desk: Desk) -> Desk {
+pub fn Offer.applied_to(self, desk: Desk) -> Desk {
   // One agent goes from their own line to the other, for just the length of the loan.
   claim if @stands_on(desk) and @agent.can_take(@loan) {
     every line in desk.lines {
@@ -157,14 +157,14 @@ pub fn Cover.applied_to(self, desk: Desk) -> Desk {
 
 // The same offer on a plan that has gained loans since, with the agent as that plan has them. It's
 // none if they can no longer be spared for all of it.
-pub fn Cover.renewed(self, desk: Desk) -> Cover? {
-  claim if result is some(cover) {
-    cover.loan == @loan and cover.agent.id == @agent.id and cover.stands_on(desk)
+pub fn Offer.renewed(self, desk: Desk) -> Offer? {
+  claim if result is some(offer) {
+    offer.loan == @loan and offer.agent.id == @agent.id and offer.stands_on(desk)
   }
 
   claim if result is none {
     every agent in desk.agents {
-      agent.id != @agent.id or not Cover { ..self, agent }.stands_on(desk)
+      agent.id != @agent.id or not Offer { ..self, agent }.stands_on(desk)
     }
   }
 
@@ -175,18 +175,18 @@ pub fn Cover.renewed(self, desk: Desk) -> Cover? {
     cost = cost.plus(try slack.cost_of_sparing(desk, agent, slot))
   }
 
-  Cover { agent, loan: @loan, cost }
+  Offer { agent, loan: @loan, cost }
 }
 
 // From the callers' side: through the loan, the line at risk gains an agent, and the agent's own
 // line meets its target. Nothing else on the board changes.
 pub proof fn borrowing_spares_their_own_line(desk: Desk, risk: Risk, line: Line, slot: Time) {
   require desk.lines.has(line)
-  claim if find_cover(desk, risk) returns some(cover) and cover.applied_to(desk) returns after {
+  claim if find_offer(desk, risk) returns some(offer) and offer.applied_to(desk) returns after {
     after.lines == desk.lines
-      and if cover.loan.span.has(slot) and line.id == cover.agent.home {
+      and if offer.loan.span.has(slot) and line.id == offer.agent.home {
         status_of(after, line, slot) == :fine
-      } else if cover.loan.span.has(slot) and line.id == risk.line {
+      } else if offer.loan.span.has(slot) and line.id == risk.line {
         after.answering(line.id, slot) == desk.answering(line.id, slot) + 1
       } else {
         estimate_of(after, line, slot) == estimate_of(desk, line, slot)
@@ -196,7 +196,7 @@ pub proof fn borrowing_spares_their_own_line(desk: Desk, risk: Risk, line: Line,
 
 // From the agent's side: they're never offered for any part of their time off.
 pub proof fn nobody_is_borrowed_while_off(desk: Desk, risk: Risk, slot: Time) {
-  claim if find_cover(desk, risk) returns some(cover) and cover.agent.shift.time_off is some(off) {
-    not (off.has(slot) and cover.loan.span.has(slot))
+  claim if find_offer(desk, risk) returns some(offer) and offer.agent.shift.time_off is some(off) {
+    not (off.has(slot) and offer.loan.span.has(slot))
   }
 }

@@ -10,41 +10,41 @@ test "only someone who knows the line is offered, and only until their own line 
   var desk = small_desk()
   desk.set_shift(3, morning_shift([Break { kind: :coffee, length: 1, start: 36 }]))
   desk.set_shift(4, morning_shift([Break { kind: :coffee, length: 1, start: 44 }]))
-  cover = find_cover(desk, all_morning) else panic("Di can help")
-  expect cover.agent.name == "Di" and cover.loan.span.label() == "09:15–11:00"
+  offer = find_offer(desk, all_morning) else panic("Di can help")
+  expect offer.agent.name == "Di" and offer.loan.span.label() == "09:15–11:00"
 
-  desk = cover.applied_to(desk)
-  expect find_cover(desk, all_morning)?.loan.span.label() == "11:15–12:00"
+  desk = offer.applied_to(desk)
+  expect find_offer(desk, all_morning)?.loan.span.label() == "11:15–12:00"
 }
 
 test "nobody is offered if their own line would then miss its target" {
   var desk = small_desk(), line = copy desk.lines[1]
   line.target_seconds = 149
   desk.put_line(line)
-  expect find_cover(desk, all_morning) is none
+  expect find_offer(desk, all_morning) is none
 }
 
 test "someone is offered if their own line would just meet its target" {
   var desk = small_desk()
   desk.put_line(Line { ..desk.lines[1], target_seconds: 150 })
-  expect find_cover(desk, all_morning)?.loan.span == morning
+  expect find_offer(desk, all_morning)?.loan.span == morning
 }
 
 test "the offer is of whoever can help for longest, and then whoever is missed least" {
   var desk = small_desk()
   desk.put_line(Line { ..desk.lines[1], id: 9, name: "Idle", calls: List.filled(96, 0) })
   desk.put_agent(Agent { ..desk.agents[3], id: 16, name: "Flo", home: 9 })
-  expect find_cover(desk, all_morning)?.agent.name == "Flo"
+  expect find_offer(desk, all_morning)?.agent.name == "Flo"
 
   desk.set_shift(5, morning_shift([Break { kind: :coffee, length: 1, start: 47 }]))
-  expect find_cover(desk, all_morning)?.agent.name == "Di"
+  expect find_offer(desk, all_morning)?.agent.name == "Di"
 }
 
 test "once a line has lent all that it can spare, nobody else is taken from it" {
   var desk = small_desk()
   desk.put_agent(Agent { ..desk.agents[4], also_knows: [mail] })
-  cover = find_cover(desk, all_morning) else panic("Di or Ed can help")
-  expect cover.agent.home == maps and find_cover(cover.applied_to(desk), all_morning) is none
+  offer = find_offer(desk, all_morning) else panic("Di or Ed can help")
+  expect offer.agent.home == maps and find_offer(offer.applied_to(desk), all_morning) is none
 }
 
 // Each line is overloaded in every other quarter hour, and each agent knows every line.
@@ -70,7 +70,7 @@ fn crowded_desk(lines: Int, agents: Int) -> Desk {
 test "a large desk gets an offer for each of its many risks" {
   desk = crowded_desk(8, 240)
   risks = find_risks(desk)
-  expect risks.size == 384 and risks.all(risk => find_cover(desk, risk)?.loan.span == risk.span)
+  expect risks.size == 384 and risks.all(risk => find_offer(desk, risk)?.loan.span == risk.span)
 }
 
 // In each quarter hour, the same agent is offered to all four lines that are overloaded.
