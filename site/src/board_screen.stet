@@ -2,9 +2,9 @@
 import icons { Icon }
 import widgets/toasts
 import ./board { Board }
+import ./change_list { ChangeList }
 import ./erlang { Volume }
 import ./hand
-import ./move_list { MoveList }
 import ./now_view { NowBar, QueueWarning }
 import ./plan
 import ./report { Report }
@@ -42,7 +42,7 @@ pub view BoardScreen() {
     <div class="stack">
       <NowBar/>
       <QueueWarning/>
-      <MoveList/>
+      <ChangeList/>
       <p class="hint">
         <Icon name={icons.pointer}/>
         "Click or drag any break "
@@ -74,7 +74,7 @@ fn apply_suggestion() {
   suggestion = suggest_breaks(plan.current)
   told = Report(plan.current, suggestion)
   plan.set(suggestion)
-  if not told.listed_moves.is_empty() { move_list.show(:breaks(told.listed_moves)) }
+  if not told.listed_moves.is_empty() { change_list.show(:moves(told.listed_moves)) }
   toasts.show(told.news, kind: if told.has_moves { :success } else { :info })
   for warning in told.warnings { toasts.show(warning, kind: :warning, duration: 15s) }
 }

@@ -6,7 +6,7 @@ import ./sample { sample_desk }
 
 with test_tabs
 
-fn listed_loans(tab: BrowserTab) -> List<Text> { tab.texts(css(".moves li")) }
+fn listed_loans(tab: BrowserTab) -> List<Text> { tab.texts(css(".changes li")) }
 
 fn drawn_loans(tab: BrowserTab) -> List<Text> { tab.texts(css(".track .on-loan")) }
 
@@ -84,7 +84,7 @@ test "when Jonas goes home, each press takes what's listed, and is one step of U
   expect figures(tab) == ["26 s", "3 min 11 s", "0", "3"]
 
   tab.click("Undo")
-  expect figures(tab) == after_one and tab.count(css(".moves")) == 0
+  expect figures(tab) == after_one and tab.count(css(".changes")) == 0
   tab.click("Undo")
   expect figures(tab) == at_first and changed_cards(tab) == ["Jonas Weber"]
   tab.click("Redo")
@@ -108,7 +108,7 @@ test "a held break is put back first, and a loan can be removed in the agent's f
   }
 
   expect tab.attribute(css(".track .on-loan"), "data-tip") == "On Backup, 16:30–16:45"
-  expect figures(tab)[2..] == ["6", "4"] and tab.count(css(".moves")) == 0
+  expect figures(tab)[2..] == ["6", "4"] and tab.count(css(".changes")) == 0
   expect tab.is_visible("Borrow all")
 }
 
@@ -129,11 +129,11 @@ test "the list of loans takes the place of the list of moves, and goes with anot
   tab.click("Suggest breaks")
   expect tab.is_visible("Suggest breaks moved")
   tab.click("Borrow all")
-  expect tab.count(css(".moves")) == 1 and tab.is_visible(css("#loans-made"))
+  expect tab.count(css(".changes")) == 1 and tab.is_visible(css("#loans-made"))
 
   // The sample doesn't have the line that the list names.
   tab.store(:local, "desk", json.encode(sample_desk()))
-  expect tab.is_visible("Borrow Tove Berg") and tab.count(css(".moves")) == 0
+  expect tab.is_visible("Borrow Tove Berg") and tab.count(css(".changes")) == 0
   expect tab.browser_messages().is_empty()
 }
 
@@ -141,8 +141,8 @@ test "the list comes into view, and the keyboard can still undo" {
   tab = open_desk(small_desk())
   tab.resize(each(1440, 1100, 390), 500)
   tab.press_in("Borrow all", "enter")
-  list = tab.bounding_box(css(".moves"))
-  expect tab.is_focused(css(".moves")) and list.y >= 0.0 and list.y + list.height <= 500.0
+  list = tab.bounding_box(css(".changes"))
+  expect tab.is_focused(css(".changes")) and list.y >= 0.0 and list.y + list.height <= 500.0
   tab.press("control+z")
   expect drawn_loans(tab).is_empty()
 }

@@ -1,7 +1,7 @@
 // Borrow all, which takes the offers that the periods at risk list.
 import ./agent { Agent }
 import ./clock { Span, slots_per_day }
-import ./offer as offer { Offer, find_offer }
+import ./offer { Offer, find_offer }
 import ./desk { Desk }
 import ./outlook { estimate_with, status_of }
 import ./risks { find_risks }

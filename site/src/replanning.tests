@@ -30,7 +30,7 @@ test "when Ann goes home during her lunch, one move mends the afternoon" {
   expect figures(tab) == ["34 s", "2 min 30 s", "0", "4"]
   expect tab.texts(css(".risk .plain")) == ["13:00–14:00 Mail"]
   tab.click("Suggest breaks")
-  expect tab.texts(css(".moves li")) == ["Cy: Lunch, 13:00 → 14:00"]
+  expect tab.texts(css(".changes li")) == ["Cy: Lunch, 13:00 → 14:00"]
   expect figures(tab) == ["6 s", "9 s", "0", "0"]
   expect tab.is_visible("Every line meets its target from 12:15.")
   expect not tab.screen().contains("all day")
@@ -59,7 +59,7 @@ test "the sample needs no move when Amara goes home at noon" {
   expect tab.count(css(".left-out, .tray")) == 0
     and figures(tab) == ["25 s", "3 min 11 s", "0", "3"]
   tab.click("Suggest breaks")
-  expect tab.is_visible("No better places were found.") and tab.count(css(".moves")) == 0
+  expect tab.is_visible("No better places were found.") and tab.count(css(".changes")) == 0
 }
 
 test "no start is offered before Now or across time off" {
@@ -100,7 +100,7 @@ test "a break inside time off is excused until that's cleared, and one across it
   expect tab.is_visible(excused) and tab.is_visible("Ann: Lunch, 1 h, not placed")
   expect tab.is_visible("1 break isn't placed, so the figures leave it out.")
   tab.click("Suggest breaks")
-  expect tab.texts(css(".moves li")) == ["Ann: Lunch, not placed → 14:00"]
+  expect tab.texts(css(".changes li")) == ["Ann: Lunch, not placed → 14:00"]
   expect card_rows(tab, "Ann")
     == ["09:00–12:30 Off", "12:30–14:00 Mail calls", "14:00–15:00 Lunch", "15:00–17:00 Mail calls"]
   clear_time_off(tab, "Ann")

@@ -3,9 +3,9 @@ import icons { Icon }
 import widgets/toasts
 import ./borrowing { borrow_all }
 import ./clicks { is_first_press }
-import ./offer as offer { Offer, find_offer }
+import ./offer { Offer, find_offer }
+import ./change_list
 import ./hand
-import ./move_list
 import ./now_view
 import ./plan
 import ./risks { Risk, find_risks }
@@ -44,7 +44,7 @@ fn take_offers() {
   hand.let_go()
   done = borrow_all(plan.current)
   plan.set(done.desk)
-  move_list.show(:loans(done.taken))
+  change_list.show(:loans(done.taken))
   toasts.show(
     "Made {Int(done.taken.size).with_noun("loan", "loans")}. Undo brings back your plan.",
     kind: :success,

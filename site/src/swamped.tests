@@ -32,7 +32,7 @@ test "once Now is set, just enough moves to keep someone on a swamped line" with
   tab = open_desk(swamped_desk(8, 30, is_placed: true))
   tab.type("Now", "11:00")
   tab.click("Suggest breaks")
-  expect tab.texts(css(".moves li")).map(move => Text(move.cut(':').0)) == ["Ann", "Ann", "Ann"]
+  expect tab.texts(css(".changes li")).map(move => Text(move.cut(':').0)) == ["Ann", "Ann", "Ann"]
   expect not on_the_phones(tab).has(0)
   replanned = tab.stored(:local, "desk")
   tab.click("Suggest breaks")

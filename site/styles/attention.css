@@ -28,11 +28,11 @@
 .attention li .plain { font-weight: 650 }
 
 /* What the last suggestion moved, or Borrow all lent, which is over the board. */
-.moves { padding: 0.6rem 1rem; background: var(--card); border: 1px solid var(--border); border-radius: 0.75rem }
-.moves:focus { outline: none }
-.moves h2 { margin: 0 0 0.25rem; font-size: 1rem }
-.moves ul { margin: 0; padding: 0; columns: 19rem; list-style: none; overflow-wrap: anywhere }
-.moves li { margin: 0 }
+.changes { padding: 0.6rem 1rem; background: var(--card); border: 1px solid var(--border); border-radius: 0.75rem }
+.changes:focus { outline: none }
+.changes h2 { margin: 0 0 0.25rem; font-size: 1rem }
+.changes ul { margin: 0; padding: 0; columns: 19rem; list-style: none; overflow-wrap: anywhere }
+.changes li { margin: 0 }
 
 @media screen and (min-width: 83rem) {
   .workspace { grid-template-columns: minmax(0, 1fr) 17rem }

@@ -12,16 +12,16 @@ test "once Now is set, each move is listed until the plan next changes" {
   for target in ["Suggest breaks", "Day cards", "Board", "Suggest breaks"] { tab.click(target) }
 
   // Ann's lunch has begun. Bob's break leaves it, and he and Cy get the quiet slots.
-  expect tab.texts(css(".moves li"))
+  expect tab.texts(css(".changes li"))
     == ["Bob: Break, 10:15 → 11:00", "Cy: Training, not placed → 11:30"]
   expect tab.is_visible("Bob: Break, 11:00–11:15") and tab.is_visible("Cy: Training, 11:30–12:00")
   tab.click("Undo")
-  expect tab.count(css(".moves")) == 0
+  expect tab.count(css(".changes")) == 0
 }
 
 test "before the day has started, moves are only counted" {
   tab = open_desk(small_desk())
   tab.click("Suggest breaks")
   expect tab.is_visible("Moved 2 breaks. Undo brings back your plan.")
-    and tab.count(css(".moves")) == 0
+    and tab.count(css(".changes")) == 0
 }

@@ -5,29 +5,29 @@ import ./offer { Offer }
 import ./plan
 import ./report { Move }
 
-pub type Moves = breaks(List<Move>) | loans(List<Offer>)
+pub type Changes = moves(List<Move>) | loans(List<Offer>)
 
-var latest: Moves? = none
+var latest: Changes? = none
 live since_shown = plan.watch()
 
 // Any later change to the plan could make the list untrue.
-live moves: Moves? = if @since_shown.has_changed { none } else { @latest }
+live shown: Changes? = if @since_shown.has_changed { none } else { @latest }
 
-pub fn show(made: Moves) {
+pub fn show(made: Changes) {
   @latest = made
   @since_shown.restart()
 }
 
-pub view MoveList() {
-  match @moves {
-    some(:breaks(moved)) => <MovedBreaks moved={moved}/>
+pub view ChangeList() {
+  match @shown {
+    some(:moves(moved)) => <MovedBreaks moved={moved}/>
     some(:loans(taken)) => <LoansMade taken={taken}/>
     none => {}
   }
 }
 
 view MovedBreaks(moved: [Move]) {
-  <section class="moves" aria-label="Suggested moves">
+  <section class="changes" aria-label="Suggested moves">
     <h2>"Suggest breaks moved"</h2>
     <ul>
       for i, move in moved key i {
@@ -43,7 +43,7 @@ view MovedBreaks(moved: [Move]) {
 fn start_label(start: Time?) -> Text { time_label(start else return "not placed") }
 
 view LoansMade(taken: [Offer]) {
-  <section class="moves" id="loans-made" tabindex="-1" aria-label="Loans made">
+  <section class="changes" id="loans-made" tabindex="-1" aria-label="Loans made">
     <h2>"{Int(taken.size).with_noun("loan", "loans")} made"</h2>
     <ul>
       for i, offer in taken key i {
