@@ -2,7 +2,8 @@
 // parts only with each other.
 import test_tabs { BrowserTab, css }
 import ./clock { Span, at }
-import ./fixtures { drawn_desk, figures, mail, maps, morning, open_desk }
+import ./fixtures { drawn_desk, mail, maps, morning }
+import ./page_helpers { figures, open_desk }
 
 with test_tabs
 

@@ -1,8 +1,7 @@
 import json
 import test_tabs { css, open_tab, role }
-import ./fixtures {
-  as_version_1, mail, maps, open_desk, open_saved, saved_with_loans, small_desk, staffing,
-}
+import ./fixtures { as_version_1, mail, maps, saved_with_loans, small_desk }
+import ./page_helpers { figures, open_desk, open_saved, staffing }
 
 const unreadable = "The saved plan couldn't be read, so this is the sample desk. A change here replaces the saved plan."
 
@@ -10,7 +9,7 @@ test "a first visit shows the sample desk, with its overloads" with test_tabs {
   tab = open_tab("/")
   expect tab.texts(css(".line h2")) == ["Ledger", "Payroll", "Backup"]
   expect tab.count(css(".agent-row")) == 20
-  expect tab.texts(css(".figures dd"))[..3] == ["Overloaded", "Overloaded", "7"]
+  expect figures(tab)[..3] == ["Overloaded", "Overloaded", "7"]
   expect tab.count(css(".column.is-overloaded")) == 7
 }
 

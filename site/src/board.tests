@@ -1,5 +1,6 @@
 import test_tabs { css }
-import ./fixtures { figures, mail, maps, open_desk, small_desk, staffing }
+import ./fixtures { mail, maps, small_desk }
+import ./page_helpers { figures, open_desk, staffing }
 
 with test_tabs
 

@@ -1,6 +1,7 @@
 import test_tabs { BrowserTab, css, open_tab }
 import ./erlang { CallCount }
-import ./fixtures { figures, mail, open_desk, paired_desk, small_desk, staffing }
+import ./fixtures { mail, paired_desk, small_desk }
+import ./page_helpers { figures, open_desk, staffing }
 
 with test_tabs
 

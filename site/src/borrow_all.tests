@@ -1,7 +1,8 @@
 // Borrow all, from the button to the board, the list of loans, the cards and Undo.
 import json
 import test_tabs { BrowserTab, css, open_tab }
-import ./fixtures { card_rows, changed_cards, figures, give_rest_of_day_off, open_desk, small_desk }
+import ./fixtures { small_desk }
+import ./page_helpers { card_rows, changed_cards, figures, give_rest_of_day_off, open_desk }
 import ./sample { sample_desk }
 
 with test_tabs

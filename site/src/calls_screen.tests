@@ -1,6 +1,7 @@
 import test_tabs { BrowserTab, css, open_blank_tab, role }
-import ./fixtures { breaks_due, figures, office_desk, open_desk, sheet_column, small_desk }
+import ./fixtures { breaks_due, mail, office_desk, small_desk }
 import ./line { Line }
+import ./page_helpers { figures, go_to_calls, on_the_phones, open_desk, sheet_column }
 
 with test_tabs
 
@@ -15,8 +16,8 @@ fn cells(tab: BrowserTab) -> List<Text> { tab.texts(css("tbody td[id]")) }
 test "calls can be typed, pasted and cleared, and the waits follow" {
   tab = open_calls()
   tab.click("Maps")
-  tab.click(css("tbody td[id]", text: "09:00"))
-  for key in ["right", "3", "enter"] { tab.press(key) }
+  go_to_calls(tab, "09:00")
+  for key in ["3", "enter"] { tab.press(key) }
   expect cells(tab)[..5] == ["09:00", "3", "2", "2", "1 min 40 s"]
   tab.paste(css("[role=grid]"), "6\n0\n")
   expect cells(tab)[5..15]
@@ -86,8 +87,8 @@ test "a line can be removed only once it has no agents" {
 test "calls can be forecast for hours when nobody is in" {
   tab = open_calls()
   tab.click("Show all 24 hours")
-  tab.click(css("tbody td", text: "00:15"))
-  for key in ["right", "2", "enter"] { tab.press(key) }
+  go_to_calls(tab, "00:15")
+  for key in ["2", "enter"] { tab.press(key) }
   tab.click("Board")
   expect tab.texts(css(".risk.is-overloaded .plain"))[0] == "00:15–00:30 Mail"
 }
@@ -95,8 +96,8 @@ test "calls can be forecast for hours when nobody is in" {
 test "the forecast's bars are in proportion to its calls" {
   tab = open_calls()
   tab.set_reduced_motion(true)
-  tab.click(css("tbody td", text: "09:15"))
-  for key in ["right", "6", "enter"] { tab.press(key) }
+  go_to_calls(tab, "09:15")
+  for key in ["6", "enter"] { tab.press(key) }
   bars = tab.bounding_boxes(css(".forecast .bar"))
   expect (bars[1].height / bars[0].height - 2.0).abs() < 0.02
 }
@@ -114,8 +115,7 @@ test "a quiet line that's filled from a total is never left unanswered" {
   expect figures(tab)[0] == "20"
   for target in ["Board", "Suggest breaks"] { tab.click(target) }
   expect tab.count(css(".track .piece")) == 6 and figures(tab)[2] == "0"
-  on_the_phones = tab.texts(css(".staffed span"))
-  expect on_the_phones.size == 32 and not on_the_phones.has("0")
+  expect on_the_phones(tab, mail).size == 32 and not on_the_phones(tab, mail).has(0)
   expect tab.count(css(`.column[aria-label*="No calls"]`)) == 0
 }
 

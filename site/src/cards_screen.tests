@@ -1,15 +1,15 @@
 import test_tabs { BrowserTab, css, open_tab }
-import ./fixtures { open_desk, small_desk }
+import ./fixtures { small_desk }
+import ./page_helpers { card_rows, open_desk }
 
 with test_tabs
 
 test "a card lists the agent's whole day, with any time on another line" {
   tab = open_desk(small_desk())
   tab.click(css(".risk.is-overloaded button", text: "Borrow Di"))
-  tab.click("Day cards")
-  expect tab.texts(css("[aria-label=Ann] li"))
+  expect card_rows(tab, "Ann")
     == ["09:00–10:00 Mail calls", "10:00–10:30 Lunch", "10:30–12:00 Mail calls"]
-  expect tab.texts(css("[aria-label=Di] li"))
+  expect card_rows(tab, "Di")
     == ["09:00–10:15 Maps calls", "10:15–10:30 Mail calls", "10:30–12:00 Maps calls"]
 }
 
@@ -56,9 +56,7 @@ test "leaving the board puts a held break back" {
   tab = open_desk(small_desk())
   tab.click("Bob: Break, 10:15–10:30")
   tab.press("right")
-  tab.click("Day cards")
-  expect tab.texts(css("[aria-label=Bob] li"))[1] == "10:15–10:30 Break"
-  tab.click("Board")
+  expect card_rows(tab, "Bob")[1] == "10:15–10:30 Break"
   expect tab.count(css(".shade")) == 0
 }
 

@@ -1,5 +1,6 @@
 import test_tabs { css }
-import ./fixtures { open_desk, small_desk }
+import ./fixtures { small_desk }
+import ./page_helpers { open_desk }
 
 with test_tabs
 

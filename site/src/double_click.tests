@@ -4,8 +4,9 @@ import test_tabs { css }
 import ./agent { Agent, Loan }
 import ./clock { Span }
 import ./desk { Desk }
-import ./fixtures { mail, morning_shift, open_desk, small_desk }
+import ./fixtures { mail, morning_shift, small_desk }
 import ./line { Line }
+import ./page_helpers { open_desk }
 import ./shift { Break }
 
 with test_tabs

@@ -8,7 +8,6 @@
 //   Maps     overloaded  150         8.571
 import json
 import random
-import test_tabs { BrowserTab, css, open_blank_tab }
 import ./agent { Agent, Loan }
 import ./clock { Span, Time, at }
 import ./desk { Desk, Rules }
@@ -216,58 +215,4 @@ pub fn saved_with_loans(loans: [(Int, Time, Time)]) -> Text {
 // A saved plan as it would have been before lines and agents had a version, when calls were whole.
 pub fn as_version_1(saved: Str) -> Text {
   saved.replace(`"stet_version":2,`, "").replace(".00", "")
-}
-
-pub fn open_desk(desk: Desk) -> BrowserTab { open_saved(json.encode(desk)) }
-
-pub fn open_saved(saved: Str) -> BrowserTab {
-  tab = open_blank_tab()
-  tab.store(:local, "desk", saved)
-  tab.visit("/")
-  tab
-}
-
-// What a line's "On the phones" row shows from 09:00 to 12:00, with a digit for each slot.
-pub fn staffing(tab: BrowserTab, line: Int) -> Text {
-  tab.texts(css("#line-{line} .staffed span"))[..12].join("")
-}
-
-pub fn figures(tab: BrowserTab) -> List<Text> { tab.texts(css(".figures dd")) }
-
-pub fn give_rest_of_day_off(tab: BrowserTab, name: Str) {
-  for target in [name, "Rest of the day", "Save"] { tab.click(target) }
-}
-
-// The rows of an agent's card. It starts and ends on the board.
-pub fn card_rows(tab: BrowserTab, name: Str) -> List<Text> {
-  tab.click("Day cards")
-  rows = tab.texts(css("[aria-label=\"{name}\"] li"))
-  tab.click("Board")
-  rows
-}
-
-pub fn changed_cards(tab: BrowserTab) -> List<Text> {
-  tab.click("Day cards")
-  names = tab.texts(css(".day-card:has(.changed) h3"))
-  tab.click("Board")
-  names
-}
-
-// Pastes a column into the first line's calls, from 09:00.
-pub fn paste_calls(tab: BrowserTab, column: Str) {
-  tab.click("Calls")
-  tab.click(css("tbody td[id]", text: "09:00"))
-  tab.press("right")
-  tab.paste(css("[role=grid]"), column)
-}
-
-// One of the five columns of the sheet of calls, as far as it's drawn.
-pub fn sheet_column(tab: BrowserTab, column: Int) -> List<Text> {
-  tab.texts(css("tbody td[id]")).chunks(5).map(row => row[column])
-}
-
-pub fn open_file(tab: BrowserTab, contents: Str) {
-  tab.add_file("plan.json", "application/json", contents.bytes)
-  for target in ["Plan", "Open a file"] { tab.click(target) }
-  tab.drop_files(css(".drop-zone"), ["plan.json"])
 }

@@ -1,11 +1,10 @@
 // What's entered on the sheet of calls lands at the times that it was meant for.
-import json
 import random
 import test_tabs { BrowserTab, css, open_tab }
 import ./clock { Time, at, slots_per_day }
-import ./desk { Desk }
 import ./erlang { CallCount }
-import ./fixtures { figures, office_desk, open_desk, sheet_column }
+import ./fixtures { office_desk }
+import ./page_helpers { figures, go_to_calls, open_desk, saved_desk, sheet_column }
 
 with test_tabs
 
@@ -21,11 +20,6 @@ fn open_ledger() -> BrowserTab {
   tab
 }
 
-fn go_to_calls(tab: BrowserTab, time: Str) {
-  tab.click(css("tbody td[id]", text: time))
-  tab.press("right")
-}
-
 fn selected_times(tab: BrowserTab) -> List<Text> {
   tab.texts(css("tr:has([aria-selected=true]) td[id]")).chunks(5).map(row => row[0])
 }
@@ -36,9 +30,7 @@ fn type_down(tab: BrowserTab, digits: Str) {
   }
 }
 
-fn saved_forecast(tab: BrowserTab) -> List<Calls> {
-  json.decode<Desk>(tab.stored(:local, "desk") else "").lines[0].calls
-}
+fn saved_forecast(tab: BrowserTab) -> List<Calls> { saved_desk(tab).lines[0].calls }
 
 fn saved_calls(tab: BrowserTab, from: Time, count: Size) -> Text {
   saved_forecast(tab)[from..from + count].map(calls => calls_text(calls)).join(" ")

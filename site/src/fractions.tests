@@ -2,9 +2,8 @@
 import test_tabs { BrowserTab, css, open_tab }
 import ./clock { at }
 import ./erlang { Calls, Volume }
-import ./fixtures {
-  breaks_due, figures, office_desk, open_desk, open_file, paste_calls, sheet_column,
-}
+import ./fixtures { office_desk }
+import ./page_helpers { figures, open_desk, open_file, paste_calls, sheet_column }
 import ./shift { Break }
 
 with test_tabs

@@ -1,10 +1,9 @@
 import json
 import test_tabs { BrowserTab, css, open_tab }
 import ./clock { at }
-import ./fixtures {
-  figures, mail, open_desk, rush_desk, short_rush, small_desk, staffing, the_four,
-}
+import ./fixtures { mail, rush_desk, short_rush, small_desk, the_four }
 import ./line { Line }
+import ./page_helpers { figures, open_desk, staffing }
 
 with test_tabs
 

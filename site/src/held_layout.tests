@@ -1,6 +1,7 @@
 // Whichever break is picked up, in whatever window, it stays under the pointer and hides nothing.
 import test_tabs { BrowserTab, css, open_tab }
-import ./fixtures { open_desk, small_desk }
+import ./fixtures { small_desk }
+import ./page_helpers { open_desk }
 
 with test_tabs
 

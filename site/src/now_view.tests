@@ -1,7 +1,7 @@
 import test_tabs { BrowserTab, css, open_tab, wait }
-import ./fixtures {
-  card_rows, changed_cards, figures, give_rest_of_day_off, mail, open_desk, open_file, small_desk,
-  staffing, the_four,
+import ./fixtures { mail, small_desk, the_four }
+import ./page_helpers {
+  card_rows, changed_cards, figures, give_rest_of_day_off, open_desk, open_file, staffing,
 }
 
 with test_tabs

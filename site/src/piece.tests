@@ -1,5 +1,6 @@
 import test_tabs { BrowserTab, css, open_tab }
-import ./fixtures { mail, open_desk, small_desk, staffing }
+import ./fixtures { mail, small_desk }
+import ./page_helpers { open_desk, staffing }
 
 with test_tabs
 

@@ -1,9 +1,7 @@
 import json
 import test_tabs { css, open_tab, role }
-import ./fixtures {
-  figures, office_desk, open_file, paste_calls, mail, open_desk, open_saved, saved_with_loans,
-  small_desk, staffing,
-}
+import ./fixtures { mail, office_desk, saved_with_loans, small_desk }
+import ./page_helpers { figures, open_desk, open_file, open_saved, paste_calls, staffing }
 
 with test_tabs
 
@@ -14,18 +12,14 @@ test "a plan that's saved to a file opens again" {
   }
 
   expect tab.is_visible("Set up your desk")
-  tab.add_file("plan.json", "application/json", tab.downloads()[0].body)
-  for target in ["Plan", "Open a file"] { tab.click(target) }
-  tab.drop_files(css(".drop-zone"), ["plan.json"])
+  open_file(tab, tab.downloads()[0].text())
   expect staffing(tab, mail) == "333321333333" and tab.count(css("dialog")) == 0
 }
 
 test "a file that isn't a plan changes nothing" {
   tab = open_desk(small_desk())
   lent_too_long = saved_with_loans([(mail, 44, 49)])
-  tab.add_file("other.json", "application/json", each(`{}`, "hello", lent_too_long).bytes)
-  for target in ["Plan", "Open a file"] { tab.click(target) }
-  tab.drop_files(css(".drop-zone"), ["other.json"])
+  open_file(tab, each(`{}`, "hello", lent_too_long))
   expect tab.is_visible("That file isn't a plan, so nothing has changed.")
   tab.click("Cancel")
   expect tab.is_disabled("Undo")

@@ -1,10 +1,9 @@
 // Time off, from the agent's form to the board, the suggestions and the cards.
-import json
 import test_tabs { BrowserTab, css, open_tab, role }
-import ./clock { at }
-import ./desk { Desk }
-import ./fixtures {
-  card_rows, figures, give_rest_of_day_off, office_hours, open_desk, small_desk, the_four,
+import ./clock { Time, at }
+import ./fixtures { office_hours, small_desk, the_four }
+import ./page_helpers {
+  card_rows, figures, give_rest_of_day_off, on_the_phones, open_desk, saved_desk,
 }
 import ./shift { Break, Shift }
 
@@ -124,9 +123,9 @@ test "someone who is off all day has no tray, even for a break that's unplaced a
   expect tab.is_visible("Ann: Lunch, 1 h, not placed")
 }
 
-// How many are on the phones at 12:30, on each of the sample's lines.
-fn staffing_at_half_past_twelve(tab: BrowserTab) -> List<Text> {
-  tab.texts(css(".staffed span:nth-child(19)"))
+// How many are on each of the sample's lines at a time. Its board starts at 08:00.
+fn sample_counts(tab: BrowserTab, time: Time) -> List<Int> {
+  [1, 2, 3].map(line => on_the_phones(tab, line)[time - at(8)])
 }
 
 test "a loan is kept through time off, but doesn't count, and nobody is offered then" {
@@ -136,12 +135,12 @@ test "a loan is kept through time off, but doesn't count, and nobody is offered 
     .find_where(it => it.starts_with("12:30") and it.ends_with("Ledger"))
   tab.click(css(".risk:nth-child({(row else -1) + 1}) .link"))
   expect tab.count(css(`#line-3 .on-loan[data-tip^="On Ledger, 12:30"]`)) == 1
-  (lent, lent_card) = (staffing_at_half_past_twelve(tab), card_rows(tab, "Priya Nair"))
-  expect (lent[0], lent[2]) == ("5", "3")
+  (lent, lent_card) = (sample_counts(tab, at(12, minute: 30)), card_rows(tab, "Priya Nair"))
+  expect (lent[0], lent[2]) == (5, 3)
 
   give_rest_of_day_off(tab, "Priya Nair")
   expect card_rows(tab, "Priya Nair") == ["08:00–16:00 Off"]
-  expect staffing_at_half_past_twelve(tab) == ["4", lent[1], "3"]
+  expect sample_counts(tab, at(12, minute: 30)) == [4, lent[1], 3]
   expect not tab.has_text(css(".attention"), "Priya")
   expect figures(tab) == ["Overloaded", "Overloaded", "7", "22"]
 
@@ -194,7 +193,7 @@ test "a training that overruns keeps its place over the break that it runs into"
   expect rows[rows.size - 3..]
     == ["12:45–14:00 Ledger calls", "14:00–15:30 Training", "15:30–17:00 Ledger calls"]
   expect tab.is_visible("Elena Rossi: Break, 15 min, not placed")
-  expect tab.texts(css("#line-1 .staffed span"))[at(14, minute: 30) - at(8)] == "6"
+  expect on_the_phones(tab, 1)[at(14, minute: 30) - at(8)] == 6
 }
 
 test "until the day has started, the later of two that clash is unplaced" {
@@ -204,9 +203,7 @@ test "until the day has started, the later of two that clash is unplaced" {
   expect tab.is_visible("Elena Rossi: Break, 15:15–15:30")
 }
 
-fn elenas_breaks(tab: BrowserTab) -> List<Break> {
-  json.decode<Desk>(tab.stored(:local, "desk") else "").agents[4].shift.breaks
-}
+fn elenas_breaks(tab: BrowserTab) -> List<Break> { saved_desk(tab).agents[4].shift.breaks }
 
 test "a lunch that overruns keeps its place over a pinned training, and isn't given twice" {
   set_time_limit(120s)

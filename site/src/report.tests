@@ -1,12 +1,12 @@
 // Who is named after Suggest breaks, for their lunch or because no day fits them, and with what
 // advice.
-import json
 import test_tabs { BrowserTab, css, open_tab }
 import ./clock { at }
 import ./fixtures {
-  give_rest_of_day_off, late_break_desk, long_rush, morning, morning_shift, office_desk,
-  office_hours, open_desk, paired_desk, replanned_desk, rush_desk, short_rush, small_desk, the_four,
+  late_break_desk, long_rush, morning, morning_shift, office_desk, office_hours, paired_desk,
+  replanned_desk, rush_desk, short_rush, small_desk, the_four,
 }
+import ./page_helpers { give_rest_of_day_off, open_desk, saved_desk }
 import ./shift { Break }
 import ./suggest { suggest_breaks }
 
@@ -173,7 +173,7 @@ test "the page gives that advice, however many kinds there are at once" with tes
   desk.set_now(each(none, some(morning.from + 5), some(morning.from + 9), some(morning.to)))
   tab = open_desk(desk)
   advice = advice_after_suggesting(tab)
-  expect_due(advice, json.decode<Desk>(tab.stored(:local, "desk") else ""))
+  expect_due(advice, saved_desk(tab))
 }
 
 // Ann and Bob have worked since 09:00, and each has a break to place.

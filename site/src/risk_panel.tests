@@ -1,6 +1,7 @@
 import test_tabs { css }
+import ./fixtures { drawn_desk, mail, maps, small_desk }
 import ./line { Line }
-import ./fixtures { drawn_desk, mail, maps, open_desk, small_desk, staffing }
+import ./page_helpers { open_desk, staffing }
 
 with test_tabs
 

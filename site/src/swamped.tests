@@ -1,25 +1,22 @@
 // Suggestions for a line that's overloaded wherever its breaks go.
-import test_tabs { BrowserTab, css, open_tab }
+import test_tabs { css, open_tab }
 import ./erlang { CallCount }
-import ./fixtures { figures, office_hours, open_desk, swamped_desk }
+import ./fixtures { mail, office_hours, swamped_desk }
+import ./page_helpers { figures, on_the_phones, open_desk }
 import ./suggest { suggest_breaks }
-
-fn on_the_phones(tab: BrowserTab) -> List<Int> {
-  tab.texts(css(".staffed span")).map(count => count.to_int() else panic("it's a count"))
-}
 
 test "eight agents on a swamped line take their breaks in turn" with test_tabs {
   tab = open_desk(swamped_desk(8, 30))
   tab.click("Suggest breaks")
   expect tab.count(css(".track .piece")) == 24 and tab.count(css(".left-out")) == 0
-  expect on_the_phones(tab).size == 32 and on_the_phones(tab).all(count => count >= 4)
+  expect on_the_phones(tab, mail).size == 32 and on_the_phones(tab, mail).all(count => count >= 4)
   expect figures(tab) == ["Overloaded", "Overloaded", "32", "0"]
 }
 
 test "two agents on a swamped line are never both away" with test_tabs {
   tab = open_desk(swamped_desk(2, 6))
   tab.click("Suggest breaks")
-  expect on_the_phones(tab).sorted() == List.filled(10, 1) + List.filled(22, 2)
+  expect on_the_phones(tab, mail).sorted() == List.filled(10, 1) + List.filled(22, 2)
 }
 
 test "the star keeps someone on a swamped line" with test_tabs {
@@ -33,7 +30,7 @@ test "once Now is set, just enough moves to keep someone on a swamped line" with
   tab.type("Now", "11:00")
   tab.click("Suggest breaks")
   expect tab.texts(css(".changes li")).map(move => Text(move.cut(':').0)) == ["Ann", "Ann", "Ann"]
-  expect not on_the_phones(tab).has(0)
+  expect not on_the_phones(tab, mail).has(0)
   replanned = tab.stored(:local, "desk")
   tab.click("Suggest breaks")
   expect tab.is_visible("No better places were found.") and tab.stored(:local, "desk") == replanned

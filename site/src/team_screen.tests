@@ -1,7 +1,8 @@
 import test_tabs { BrowserTab, css, open_tab, role }
 import ./agent { Agent }
 import ./clock { at }
-import ./fixtures { mail, maps, morning_shift, open_desk, small_desk, staffing }
+import ./fixtures { mail, maps, morning_shift, small_desk }
+import ./page_helpers { open_desk, staffing }
 import ./shift { Break }
 
 with test_tabs
