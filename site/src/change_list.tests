@@ -1,13 +1,12 @@
 import test_tabs { css }
-import ./fixtures { small_desk }
+import ./fixtures { mail, set_calls, small_desk }
 import ./page_helpers { open_desk }
 
 with test_tabs
 
 test "once Now is set, each move is listed until the plan next changes" {
-  var desk = small_desk(), line = copy desk.lines[0]
-  for slot in [44, 46, 47] { line.calls[slot] = 1 }
-  desk.put_line(line)
+  var desk = small_desk()
+  for slot in [44, 46, 47] { set_calls(edit desk, mail, slot, 1) }
   tab = open_desk(desk)
   tab.type("Now", "10:15")
   for target in ["Suggest breaks", "Day cards", "Board", "Suggest breaks"] { tab.click(target) }

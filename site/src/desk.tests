@@ -1,5 +1,5 @@
 import ./agent { Loan }
-import ./fixtures { mail, maps, morning, morning_shift, small_desk }
+import ./fixtures { mail, maps, morning, morning_shift, set_calls, small_desk }
 import ./shift { Break }
 
 test "breaks and the ends of a shift take agents off their line" {
@@ -31,10 +31,7 @@ test "removing a line sends those who were lent to it home" {
 test "the desk's hours stretch to calls that come when nobody is in" {
   var desk = small_desk()
   expect desk.hours().label() == "09:00–17:00"
-  var line = copy desk.lines[0]
-  line.calls[at(6, minute: 45)] = 1
-  line.calls[at(23)] = 1
-  desk.put_line(line)
+  for slot in [at(6, minute: 45), at(23)] { set_calls(edit desk, mail, slot, 1) }
   expect desk.hours().label() == "06:00–24:00"
 }
 

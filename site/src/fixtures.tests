@@ -1,4 +1,5 @@
-// Desks for the tests. The first is small enough for its waits to be worked out by hand.
+// Desks for the tests, and ways to change them. `small_desk` is small enough for its waits to be
+// worked out by hand.
 //
 // Calls last five minutes, and come from 09:00 to 12:00. Mail gets three in each quarter hour, and
 // Maps gets one. The average waits, in seconds, are:
@@ -16,6 +17,10 @@ import ./line { Line }
 import ./shift { Break, Kind, Shift }
 
 pub const morning = Span { from: at(9), to: at(12) }
+
+// For drawn tests. An offset is a slot of the morning, counted from its start.
+pub type Offset = Int where 0 <= it <= 11
+pub type Small = Int where 1 <= it <= 3
 
 // The ids differ from the positions, so that a test notices if one is taken for the other.
 pub const mail = 7
@@ -55,6 +60,22 @@ pub fn small_desk() -> Desk {
   desk
 }
 
+pub fn set_calls(edit desk: Desk, line: Int, slot: Int, calls: Calls) {
+  var changed = copy desk.lines[desk.line_index(line)]
+  changed.calls[slot] = calls
+  desk.put_line(changed)
+}
+
+pub fn multiply_calls(edit desk: Desk, times: Int) {
+  for line in copy desk.lines {
+    desk.put_line(Line { ..line, calls: line.calls.map(count => count * times) })
+  }
+}
+
+pub fn give_time_off(edit desk: Desk, agent: Size, from: Time, to: Time) {
+  desk.set_shift(agent, desk.agents[agent].shift.with_time_off(Span { from, to }, desk.time_now()))
+}
+
 // Each agent has two breaks. Some aren't placed, some are pinned, and Di is lent for an hour.
 pub fn drawn_desk(seed: u32, has_fractions: Bool = false) -> Desk {
   var dice = random.new(seed), desk = small_desk()
@@ -66,18 +87,17 @@ pub fn drawn_desk(seed: u32, has_fractions: Bool = false) -> Desk {
 
   loan = Loan { line: mail, span: Span { from: 40, to: 44 } }
   desk.put_agent(Agent { ..desk.agents[3], loans: [loan] })
-  for index in 0..desk.lines.size {
-    var line = copy desk.lines[index]
+  for line in [mail, maps] {
     busiest = 1 + dice.below(6)
     for slot in morning.from..morning.to {
-      line.calls[slot] = if has_fractions {
+      calls = if has_fractions {
         CallCount.units(dice.below(busiest * 100 + 1))
       } else {
         CallCount(dice.below(busiest + 1))
       }
-    }
 
-    desk.put_line(line)
+      set_calls(edit desk, line, slot, calls)
+    }
   }
 
   for index in 0..desk.agents.size {
@@ -92,10 +112,6 @@ pub fn drawn_desk(seed: u32, has_fractions: Bool = false) -> Desk {
   }
 
   desk
-}
-
-pub fn give_time_off(edit desk: Desk, agent: Size, from: Time, to: Time) {
-  desk.set_shift(agent, desk.agents[agent].shift.with_time_off(Span { from, to }, desk.time_now()))
 }
 
 // A drawn desk on which about half the agents have time off. Its day has usually started.

@@ -3,7 +3,7 @@ import random
 import test_tabs { BrowserTab, css, open_tab }
 import ./clock { Time, at, slots_per_day }
 import ./erlang { CallCount }
-import ./fixtures { office_desk }
+import ./fixtures { mail, office_desk, set_calls }
 import ./page_helpers { figures, go_to_calls, open_desk, saved_desk, sheet_column }
 
 with test_tabs
@@ -144,9 +144,8 @@ test "whatever is entered or undone, the selection keeps its times, and only the
 
   // A lone quarter hour's calls are all that puts its hour on the sheet.
   lone = each(at(7, minute: 15), at(17, minute: 45), at(23, minute: 15))
-  var desk = office_desk([[]], _ => 1), line = copy desk.lines[0]
-  line.calls[lone] = 5
-  desk.put_line(line)
+  var desk = office_desk([[]], _ => 1)
+  set_calls(edit desk, mail, lone, 5)
   tab = open_desk(desk)
   show_sheet(tab)
   go_to_calls(tab, time_label(lone))

@@ -2,7 +2,7 @@
 import test_tabs { BrowserTab, css, open_tab }
 import ./clock { at }
 import ./erlang { Calls, Volume }
-import ./fixtures { office_desk }
+import ./fixtures { mail, office_desk, set_calls }
 import ./page_helpers { figures, open_desk, open_file, paste_calls, sheet_column }
 import ./shift { Break }
 
@@ -28,9 +28,8 @@ test lone_agents_wait {
 }
 
 test "a hundredth of a call that nobody is in for is an overload" {
-  var desk = office_desk([[]], _ => 0), line = copy desk.lines[0]
-  line.calls[at(17)] = 0.01
-  desk.put_line(line)
+  var desk = office_desk([[]], _ => 0)
+  set_calls(edit desk, mail, at(17), 0.01)
   tab = open_desk(desk)
   expect tab.texts(css(".risk > *")) == ["17:00–17:15 Mail", "Overloaded · 1 agent short"]
   expect tab.name_of(css(".column.is-overloaded"))

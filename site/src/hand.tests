@@ -1,7 +1,7 @@
 import json
 import test_tabs { BrowserTab, css, open_tab }
 import ./clock { at }
-import ./fixtures { mail, rush_desk, short_rush, small_desk, the_four }
+import ./fixtures { mail, rush_desk, set_calls, short_rush, small_desk, the_four }
 import ./line { Line }
 import ./page_helpers { figures, open_desk, staffing }
 
@@ -12,9 +12,8 @@ const bobs_break = "Bob: Break, 10:15–10:30"
 fn words(tab: BrowserTab) -> List<Text> { tab.texts(css(".hand-words > *")) }
 
 test "picking up a break shades every start by the waiting that it adds" {
-  var quieter = small_desk(), line = copy quieter.lines[0]
-  line.calls[44] = 1
-  quieter.put_line(line)
+  var quieter = small_desk()
+  set_calls(edit quieter, mail, 44, 1)
   tab = open_desk(quieter)
   tab.click(bobs_break)
   expect tab.texts(css(".shade")).join(" ") == "4.4 4.4 4.4 4.4 ! ! 4.4 4.4 0.2 4.4 4.4 4.4"

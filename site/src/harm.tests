@@ -3,14 +3,12 @@ import ./alternatives { BreakRef, best, for_break }
 import ./clock { Span }
 import ./desk { Rules }
 import ./erlang { CallCount, Demand }
-import ./fixtures { give_time_off, mail, morning, small_desk }
+import ./fixtures { Offset, Small, give_time_off, mail, maps, morning, set_calls, small_desk }
 import ./outlook { Estimate, estimates, summarize }
 import ./risks { find_risks }
 import ./shift { Break, Kind, Shift }
 import ./suggest { suggest_breaks }
 
-type Small = Int where 1 <= it <= 3
-type Offset = Int where 0 <= it <= 11
 data Placed { kind: Kind, length: Small, offset: Offset }
 
 data Drawn {
@@ -30,10 +28,10 @@ fn Drawn.as_desk(self) -> Desk {
   desk.put_agent(Agent { ..desk.agents[3], loans: [loan] })
   for index, day in @days { desk.set_shift(index, placed_shift(day)) }
 
-  for index in 0..desk.lines.size {
-    var line = copy desk.lines[index]
-    for slot, estimate in estimates(desk, index) { line.calls[slot] = @most_calls(estimate) }
-    desk.put_line(line)
+  for index, line in [mail, maps] {
+    for slot, estimate in estimates(desk, index) {
+      set_calls(edit desk, line, slot, @most_calls(estimate))
+    }
   }
 
   desk
@@ -81,13 +79,11 @@ test "nor does it from Now onward, with time off, an overload behind and a day p
   // Bob has no time left for any break that's unplaced, and Ann's are dropped.
   ann = copy desk.agents[0].shift
   desk.set_shift(0, ann.with_only(item => item.start is not none))
-  for index in 0..desk.lines.size {
-    var line = copy desk.lines[index]
+  for index, line in [mail, maps] {
     for slot, estimate in estimates(desk, index) {
-      line.calls[slot] = if slot < desk.time_now() { 99 } else { drawn.most_calls(estimate) }
+      calls: CallCount = if slot < desk.time_now() { 99 } else { drawn.most_calls(estimate) }
+      set_calls(edit desk, line, slot, calls)
     }
-
-    desk.put_line(line)
   }
 
   expect drawn.still_copes(desk)

@@ -1,3 +1,5 @@
+import ./fixtures { office_hours }
+
 test "a typical day has all of its calls, and only within its hours" (
   total: DayCalls,
   hours: Span,
@@ -38,8 +40,6 @@ test "however quiet the day, no quarter hour has more than its morning peak" (to
   expect opening <= lunch <= afternoon <= morning and opening < morning
   expect calls[43..=44].max() == calls.max()
 }
-
-const office_hours = Span { from: 36, to: 68 }
 
 expect typical_day(0.32, office_hours)[36..68].all(count => count == 0.01)
 expect typical_day(0.31, office_hours) fails BadTotal.too_small

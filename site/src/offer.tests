@@ -18,9 +18,8 @@ test "only someone who knows the line is offered, and only until their own line 
 }
 
 test "nobody is offered if their own line would then miss its target" {
-  var desk = small_desk(), line = copy desk.lines[1]
-  line.target_seconds = 149
-  desk.put_line(line)
+  var desk = small_desk()
+  desk.put_line(Line { ..desk.lines[1], target_seconds: 149 })
   expect find_offer(desk, all_morning) is none
 }
 

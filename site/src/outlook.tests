@@ -1,11 +1,11 @@
 import ./erlang { Demand }
-import ./fixtures { morning_shift, small_desk }
+import ./fixtures { mail, maps, morning_shift, set_calls, small_desk }
 
 test "each slot's wait follows who is on the phones" {
-  mail = estimates(small_desk(), 0)
-  labels = [35, 36, 40, 41].map(slot => mail[slot].wait.label())
+  slots = estimates(small_desk(), 0)
+  labels = [35, 36, 40, 41].map(slot => slots[slot].wait.label())
   expect labels == ["No calls", "14 s", "1 min 40 s", "Overloaded"]
-  expect [35, 36, 40, 41].map(slot => mail[slot].status()) == [:fine, :fine, :late, :overloaded]
+  expect [35, 36, 40, 41].map(slot => slots[slot].status()) == [:fine, :fine, :late, :overloaded]
 }
 
 test "one overloaded slot leaves the day without an average" {
@@ -18,9 +18,7 @@ test "one call that nobody is in for overloads the day, on any line and at any h
   desk.set_shift(1, morning_shift([]))
   expect summarize(desk).overloaded_slots == 0
 
-  var line = copy desk.lines[each(0, 1)]
-  line.calls[each(0, 95)] = 1
-  desk.put_line(line)
+  set_calls(edit desk, each(mail, maps), each(0, 95), 1)
   expect summarize(desk)
     == Summary { average: :overloaded, worst: :overloaded, late_slots: 2, overloaded_slots: 1 }
 }

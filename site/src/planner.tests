@@ -1,10 +1,8 @@
 import ./erlang { CallCount }
-import ./fixtures { morning, small_desk }
+import ./fixtures { Offset, Small, mail, morning, set_calls, small_desk }
 import ./model { Merit, breaks_moved, merit, shortfall }
 import ./shift { Break, Kind }
 
-type Small = Int where 1 <= it <= 3
-type Offset = Int where 0 <= it <= 11
 type Margin = Int where 1 <= it <= 10
 data Wish { kind: Kind, length: Small, offset: Offset?, is_pinned: Bool }
 
@@ -42,9 +40,11 @@ test "the planner does as well as trying every arrangement" (
   spacing: Small,
   margin: Margin,
 ) {
-  var desk = small_desk(), line = copy desk.lines[0]
-  for i, count in calls { line.calls[morning.from + i] = CallCount(count) }
-  desk.put_line(line)
+  var desk = small_desk()
+  for i, count in calls {
+    set_calls(edit desk, mail, morning.from + i, CallCount(count))
+  }
+
   desk.rules = Rules {
     longest_stretch: 12 - limit,
     shortest_stretch: spacing,

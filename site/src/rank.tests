@@ -1,8 +1,7 @@
 // Suggest breaks and the star, against trying every choice.
 import ./alternatives { BreakRef, for_break, star }
 import ./desk { Desk, Rules }
-import ./fixtures { drawn_desk, morning, replanned_desk }
-import ./line { Line }
+import ./fixtures { drawn_desk, morning, multiply_calls, replanned_desk }
 import ./model { may_be_given, merit, must_stay, shortfall, standing }
 import ./shift { Break, Shift }
 import ./suggest { suggest_breaks }
@@ -19,10 +18,7 @@ fn each_kind_of_desk(seed: u32) -> List<Desk> {
 
 // Most slots are overloaded whoever is on, so that many days tie for the least overload.
 fn swamped(take desk: Desk) -> Desk {
-  for line in copy desk.lines {
-    desk.put_line(Line { ..line, calls: line.calls.map(count => count * 10) })
-  }
-
+  multiply_calls(edit desk, 10)
   desk
 }
 

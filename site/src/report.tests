@@ -159,9 +159,12 @@ fn expect_due(advice: [Text], desk: Desk) {
   }
 }
 
-type Morning = Int where 36 <= it <= 48
+type NineToNoon = Int where 36 <= it <= 48
 
-test "everyone whom no day fits gets just the advice that they're due" (seed: u32, now: Morning?) {
+test "everyone whom no day fits gets just the advice that they're due" (
+  seed: u32,
+  now: NineToNoon?,
+) {
   var desk = replanned_desk(seed)
   desk.set_now(now)
   plan = suggest_breaks(desk)

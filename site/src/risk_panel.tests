@@ -1,6 +1,5 @@
 import test_tabs { css }
-import ./fixtures { drawn_desk, mail, maps, small_desk }
-import ./line { Line }
+import ./fixtures { drawn_desk, mail, maps, morning_shift, multiply_calls, small_desk }
 import ./page_helpers { open_desk, staffing }
 
 with test_tabs
@@ -24,7 +23,7 @@ test "a borrowed agent leaves their own line, and can't be borrowed twice" {
 
 test "a plan with no risks says so" {
   var easy = small_desk()
-  for index in 0..3 { easy.set_shift(index, fixtures.morning_shift([])) }
+  for index in 0..3 { easy.set_shift(index, morning_shift([])) }
   expect open_desk(easy).is_visible("Every line meets its target all day.")
 }
 
@@ -45,7 +44,7 @@ test "a loan is drawn under the period that it covers" {
 // With no calls nothing is at risk, so only a break in a tray can stand in the way.
 test "the board reassures just when no break is left to place, and counts those that are" {
   var desk = drawn_desk(u32(each(0..12)))
-  for line in copy desk.lines { desk.put_line(Line { ..line, calls: List.filled(96, 0) }) }
+  multiply_calls(edit desk, 0)
   tab = open_desk(desk)
   in_trays = tab.count(css(".tray .piece"))
   expect tab.screen().contains("meets its target") == (in_trays == 0)

@@ -1,5 +1,5 @@
 import ./erlang { CallCount }
-import ./fixtures { mail, maps, morning, small_desk }
+import ./fixtures { mail, maps, morning, set_calls, small_desk }
 
 test "an overload is listed first, and apart from the long wait that it touches" {
   expect find_risks(small_desk()) == [
@@ -16,12 +16,10 @@ test "a line that nobody answers is one long overload" {
 }
 
 test "every line's periods are listed in order of time, each with its own worst slot" {
-  var desk = small_desk(), line = copy desk.lines[1]
+  var desk = small_desk()
   for (slot, calls) in [(0, 1), (37, 4), (38, 5), (39, 4), (94, 9), (95, 1)] {
-    line.calls[slot] = CallCount(calls)
+    set_calls(edit desk, maps, slot, CallCount(calls))
   }
-
-  desk.put_line(line)
 
   // With two agents, four calls wait 240 s and five wait 681.8 s. Nine calls need four agents.
   listed =

@@ -45,13 +45,13 @@ test "the sample, which can be cleared of overloads, is planned for the least wa
 
 type TeamSize = Int where 2 <= it <= 8
 type Flood = CallCount where 24 <= it <= 9999
-type Morning = Int where 0 <= it <= 44
+type UpToEleven = Int where 0 <= it <= 44
 
 test "however swamped a team is, someone is left to answer" (
   agents: TeamSize,
   calls: Flood,
   is_placed: Bool,
-  now: Morning?,
+  now: UpToEleven?,
 ) {
   var desk = swamped_desk(agents, calls, is_placed: is_placed)
   desk.set_now(now)

@@ -1,7 +1,7 @@
 // The volume that's chosen on the board means nothing but that more or fewer calls come.
 import ./alternatives { BreakRef, for_break }
 import ./desk { Desk }
-import ./fixtures { drawn_desk }
+import ./fixtures { drawn_desk, multiply_calls }
 import ./line { Line }
 import ./offer { find_offer }
 import ./outlook { summarize }
@@ -13,10 +13,8 @@ type Tenths = Int where 5 <= it <= 20
 // A drawn desk with short calls, and `times` as many of them.
 fn multiplied(seed: u32, times: Int) -> Desk {
   var desk = drawn_desk(seed)
-  for line in drawn_desk(seed).lines {
-    desk.put_line(Line { ..line, call_seconds: 30, calls: line.calls.map(count => count * times) })
-  }
-
+  for line in copy desk.lines { desk.put_line(Line { ..line, call_seconds: 30 }) }
+  multiply_calls(edit desk, times)
   desk
 }
 
