@@ -154,3 +154,12 @@ test "the bar warns of a start that's badly spaced, or else of too long a stretc
   expect words(tab)[1].starts_with("Adds 1.4 min of waiting in all.")
   expect words(tab)[2..] == ["Leaves 3 h 15 min of work without a rest."]
 }
+
+test "a name on the Board lets go of a held break, and opens the agent as they're saved" {
+  tab = open_desk(small_desk())
+  tab.click("Bob: Break, 10:15–10:30")
+  tab.press("right")
+  tab.press_in("Bob", "enter")
+  tab.click("Save")
+  expect tab.count(css(".shade")) == 0 and tab.is_disabled("Undo")
+}

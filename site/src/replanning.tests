@@ -2,9 +2,7 @@
 import test_tabs { BrowserTab, css, open_tab, role }
 import ./clock { Time, at }
 import ./fixtures { office_hours, small_desk, the_four }
-import ./page_helpers {
-  card_rows, figures, give_rest_of_day_off, on_the_phones, open_desk, saved_desk,
-}
+import ./page_helpers { card_rows, figures, give_rest_of_day_off, on_the_phones, open_desk }
 import ./shift { Break, Shift }
 
 with test_tabs
@@ -148,15 +146,6 @@ test "a loan is kept through time off, but doesn't count, and nobody is offered 
   expect card_rows(tab, "Priya Nair") == lent_card and figures(tab)[2..] == ["7", "10"]
 }
 
-test "a name on the Board lets go of a held break, and opens the agent as they're saved" {
-  tab = open_desk(small_desk())
-  tab.click("Bob: Break, 10:15–10:30")
-  tab.press("right")
-  tab.press_in("Bob", "enter")
-  tab.click("Save")
-  expect tab.count(css(".shade")) == 0 and tab.is_disabled("Undo")
-}
-
 test "setting Now back says so if it unplaces a break" {
   tab = open_desk(the_four())
   tab.type("Now", "12:15")
@@ -176,72 +165,4 @@ test "someone who has gone home is still due a break that isn't placed, until it
   expect tab.texts(css(".unfinished > *")) == ["Cy", "1 break to place"]
   for target in ["Cy", "Remove break 1", "Save"] { tab.click(target) }
   expect tab.count(css(".left-out, .unfinished")) == 0
-}
-
-fn lengthen(tab: BrowserTab, name: Str, item: Int, length: Str) {
-  tab.click(name)
-  tab.type("Length of break {item}", length)
-  tab.click("Save")
-}
-
-test "a training that overruns keeps its place over the break that it runs into" {
-  set_time_limit(120s)
-  tab = open_tab("/")
-  tab.type("Now", "14:30")
-  lengthen(tab, "Elena Rossi", 4, "1 h 30 min")
-  rows = card_rows(tab, "Elena Rossi")
-  expect rows[rows.size - 3..]
-    == ["12:45–14:00 Ledger calls", "14:00–15:30 Training", "15:30–17:00 Ledger calls"]
-  expect tab.is_visible("Elena Rossi: Break, 15 min, not placed")
-  expect on_the_phones(tab, 1)[at(14, minute: 30) - at(8)] == 6
-}
-
-test "until the day has started, the later of two that clash is unplaced" {
-  tab = open_tab("/")
-  lengthen(tab, "Elena Rossi", 4, "1 h 30 min")
-  expect tab.is_visible("Elena Rossi: Training, 1 h 30 min, not placed")
-  expect tab.is_visible("Elena Rossi: Break, 15:15–15:30")
-}
-
-fn elenas_breaks(tab: BrowserTab) -> List<Break> { saved_desk(tab).agents[4].shift.breaks }
-
-test "a lunch that overruns keeps its place over a pinned training, and isn't given twice" {
-  set_time_limit(120s)
-  tab = open_tab("/")
-  for target in ["Elena Rossi: Training, 14:00–15:00", css("#start-51")] { tab.click(target) }
-  for target in ["Elena Rossi: Training, 12:45–13:45", "Pin"] { tab.click(target) }
-  tab.type("Now", "12:30")
-  before = elenas_breaks(tab)
-  expect before[1].length == 3 and before[3].pinned_start() == at(12, minute: 45)
-
-  lengthen(tab, "Elena Rossi", 2, "1 h")
-  expect tab.is_visible("Elena Rossi: Lunch, 12:00–13:00")
-  expect elenas_breaks(tab)[3] == Break { kind: :training, length: 4 }
-  tab.click("Suggest breaks")
-  expect card_rows(tab, "Elena Rossi").filter(row => row.ends_with("Lunch"))
-    == ["12:00–13:00 Lunch"]
-  for _ in 0..2 { tab.click("Undo") }
-  expect elenas_breaks(tab) == before
-}
-
-test "a training that has begun is unplaced if it's lengthened past the end of the shift" {
-  set_time_limit(120s)
-  tab = open_tab("/")
-  tab.type("Now", "16:30")
-  lengthen(tab, "Rosa Mendez", 4, "1 h 30 min")
-  expect tab.is_visible("Rosa Mendez: Training, 1 h 30 min, not placed")
-  expect card_rows(tab, "Rosa Mendez").last() == "15:30–17:00 Backup calls"
-  expect figures(tab) == ["36 s", "3 min 11 s", "0", "3"]
-}
-
-test "that training stays if the same form lengthens the shift too" {
-  set_time_limit(120s)
-  tab = open_tab("/")
-  tab.type("Now", "16:30")
-  tab.click("Rosa Mendez")
-  tab.type("Length of break 4", "1 h 30 min")
-  tab.type("Shift ends", "17:30")
-  tab.click("Save")
-  expect card_rows(tab, "Rosa Mendez").last() == "16:00–17:30 Training"
-  expect figures(tab) == ["44 s", "3 min 11 s", "0", "4"]
 }

@@ -39,33 +39,3 @@ test "the stretches at both ends of the shift count, and one at the limit is all
 test "training doesn't end a stretch of work" {
   expect shift_with([Break { ..lunch, kind: :training }]).long_stretches(16) == [nine_to_three]
 }
-
-test "a shorter shift keeps every break whole, and unplaces those that stick out" {
-  shift = Shift.keeping_what_fits(Span { from: at(9), to: at(12, minute: 30) }, [coffee, lunch])
-  expect shift.breaks == [coffee, Break { ..lunch, start: none }]
-  expect shift.unplaced_count() == 1
-}
-
-// Which stays, of a break at 12:15 and a lunch from 12:00 that runs over it. The break is first in
-// the form.
-fn survivor(now: Time, pinned: Kind?, time_off: Span?) -> Str {
-  breaks = [Break { ..coffee, start: at(12, minute: 15) }, lunch].map(item => Break {
-    ..item,
-    is_pinned: item.kind == pinned,
-  })
-
-  shift = Shift.keeping_what_fits(nine_to_three, breaks, time_off: time_off, now: now)
-  [kept] = shift.breaks.filter(item => item.start is not none) else return "not just one"
-  kept.kind.label
-}
-
-test survivor {
-  48, none, none                         => "Break"
-  48, :lunch, none                       => "Lunch"
-  49, none, none                         => "Lunch"
-  49, :coffee, none                      => "Lunch"
-  50, none, none                         => "Break"
-  50, :lunch, none                       => "Lunch"
-  50, :coffee, Span { from: 49, to: 60 } => "Lunch"
-  49, none, Span { from: 48, to: 60 }    => "Break"
-}

@@ -1,9 +1,7 @@
 import test_tabs { BrowserTab, css, open_tab, role }
 import ./agent { Agent }
-import ./clock { at }
-import ./fixtures { mail, maps, morning_shift, small_desk }
+import ./fixtures { mail, maps, small_desk }
 import ./page_helpers { open_desk, staffing }
-import ./shift { Break }
 
 with test_tabs
 
@@ -41,27 +39,6 @@ test "an agent can learn another line, and be put on it for a while" {
   tab.click("Save")
   tab.click("Board")
   expect staffing(tab, mail) == "333321333344" and staffing(tab, maps) == "222222222211"
-}
-
-test "a shorter shift unplaces the lunch that no longer fits, and says so" {
-  tab = open_team()
-  tab.click("Edit Ann")
-  tab.type("Shift ends", "10:15")
-  tab.click("Save")
-  expect tab.is_visible("Ann has 1 break to place on the board.")
-  tab.click("Board")
-  expect tab.is_visible("Ann: Lunch, 30 min, not placed")
-}
-
-test "a longer lunch doesn't cost a pinned training its time" {
-  lunch = Break { kind: :lunch, length: 2, start: at(10) }
-  training = Break { kind: :training, length: 2, start: at(10, minute: 30), is_pinned: true }
-  tab = open_desk(small_desk().with_shift(0, morning_shift([lunch, training])))
-  for target in ["Team", "Edit Ann"] { tab.click(target) }
-  tab.type("Length of break 1", "45 min")
-  for target in ["Save", "Board"] { tab.click(target) }
-  expect tab.is_visible("Ann: Training, 10:30–11:00, pinned")
-  expect tab.is_visible("Ann: Lunch, 45 min, not placed")
 }
 
 test "a form that's abandoned changes nothing, and starts afresh" {

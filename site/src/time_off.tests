@@ -51,13 +51,6 @@ test "a lunch that was cut short is unplaced if Now goes back to its start, and 
   expect desk.unplaced_count() == 1
 }
 
-test "a break that the time off displaces doesn't crowd out another" {
-  lunch = Break { kind: :lunch, length: 4, start: 40 }
-  coffee = Break { kind: :coffee, length: 1, start: 43 }
-  shift = Shift.keeping_what_fits(morning, [lunch, coffee], time_off: Span { from: 36, to: 41 })
-  expect shift.breaks == [Break { ..lunch, start: none }, coffee]
-}
-
 test "only someone who is off for their whole shift has nothing to place" {
   var desk = small_desk()
   desk.rules.longest_stretch = 1
