@@ -1,7 +1,7 @@
 import test_tabs { BrowserTab, css, open_blank_tab, role }
 import ./fixtures { breaks_due, mail, office_desk, small_desk }
 import ./line { Line }
-import ./page_helpers { figures, go_to_calls, on_the_phones, open_desk, sheet_column }
+import ./page_helpers { figures, on_the_phones, open_desk, sheet_column }
 
 with test_tabs
 
@@ -9,25 +9,6 @@ fn open_calls() -> BrowserTab {
   tab = open_desk(small_desk())
   tab.click("Calls")
   tab
-}
-
-fn cells(tab: BrowserTab) -> List<Text> { tab.texts(css("tbody td[id]")) }
-
-test "calls can be typed, pasted and cleared, and the waits follow" {
-  tab = open_calls()
-  tab.click("Maps")
-  go_to_calls(tab, "09:00")
-  for key in ["3", "enter"] { tab.press(key) }
-  expect cells(tab)[..5] == ["09:00", "3", "2", "2", "1 min 40 s"]
-  tab.paste(css("[role=grid]"), "6\n0\n")
-  expect cells(tab)[5..15]
-    == ["09:15", "6", "2", "3", "Overloaded", "09:30", "0", "2", "0", "No calls"]
-  tab.paste(css("[role=grid]"), "4\n-1")
-  expect figures(tab) == ["18", "5 min", "3 min"]
-  tab.press("delete")
-  expect figures(tab)[0] == "12"
-  tab.click("Mail")
-  expect figures(tab) == ["36", "5 min", "1 min"]
 }
 
 test "a new line that's filled from a total is overloaded until it has agents" {
@@ -82,24 +63,6 @@ test "a line can be removed only once it has no agents" {
   }
 
   expect tab.texts(css("[aria-label=Lines] [role=tab]")) == ["Mail"]
-}
-
-test "calls can be forecast for hours when nobody is in" {
-  tab = open_calls()
-  tab.click("Show all 24 hours")
-  go_to_calls(tab, "00:15")
-  for key in ["2", "enter"] { tab.press(key) }
-  tab.click("Board")
-  expect tab.texts(css(".risk.is-overloaded .plain"))[0] == "00:15–00:30 Mail"
-}
-
-test "the forecast's bars are in proportion to its calls" {
-  tab = open_calls()
-  tab.set_reduced_motion(true)
-  go_to_calls(tab, "09:15")
-  for key in ["6", "enter"] { tab.press(key) }
-  bars = tab.bounding_boxes(css(".forecast .bar"))
-  expect (bars[1].height / bars[0].height - 2.0).abs() < 0.02
 }
 
 fn fill_quiet_line(total: Str) -> BrowserTab {

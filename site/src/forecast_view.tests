@@ -1,10 +1,13 @@
-// What's entered on the sheet of calls lands at the times that it was meant for.
+// The sheet of calls and its chart. What's entered is read as it was meant, and lands at the times
+// that it was meant for.
 import random
 import test_tabs { BrowserTab, css, open_tab }
 import ./clock { Time, at, slots_per_day }
-import ./erlang { CallCount }
-import ./fixtures { mail, office_desk, set_calls }
-import ./page_helpers { figures, go_to_calls, open_desk, saved_desk, sheet_column }
+import ./erlang { CallCount, Volume }
+import ./fixtures { mail, office_desk, set_calls, small_desk }
+import ./page_helpers {
+  figures, go_to_calls, open_desk, open_file, paste_calls, saved_desk, sheet_cells, sheet_column,
+}
 
 with test_tabs
 
@@ -34,6 +37,89 @@ fn saved_forecast(tab: BrowserTab) -> List<Calls> { saved_desk(tab).lines[0].cal
 
 fn saved_calls(tab: BrowserTab, from: Time, count: Size) -> Text {
   saved_forecast(tab)[from..from + count].map(calls => calls_text(calls)).join(" ")
+}
+
+test "calls can be typed, pasted and cleared, and the waits follow" {
+  tab = open_desk(small_desk())
+  tab.click("Calls")
+  tab.click("Maps")
+  go_to_calls(tab, "09:00")
+  for key in ["3", "enter"] { tab.press(key) }
+  expect sheet_cells(tab)[..5] == ["09:00", "3", "2", "2", "1 min 40 s"]
+  tab.paste(css("[role=grid]"), "6\n0\n")
+  expect sheet_cells(tab)[5..15]
+    == ["09:15", "6", "2", "3", "Overloaded", "09:30", "0", "2", "0", "No calls"]
+  tab.paste(css("[role=grid]"), "4\n-1")
+  expect figures(tab) == ["18", "5 min", "3 min"]
+  tab.press("delete")
+  expect figures(tab)[0] == "12"
+  tab.click("Mail")
+  expect figures(tab) == ["36", "5 min", "1 min"]
+}
+
+test "calls can be forecast for hours when nobody is in" {
+  tab = open_desk(small_desk())
+  tab.click("Calls")
+  tab.click("Show all 24 hours")
+  go_to_calls(tab, "00:15")
+  for key in ["2", "enter"] { tab.press(key) }
+  tab.click("Board")
+  expect tab.texts(css(".risk.is-overloaded .plain"))[0] == "00:15–00:30 Mail"
+}
+
+fn lone_agents_wait(typed: Str, volume: Volume) -> (Text, Int) {
+  var desk = office_desk([[]], _ => 0)
+  desk.volume = volume
+  tab = open_desk(desk)
+  paste_calls(tab, typed)
+  wait = sheet_column(tab, 4)[0]
+  tab.click("Board")
+  (wait, tab.count(css(".risk")))
+}
+
+test lone_agents_wait {
+  "0.5", 100  => ("1 min", 0)
+  "0.51", 100 => ("1 min 2 s", 1)
+  "2.99", 100 => ("1495 min", 1)
+  "3", 100    => ("Overloaded", 1)
+  "1.99", 150 => ("995 min", 1)
+  "2", 150    => ("Overloaded", 1)
+}
+
+fn shows_the_averages(tab: BrowserTab) {
+  tab.click("Calls")
+  expect sheet_column(tab, 1)[..5] == ["0.4", "2.5", "0.34", "0.01", "0"]
+  expect sheet_column(tab, 4)[..5] == ["2 s", "1 min 4 s", "1 s", "1 s", "No calls"]
+  expect figures(tab)[0] == "3.25" and tab.is_visible("Up to 2.5 calls in a quarter hour")
+  tab.click("Board")
+  expect figures(tab) == ["49 s", "1 min 4 s", "0", "1"]
+  expect tab.texts(css(".line small")) == ["3.25 calls of 5 min · target 1 min"]
+}
+
+test "pasted averages are rounded up, and last through a reload and a file" {
+  tab = open_desk(office_desk([[], []], _ => 0))
+  paste_calls(tab, "0.4\n2.5\n0.333333\n0.001")
+  shows_the_averages(tab)
+  tab.reload()
+  shows_the_averages(tab)
+  for target in ["Plan", "Save to a file"] { tab.click(target) }
+  fresh = open_tab("/", browser: "fresh")
+  open_file(fresh, tab.downloads()[0].text())
+  shows_the_averages(fresh)
+}
+
+test "a paste with one bad number changes nothing" {
+  tab = open_desk(office_desk([[], []], _ => 0))
+  paste_calls(tab, "0.4\n{each("-0.5", "9999.01", "1e2")}")
+  expect figures(tab)[0] == "0" and tab.is_disabled("Undo")
+  expect tab.screen().contains("In 09:15, Calls: must be a number from 0 to 9999")
+}
+
+test "a fraction can be typed, and a blank in a paste has no calls" {
+  tab = open_desk(office_desk([[], []], _ => 1))
+  paste_calls(tab, "2\n\n \n3")
+  for key in ["ctrl+home", "right", "0", ".", "2", "5", "enter"] { tab.press(key) }
+  expect sheet_column(tab, 1)[..5] == ["0.25", "0", "0", "3", "1"]
 }
 
 test "a column that's pasted over cleared cells goes where they were" {
@@ -235,4 +321,14 @@ test "if the switch moves a block's rows, just its current cell stays selected" 
     tab.click("Show all 24 hours")
     expect selected_times(tab) == ["09:30"]
   }
+}
+
+test "the forecast's bars are in proportion to its calls" {
+  tab = open_desk(small_desk())
+  tab.click("Calls")
+  tab.set_reduced_motion(true)
+  go_to_calls(tab, "09:15")
+  for key in ["6", "enter"] { tab.press(key) }
+  bars = tab.bounding_boxes(css(".forecast .bar"))
+  expect (bars[1].height / bars[0].height - 2.0).abs() < 0.02
 }

@@ -1,9 +1,10 @@
 import json
 import test_tabs { BrowserTab, css, open_tab }
 import ./clock { at }
-import ./fixtures { mail, rush_desk, set_calls, short_rush, small_desk, the_four }
+import ./fixtures { mail, office_desk, rush_desk, set_calls, short_rush, small_desk, the_four }
 import ./line { Line }
 import ./page_helpers { figures, open_desk, staffing }
+import ./shift { Break }
 
 with test_tabs
 
@@ -162,4 +163,13 @@ test "a name on the Board lets go of a held break, and opens the agent as they'r
   tab.press_in("Bob", "enter")
   tab.click("Save")
   expect tab.count(css(".shade")) == 0 and tab.is_disabled("Undo")
+}
+
+test "the minutes that a start adds count fractions of a caller" {
+  (volume, minutes) = each((100, "2.0"), (150, "4.8"))
+  var desk = office_desk([[], [Break { kind: :lunch, length: 4 }]], _ => 0.5)
+  desk.volume = volume
+  tab = open_desk(desk)
+  tab.click("Bob: Lunch, 1 h, not placed")
+  expect tab.texts(css(".shade")) == List.filled(29, Text(minutes))
 }

@@ -61,9 +61,11 @@ pub fn paste_calls(tab: BrowserTab, column: Str) {
   tab.paste(css("[role=grid]"), column)
 }
 
-// One of the five columns of the sheet of calls, as far as it's drawn.
+// The sheet of calls, as far as it's drawn, with five cells to a row.
+pub fn sheet_cells(tab: BrowserTab) -> List<Text> { tab.texts(css("tbody td[id]")) }
+
 pub fn sheet_column(tab: BrowserTab, column: Int) -> List<Text> {
-  tab.texts(css("tbody td[id]")).chunks(5).map(row => row[column])
+  sheet_cells(tab).chunks(5).map(row => row[column])
 }
 
 pub fn open_file(tab: BrowserTab, contents: Str) {

@@ -1,5 +1,8 @@
 import test_tabs { css }
-import ./fixtures { drawn_desk, mail, maps, morning_shift, multiply_calls, small_desk }
+import ./clock { at }
+import ./fixtures {
+  drawn_desk, mail, maps, morning_shift, multiply_calls, office_desk, set_calls, small_desk,
+}
 import ./page_helpers { open_desk, staffing }
 
 with test_tabs
@@ -50,4 +53,13 @@ test "the board reassures just when no break is left to place, and counts those 
   expect tab.screen().contains("meets its target") == (in_trays == 0)
   counts = tab.texts(css(".left-out")).map(note => note.cut(' ').0.to_int())
   expect counts == if in_trays == 0 { [] } else { [some(in_trays)] }
+}
+
+test "a hundredth of a call that nobody is in for is an overload" {
+  var desk = office_desk([[]], _ => 0)
+  set_calls(edit desk, mail, at(17), 0.01)
+  tab = open_desk(desk)
+  expect tab.texts(css(".risk > *")) == ["17:00–17:15 Mail", "Overloaded · 1 agent short"]
+  expect tab.name_of(css(".column.is-overloaded"))
+    == "17:00: Overloaded. 0.01 calls forecast, 0 on the phones, 1 needed."
 }
