@@ -81,12 +81,6 @@ test "a change in another tab lets go of the break" {
   expect tab.count(css(".shade")) == 0 and words(tab).is_empty()
 }
 
-test "each shade is under the slot in which the break would start" {
-  tab = open_desk(small_desk())
-  tab.click(bobs_break)
-  expect (tab.bounding_box(css("#start-41")).x - tab.bounding_box(bobs_break).x).abs() < 1.0
-}
-
 test "the star doesn't overload a line to space a lunch better" {
   tab = open_desk(rush_desk(short_rush, at(11)))
   tab.click("Ann: Lunch, 11:00–12:00")
@@ -102,20 +96,6 @@ test "the minutes that a start adds count the extra callers of a busier day" {
 
   // 4.5 callers bring one erlang, and each waits 66.667 s in place of 9.091 s.
   expect tab.texts(css("#start-44")) == ["4.4"]
-}
-
-test "the start that the arrows reach is in view, on a board that's wider than the window" {
-  tab = open_desk(rush_desk(short_rush, at(9)))
-  tab.set_reduced_motion(true)
-  tab.resize(640, 700)
-  tab.press_in("Ann: Lunch, 09:00–10:00", "enter")
-  for key in ["right", "left"] {
-    for _ in 0..24 { tab.press(key) }
-    (cell, names) =
-      (tab.bounding_box(css(".is-aimed")), tab.bounding_box(css(".is-held .lane-name")))
-    expect names.x + names.width <= cell.x + 1.0 and cell.x + cell.width <= 640.0
-    expect not cell.overlaps(tab.bounding_box(css(".hand-bar")))
-  }
 }
 
 test "a break that has begun can't be picked up" {

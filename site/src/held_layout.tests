@@ -1,6 +1,7 @@
 // Whichever break is picked up, in whatever window, it stays under the pointer and hides nothing.
 import test_tabs { BrowserTab, css, open_tab }
-import ./fixtures { small_desk }
+import ./clock { at }
+import ./fixtures { rush_desk, short_rush, small_desk }
 import ./page_helpers { open_desk }
 
 with test_tabs
@@ -55,4 +56,52 @@ test "the held row stays put when trying a start turns an overload into a wait" 
   before = tab.bounding_box(css(".is-held"))
   tab.hover(css("#start-39"))
   expect tab.is_visible("29 s") and tab.bounding_box(css(".is-held")) == before
+}
+
+test "the bar doesn't cover the shades of a break at the foot of the window" {
+  tab = open_desk(small_desk())
+  (width, height) = each((1200, 480), (390, 700))
+  tab.resize(width, height)
+  tab.click("Bob: Break, 10:15–10:30")
+  expect not tab.bounding_box(css(".shades")).overlaps(tab.bounding_box(css(".hand-bar")))
+}
+
+test "a held break leaves the next agent and the periods at risk in view" {
+  tab = open_tab("/")
+  tab.resize(1440, 900)
+  lunch = "Chloe Martin: Lunch, 11:30–12:15"
+  before = tab.bounding_box(lunch)
+  tab.click(lunch)
+  expect tab.bounding_box(lunch) == before
+
+  (shades, bar) = (tab.bounding_box(css(".shades")), tab.bounding_box(css(".hand-bar")))
+  devs = tab.bounding_boxes(css(`.piece[aria-label^="Dev Patel"]`))
+  for box in devs + [tab.bounding_box(css(".lane-name span", text: "Dev Patel"))] {
+    expect box.y >= shades.y + shades.height and box.y + box.height <= bar.y
+  }
+
+  expect devs.size == 3 and not bar.overlaps(tab.bounding_box(css(".attention")))
+  expect tab.is_visible("Minutes added")
+}
+
+test "each shade is under the slot in which the break would start" {
+  tab = open_desk(small_desk())
+  tab.click("Bob: Break, 10:15–10:30")
+  expect (
+    tab.bounding_box(css("#start-41")).x - tab.bounding_box("Bob: Break, 10:15–10:30").x
+  ).abs() < 1.0
+}
+
+test "the start that the arrows reach is in view, on a board that's wider than the window" {
+  tab = open_desk(rush_desk(short_rush, at(9)))
+  tab.set_reduced_motion(true)
+  tab.resize(640, 700)
+  tab.press_in("Ann: Lunch, 09:00–10:00", "enter")
+  for key in ["right", "left"] {
+    for _ in 0..24 { tab.press(key) }
+    (cell, names) =
+      (tab.bounding_box(css(".is-aimed")), tab.bounding_box(css(".is-held .lane-name")))
+    expect names.x + names.width <= cell.x + 1.0 and cell.x + cell.width <= 640.0
+    expect not cell.overlaps(tab.bounding_box(css(".hand-bar")))
+  }
 }

@@ -1,4 +1,5 @@
-import test_tabs { BrowserTab, css, open_tab }
+// Dragging a break.
+import test_tabs { BrowserTab, css }
 import ./fixtures { mail, small_desk }
 import ./page_helpers { open_desk, staffing }
 
@@ -50,32 +51,6 @@ test "a touch that the browser takes over puts the break back" {
   expect staffing(tab, mail) == "333332332233"
   tab.cancel_touch()
   expect staffing(tab, mail) == "333321333333" and tab.count(css(".shade")) == 0
-}
-
-test "the bar doesn't cover the shades of a break at the foot of the window" {
-  tab = open_desk(small_desk())
-  (width, height) = each((1200, 480), (390, 700))
-  tab.resize(width, height)
-  tab.click("Bob: Break, 10:15–10:30")
-  expect not tab.bounding_box(css(".shades")).overlaps(tab.bounding_box(css(".hand-bar")))
-}
-
-test "a held break leaves the next agent and the periods at risk in view" {
-  tab = open_tab("/")
-  tab.resize(1440, 900)
-  lunch = "Chloe Martin: Lunch, 11:30–12:15"
-  before = tab.bounding_box(lunch)
-  tab.click(lunch)
-  expect tab.bounding_box(lunch) == before
-
-  (shades, bar) = (tab.bounding_box(css(".shades")), tab.bounding_box(css(".hand-bar")))
-  devs = tab.bounding_boxes(css(`.piece[aria-label^="Dev Patel"]`))
-  for box in devs + [tab.bounding_box(css(".lane-name span", text: "Dev Patel"))] {
-    expect box.y >= shades.y + shades.height and box.y + box.height <= bar.y
-  }
-
-  expect devs.size == 3 and not bar.overlaps(tab.bounding_box(css(".attention")))
-  expect tab.is_visible("Minutes added")
 }
 
 test "a drag stops at Now, and doesn't move a break that has begun" {
