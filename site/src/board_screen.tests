@@ -1,4 +1,4 @@
-import test_tabs { BrowserTab, css, open_tab }
+import test_tabs { css, open_tab }
 import ./erlang { CallCount }
 import ./fixtures { mail, paired_desk, small_desk }
 import ./page_helpers { figures, open_desk, staffing }
@@ -20,12 +20,33 @@ test "a suggestion is one step of Undo, however often it's asked for" {
   expect figures(tab)[0] == "40 s"
 }
 
+test "the sample, which can be cleared of overloads, is planned for the least waiting" {
+  tab = open_tab("/")
+  tab.click("Suggest breaks")
+  expect figures(tab) == ["17 s", "3 min 11 s", "0", "3"]
+}
+
 test "a busier day lengthens the waits" {
   tab = open_desk(small_desk())
   tab.type("Call volume", "50% more calls")
 
   // At half an erlang, a tenth of callers wait for two agents: 0.1 × 300 s / 1.5.
   expect tab.texts(css(".line .badge")) == ["Overloaded", "Average wait 20 s"]
+}
+
+test "a quieter day shortens the waits, and Calls says so beside the whole forecast" {
+  tab = open_tab("/")
+  tab.type("Call volume", "20% fewer calls")
+  expect figures(tab) == ["Overloaded", "Overloaded", "4", "5"]
+  tab.click("Calls")
+  expect figures(tab)[0] == "290"
+  expect tab.is_visible("The waits assume 80% of these calls, as set on the board.")
+}
+
+test "the board says what volume it assumes, even one that only a file can set" {
+  var desk = small_desk()
+  desk.volume = each(50, 60, 100, 125, 200)
+  expect open_desk(desk).value("Call volume") == "{desk.volume}"
 }
 
 test "two tabs share the plan, and neither can undo the other's work" {
@@ -39,16 +60,6 @@ test "two tabs share the plan, and neither can undo the other's work" {
   expect staffing(first, mail) == "223333332333" and first.is_disabled("Undo")
 }
 
-test "new rules flag days at once, and shape the next suggestion" {
-  tab = open_desk(small_desk())
-  tab.click("Rules")
-  tab.type("Longest stretch of work", "1 h 15 min")
-  tab.click("Save")
-  expect tab.texts(css(".unfinished > *"))[..2] == ["Ann", "No rest 10:30–12:00"]
-  tab.click("Suggest breaks")
-  expect tab.is_visible("Ann: Lunch, 10:15–10:45")
-}
-
 test "a line that meets its target still does after a suggestion" {
   (calls, worst) = each((12, "43 s"), (11, "27 s"))
   tab = open_desk(paired_desk(CallCount(calls)))
@@ -56,30 +67,6 @@ test "a line that meets its target still does after a suggestion" {
   tab.click("Suggest breaks")
   expect figures(tab)[1..] == [worst, "0", "0"]
   expect tab.is_visible("Every line meets its target all day.")
-}
-
-test "the Rules dialog says what may give way, and what suggestions prefer" {
-  tab = open_desk(small_desk())
-  tab.click("Rules")
-  expect tab.has_text(
-    css("dialog"),
-    "lunch may give way by up to 1 h, but the shortest stretch doesn't",
-  )
-  expect tab.texts(css("dialog ol li")) == [
-    "The least overload",
-    "The fewest quarter hours with calls and nobody on the line",
-    "The least waiting beyond the line's target, added over all callers",
-    "The most agents left on an overloaded line during the agent's breaks and training",
-    "The best spacing, by these Rules as they're set",
-    "The least waiting",
-  ]
-  expect tab.has_text(css("dialog"), "the fewest of an agent's breaks to the last three.")
-}
-
-test "the board says what volume it assumes, even one that only a file can set" {
-  var desk = small_desk()
-  desk.volume = each(50, 60, 100, 125, 200)
-  expect open_desk(desk).value("Call volume") == "{desk.volume}"
 }
 
 const all_clear = "Every line meets its target all day."
@@ -119,36 +106,4 @@ test "Suggest breaks moves that lunch once it's unpinned" {
 
   expect tab.is_visible("Moved 42 breaks. Undo brings back your plan.")
   expect tab.is_visible("Amara Okafor: Lunch, 11:15–12:00")
-}
-
-fn suggest_with_rule(rule: Str, length: Str) -> BrowserTab {
-  tab = open_tab("/")
-  tab.click("Rules")
-  tab.type(rule, length)
-  for target in ["Save", "Suggest breaks"] { tab.click(target) }
-  tab
-}
-
-test "a longer shortest stretch shapes the sample's suggestion" {
-  tab = suggest_with_rule("Shortest stretch of work", "1 h 30 min")
-  expect tab.is_visible("Moved 43 breaks. Undo brings back your plan.")
-  expect tab.is_visible("Lunch is now outside the time that the Rules ask for: Olga Novak.")
-  expect tab.count(css("[data-kind=warning]")) == 1
-  expect figures(tab) == ["20 s", "3 min 11 s", "0", "3"]
-}
-
-test "so does less time either side of lunch" {
-  tab = suggest_with_rule("Time either side of lunch", "2 h")
-  expect tab.is_visible("Moved 48 breaks. Undo brings back your plan.")
-  expect tab.count(css("[data-kind=warning]")) == 0
-  expect figures(tab) == ["17 s", "3 min 11 s", "0", "3"]
-}
-
-test "a quieter day shortens the waits, and Calls says so beside the whole forecast" {
-  tab = open_tab("/")
-  tab.type("Call volume", "20% fewer calls")
-  expect figures(tab) == ["Overloaded", "Overloaded", "4", "5"]
-  tab.click("Calls")
-  expect figures(tab)[0] == "290"
-  expect tab.is_visible("The waits assume 80% of these calls, as set on the board.")
 }

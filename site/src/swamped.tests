@@ -1,5 +1,5 @@
 // Suggestions for a line that's overloaded wherever its breaks go.
-import test_tabs { css, open_tab }
+import test_tabs { css }
 import ./erlang { CallCount }
 import ./fixtures { mail, office_hours, swamped_desk }
 import ./page_helpers { figures, on_the_phones, open_desk }
@@ -34,13 +34,6 @@ test "once Now is set, just enough moves to keep someone on a swamped line" with
   replanned = tab.stored(:local, "desk")
   tab.click("Suggest breaks")
   expect tab.is_visible("No better places were found.") and tab.stored(:local, "desk") == replanned
-}
-
-test "the sample, which can be cleared of overloads, is planned for the least waiting"
-    with test_tabs {
-  tab = open_tab("/")
-  tab.click("Suggest breaks")
-  expect figures(tab) == ["17 s", "3 min 11 s", "0", "3"]
 }
 
 type TeamSize = Int where 2 <= it <= 8
