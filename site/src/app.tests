@@ -1,7 +1,8 @@
 import json
 import test_tabs { css, open_tab, role }
+import ./clock { at }
 import ./fixtures { as_version_1, mail, maps, saved_with_loans, small_desk }
-import ./page_helpers { figures, open_desk, open_saved, staffing }
+import ./page_helpers { figures, give_rest_of_day_off, open_desk, open_saved, staffing }
 
 const unreadable = "The saved plan couldn't be read, so this is the sample desk. A change here replaces the saved plan."
 
@@ -11,6 +12,35 @@ test "a first visit shows the sample desk, with its overloads" with test_tabs {
   expect tab.count(css(".agent-row")) == 20
   expect figures(tab)[..3] == ["Overloaded", "Overloaded", "7"]
   expect tab.count(css(".column.is-overloaded")) == 7
+}
+
+test "README.md's example runs as it's shown" with test_tabs {
+  set_time_limit(120s)
+  tab = open_tab("/")
+  expect figures(tab) == ["Overloaded", "Overloaded", "7", "11"] and tab.count(css(".risk")) == 17
+
+  tab.click("Chloe Martin: Lunch, 11:30–12:15")
+  tab.hover(css("#start-{at(11)}"))
+  expect tab.is_visible("Adds 3.4 min of waiting in all. The average wait peaks at 16 s.")
+  expect tab.is_visible("Best: 11:15")
+  tab.click("Cancel")
+
+  tab.click("Suggest breaks")
+  expect tab.is_visible("Moved 42 breaks. Undo brings back your plan.")
+  expect tab.texts(css("[data-kind=warning]")) == []
+  expect figures(tab) == ["17 s", "3 min 11 s", "0", "3"]
+  for target in ["Day cards", "Mark as handed out", "Board"] { tab.click(target) }
+
+  tab.type("Now", "12:00")
+  give_rest_of_day_off(tab, "Jonas Weber")
+  expect figures(tab) == ["39 s", "6 min 26 s", "0", "12"]
+
+  tab.click("Borrow all")
+  expect tab.is_visible("4 loans made") and figures(tab) == ["27 s", "3 min 11 s", "0", "4"]
+  expect tab.texts(css(".changes li"))[0] == "Chloe Martin to Payroll for 12:00–12:45"
+
+  for target in ["Day cards", "Only changed"] { tab.click(target) }
+  expect tab.texts(css(".day-card h3")) == ["Chloe Martin", "Grace Liu", "Jonas Weber"]
 }
 
 test "a saved plan that breaks a rule is never shown" with test_tabs {

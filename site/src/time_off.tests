@@ -1,7 +1,6 @@
 // Time off, by the rule and then from the agent's form to the board, the suggestions and the cards.
 import json
 import test_tabs { BrowserTab, css, open_tab, role }
-
 import ./clock { Span, Time, at }
 import ./day_card { cautions, rows }
 import ./desk { Desk }
