@@ -68,17 +68,9 @@ fn uncrowded(hours: Span, breaks: [Break], time_off: Span?, now: Time) -> Shift 
   var kept = breaks.map(item => item.moved_to(none))
   for turn, precedence in Precedence.all {
     invariant kept.size == breaks.size and all_fit(hours, kept)
-    invariant every j, tried in breaks { kept[j].is_kept_or_unplaced(tried) }
-    invariant every j, tried in breaks {
-      if Int(tried.precedence(time_off, now)) < turn {
-        tried.is_settled(j, hours, kept, time_off, now)
-      } else {
-        kept[j].start is none
-      }
-    }
 
     for i, item in breaks {
-      invariant kept.size == breaks.size and all_fit(hours, kept)
+      // Each break that has had its turn is settled, and the others have no place yet.
       invariant every j, tried in breaks { kept[j].is_kept_or_unplaced(tried) }
       invariant every j, tried in breaks {
         if Int(tried.precedence(time_off, now)) < (if j < i { turn + 1 } else { turn }) {
